@@ -1,0 +1,20 @@
+# Notes
+
+## Open questions
+- SPEC.md doesn't name a tree. This is Cox, Ross and Rubinstein's, the one that textbooks call
+  plain. It has no valid probabilities when the volatility is below
+  |rate - dividend yield| × √(years / steps), so such an option is rejected.
+- SPEC.md doesn't give the tolerance. It's taken as 1e-10 of the strike for a put, and of the spot
+  for a call. Where a negative rate or yield makes that amount grow by expiry, it's of the grown one.
+
+## Rules that must always hold
+1. Each value is a plain tree's value, within the tolerance.
+2. I get exactly one result for each contract, in the order that I gave them.
+3. No contract's result depends on what else is in the batch, even if something there is rejected.
+4. An option that I can exercise early is never worth less than exercising it now.
+5. A volatility that's found for my quote is one that I allowed, and gives my price back.
+6. A quote that no allowed volatility explains is rejected, with the reason.
+7. I'm told to exercise early at just those prices where that beats holding on.
+
+## Other rules
+- A contract with no time left is rejected, and so is a volatility of zero.
