@@ -1,0 +1,42 @@
+// Deals a batch of trees into groups that fill a vector, and puts their answers back in order.
+
+import ./contracts { Outcome }
+import ./trees { Tree }
+
+// Eight F64s are one AVX-512 vector, or two of AVX2's.
+pub const lanes = 8
+
+// One number for each tree of a group.
+pub type Row = [F64; lanes]
+pub type Group = [Tree; lanes]
+
+// Returns `solve`'s answer for each tree, and passes rejections through.
+pub fn side_by_side<T: Owned + Copy>(
+  trees: [Outcome<Tree>],
+  solve: pure fn(Group) -> [T; lanes],
+) -> List<Outcome<T>> {
+  var jobs = List<Job>()
+  for position, outcome in trees {
+    if outcome is :ok(tree) { jobs.push(Job { position, tree }) }
+  }
+
+  var answers = List<T?>.filled(trees.size, none)
+  for members in jobs.chunks(lanes) {
+    solved = solve(group_of(members))
+    for lane, job in members { answers[job.position] = solved[lane] }
+  }
+
+  List.filled_by(trees.size, position => match trees[position] {
+    :ok(_) => :ok(answers[position] else panic("each tree is in a group"))
+    :rejected(reason) => :rejected(reason)
+  })
+}
+
+type Job { position: Size, tree: Tree }
+
+// Spare lanes repeat the first tree, so that they compute with ordinary numbers.
+fn group_of(members: [Job]) -> Group {
+  var group = [members[0].tree; lanes]
+  for lane, job in members { group[lane] = job.tree }
+  group
+}

@@ -1,0 +1,74 @@
+// What callers pass in, and the reasons why it may be rejected.
+
+pub type Right = call | put
+
+// An American option may be exercised at any time, and a European one only when it expires.
+pub type Style = american | european
+
+// Rates and yields are yearly and continuously compounded, so 0.05 is 5%. They may be negative.
+pub data Contract {
+  right: Right,
+  style: Style,
+  spot: F64,  // The share's price now.
+  strike: F64,
+  years: F64,  // The time until expiry.
+  rate: F64,
+  dividend_yield: F64 = 0.0,
+}
+
+// A contract, and the yearly volatility to value it at. 0.2 is 20%.
+pub data Option { contract: Contract, volatility: F64 }
+
+// The number of steps in a tree. Gamma needs two. Each step adds rounding error, which would
+// outgrow the package's tolerance in a much larger tree.
+pub type Steps = Int where 2 <= it <= 100_000
+
+// One contract's result. A rejection doesn't affect the rest of its batch.
+pub type Outcome<T> = ok(T) | rejected(Reason)
+
+pub type Reason =
+  | bad_spot
+  | bad_strike
+  | bad_years
+  | bad_rate
+  | bad_dividend_yield
+  | bad_volatility
+  | too_few_steps
+  | too_extreme
+
+Reason is Shown {
+  fn text(self) -> Text {
+    match self {
+      :bad_spot => "the spot has to be finite and above zero"
+      :bad_strike => "the strike has to be finite and above zero"
+      :bad_years => "the time to expiry has to be finite and above zero"
+      :bad_rate => "the rate has to be finite"
+      :bad_dividend_yield => "the dividend yield has to be finite"
+      :bad_volatility => "the volatility has to be finite and above zero"
+      :too_few_steps => "the share's drift outruns so low a volatility, unless there are more steps"
+      :too_extreme => "the numbers are too large or too small for 64-bit floats"
+    }
+  }
+}
+
+// What exercising now would pay, which is zero if nobody would.
+pub fn Contract.exercise_value(self) -> F64 {
+  gain = match @right {
+    :call => @spot - @strike
+    :put => @strike - @spot
+  }
+
+  if gain > 0.0 { gain } else { 0.0 }
+}
+
+// Returns the first field that's out of range.
+pub fn Contract.flaw(self) -> Reason? {
+  if not is_positive(@spot) { return :bad_spot }
+  if not is_positive(@strike) { return :bad_strike }
+  if not is_positive(@years) { return :bad_years }
+  if not @rate.is_finite() { return :bad_rate }
+  if not @dividend_yield.is_finite() { return :bad_dividend_yield }
+  none
+}
+
+pub fn is_positive(x: F64) -> Bool { x > 0.0 and x.is_finite() }

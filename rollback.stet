@@ -1,0 +1,92 @@
+// Works backward through a group of trees, with one tree in each lane.
+//
+// A grid has a row for each level, with level 0 in the middle. One step's nodes are on the even
+// levels and the next step's are on the odd ones, so each step is computed in place.
+
+import arrays
+import ./batches { Group, Row, lanes }
+
+// A worthless node holds this in place of 0. Otherwise the values beside it would fade into
+// subnormal floats, on which a processor is many times slower.
+const floor = 1e-30
+
+// Returns the value at each tree's root.
+pub fn roots(group: Group, steps: Size) -> Row {
+  var grid = Grid.new(group, steps)
+  for step in reverse 0..steps { grid.step_back(step) }
+  arrays.map(grid.values[grid.middle], value => if value < 1e6 * floor { 0.0 } else { value })
+}
+
+type Grid {
+  up_weight: Row,
+  down_weight: Row,
+  middle: Size,
+  values: List<Row>,
+  exercise: List<Row>,  // What exercising early pays, which is the floor for a European option.
+}
+
+// Returns a grid at expiry, with the levels from -reach to reach.
+simd fn Grid.new(group: Group, reach: Size) -> Grid {
+  start = arrays.map(group, tree => tree.start)
+  rise = arrays.map(group, tree => tree.move.exp())
+  fall = arrays.map(group, tree => (-tree.move).exp())
+  may_exercise = arrays.map(group, tree => if tree.is_american { 1.0 } else { 0.0 })
+
+  var values = List<Row>.filled(2 * reach + 1, [0.0; lanes])
+  var exercise = List<Row>.filled(2 * reach + 1, [0.0; lanes])
+  var high = start, low = start
+  for level in 0..=reach {
+    values[reach + level] = payoff(high)
+    values[reach - level] = payoff(low)
+    high = times(high, rise)
+    low = times(low, fall)
+  }
+
+  for at, row in values {
+    exercise[at] = larger(times(row, may_exercise), [floor; lanes])
+  }
+
+  Grid {
+    up_weight: arrays.map(group, tree => tree.up_weight),
+    down_weight: arrays.map(group, tree => tree.down_weight),
+    middle: reach,
+    values,
+    exercise,
+  }
+}
+
+// Computes the nodes of `step` from those of the step after it.
+simd fn Grid.step_back(edit self, step: Size) {
+  for at in @middle - step..=@middle + step by 2 {
+    held = times_plus(@up_weight, @values[at + 1], times(@down_weight, @values[at - 1]))
+    @values[at] = larger(held, @exercise[at])
+  }
+}
+
+inline fn payoff(prices: Row) -> Row {
+  var gains = [0.0; lanes]
+  for lane in 0..lanes { gains[lane] = 1.0 - prices[lane] }
+  larger(gains, [floor; lanes])
+}
+
+inline fn times(a: Row, b: Row) -> Row {
+  var out = [0.0; lanes]
+  for lane in 0..lanes { out[lane] = a[lane] * b[lane] }
+  out
+}
+
+inline fn times_plus(a: Row, b: Row, c: Row) -> Row {
+  var out = [0.0; lanes]
+  for lane in 0..lanes { out[lane] = a[lane].mul_add(b[lane], c[lane]) }
+  out
+}
+
+// This is one instruction. `max` would take several, to order zeros and pass on NaNs.
+inline fn larger(a: Row, b: Row) -> Row {
+  var out = [0.0; lanes]
+  for lane in 0..lanes {
+    out[lane] = if a[lane] > b[lane] { a[lane] } else { b[lane] }
+  }
+
+  out
+}

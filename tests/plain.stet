@@ -1,0 +1,49 @@
+// The textbook tree, one contract and one node at a time. The package is tested and timed against
+// it, so it uses only the package's types, and none of its code.
+
+import ../contracts { Contract, Option }
+
+pub fn value(option: Option, steps: Int) -> F64 {
+  walk(option, steps, (_, _) => {})
+}
+
+pub data Node { price: F64, held: F64, exercised: F64, value: F64 }
+
+// Works back from expiry, shows `visit` each earlier node with its step, and returns the value.
+pub fn walk(option: Option, steps: Int, visit: fn(Int, Node)) -> F64 {
+  contract = option.contract
+  dt = contract.years / F64(steps)
+  up = (option.volatility * dt.sqrt()).exp()
+  down = 1.0 / up
+  chance = (((contract.rate - contract.dividend_yield) * dt).exp() - down) / (up - down)
+  discount = (-contract.rate * dt).exp()
+  prices = List.filled_by(2 * steps + 1, i => contract.spot * up.pow(F64(i - steps)))
+
+  var values = List.filled_by(steps + 1, ups => payoff(contract, prices[2 * ups]))
+  for step in reverse 0..steps {
+    for ups in 0..=step {
+      price = prices[steps - step + 2 * ups]
+      held = discount * (chance * values[ups + 1] + (1.0 - chance) * values[ups])
+      exercised = payoff(contract, price)
+      values[ups] = if contract.style is :american and exercised > held { exercised } else { held }
+      visit(step, Node { price, held, exercised, value: values[ups] })
+    }
+  }
+
+  values[0]
+}
+
+pub fn payoff(contract: Contract, price: F64) -> F64 {
+  gain = if contract.right is :call { price - contract.strike } else { contract.strike - price }
+  if gain > 0.0 { gain } else { 0.0 }
+}
+
+// How far README.md lets a value be from this tree's.
+pub fn tolerance(contract: Contract) -> F64 {
+  (amount, rate) = match contract.right {
+    :put => (contract.strike, contract.rate)
+    :call => (contract.spot, contract.dividend_yield)
+  }
+
+  1e-10 * amount * max(1.0, (-rate * contract.years).exp())
+}

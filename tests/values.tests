@@ -1,0 +1,98 @@
+import pricer { Contract, Option, Reason }
+import ./books
+import ./helpers { Count, FewSteps, accepted, at, hull_put, value }
+import ./plain
+
+test "Hull's put has the values that the book prints" {
+  (steps, printed) = each((5, 4.488), (30, 4.263), (50, 4.272), (100, 4.278), (500, 4.283))
+  expect value(at(hull_put, 0.4), steps).is_near(printed, 0.0005)
+}
+
+test "European options approach the Black-Scholes values" {
+  call = Contract {
+    right: :call,
+    style: :european,
+    spot: 42.0,
+    strike: 40.0,
+    years: 0.5,
+    rate: 0.1,
+  }
+
+  expect value(at(call, 0.2), 500).is_near(4.7594, 0.001)
+  expect value(at(Contract { ..call, right: :put }, 0.2), 500).is_near(0.8086, 0.001)
+}
+
+fn expect_plain_values(options: [Option], steps: pricer.Steps) {
+  values = pricer.values(options, steps)
+  expect values.size == options.size
+  for i, option in options {
+    expect accepted(values[i]).is_near(plain.value(option, steps), plain.tolerance(option.contract))
+  }
+}
+
+test "values match the plain tree's, in order" (seed: u32, count: Count, steps: FewSteps) {
+  expect_plain_values(books.listed(seed, count) + books.wild(seed, count, steps), steps)
+}
+
+test "a value doesn't depend on the rest of its batch" (seed: u32, junk: List<Option>) {
+  var options = books.wild(seed, 12, 9)
+  for i, option in junk.first_items(12) { options.insert(2 * i, option) }
+  expect pricer.values(options, 9) == options.map(option => pricer.values([option], 9)[0])
+}
+
+test "an American option is worth at least its exercise and its European twin" (
+  seed: u32,
+  steps: FewSteps,
+) {
+  for option in books.wild(seed, 4, steps) {
+    american = value(at(Contract { ..option.contract, style: :american }, option.volatility), steps)
+    european = value(at(Contract { ..option.contract, style: :european }, option.volatility), steps)
+    expect american >= plain.payoff(option.contract, option.contract.spot)
+    expect american >= european
+  }
+}
+
+test "a put that should be exercised now is worth what that pays" {
+  expect value(at(Contract { ..hull_put, spot: 10.0 }, 0.4), 50) == 40.0
+}
+
+test "an option that can't end in the money is worth nothing" {
+  expect value(at(Contract { ..hull_put, spot: 5000.0 }, 0.4), 50) == 0.0
+}
+
+test "a call has a value even if its tree's top prices overflow" {
+  call = Contract { ..hull_put, right: :call, years: 100.0 }
+  expect value(at(call, 10.0), 100).is_near(50.0, 1e-8)
+}
+
+fn expect_rejected(option: Option, reason: Reason) {
+  good = at(hull_put, 0.4)
+  alone = pricer.values([good], 5)[0]
+  expect pricer.values([good, option, good], 5) == [alone, :rejected(reason), alone]
+}
+
+test "a number that has to be positive is rejected by name" {
+  bad = each(0.0, -1.0, F64.nan(), F64.infinity())
+  expect_rejected(at(Contract { ..hull_put, spot: bad }, 0.4), :bad_spot)
+  expect_rejected(at(Contract { ..hull_put, strike: bad }, 0.4), :bad_strike)
+  expect_rejected(at(Contract { ..hull_put, years: bad }, 0.4), :bad_years)
+  expect_rejected(at(hull_put, bad), :bad_volatility)
+}
+
+test "a rate or a yield that isn't finite is rejected by name" {
+  bad = each(F64.nan(), F64.infinity(), -F64.infinity())
+  expect_rejected(at(Contract { ..hull_put, rate: bad }, 0.4), :bad_rate)
+  expect_rejected(at(Contract { ..hull_put, dividend_yield: bad }, 0.4), :bad_dividend_yield)
+}
+
+test "a volatility that the drift outruns needs more steps" {
+  expect_rejected(at(hull_put, 0.02), :too_few_steps)
+  expect_plain_values([at(hull_put, 0.02)], 11)
+}
+
+test "numbers that overflow are rejected" {
+  expect_rejected(at(Contract { ..hull_put, spot: 1e300, strike: 1e-300 }, 0.4), :too_extreme)
+  expect_rejected(at(hull_put, 1e300), :too_extreme)
+  growing = Contract { ..hull_put, rate: -2000.0, dividend_yield: -2000.0 }
+  expect_rejected(at(growing, 0.4), :too_extreme)
+}

@@ -1,0 +1,67 @@
+// Turns an option into the few numbers that describe its Cox-Ross-Rubinstein tree.
+//
+// Every tree here is that of a put with a strike of 1. A call is the right to give up cash for a
+// share, so counted in shares it's a put on the cash, with the rate and the yield swapped. That
+// holds exactly at each node. So calls and puts can share a vector, and a call's values don't
+// overflow where the share's price does.
+//
+// A node's *level* is its number of up moves less its number of down moves.
+
+import ./contracts { Contract, Option, Outcome, Steps, is_positive }
+
+pub data Tree {
+  is_american: Bool,
+  start: F64,      // The price at level 0.
+  move: F64,       // The logarithm of the ratio between one level's price and the next one down.
+  up_weight: F64,  // The chance of an up move, discounted by one step.
+  down_weight: F64,
+}
+
+pub fn Tree.of(option: Option, steps: Steps) -> Outcome<Tree> {
+  Option { contract, volatility } = option
+  if contract.flaw() is some(reason) { return :rejected(reason) }
+  if not is_positive(volatility) { return :rejected(:bad_volatility) }
+
+  put = as_put(contract)
+  step_years = put.years / F64(steps)
+  move = volatility * step_years.sqrt()
+  drift = (put.rate - put.dividend_yield) * step_years
+  if drift.abs() > move { return :rejected(:too_few_steps) }
+
+  // These are (e^drift - e^-move) / (e^move - e^-move) and its complement, arranged so that they
+  // keep their precision when the move is small, and are never negative.
+  spread = (-2.0 * move).expm1()
+  up_chance = (drift - move).exp() * (-drift - move).expm1() / spread
+  down_chance = (drift - move).expm1() / spread
+  discount = (-put.rate * step_years).exp()
+  tree = Tree {
+    is_american: put.style is :american,
+    start: put.spot / put.strike,
+    move,
+    up_weight: discount * up_chance,
+    down_weight: discount * down_chance,
+  }
+
+  fits = is_positive(tree.start)
+    and is_positive(move.exp())
+    and is_positive(tree.up_weight + tree.down_weight)
+  if fits { :ok(tree) } else { :rejected(:too_extreme) }
+}
+
+// The amount of money that 1 stands for at the root of a contract's tree.
+pub fn unit(contract: Contract) -> F64 { as_put(contract).strike }
+
+// Returns the put that has the same value as the contract.
+fn as_put(contract: Contract) -> Contract {
+  match contract.right {
+    :put => contract
+    :call => Contract {
+      ..contract,
+      right: :put,
+      spot: contract.strike,
+      strike: contract.spot,
+      rate: contract.dividend_yield,
+      dividend_yield: contract.rate,
+    }
+  }
+}
