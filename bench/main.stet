@@ -1,0 +1,44 @@
+// Times the package on a book of 10,000 options, beside a plain tree. Its one optional argument is
+// the number of steps.
+
+import pricer
+import ../tests/books
+import ../tests/plain
+
+const book_size = 10_000
+
+// The plain tree is slow, so it only gets the start of the book.
+const plain_size = 100
+
+fn main() -> u8 {
+  steps = steps_argument() else {
+    Log.line("usage: bench [STEPS], with 2 to 100,000 steps")
+    return 2
+  }
+
+  book = books.listed(1, book_size)
+  Console.print("{book_size.with_commas()} options, {steps} steps")
+  time("plain tree", () => book[..plain_size].count(option => plain.value(option, steps) >= 0.0))
+  time("values", () => pricer.values(book, steps).size)
+  0
+}
+
+fn steps_argument() -> pricer.Steps? {
+  match Env.args() {
+    [] => pricer.default_steps
+    [steps] => pricer.Steps.of(try steps.to_int())
+    else => none
+  }
+}
+
+// Prints the best of three runs. `work` returns the number of options that it did.
+fn time(name: Str, work: fn() -> Int) {
+  var best = F64.infinity()
+  for _ in 0..3 {
+    start = Clock.monotonic()
+    count = work()
+    best = min(best, (Clock.monotonic() - start).float_seconds() / F64(count))
+  }
+
+  Console.print("{name.pad_end(22)}{(best * 1e6).to_fixed(2).pad_start(10)} us an option")
+}
