@@ -1,5 +1,6 @@
 // Deals a batch of trees into groups that fill a vector, and puts their answers back in order.
 
+import parallel
 import ./contracts { Outcome }
 import ./trees { Tree }
 
@@ -8,9 +9,13 @@ pub const lanes = 8
 
 // One number for each tree of a group.
 pub type Row = [F64; lanes]
+
+// Trees that have the same band. If a tree were given a neighbor's wider one, the last digits of
+// its value would depend on the rest of the batch.
 pub type Group = [Tree; lanes]
 
-// Returns `solve`'s answer for each tree, and passes rejections through.
+// Returns `solve`'s answer for each tree, and passes rejections through. Groups are spread over the
+// processor's cores.
 pub fn side_by_side<T: Owned + Copy>(
   trees: [Outcome<Tree>],
   solve: pure fn(Group) -> [T; lanes],
@@ -20,10 +25,13 @@ pub fn side_by_side<T: Owned + Copy>(
     if outcome is :ok(tree) { jobs.push(Job { position, tree }) }
   }
 
+  jobs.sort_by(job => job.tree.band)
+  groups = jobs.chunks_by(job => job.tree.band).flat_map(alike => alike.chunks(lanes).list())
+  solved = parallel.map(groups, members => solve(group_of(members)))
+
   var answers = List<T?>.filled(trees.size, none)
-  for members in jobs.chunks(lanes) {
-    solved = solve(group_of(members))
-    for lane, job in members { answers[job.position] = solved[lane] }
+  for index, members in groups {
+    for lane, job in members { answers[job.position] = solved[index][lane] }
   }
 
   List.filled_by(trees.size, position => match trees[position] {

@@ -10,11 +10,31 @@ import ./batches { Group, Row, lanes }
 // subnormal floats, on which a processor is many times slower.
 const floor = 1e-30
 
+// The number of steps that one pass over the grid takes. It has to be even.
+const leap = 4
+
 // Returns the value at each tree's root.
+//
+// Nodes outside the band are skipped, so the work grows as steps^1.5 and not as steps^2. They keep
+// their values from a later step, and are too unlikely to be reached for that to matter.
 pub fn roots(group: Group, steps: Size) -> Row {
-  var grid = Grid.new(group, steps)
-  for step in reverse 0..steps { grid.step_back(step) }
+  band = group[0].band
+  var grid = Grid.new(group, reach(band, steps) + 2 * leap + 1), step = steps
+  while step >= leap {
+    decreases step
+
+    step -= leap
+    grid.leap_back(reach(band, step))
+  }
+
+  for last in reverse 0..step { grid.step_back(last) }
   arrays.map(grid.values[grid.middle], value => if value < 1e6 * floor { 0.0 } else { value })
+}
+
+// Returns the highest of a step's levels that has to be computed.
+fn reach(band: F64, step: Size) -> Size {
+  levels = (band * F64(step).sqrt()).ceil().to_int() else panic("a band is finite")
+  if levels >= step { step } else { levels + (step - levels) % 2 }
 }
 
 type Grid {
@@ -60,6 +80,29 @@ simd fn Grid.step_back(edit self, step: Size) {
   for at in @middle - step..=@middle + step by 2 {
     held = times_plus(@up_weight, @values[at + 1], times(@down_weight, @values[at - 1]))
     @values[at] = larger(held, @exercise[at])
+  }
+}
+
+// Takes `leap` steps back at once, for the levels from -reach to reach.
+//
+// Each row that's read goes through all those steps before one is written. On its way it meets the
+// row that came before it, which is waiting in a register.
+simd fn Grid.leap_back(edit self, reach: Size) {
+  (from, to) = (@middle - reach - 2 * leap, @middle + reach + leap + 1)
+  edit values = @values[from..to]
+  exercise = @exercise[from..to]
+  var up_weight = @up_weight, down_weight = @down_weight
+  var below = [[0.0; lanes]; leap]
+  for at in leap..values.size by 2 {
+    var above = values[at]
+    for back in 0..leap {
+      held = times_plus(up_weight, above, times(down_weight, below[back]))
+      below[back] = above
+      above = larger(held, exercise[at - back - 1])
+    }
+
+    // The first few rows only fill `below`.
+    if at >= 3 * leap { values[at - leap] = above }
   }
 }
 

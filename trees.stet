@@ -15,6 +15,7 @@ pub data Tree {
   move: F64,       // The logarithm of the ratio between one level's price and the next one down.
   up_weight: F64,  // The chance of an up move, discounted by one step.
   down_weight: F64,
+  band: F64,  // At step t, only the levels within band × √t of the middle affect the value.
 }
 
 pub fn Tree.of(option: Option, steps: Steps) -> Outcome<Tree> {
@@ -40,12 +41,20 @@ pub fn Tree.of(option: Option, steps: Steps) -> Outcome<Tree> {
     move,
     up_weight: discount * up_chance,
     down_weight: discount * down_chance,
+    band: band_for(up_chance - down_chance, steps),
   }
 
   fits = is_positive(tree.start)
     and is_positive(move.exp())
     and is_positive(tree.up_weight + tree.down_weight)
   if fits { :ok(tree) } else { :rejected(:too_extreme) }
+}
+
+// After t steps, the level has a standard deviation of at most √t, and it's more than eight of
+// those from its mean about once in 10^15 times. The mean moves by `bias` in each step. Its share
+// of the band is rounded up to a half, so that most trees have the same band and can be grouped.
+fn band_for(bias: F64, steps: Size) -> F64 {
+  8.0 + (2.0 * bias.abs() * F64(steps).sqrt()).ceil() / 2.0
 }
 
 // The amount of money that 1 stands for at the root of a contract's tree.

@@ -25,4 +25,5 @@ pub fn value(option: Option, steps: pricer.Steps) -> F64 {
 
 // Tests aren't optimized, so generated trees are kept small.
 pub type FewSteps = Int where 2 <= it <= 40
+pub type ManySteps = Int where 60 <= it <= 200
 pub type Count = Int where 0 <= it <= 20

@@ -1,6 +1,6 @@
 import pricer { Contract, Option, Reason }
 import ./books
-import ./helpers { Count, FewSteps, accepted, at, hull_put, value }
+import ./helpers { Count, FewSteps, ManySteps, accepted, at, hull_put, value }
 import ./plain
 
 test "Hull's put has the values that the book prints" {
@@ -34,10 +34,14 @@ test "values match the plain tree's, in order" (seed: u32, count: Count, steps: 
   expect_plain_values(books.listed(seed, count) + books.wild(seed, count, steps), steps)
 }
 
+test "so do those of trees that are wider than their bands" (seed: u32, steps: ManySteps) {
+  expect_plain_values(books.listed(seed, 2) + books.wild(seed, 4, steps), steps)
+}
+
 test "a value doesn't depend on the rest of its batch" (seed: u32, junk: List<Option>) {
-  var options = books.wild(seed, 12, 9)
+  var options = books.wild(seed, 12, 90)
   for i, option in junk.first_items(12) { options.insert(2 * i, option) }
-  expect pricer.values(options, 9) == options.map(option => pricer.values([option], 9)[0])
+  expect pricer.values(options, 90) == options.map(option => pricer.values([option], 90)[0])
 }
 
 test "an American option is worth at least its exercise and its European twin" (
