@@ -10,8 +10,8 @@ pub const lanes = 8
 // One number for each tree of a group.
 pub type Row = [F64; lanes]
 
-// Trees that have the same band. If a tree were given a neighbor's wider one, the last digits of
-// its value would depend on the rest of the batch.
+// Trees that have the same plan. If a tree had to follow a neighbor's, the last digits of its value
+// would depend on the rest of the batch.
 pub type Group = [Tree; lanes]
 
 // Returns `solve`'s answer for each tree, and passes rejections through. Groups are spread over the
@@ -25,8 +25,8 @@ pub fn side_by_side<T: Owned + Copy>(
     if outcome is :ok(tree) { jobs.push(Job { position, tree }) }
   }
 
-  jobs.sort_by(job => job.tree.band)
-  groups = jobs.chunks_by(job => job.tree.band).flat_map(alike => alike.chunks(lanes).list())
+  jobs.sort_by(job => (job.tree.plan.band, job.tree.plan.can_tilt))
+  groups = jobs.chunks_by(job => job.tree.plan).flat_map(alike => alike.chunks(lanes).list())
   solved = parallel.map(groups, members => solve(group_of(members)))
 
   var answers = List<T?>.filled(trees.size, none)

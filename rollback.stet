@@ -5,6 +5,7 @@
 
 import arrays
 import ./batches { Group, Row, lanes }
+import ./trees { Plan }
 
 // A worthless node holds this in place of 0. Otherwise the values beside it would fade into
 // subnormal floats, on which a processor is many times slower.
@@ -18,8 +19,9 @@ const leap = 4
 // Nodes outside the band are skipped, so the work grows as steps^1.5 and not as steps^2. They keep
 // their values from a later step, and are too unlikely to be reached for that to matter.
 pub fn roots(group: Group, steps: Size) -> Row {
-  band = group[0].band
+  Plan { band, can_tilt } = group[0].plan
   var grid = Grid.new(group, reach(band, steps) + 2 * leap + 1), step = steps
+  if can_tilt { grid.tilt() }
   while step >= leap {
     decreases step
 
@@ -40,6 +42,7 @@ fn reach(band: F64, step: Size) -> Size {
 type Grid {
   up_weight: Row,
   down_weight: Row,
+  is_tilted: Bool = false,
   middle: Size,
   values: List<Row>,
   exercise: List<Row>,  // What exercising early pays, which is the floor for a European option.
@@ -75,6 +78,28 @@ simd fn Grid.new(group: Group, reach: Size) -> Grid {
   }
 }
 
+// Divides each level's rows by down_weight^level. That makes the weight of a down move 1, so that a
+// node takes two instructions and not three.
+simd fn Grid.tilt(edit self) {
+  rise = arrays.map(@down_weight, weight => 1.0 / weight)
+  var high = [1.0; lanes], low = [1.0; lanes]
+  for level in 1..=@middle {
+    high = times(high, rise)
+    low = times(low, @down_weight)
+    @scale(@middle + level, high)
+    @scale(@middle - level, low)
+  }
+
+  @up_weight = times(@up_weight, @down_weight)
+  @down_weight = [1.0; lanes]
+  @is_tilted = true
+}
+
+inline fn Grid.scale(edit self, at: Size, factor: Row) {
+  @values[at] = times(@values[at], factor)
+  @exercise[at] = times(@exercise[at], factor)
+}
+
 // Computes the nodes of `step` from those of the step after it.
 simd fn Grid.step_back(edit self, step: Size) {
   for at in @middle - step..=@middle + step by 2 {
@@ -84,10 +109,14 @@ simd fn Grid.step_back(edit self, step: Size) {
 }
 
 // Takes `leap` steps back at once, for the levels from -reach to reach.
-//
-// Each row that's read goes through all those steps before one is written. On its way it meets the
-// row that came before it, which is waiting in a register.
 simd fn Grid.leap_back(edit self, reach: Size) {
+  // Each branch gets its own copy of the loop, with no test inside.
+  if @is_tilted { @sweep(reach, true) } else { @sweep(reach, false) }
+}
+
+// Each row that's read goes through all the steps before one is written. At each step it meets the
+// row that came before it, which is waiting in a register.
+inline fn Grid.sweep(edit self, reach: Size, is_tilted: Bool) {
   (from, to) = (@middle - reach - 2 * leap, @middle + reach + leap + 1)
   edit values = @values[from..to]
   exercise = @exercise[from..to]
@@ -96,7 +125,8 @@ simd fn Grid.leap_back(edit self, reach: Size) {
   for at in leap..values.size by 2 {
     var above = values[at]
     for back in 0..leap {
-      held = times_plus(up_weight, above, times(down_weight, below[back]))
+      from_below = if is_tilted { below[back] } else { times(down_weight, below[back]) }
+      held = times_plus(up_weight, above, from_below)
       below[back] = above
       above = larger(held, exercise[at - back - 1])
     }

@@ -15,7 +15,13 @@ pub data Tree {
   move: F64,       // The logarithm of the ratio between one level's price and the next one down.
   up_weight: F64,  // The chance of an up move, discounted by one step.
   down_weight: F64,
-  band: F64,  // At step t, only the levels within band × √t of the middle affect the value.
+  plan: Plan,
+}
+
+// The shortcuts that are safe for a tree.
+pub data Plan {
+  band: F64,       // At step t, only the levels within band × √t of the middle affect the value.
+  can_tilt: Bool,  // Its values stay in range when each is divided by down_weight^level.
 }
 
 pub fn Tree.of(option: Option, steps: Steps) -> Outcome<Tree> {
@@ -35,13 +41,14 @@ pub fn Tree.of(option: Option, steps: Steps) -> Outcome<Tree> {
   up_chance = (drift - move).exp() * (-drift - move).expm1() / spread
   down_chance = (drift - move).expm1() / spread
   discount = (-put.rate * step_years).exp()
+  band = band_for(up_chance - down_chance, steps)
   tree = Tree {
     is_american: put.style is :american,
     start: put.spot / put.strike,
     move,
     up_weight: discount * up_chance,
     down_weight: discount * down_chance,
-    band: band_for(up_chance - down_chance, steps),
+    plan: Plan { band, can_tilt: can_tilt(discount, down_chance, band, steps) },
   }
 
   fits = is_positive(tree.start)
@@ -55,6 +62,13 @@ pub fn Tree.of(option: Option, steps: Steps) -> Outcome<Tree> {
 // of the band is rounded up to a half, so that most trees have the same band and can be grouped.
 fn band_for(bias: F64, steps: Size) -> F64 {
   8.0 + (2.0 * bias.abs() * F64(steps).sqrt()).ceil() / 2.0
+}
+
+// Floats reach from e^-708 to e^709. Keeping the scale within e^±600 leaves room for the smallest
+// values that a node holds. Ordinary options pass up to about 10,000 steps.
+fn can_tilt(discount: F64, down_chance: F64, band: F64, steps: Size) -> Bool {
+  levels = min(F64(steps), band * F64(steps).sqrt()) + 12.0  // A grid has a few spare levels.
+  levels * (discount * down_chance).ln().abs() + F64(steps) * discount.ln().abs() <= 600.0
 }
 
 // The amount of money that 1 stands for at the root of a contract's tree.

@@ -38,6 +38,19 @@ test "so do those of trees that are wider than their bands" (seed: u32, steps: M
   expect_plain_values(books.listed(seed, 2) + books.wild(seed, 4, steps), steps)
 }
 
+test "so do those of trees that drift almost straight up or down" {
+  contract = Contract {
+    ..hull_put,
+    right: each(:call, :put),
+    style: each(:american, :european),
+    years: 1.0,
+    dividend_yield: each(0.0, 0.2),
+  }
+
+  // With 100 steps, the lowest volatility is 0.01.
+  expect_plain_values([0.01000001, 0.01001, 0.0101, 0.011].map(low => at(contract, low)), 100)
+}
+
 test "a value doesn't depend on the rest of its batch" (seed: u32, junk: List<Option>) {
   var options = books.wild(seed, 12, 90)
   for i, option in junk.first_items(12) { options.insert(2 * i, option) }
