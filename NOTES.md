@@ -18,3 +18,5 @@
 
 ## Other rules
 - A contract with no time left is rejected, and so is a volatility of zero.
+- Sensitivities are rejected as too extreme if the tree's prices are so close together that gamma
+  would be rounding error. The option can still be valued.

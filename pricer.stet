@@ -4,10 +4,13 @@
 
 pub module
 
+part sensitivities
+
+import parallel
 import ./batches
 import ./contracts
-import ./rollback
-import ./trees { Tree }
+import ./rollback { Top }
+import ./trees { Node, Tree }
 
 pub type Right = contracts.Right
 pub type Style = contracts.Style
@@ -21,15 +24,23 @@ pub const default_steps = 500
 
 // Returns what each option is worth, in the currency of its spot and strike.
 pub fn values(options: [Option], steps: Steps = default_steps) -> List<Outcome<F64>> {
-  roots = batches.side_by_side(
-    options.map(option => Tree.of(option, steps)),
-    group => rollback.roots(group, steps),
-  )
+  values_of(options, steps)
+}
 
-  List.filled_by(options.size, i => match roots[i] {
-    :ok(root) => value_of(options[i].contract, root)
+fn values_of(options: [Option], steps: Size) -> List<Outcome<F64>> {
+  tops = tops_of(options, steps)
+  List.filled_by(options.size, i => match tops[i] {
+    :ok(top) => value_of(options[i].contract, top.root)
     :rejected(reason) => :rejected(reason)
   })
+}
+
+fn tops_of(options: [Option], steps: Size) -> List<Outcome<Top>> {
+  batches.side_by_side(trees_of(options, steps), group => rollback.tops(group, steps))
+}
+
+fn trees_of(options: [Option], steps: Size) -> List<Outcome<Tree>> {
+  parallel.map(options, option => Tree.of(option, steps))
 }
 
 // Turns the number at a tree's root into money.

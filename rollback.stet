@@ -14,23 +14,38 @@ const floor = 1e-30
 // The number of steps that one pass over the grid takes. It has to be even.
 const leap = 4
 
-// Returns the value at each tree's root.
+// The values at a tree's root and in its first two steps, from the lowest level up.
+pub data Top { root: F64, first: [F64; 2], second: [F64; 3] }
+
+// Works each tree back to its top.
 //
 // Nodes outside the band are skipped, so the work grows as steps^1.5 and not as steps^2. They keep
 // their values from a later step, and are too unlikely to be reached for that to matter.
-pub fn roots(group: Group, steps: Size) -> Row {
+pub fn tops(group: Group, steps: Size) -> [Top; lanes] {
+  require steps >= 2
+
   Plan { band, can_tilt } = group[0].plan
   var grid = Grid.new(group, reach(band, steps) + 2 * leap + 1), step = steps
   if can_tilt { grid.tilt() }
-  while step >= leap {
+  while step >= leap + 2 {
     decreases step
 
     step -= leap
     grid.leap_back(reach(band, step))
   }
 
-  for last in reverse 0..step { grid.step_back(last) }
-  arrays.map(grid.values[grid.middle], value => if value < 1e6 * floor { 0.0 } else { value })
+  for last in reverse 2..step { grid.step_back(last) }
+  second = arrays.map([-2, 0, 2], level => grid.row(level))
+  grid.step_back(1)
+  first = arrays.map([-1, 1], level => grid.row(level))
+  grid.step_back(0)
+  root = grid.row(0)
+
+  arrays.filled_by(lane => Top {
+    root: root[lane],
+    first: arrays.map(first, row => row[lane]),
+    second: arrays.map(second, row => row[lane]),
+  })
 }
 
 // Returns the highest of a step's levels that has to be computed.
@@ -42,7 +57,7 @@ fn reach(band: F64, step: Size) -> Size {
 type Grid {
   up_weight: Row,
   down_weight: Row,
-  is_tilted: Bool = false,
+  tilted_by: Row? = none,
   middle: Size,
   values: List<Row>,
   exercise: List<Row>,  // What exercising early pays, which is the floor for a European option.
@@ -91,13 +106,22 @@ simd fn Grid.tilt(edit self) {
   }
 
   @up_weight = times(@up_weight, @down_weight)
+  @tilted_by = @down_weight
   @down_weight = [1.0; lanes]
-  @is_tilted = true
 }
 
 inline fn Grid.scale(edit self, at: Size, factor: Row) {
   @values[at] = times(@values[at], factor)
   @exercise[at] = times(@exercise[at], factor)
+}
+
+// Returns a level's values, with the tilt and the floor taken out.
+fn Grid.row(self, level: Int) -> Row {
+  arrays.filled_by(lane => {
+    scale = if @tilted_by is some(weight) { weight[lane].powi(level) } else { 1.0 }
+    value = @values[@middle + level][lane] * scale
+    if value < 1e6 * floor { 0.0 } else { value }
+  })
 }
 
 // Computes the nodes of `step` from those of the step after it.
@@ -111,7 +135,7 @@ simd fn Grid.step_back(edit self, step: Size) {
 // Takes `leap` steps back at once, for the levels from -reach to reach.
 simd fn Grid.leap_back(edit self, reach: Size) {
   // Each branch gets its own copy of the loop, with no test inside.
-  if @is_tilted { @sweep(reach, true) } else { @sweep(reach, false) }
+  if @tilted_by is not none { @sweep(reach, true) } else { @sweep(reach, false) }
 }
 
 // Each row that's read goes through all the steps before one is written. At each step it meets the

@@ -7,7 +7,7 @@
 //
 // A node's *level* is its number of up moves less its number of down moves.
 
-import ./contracts { Contract, Option, Outcome, Steps, is_positive }
+import ./contracts { Contract, Option, Outcome, is_positive }
 
 pub data Tree {
   is_american: Bool,
@@ -24,14 +24,13 @@ pub data Plan {
   can_tilt: Bool,  // Its values stay in range when each is divided by down_weight^level.
 }
 
-pub fn Tree.of(option: Option, steps: Steps) -> Outcome<Tree> {
-  Option { contract, volatility } = option
-  if contract.flaw() is some(reason) { return :rejected(reason) }
-  if not is_positive(volatility) { return :rejected(:bad_volatility) }
+pub fn Tree.of(option: Option, steps: Size) -> Outcome<Tree> {
+  if option.contract.flaw() is some(reason) { return :rejected(reason) }
+  if not is_positive(option.volatility) { return :rejected(:bad_volatility) }
 
-  put = as_put(contract)
+  put = as_put(option.contract)
   step_years = put.years / F64(steps)
-  move = volatility * step_years.sqrt()
+  move = move_of(option, steps)
   drift = (put.rate - put.dividend_yield) * step_years
   if drift.abs() > move { return :rejected(:too_few_steps) }
 
@@ -57,6 +56,10 @@ pub fn Tree.of(option: Option, steps: Steps) -> Outcome<Tree> {
   if fits { :ok(tree) } else { :rejected(:too_extreme) }
 }
 
+pub fn move_of(option: Option, steps: Size) -> F64 {
+  option.volatility * (option.contract.years / F64(steps)).sqrt()
+}
+
 // After t steps, the level has a standard deviation of at most √t, and it's more than eight of
 // those from its mean about once in 10^15 times. The mean moves by `bias` in each step. Its share
 // of the band is rounded up to a half, so that most trees have the same band and can be grouped.
@@ -73,6 +76,21 @@ fn can_tilt(discount: F64, down_chance: F64, band: F64, steps: Size) -> Bool {
 
 // The amount of money that 1 stands for at the root of a contract's tree.
 pub fn unit(contract: Contract) -> F64 { as_put(contract).strike }
+
+// The share's price at a node, and the option's value there, in money.
+pub data Node { price: F64, value: F64 }
+
+// Turns the number that a contract's tree has at some level into money.
+pub fn node(contract: Contract, move: F64, level: Int, number: F64) -> Node {
+  price = share_price(contract, move, level)
+  Node { price, value: number * if contract.right is :call { price } else { contract.strike } }
+}
+
+// A call's tree follows the price of cash in shares, so its levels rise as the share falls.
+pub fn share_price(contract: Contract, move: F64, level: Int) -> F64 {
+  rise = F64(level) * if contract.right is :call { -move } else { move }
+  contract.spot * rise.exp()
+}
 
 // Returns the put that has the same value as the contract.
 fn as_put(contract: Contract) -> Contract {

@@ -20,6 +20,7 @@ fn main() -> u8 {
   Console.print("{book_size.with_commas()} options, {steps} steps")
   time("plain tree", () => book[..plain_size].count(option => plain.value(option, steps) >= 0.0))
   time("values", () => pricer.values(book, steps).size)
+  time("sensitivities", () => pricer.sensitivities(book, steps).size)
   0
 }
 

@@ -1,0 +1,88 @@
+// How an option's value responds to the share's price, time, volatility and the rate.
+
+part of pricer
+
+// Each is per whole unit, so divide vega and rho by 100 for a percentage point, and theta by 365
+// for a day.
+pub data Sensitivities {
+  value: F64,
+  delta: F64,  // The change in value with the spot.
+  gamma: F64,  // The change in delta with the spot.
+  theta: F64,  // The change in value as time passes, in years.
+  vega: F64,   // The change in value with the volatility.
+  rho: F64,    // The change in value with the rate.
+}
+
+// Returns each option's value and sensitivities. It takes three trees for each option.
+pub fn sensitivities(
+  options: [Option],
+  steps: Steps = default_steps,
+) -> List<Outcome<Sensitivities>> {
+  // The tree with more volatility also has two more steps, so that its nodes are at the same
+  // prices. If they slid past the strike, vega would be off by several percent.
+  stretch = (F64(steps + 2) / F64(steps)).sqrt()
+  livelier = options.map(option => Option { ..option, volatility: option.volatility * stretch })
+  nudged = options.map(with_nudged_rate)
+
+  tops = tops_of(options, steps)
+  livelier_values = values_of(livelier, steps + 2)
+  nudged_values = values_of(nudged, steps)
+  List.filled_by(options.size, i => match (tops[i], livelier_values[i], nudged_values[i]) {
+    (:rejected(reason), _, _) => :rejected(reason)
+    (:ok(top), :ok(livelier_value), :ok(nudged_value)) => measure(
+      options[i],
+      steps,
+      top,
+      Nudge { by: livelier[i].volatility - options[i].volatility, value: livelier_value },
+      Nudge { by: nudged[i].contract.rate - options[i].contract.rate, value: nudged_value },
+    )
+    // The nudges keep a tree's probabilities valid, so only an overflow can reject one.
+    else => :rejected(:too_extreme)
+  })
+}
+
+// Moves the rate by a little, compared with what the value responds to. It goes toward the yield,
+// since more drift might outrun the volatility.
+fn with_nudged_rate(option: Option) -> Option {
+  contract = option.contract
+  nudge = 1e-5 * min(option.volatility / contract.years.sqrt(), 1.0 / contract.years)
+  rate = contract.rate + if contract.rate > contract.dividend_yield { -nudge } else { nudge }
+  Option { ..option, contract: Contract { ..contract, rate } }
+}
+
+// An option's value after one of its inputs has been changed a little.
+type Nudge { by: F64, value: F64 }
+
+fn measure(
+  option: Option,
+  steps: Steps,
+  top: Top,
+  volatility: Nudge,
+  rate: Nudge,
+) -> Outcome<Sensitivities> {
+  contract = option.contract
+  :ok(value) = value_of(contract, top.root) else return :rejected(:too_extreme)
+
+  // Gamma divides the values' rounding errors by the square of a move. Below this, they'd be all
+  // that it showed.
+  move = trees.move_of(option, steps)
+  if contract.spot * move * move < 1e-14 * max(trees.unit(contract), value) {
+    return :rejected(:too_extreme)
+  }
+
+  down = trees.node(contract, move, -1, top.first[0])
+  up = trees.node(contract, move, 1, top.first[1])
+  low = trees.node(contract, move, -2, top.second[0])
+  middle = trees.node(contract, move, 0, top.second[1])
+  high = trees.node(contract, move, 2, top.second[2])
+
+  delta = slope(down, up)
+  gamma = (slope(middle, high) - slope(low, middle)) / ((high.price - low.price) / 2.0)
+  theta = (middle.value - value) / (2.0 * contract.years / F64(steps))
+  vega = (volatility.value - value) / volatility.by
+  rho = (rate.value - value) / rate.by
+  if not [delta, gamma, theta, vega, rho].all(x => x.is_finite()) { return :rejected(:too_extreme) }
+  :ok(Sensitivities { value, delta, gamma, theta, vega, rho })
+}
+
+fn slope(a: Node, b: Node) -> F64 { (b.value - a.value) / (b.price - a.price) }

@@ -1,0 +1,119 @@
+import math
+import pricer { Contract, Option, Sensitivities }
+import ./books
+import ./helpers { FewSteps, accepted, at, hull_put }
+import ./plain { Node }
+
+fn measured(option: Option, steps: pricer.Steps) -> Sensitivities {
+  accepted(pricer.sensitivities([option], steps)[0])
+}
+
+test "Hull's put has the sensitivities that the book prints" {
+  found = measured(at(hull_put, 0.4), 50)
+  expect found.delta.is_near(-0.415, 0.0005)
+  expect found.gamma.is_near(0.034, 0.0005)
+  expect (found.theta / 365.0).is_near(-0.0117, 0.00005)
+  expect (found.vega / 100.0).is_near(0.123, 0.001)
+  expect (found.rho / 100.0).is_near(-0.072, 0.001)
+}
+
+fn black_scholes(option: Option) -> Sensitivities {
+  Contract { right, spot, strike, years, rate, dividend_yield, .. } = option.contract
+  sign = if right is :call { 1.0 } else { -1.0 }
+  deviation = option.volatility * years.sqrt()
+  shares = spot * (-dividend_yield * years).exp()
+  cash = strike * (-rate * years).exp()
+  d1 = (shares / cash).ln() / deviation + deviation / 2.0
+  share_leg = sign * shares * normal_below(sign * d1)
+  cash_leg = sign * cash * normal_below(sign * (d1 - deviation))
+  bend = shares * (-d1 * d1 / 2.0).exp() / math.tau.sqrt()
+
+  Sensitivities {
+    value: share_leg - cash_leg,
+    delta: share_leg / spot,
+    gamma: bend / (spot * spot * deviation),
+    theta: dividend_yield * share_leg - rate * cash_leg - bend * deviation / (2.0 * years),
+    vega: bend * years.sqrt(),
+    rho: years * cash_leg,
+  }
+}
+
+fn normal_below(x: F64) -> F64 { (-x / 2.0.sqrt()).erfc() / 2.0 }
+
+test "a European option's are within 1% of Black and Scholes's, wherever the strike is" {
+  contract = Contract {
+    right: each(:call, :put),
+    style: :european,
+    spot: 100.0,
+    strike: each(80.0, 91.0, 100.0, 113.0, 125.0),
+    years: 0.75,
+    rate: 0.06,
+    dividend_yield: each(0.02, 0.07),
+  }
+
+  (found, exact) = (measured(at(contract, 0.3), 400), black_scholes(at(contract, 0.3)))
+  expect (found.value / exact.value).is_near(1.0, 0.01)
+  expect (found.delta / exact.delta).is_near(1.0, 0.01)
+  expect (found.gamma / exact.gamma).is_near(1.0, 0.01)
+  expect (found.theta / exact.theta).is_near(1.0, 0.01)
+  expect (found.vega / exact.vega).is_near(1.0, 0.01)
+  expect (found.rho / exact.rho).is_near(1.0, 0.01)
+}
+
+fn slope(a: Node, b: Node) -> F64 { (b.value - a.value) / (b.price - a.price) }
+
+test "delta, gamma and theta are those of the plain tree's nodes" (seed: u32, size: FewSteps) {
+  steps = size + 1  // The plain tree doesn't show its last step.
+  options = books.listed(seed, 10)
+  for i, outcome in pricer.sensitivities(options, steps) {
+    var nodes = List<List<Node>>.filled(steps, [])
+    value = plain.walk(options[i], steps, (step, node) => nodes[step].push(node))
+    [low, middle, high] = nodes[2] else panic("the second step has three nodes")
+    bend = (slope(middle, high) - slope(low, middle)) / ((high.price - low.price) / 2.0)
+    two_steps = 2.0 * options[i].contract.years / F64(steps)
+
+    found = accepted(outcome)
+    expect found.delta.is_near(slope(nodes[1][0], nodes[1][1]), 1e-9)
+    expect found.gamma.is_near(bend, 1e-9)
+    expect found.theta.is_near((middle.value - value) / two_steps, 1e-7)
+  }
+}
+
+test "they come with the value, whatever else is in the batch" (
+  seed: u32,
+  junk: List<Option>,
+  steps: FewSteps,
+) {
+  options = junk.first_items(6) + books.listed(seed, 6) + books.wild(seed, 6, steps)
+  values = pricer.values(options, steps)
+  found = pricer.sensitivities(options, steps)
+  expect found == options.map(option => pricer.sensitivities([option], steps)[0])
+  for i, outcome in found {
+    match outcome {
+      :ok(all) => expect values[i] == :ok(all.value)
+      :rejected(reason) => expect values[i] == :rejected(reason) or reason is :too_extreme
+    }
+  }
+}
+
+test "a put that should be exercised now only follows the share" {
+  found = measured(at(Contract { ..hull_put, spot: 20.0 }, 0.4), 50)
+  expect found.value == 30.0 and found.delta.is_near(-1.0, 1e-9)
+  expect [found.gamma, found.theta, found.vega, found.rho].all(x => x.is_near(0.0, 1e-7))
+}
+
+test "an option at the lowest volatility that a tree allows still has them" {
+  (rate, dividend_yield) = each((0.25, 0.0), (0.0, 0.25))
+  contract = Contract { ..hull_put, right: each(:call, :put), years: 1.0, rate, dividend_yield }
+  expect pricer.sensitivities([at(contract, 0.0625)], 16)[0] is :ok(_)
+  expect pricer.sensitivities([at(contract, 0.0624)], 16)[0] == :rejected(:too_few_steps)
+}
+
+test "they're rejected where they'd only show rounding errors" {
+  option = each(
+    at(Contract { ..hull_put, spot: 1e-12 }, 0.4),
+    at(Contract { ..hull_put, years: 1e-20 }, 0.4),
+  )
+  expect pricer.values([option], 50)[0] is :ok(_)
+  expect pricer.sensitivities([option], 50)[0] == :rejected(:too_extreme)
+}
