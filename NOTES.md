@@ -20,3 +20,6 @@
 - A contract with no time left is rejected, and so is a volatility of zero.
 - Sensitivities are rejected as too extreme if the tree's prices are so close together that gamma
   would be rounding error. The option can still be valued.
+- Exercising only wins if it beats holding on by more than 1e-13 of the strike, or for a call, of the
+  share's price then. A tie goes to holding on.
+- A boundary is rejected as too extreme if the tree's highest share price overflows.

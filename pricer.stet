@@ -4,12 +4,12 @@
 
 pub module
 
-part sensitivities
+part boundaries, sensitivities
 
 import parallel
 import ./batches
 import ./contracts
-import ./rollback { Top }
+import ./rollback { Span, Top }
 import ./trees { Node, Tree }
 
 pub type Right = contracts.Right

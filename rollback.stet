@@ -11,6 +11,10 @@ import ./trees { Plan }
 // subnormal floats, on which a processor is many times slower.
 const floor = 1e-30
 
+// Exercising has to win by this much. With no interest or dividends it ties with holding on deep in
+// the money, and rounding errors would pick winners there at random.
+const winning_margin = 1e-13
+
 // The number of steps that one pass over the grid takes. It has to be even.
 const leap = 4
 
@@ -47,6 +51,32 @@ pub fn tops(group: Group, steps: Size) -> [Top; lanes] {
     second: arrays.map(second, row => row[lane]),
   })
 }
+
+// The lowest and highest levels of one step at which exercising wins. It wins between them too,
+// since what it pays is linear in the price, and the value of holding on is convex.
+pub data Span { lowest: i32, highest: i32 }
+
+// Returns each tree's span at each step before expiry. It visits every node, as the ones outside
+// the band are part of the answer.
+pub fn exercise_spans(group: Group, steps: Size) -> [List<Span?>; lanes] {
+  var grid = Grid.new(group, steps)
+  var spans = arrays.map(group, _ => List<Span?>.filled(steps, none))
+  for step in reverse 0..steps {
+    (lowest, highest) = grid.step_back_watching(step)
+    for lane in 0..lanes {
+      if lowest[lane] <= highest[lane] {
+        spans[lane][step] = Span {
+          lowest: as_level(lowest[lane]),
+          highest: as_level(highest[lane]),
+        }
+      }
+    }
+  }
+
+  spans
+}
+
+fn as_level(x: F64) -> i32 { i32(x.to_int() else panic("a level is finite")) }
 
 // Returns the highest of a step's levels that has to be computed.
 fn reach(band: F64, step: Size) -> Size {
@@ -130,6 +160,29 @@ simd fn Grid.step_back(edit self, step: Size) {
     held = times_plus(@up_weight, @values[at + 1], times(@down_weight, @values[at - 1]))
     @values[at] = larger(held, @exercise[at])
   }
+}
+
+// Takes a step back in a grid that isn't tilted, and returns the lowest and highest levels at which
+// exercising wins. If there are none, the lowest is above the highest.
+simd fn Grid.step_back_watching(edit self, step: Size) -> (Row, Row) {
+  edit values = @values[@middle - step - 1..@middle + step + 2]
+  exercise = @exercise[@middle - step - 1..@middle + step + 2]
+  var up_weight = @up_weight, down_weight = @down_weight
+  var lowest = [F64.infinity(); lanes], highest = [-F64.infinity(); lanes]
+  var level = [-F64(step); lanes]
+  for at in 1..values.size - 1 by 2 {
+    held = times_plus(up_weight, values[at + 1], times(down_weight, values[at - 1]))
+    values[at] = larger(held, exercise[at])
+    for lane in 0..lanes {
+      wins = exercise[at][lane] - held[lane] > winning_margin
+      candidate = if wins { level[lane] } else { F64.infinity() }
+      lowest[lane] = if lowest[lane] < candidate { lowest[lane] } else { candidate }
+      highest[lane] = if wins { level[lane] } else { highest[lane] }
+      level[lane] += 2.0
+    }
+  }
+
+  (lowest, highest)
 }
 
 // Takes `leap` steps back at once, for the levels from -reach to reach.

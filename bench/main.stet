@@ -21,6 +21,7 @@ fn main() -> u8 {
   time("plain tree", () => book[..plain_size].count(option => plain.value(option, steps) >= 0.0))
   time("values", () => pricer.values(book, steps).size)
   time("sensitivities", () => pricer.sensitivities(book, steps).size)
+  time("exercise boundaries", () => pricer.exercise_boundaries(book, steps).size)
   0
 }
 

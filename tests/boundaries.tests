@@ -1,0 +1,86 @@
+import pricer { Boundary, Contract, Option }
+import ./books
+import ./helpers { FewSteps, accepted, at, hull_put }
+import ./plain
+
+fn boundary(option: Option, steps: pricer.Steps) -> Boundary {
+  accepted(pricer.exercise_boundaries([option], steps)[0])
+}
+
+test "Hull's five-step put is exercised at the nodes that the book marks" {
+  windows = boundary(at(hull_put, 0.4), 5).windows().map(window => {
+    "{(12.0 * window.years).to_fixed(1)} months: {window.low.to_fixed(2)} to {window.high.to_fixed(2)}"
+  })
+
+  expect windows == ["3.0 months: 35.36 to 35.36", "4.0 months: 31.50 to 39.69"]
+}
+
+// Checks each node of the plain tree, apart from those where rounding could decide either way.
+fn expect_plain_decisions(option: Option, steps: Int, found: Boundary) {
+  contract = option.contract
+  _ = plain.walk(option, steps, (step, node) => {
+    is_inside = found.at(step) is some(window)
+      and window.low * (1.0 - 1e-11) <= node.price <= window.high * (1.0 + 1e-11)
+    scale = if contract.right is :call { node.price } else { contract.strike }
+    gain = (node.exercised - node.held) / scale
+    if contract.style is :european or gain < 1e-14 {
+      expect not is_inside
+    } else if gain > 1e-12 {
+      expect is_inside
+    }
+  })
+}
+
+test "the windows hold just the nodes where exercising wins" (seed: u32, steps: FewSteps) {
+  options = books.listed(seed, 5) + books.wild(seed, 6, steps)
+  found = pricer.exercise_boundaries(options, steps)
+  expect found.size == options.size
+  for i, option in options { expect_plain_decisions(option, steps, accepted(found[i])) }
+}
+
+test "a boundary doesn't depend on the rest of its batch" (seed: u32, junk: List<Option>) {
+  options = junk.first_items(6) + books.wild(seed, 10, 12)
+  windows_of = pricer.exercise_boundaries(options, 12).map(shown)
+  expect windows_of == options.map(option => shown(pricer.exercise_boundaries([option], 12)[0]))
+}
+
+fn shown(outcome: pricer.Outcome<Boundary>) -> Text {
+  match outcome {
+    :ok(found) => "{found.windows()}"
+    :rejected(reason) => "{reason}"
+  }
+}
+
+test "exercising never wins for a call with no dividends, or a put with no interest" {
+  contract = each(
+    Contract { ..hull_put, right: :call },
+    Contract { ..hull_put, right: :call, rate: 0.0 },
+    Contract { ..hull_put, rate: 0.0 },
+  )
+
+  expect boundary(at(contract, 0.4), 200).windows().is_empty()
+}
+
+test "a put is exercised now only if it's far enough in the money" {
+  expect boundary(at(Contract { ..hull_put, spot: 30.0 }, 0.4), 50).should_exercise_now()
+  expect not boundary(at(Contract { ..hull_put, spot: 45.0 }, 0.4), 50).should_exercise_now()
+}
+
+test "with negative rates, a put can be too far in the money to exercise" {
+  option = at(Contract { ..hull_put, years: 1.0, rate: -0.02, dividend_yield: -0.04 }, 0.15)
+  found = boundary(option, 100)
+  expect_plain_decisions(option, 100, found)
+
+  // Near expiry the lower edge is strike × rate / yield, though the tree goes down to 11.
+  expect found.at(99) is some(window) and window.low.is_near(25.0, 1.0)
+}
+
+test "there's no window outside the option's life" {
+  found = boundary(at(Contract { ..hull_put, spot: 30.0 }, 0.4), 5)
+  expect found.at(4) is not none and found.at(5) is none and found.at(-1) is none
+}
+
+test "a boundary whose prices would overflow is rejected" {
+  call = Contract { ..hull_put, right: :call, years: 100.0, dividend_yield: 0.1 }
+  expect pricer.exercise_boundaries([at(call, 10.0)], 100)[0] is :rejected(:too_extreme)
+}
