@@ -6,6 +6,11 @@
   |rate - dividend yield| × √(years / steps), so such an option is rejected.
 - SPEC.md doesn't give the tolerance. It's taken as 1e-10 of the strike for a put, and of the spot
   for a call. Where a negative rate or yield makes that amount grow by expiry, it's of the grown one.
+- SPEC.md doesn't say which volatilities are allowed. The caller chooses, and the default is 0.01% to
+  500%.
+- SPEC.md doesn't say what to do with a quote that has no time value, such as an American put that's
+  quoted at just what exercising pays. A whole range of volatilities explains it, and any one of
+  them would be a guess, so it's rejected with a reason of its own.
 
 ## Rules that must always hold
 1. Each value is a plain tree's value, within the tolerance.

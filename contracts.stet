@@ -19,6 +19,15 @@ pub data Contract {
 // A contract, and the yearly volatility to value it at. 0.2 is 20%.
 pub data Option { contract: Contract, volatility: F64 }
 
+// A contract, and the price that the market puts on it.
+pub data Quote { contract: Contract, price: F64 }
+
+// A range of volatilities, with both ends included.
+pub data Volatilities { lowest: F64 = 0.0001, highest: F64 = 5.0 }
+  where 0.0 < lowest <= highest and highest.is_finite()
+
+pub fn Volatilities.has(self, volatility: F64) -> Bool { @lowest <= volatility <= @highest }
+
 // The number of steps in a tree. Gamma needs two. Each step adds rounding error, which would
 // outgrow the package's tolerance in a much larger tree.
 pub type Steps = Int where 2 <= it <= 100_000
@@ -35,6 +44,12 @@ pub type Reason =
   | bad_volatility
   | too_few_steps
   | too_extreme
+  // The rest are only for quotes.
+  | bad_price
+  | below_exercise_value
+  | no_time_value
+  | below_lowest_value(F64)  // It holds the option's value at the lowest allowed volatility.
+  | above_highest_value(F64)
 
 Reason is Shown {
   fn text(self) -> Text {
@@ -47,6 +62,12 @@ Reason is Shown {
       :bad_volatility => "the volatility has to be finite and above zero"
       :too_few_steps => "the share's drift outruns so low a volatility, unless there are more steps"
       :too_extreme => "the numbers are too large or too small for 64-bit floats"
+      :bad_price => "the price has to be finite, and can't be negative"
+      :below_exercise_value => "the price is less than exercising now pays"
+      :no_time_value => "the price is the value with no volatility, so it doesn't single one out"
+      :below_lowest_value(value) => "the price is below {value}, the value at the lowest volatility"
+      :above_highest_value(value) =>
+        "the price is above {value}, the value at the highest volatility"
     }
   }
 }

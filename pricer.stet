@@ -4,18 +4,21 @@
 
 pub module
 
-part boundaries, sensitivities
+part boundaries, implied, sensitivities
 
 import parallel
 import ./batches
 import ./contracts
 import ./rollback { Span, Top }
+import ./search { Search }
 import ./trees { Node, Tree }
 
 pub type Right = contracts.Right
 pub type Style = contracts.Style
 pub type Contract = contracts.Contract
 pub type Option = contracts.Option
+pub type Quote = contracts.Quote
+pub type Volatilities = contracts.Volatilities
 pub type Steps = contracts.Steps
 pub type Outcome<T> = contracts.Outcome<T>
 pub type Reason = contracts.Reason

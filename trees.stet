@@ -60,6 +60,38 @@ pub fn move_of(option: Option, steps: Size) -> F64 {
   option.volatility * (option.contract.years / F64(steps)).sqrt()
 }
 
+// Returns a volatility that's just high enough for the contract to have a tree, despite rounding.
+pub fn lowest_volatility(contract: Contract, steps: Size) -> F64 {
+  (contract.rate - contract.dividend_yield).abs() * (contract.years / F64(steps)).sqrt()
+    * (1.0 + 1e-14)
+}
+
+// Returns the contract's value if the share were sure to follow its drift. No volatility gives
+// less.
+pub fn riskless_value(contract: Contract, steps: Size) -> F64 {
+  put = as_put(contract)
+  at_expiry = max(0.0, riskless_gain(put, put.years))
+  if put.style is :european { return at_expiry }
+
+  // The gain has at most one turning point, so the best step is beside it, or at either end.
+  best = max(at_expiry, put.strike - put.spot)
+  turn =
+    (put.rate * put.strike / (put.dividend_yield * put.spot)).ln() / (put.rate - put.dividend_yield)
+  if not (0.0 < turn < put.years) { return best }
+
+  step_years = put.years / F64(steps)
+  before = (turn / step_years).floor() * step_years
+  max(
+    best,
+    max(riskless_gain(put, before), riskless_gain(put, min(before + step_years, put.years))),
+  )
+}
+
+// What it's worth now to be sure of exercising a put after some years.
+fn riskless_gain(put: Contract, years: F64) -> F64 {
+  put.strike * (-put.rate * years).exp() - put.spot * (-put.dividend_yield * years).exp()
+}
+
 // After t steps, the level has a standard deviation of at most √t, and it's more than eight of
 // those from its mean about once in 10^15 times. The mean moves by `bias` in each step. Its share
 // of the band is rounded up to a half, so that most trees have the same band and can be grouped.

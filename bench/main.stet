@@ -22,7 +22,18 @@ fn main() -> u8 {
   time("values", () => pricer.values(book, steps).size)
   time("sensitivities", () => pricer.sensitivities(book, steps).size)
   time("exercise boundaries", () => pricer.exercise_boundaries(book, steps).size)
+
+  quotes = quotes_for(book, steps)
+  time("implied volatilities", () => pricer.implied_volatilities(quotes, steps).size)
   0
+}
+
+fn quotes_for(book: [pricer.Option], steps: pricer.Steps) -> List<pricer.Quote> {
+  values = pricer.values(book, steps)
+  List.filled_by(book.size, i => {
+    :ok(price) = values[i] else panic("a listed option has a value")
+    pricer.Quote { contract: book[i].contract, price }
+  })
 }
 
 fn steps_argument() -> pricer.Steps? {

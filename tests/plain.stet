@@ -33,6 +33,19 @@ pub fn walk(option: Option, steps: Int, visit: fn(Int, Node)) -> F64 {
   values[0]
 }
 
+// The value with no volatility: the best of exercising at each step that's allowed.
+pub fn riskless_value(contract: Contract, steps: Int) -> F64 {
+  var best = 0.0
+  for step in 0..=steps {
+    if contract.style is :european and step < steps { continue }
+    years = contract.years * F64(step) / F64(steps)
+    price = contract.spot * ((contract.rate - contract.dividend_yield) * years).exp()
+    best = max(best, payoff(contract, price) * (-contract.rate * years).exp())
+  }
+
+  best
+}
+
 pub fn payoff(contract: Contract, price: F64) -> F64 {
   gain = if contract.right is :call { price - contract.strike } else { contract.strike - price }
   if gain > 0.0 { gain } else { 0.0 }
