@@ -14,6 +14,10 @@ pub type Row = [F64; lanes]
 // would depend on the rest of the batch.
 pub type Group = [Tree; lanes]
 
+pub inline fn per_lane<T>(f: fn(Int) -> T) -> [T; lanes] {
+  [f(0), f(1), f(2), f(3), f(4), f(5), f(6), f(7)]
+}
+
 // Returns `solve`'s answer for each tree, and passes rejections through. Groups are spread over the
 // processor's cores.
 pub fn side_by_side<T: Owned + Copy>(

@@ -3,8 +3,7 @@
 // A grid has a row for each level, with level 0 in the middle. One step's nodes are on the even
 // levels and the next step's are on the odd ones, so each step is computed in place.
 
-import arrays
-import ./batches { Group, Row, lanes }
+import ./batches { Group, Row, lanes, per_lane }
 import ./trees { Plan }
 
 // A worthless node holds this in place of 0. Otherwise the values beside it would fade into
@@ -39,16 +38,16 @@ pub fn tops(group: Group, steps: Size) -> [Top; lanes] {
   }
 
   for last in reverse 2..step { grid.step_back(last) }
-  second = arrays.map([-2, 0, 2], level => grid.row(level))
+  second = [grid.row(-2), grid.row(0), grid.row(2)]
   grid.step_back(1)
-  first = arrays.map([-1, 1], level => grid.row(level))
+  first = [grid.row(-1), grid.row(1)]
   grid.step_back(0)
   root = grid.row(0)
 
-  arrays.filled_by(lane => Top {
+  per_lane(lane => Top {
     root: root[lane],
-    first: arrays.map(first, row => row[lane]),
-    second: arrays.map(second, row => row[lane]),
+    first: [first[0][lane], first[1][lane]],
+    second: [second[0][lane], second[1][lane], second[2][lane]],
   })
 }
 
@@ -60,7 +59,7 @@ pub data Span { lowest: i32, highest: i32 }
 // the band are part of the answer.
 pub fn exercise_spans(group: Group, steps: Size) -> [List<Span?>; lanes] {
   var grid = Grid.new(group, steps)
-  var spans = arrays.map(group, _ => List<Span?>.filled(steps, none))
+  var spans = per_lane(_ => List<Span?>.filled(steps, none))
   for step in reverse 0..steps {
     (lowest, highest) = grid.step_back_watching(step)
     for lane in 0..lanes {
@@ -95,10 +94,10 @@ type Grid {
 
 // Returns a grid at expiry, with the levels from -reach to reach.
 simd fn Grid.new(group: Group, reach: Size) -> Grid {
-  start = arrays.map(group, tree => tree.start)
-  rise = arrays.map(group, tree => tree.move.exp())
-  fall = arrays.map(group, tree => (-tree.move).exp())
-  may_exercise = arrays.map(group, tree => if tree.is_american { 1.0 } else { 0.0 })
+  start = per_lane(lane => group[lane].start)
+  rise = per_lane(lane => group[lane].move.exp())
+  fall = per_lane(lane => (-group[lane].move).exp())
+  may_exercise = per_lane(lane => if group[lane].is_american { 1.0 } else { 0.0 })
 
   var values = List<Row>.filled(2 * reach + 1, [0.0; lanes])
   var exercise = List<Row>.filled(2 * reach + 1, [0.0; lanes])
@@ -115,8 +114,8 @@ simd fn Grid.new(group: Group, reach: Size) -> Grid {
   }
 
   Grid {
-    up_weight: arrays.map(group, tree => tree.up_weight),
-    down_weight: arrays.map(group, tree => tree.down_weight),
+    up_weight: per_lane(lane => group[lane].up_weight),
+    down_weight: per_lane(lane => group[lane].down_weight),
     middle: reach,
     values,
     exercise,
@@ -126,7 +125,7 @@ simd fn Grid.new(group: Group, reach: Size) -> Grid {
 // Divides each level's rows by down_weight^level. That makes the weight of a down move 1, so that a
 // node takes two instructions and not three.
 simd fn Grid.tilt(edit self) {
-  rise = arrays.map(@down_weight, weight => 1.0 / weight)
+  rise = per_lane(lane => 1.0 / @down_weight[lane])
   var high = [1.0; lanes], low = [1.0; lanes]
   for level in 1..=@middle {
     high = times(high, rise)
@@ -147,7 +146,7 @@ inline fn Grid.scale(edit self, at: Size, factor: Row) {
 
 // Returns a level's values, with the tilt and the floor taken out.
 fn Grid.row(self, level: Int) -> Row {
-  arrays.filled_by(lane => {
+  per_lane(lane => {
     scale = if @tilted_by is some(weight) { weight[lane].powi(level) } else { 1.0 }
     value = @values[@middle + level][lane] * scale
     if value < 1e6 * floor { 0.0 } else { value }
