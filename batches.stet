@@ -24,6 +24,15 @@ pub fn side_by_side<T: Owned + Copy>(
   trees: [Outcome<Tree>],
   solve: pure fn(Group) -> [T; lanes],
 ) -> List<Outcome<T>> {
+  claim result.size == trees.size
+  claim every i in 0..trees.size {
+    if trees[i] is :rejected(reason) {
+      identical(result[i], :rejected(reason))
+    } else {
+      result[i] is :ok(_)
+    }
+  }
+
   var jobs = List<Job>()
   for position, outcome in trees {
     if outcome is :ok(tree) { jobs.push(Job { position, tree }) }

@@ -18,6 +18,8 @@ pub fn exercise_boundaries(
   options: [Option],
   steps: Steps = default_steps,
 ) -> List<Outcome<Boundary>> {
+  claim result.size == options.size
+
   spans =
     batches.side_by_side(trees_of(options, steps), group => rollback.exercise_spans(group, steps))
 

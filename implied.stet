@@ -9,12 +9,21 @@ pub fn implied_volatilities(
   steps: Steps = default_steps,
   allowed: Volatilities = Volatilities {},
 ) -> List<Outcome<F64>> {
+  claim result.size == quotes.size
+  claim every outcome in result {
+    if outcome is :ok(volatility) { allowed.lowest <= volatility <= allowed.highest }
+  }
+
   var progress = parallel.map(quotes, quote => search.start(quote, allowed, steps))
 
   // Each round packs the searches that are still open into full vectors.
   loop {
+    invariant every state in progress { search.stays_within(state, allowed) }
+
     var open = List<(Size, Search)>()
     for i, state in progress {
+      invariant every entry in open { search.stays_within(:searching(entry.1), allowed) }
+
       if state is :searching(each) { open.push((i, each)) }
     }
 
@@ -23,6 +32,8 @@ pub fn implied_volatilities(
       open.map(((i, each)) => Option { contract: quotes[i].contract, volatility: each.guess })
     found = values(guesses, steps)
     for index, (i, each) in open {
+      invariant every state in progress { search.stays_within(state, allowed) }
+
       progress[i] = match found[index] {
         :ok(value) => each.after(value)
         :rejected(reason) => :done(:rejected(reason))

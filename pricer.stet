@@ -27,7 +27,29 @@ pub const default_steps = 500
 
 // Returns what each option is worth, in the currency of its spot and strike.
 pub fn values(options: [Option], steps: Steps = default_steps) -> List<Outcome<F64>> {
+  claim result.size == options.size
+  claim every i in 0..options.size {
+    if options[i].contract.flaw() is some(reason) { identical(result[i], :rejected(reason)) }
+  }
+
+  claim every i in 0..options.size {
+    if result[i] is :ok(value) { is_sound_value(options[i], value) }
+  }
+
   values_of(options, steps)
+}
+
+// A value is a real amount that isn't negative. An American option's is at least what exercising
+// now pays.
+spec fn is_sound_value(option: Option, value: F64) -> Bool {
+  contract = option.contract
+  gain = if contract.right is :call {
+    contract.spot - contract.strike
+  } else {
+    contract.strike - contract.spot
+  }
+
+  value.is_finite() and value >= 0.0 and (contract.style is :european or value >= gain)
 }
 
 fn values_of(options: [Option], steps: Size) -> List<Outcome<F64>> {

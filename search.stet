@@ -30,7 +30,19 @@ type Point { guess: F64, miss: F64 }
 
 pub type Progress = searching(Search) | done(Outcome<F64>)
 
+// Says that an answer is allowed, or that a search can only go on to one that is.
+pub spec fn stays_within(progress: Progress, allowed: Volatilities) -> Bool {
+  match progress {
+    :searching(each) =>
+      allowed.lowest <= each.range.lowest <= each.guess <= each.range.highest <= allowed.highest
+    :done(:ok(volatility)) => allowed.lowest <= volatility <= allowed.highest
+    :done(:rejected(_)) => true
+  }
+}
+
 pub fn start(quote: Quote, allowed: Volatilities, steps: Steps) -> Progress {
+  claim stays_within(result, allowed)
+
   Quote { contract, price } = quote
   if contract.flaw() is some(reason) { return :done(:rejected(reason)) }
   if not (price >= 0.0 and price.is_finite()) { return :done(:rejected(:bad_price)) }
@@ -64,6 +76,9 @@ pub fn start(quote: Quote, allowed: Volatilities, steps: Steps) -> Progress {
 
 // Takes in the tree's value at `guess`.
 pub fn Search.after(self, value: F64) -> Progress {
+  claim if result is :done(:ok(volatility)) { identical(volatility, @guess) }
+  claim if result is :searching(next) { identical(next.range, @range) and @range.has(next.guess) }
+
   if value.is_near(@price, @tolerance) { return :done(:ok(@guess)) }
 
   is_too_high = value > @price

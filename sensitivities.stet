@@ -18,6 +18,11 @@ pub fn sensitivities(
   options: [Option],
   steps: Steps = default_steps,
 ) -> List<Outcome<Sensitivities>> {
+  claim result.size == options.size
+  claim every i in 0..options.size {
+    if result[i] is :ok(found) { is_sound_value(options[i], found.value) }
+  }
+
   // The tree with more volatility also has two more steps, so that its nodes are at the same
   // prices. If they slid past the strike, vega would be off by several percent.
   stretch = (F64(steps + 2) / F64(steps)).sqrt()
