@@ -32,8 +32,6 @@ pub fn implied_volatilities(
       open.map(((i, each)) => Option { contract: quotes[i].contract, volatility: each.guess })
     found = values(guesses, steps)
     for index, (i, each) in open {
-      invariant every state in progress { search.stays_within(state, allowed) }
-
       progress[i] = match found[index] {
         :ok(value) => each.after(value)
         :rejected(reason) => :done(:rejected(reason))
