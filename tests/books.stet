@@ -1,7 +1,7 @@
 // Makes up books of options for the tests and the benchmark.
 
+import pricer { Contract, Option }
 import random
-import ../contracts { Contract, Option }
 
 // Options such as an exchange lists. They all have a tree, with any number of steps.
 pub fn listed(seed: Int, count: Size) -> List<Option> {

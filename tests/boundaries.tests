@@ -15,27 +15,11 @@ test "Hull's five-step put is exercised at the nodes that the book marks" {
   expect windows == ["3.0 months: 35.36 to 35.36", "4.0 months: 31.50 to 39.69"]
 }
 
-// Checks each node of the plain tree, apart from those where rounding could decide either way.
-fn expect_plain_decisions(option: Option, steps: Int, found: Boundary) {
-  contract = option.contract
-  _ = plain.walk(option, steps, (step, node) => {
-    is_inside = found.at(step) is some(window)
-      and window.low * (1.0 - 1e-11) <= node.price <= window.high * (1.0 + 1e-11)
-    scale = if contract.right is :call { node.price } else { contract.strike }
-    gain = (node.exercised - node.held) / scale
-    if contract.style is :european or gain < 1e-14 {
-      expect not is_inside
-    } else if gain > 1e-12 {
-      expect is_inside
-    }
-  })
-}
-
 test "the windows hold just the nodes where exercising wins" (seed: u32, steps: FewSteps) {
   options = books.listed(seed, 5) + books.wild(seed, 6, steps)
   found = pricer.exercise_boundaries(options, steps)
   expect found.size == options.size
-  for i, option in options { expect_plain_decisions(option, steps, accepted(found[i])) }
+  for i, option in options { expect plain.agrees_with(accepted(found[i]), option, steps) }
 }
 
 test "a boundary doesn't depend on the rest of its batch" (seed: u32, junk: List<Option>) {
@@ -69,7 +53,7 @@ test "a put is exercised now only if it's far enough in the money" {
 test "with negative rates, a put can be too far in the money to exercise" {
   option = at(Contract { ..hull_put, years: 1.0, rate: -0.02, dividend_yield: -0.04 }, 0.15)
   found = boundary(option, 100)
-  expect_plain_decisions(option, 100, found)
+  expect plain.agrees_with(found, option, 100)
 
   // Near expiry the lower edge is strike × rate / yield, though the tree goes down to 11.
   expect found.at(99) is some(window) and window.low.is_near(25.0, 1.0)

@@ -1,7 +1,7 @@
 // The textbook tree, one contract and one node at a time. The package is tested and timed against
-// it, so it uses only the package's types, and none of its code.
+// it, so none of its numbers come from the package's code.
 
-import ../contracts { Contract, Option }
+import pricer { Boundary, Contract, Option }
 
 pub fn value(option: Option, steps: Int) -> F64 {
   walk(option, steps, (_, _) => {})
@@ -31,6 +31,26 @@ pub fn walk(option: Option, steps: Int, visit: fn(Int, Node)) -> F64 {
   }
 
   values[0]
+}
+
+// Returns true if the boundary's windows hold just the nodes where exercising wins, apart from
+// those where rounding could decide either way.
+pub fn agrees_with(boundary: Boundary, option: Option, steps: Int) -> Bool {
+  contract = option.contract
+  var mistakes = 0
+  _ = walk(option, steps, (step, node) => {
+    is_inside = boundary.at(step) is some(window)
+      and window.low * (1.0 - 1e-11) <= node.price <= window.high * (1.0 + 1e-11)
+    scale = if contract.right is :call { node.price } else { contract.strike }
+    gain = (node.exercised - node.held) / scale
+    if contract.style is :european or gain < 1e-14 {
+      if is_inside { mistakes += 1 }
+    } else if gain > 1e-12 and not is_inside {
+      mistakes += 1
+    }
+  })
+
+  mistakes == 0
 }
 
 // The value with no volatility: the best of exercising at each step that's allowed.

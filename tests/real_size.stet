@@ -1,0 +1,101 @@
+// Runs the built package, with its vector code and its threads, at sizes that are too slow for the
+// ordinary tests.
+
+import pricer { Contract, Option, Outcome, Quote }
+import ./books
+import ./plain
+
+fn main() {
+  book = books.listed(1, 10_000)
+  check_values("a full book", book, 500)
+  check_quotes(book, 500)
+  check_boundaries(book, 500)
+  check_sensitivities(book, 500)
+  check_values("wild options", books.wild(2, 2000, 1001), 1001)
+
+  // The levels of some of these trees can be rescaled, and those of the others can't.
+  check_values("large trees", books.listed(3, 16), 9500)
+  check_largest_tree()
+}
+
+fn check_values(name: Str, options: [Option], steps: pricer.Steps) {
+  values = pricer.values(options, steps)
+  check(values.size == options.size, "the number of values")
+
+  var worst = 0.0
+  for i, option in options {
+    error = (accepted(values[i]) - plain.value(option, steps)).abs()
+    worst = max(worst, error / plain.tolerance(option.contract))
+  }
+
+  Console.print("{name}: the worst error is {worst.to_fixed(4)} of the tolerance")
+  check(worst <= 1.0, name)
+}
+
+fn check_quotes(options: [Option], steps: pricer.Steps) {
+  quotes =
+    options.map(option => Quote { contract: option.contract, price: plain.value(option, steps) })
+  for i, outcome in pricer.implied_volatilities(quotes, steps) {
+    contract = quotes[i].contract
+    value = match outcome {
+      :rejected(:no_time_value) => plain.riskless_value(contract, steps)
+      else => plain.value(Option { contract, volatility: accepted(outcome) }, steps)
+    }
+
+    // One tolerance is the search's, and one is between the two trees.
+    check(value.is_near(quotes[i].price, 2.0 * plain.tolerance(contract)), "quote {i}")
+  }
+}
+
+fn check_boundaries(options: [Option], steps: pricer.Steps) {
+  for i, outcome in pricer.exercise_boundaries(options, steps) {
+    boundary = accepted(outcome)
+
+    // Looking at each node is slow, so one option in 101 gets that.
+    if i % 101 == 0 {
+      check(plain.agrees_with(boundary, options[i], steps), "boundary {i}")
+    }
+  }
+}
+
+fn check_sensitivities(options: [Option], steps: pricer.Steps) {
+  for i, outcome in pricer.sensitivities(options, steps) {
+    check(outcome is :ok(_), "sensitivities {i}")
+    check(outcome == pricer.sensitivities([options[i]], steps)[0], "sensitivities {i}, alone")
+  }
+}
+
+// The plain tree would take too long here. But in any tree, a European call less its put is worth
+// the share less the strike, so that shows how much error has built up.
+fn check_largest_tree() {
+  for option in books.listed(4, 4) {
+    call = Contract { ..option.contract, right: :call, style: :european }
+    put = Contract { ..call, right: :put }
+    values = pricer.values(
+      [Option { ..option, contract: call }, Option { ..option, contract: put }],
+      100_000,
+    )
+    forward = call.spot * (-call.dividend_yield * call.years).exp()
+      - call.strike * (-call.rate * call.years).exp()
+    error = (accepted(values[0]) - accepted(values[1]) - forward).abs() / plain.tolerance(put)
+    Console.print("100,000 steps: parity is off by {error.to_fixed(4)} of the tolerance")
+    check(error <= 1.0, "parity")
+  }
+}
+
+fn accepted<T: Owned + Copy>(outcome: Outcome<T>) -> T {
+  match outcome {
+    :ok(answer) => answer
+    :rejected(reason) => panic("rejected: {reason}")
+  }
+}
+
+type Mismatch { what: Text }
+
+Mismatch is Shown {
+  fn text(self) -> Text { "wrong: {@what}" }
+}
+
+fn check(is_right: Bool, what: Str) {
+  if not is_right { fail Mismatch { what } }
+}
