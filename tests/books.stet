@@ -1,6 +1,6 @@
 // Makes up books of options for the tests and the benchmark.
 
-import pricer { Contract, Option }
+import pricer { Contract, Option, Quote }
 import random
 
 // Options such as an exchange lists. They all have a tree, with any number of steps.
@@ -19,6 +19,55 @@ pub fn listed(seed: Int, count: Size) -> List<Option> {
     }
 
     Option { contract, volatility: between(edit rng, 0.1, 0.8) }
+  })
+}
+
+const expiry_days = [7.0, 14.0, 30.0, 61.0, 91.0, 182.0, 273.0, 365.0, 547.0, 730.0]
+
+// Each share's calls and puts at 10 expiries and 25 strikes, shuffled.
+pub fn chains(seed: Int, shares: Size) -> List<Option> {
+  var rng = random.new(seed), book = List<Option>()
+  book.reserve(500 * shares)
+  for share in 0..shares {
+    spot = between(edit rng, 5.0, 600.0)
+    dividend_yield = if share % 3 == 0 { 0.0 } else { between(edit rng, 0.0, 0.06) }
+    at_the_money = between(edit rng, 0.1, 0.7)
+    for days in expiry_days {
+      years = days / 365.0
+      rate = between(edit rng, 0.0, 0.08)
+      for i in 0..50 {
+        strike = spot * (0.6 + 0.9 * F64(i / 2) / 24.0)
+        right: pricer.Right = if i % 2 == 0 { :call } else { :put }
+        style: pricer.Style = if rng.below(5) == 0 { :european } else { :american }
+        away = (strike / spot).ln()
+        smile = 1.0 + (0.6 * away * away - 0.2 * away) / years.sqrt().sqrt()
+        book.push(Option {
+          contract: Contract { right, style, spot, strike, years, rate, dividend_yield },
+          volatility: (at_the_money * smile).clamp(0.1, 0.9),
+        })
+      }
+    }
+  }
+
+  rng.shuffle(edit book)
+  book
+}
+
+// The options' values, rounded to the cent. Three in a hundred are replaced with a price that's
+// too low or too high for any volatility.
+pub fn quoted(seed: Int, book: [Option]) -> List<Quote> {
+  var rng = random.new(seed)
+  values = pricer.values(book)
+  List.filled_by(book.size, i => {
+    contract = book[i].contract
+    :ok(value) = values[i] else panic("a listed option has a value")
+    price = match rng.below(100) {
+      0 | 1 => 0.8 * contract.exercise_value()
+      2 => 1.1 * max(contract.spot, contract.strike)
+      else => value
+    }
+
+    Quote { contract, price: price.round_to(2) }
   })
 }
 
