@@ -2,21 +2,10 @@
 
 import parallel
 import ./contracts { Outcome }
+import ./rows { lanes }
 import ./trees { Tree }
 
-// Eight F64s are one AVX-512 vector, or two of AVX2's.
-pub const lanes = 8
-
-// One number for each tree of a group.
-pub type Row = [F64; lanes]
-
-// Trees that have the same plan. If a tree had to follow a neighbor's, the last digits of its value
-// would depend on the rest of the batch.
 pub type Group = [Tree; lanes]
-
-pub inline fn per_lane<T>(f: fn(Int) -> T) -> [T; lanes] {
-  [f(0), f(1), f(2), f(3), f(4), f(5), f(6), f(7)]
-}
 
 // Returns `solve`'s answer for each tree, and passes rejections through. Groups are spread over the
 // processor's cores.
@@ -38,8 +27,8 @@ pub fn side_by_side<T: Owned + Copy>(
     if outcome is :ok(tree) { jobs.push(Job { position, tree }) }
   }
 
-  jobs.sort_by(job => (job.tree.plan.band, job.tree.plan.can_tilt))
-  groups = jobs.chunks_by(job => job.tree.plan).flat_map(alike => alike.chunks(lanes).list())
+  jobs.sort_by_int(job => job.tree.rank)
+  groups = jobs.chunks(lanes).list()
   solved = parallel.map(groups, members => solve(group_of(members)))
 
   var answers = List<T?>.filled(trees.size, none)

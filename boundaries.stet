@@ -20,20 +20,19 @@ pub fn exercise_boundaries(
 ) -> List<Outcome<Boundary>> {
   claim result.size == options.size
 
-  spans =
-    batches.side_by_side(trees_of(options, steps), group => rollback.exercise_spans(group, steps))
+  all = batches.side_by_side(trees_of(options, steps), group => spans.of(group, steps))
 
-  List.filled_by(options.size, i => match spans[i] {
+  List.filled_by(options.size, i => match all[i] {
     :ok(found) => boundary_of(options[i], steps, found)
     :rejected(reason) => :rejected(reason)
   })
 }
 
-fn boundary_of(option: Option, steps: Steps, spans: [Span?]) -> Outcome<Boundary> {
+fn boundary_of(option: Option, steps: Steps, found: [Span?]) -> Outcome<Boundary> {
   move = trees.move_of(option, steps)
   highest_price = option.contract.spot * (F64(steps) * move).exp()
   if not highest_price.is_finite() { return :rejected(:too_extreme) }
-  :ok(Boundary { contract: option.contract, move, spans })
+  :ok(Boundary { contract: option.contract, move, spans: found })
 }
 
 // Returns the window at a step, where 0 is now. It's none if holding on is at least as good at each

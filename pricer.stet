@@ -9,7 +9,8 @@ part boundaries, implied, sensitivities
 import parallel
 import ./batches
 import ./contracts
-import ./rollback { Span, Top }
+import ./rollback { Top }
+import ./spans { Span }
 import ./search { Search }
 import ./trees { Node, Tree }
 

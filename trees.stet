@@ -8,6 +8,7 @@
 // A node's *level* is its number of up moves less its number of down moves.
 
 import ./contracts { Contract, Option, Outcome, is_positive }
+import ./rows { larger, smaller }
 
 pub data Tree {
   is_american: Bool,
@@ -15,13 +16,15 @@ pub data Tree {
   move: F64,       // The logarithm of the ratio between one level's price and the next one down.
   up_weight: F64,  // The chance of an up move, discounted by one step.
   down_weight: F64,
-  plan: Plan,
-}
-
-// The shortcuts that are safe for a tree.
-pub data Plan {
-  band: F64,       // At step t, only the levels within band × √t of the middle affect the value.
+  bias: F64,       // The level's mean change in one step.
+  strike: F64,     // The level at which the price is 1.
+  band: F64,       // A path that's more than this many deviations from the mean can be ignored.
   can_tilt: Bool,  // Its values stay in range when each is divided by down_weight^level.
+  edge: F64,       // Exercising early never wins above this level.
+
+  // At each step, exercising wins at all the levels up to some point, and at no others.
+  is_one_sided: Bool,
+  rank: Int,  // Trees with close ranks need much the same nodes.
 }
 
 pub fn Tree.of(option: Option, steps: Size) -> Outcome<Tree> {
@@ -40,14 +43,29 @@ pub fn Tree.of(option: Option, steps: Size) -> Outcome<Tree> {
   up_chance = (drift - move).exp() * (-drift - move).expm1() / spread
   down_chance = (drift - move).expm1() / spread
   discount = (-put.rate * step_years).exp()
-  band = band_for(up_chance - down_chance, steps)
+  bias = up_chance - down_chance
+  band = band_for(put, option.volatility, steps)
+  start = put.spot / put.strike
+  strike = -start.ln() / move
+  interest = -(-put.rate * step_years).expm1()
+  dividend = -(-put.dividend_yield * step_years).expm1()
+  is_american = put.style is :american
+  edge = if is_american { edge_for(interest, dividend, strike, move) } else { -F64.infinity() }
+  root = F64(steps).sqrt()
   tree = Tree {
-    is_american: put.style is :american,
-    start: put.spot / put.strike,
+    is_american,
+    start,
     move,
     up_weight: discount * up_chance,
     down_weight: discount * down_chance,
-    plan: Plan { band, can_tilt: can_tilt(discount, down_chance, band, steps) },
+    bias,
+    strike,
+    band,
+    can_tilt: can_tilt(discount, down_chance, band + bias.abs() * root, steps),
+    edge,
+    is_one_sided: is_one_sided(interest, move),
+    rank: 256 * (4.0 * edge / root).to_int_clamped(-32, 31)
+      + (16.0 * strike / root).to_int_clamped(-128, 127),
   }
 
   fits = is_positive(tree.start)
@@ -92,17 +110,37 @@ fn riskless_gain(put: Contract, years: F64) -> F64 {
   put.strike * (-put.rate * years).exp() - put.spot * (-put.dividend_yield * years).exp()
 }
 
-// After t steps, the level has a standard deviation of at most √t, and it's more than eight of
-// those from its mean about once in 10^15 times. The mean moves by `bias` in each step. Its share
-// of the band is rounded up to a half, so that most trees have the same band and can be grouped.
-fn band_for(bias: F64, steps: Size) -> F64 {
-  8.0 + (2.0 * bias.abs() * F64(steps).sqrt()).ceil() / 2.0
+// Exercising one step sooner earns the interest on the strike, and gives up the dividend on the
+// price. It can only win in the money, and where that's a gain.
+inline fn edge_for(interest: F64, dividend: F64, strike: F64, move: F64) -> F64 {
+  if is_one_sided(interest, move) {
+    strike + (interest / larger(dividend, interest)).ln() / move
+  } else if (interest > 0.0) | (dividend < interest) {
+    F64.infinity()
+  } else {
+    -F64.infinity()
+  }
+}
+
+// With interest to earn, the gain is above zero all the way down from the edge. It has to be well
+// above rounding error too, from one level below the edge.
+inline fn is_one_sided(interest: F64, move: F64) -> Bool { interest * smaller(move, 1.0) > 1e-12 }
+
+// Returns how many deviations from the mean a path has to stray before it can be ignored.
+//
+// The chance of straying z of them at some step is about ln(steps) × e^(-z² / 2). The error is that
+// times how stale the nodes out there are, which depends on how much the payoff changes across a
+// deviation and over time. The constants are measured, and keep it near a tenth of the tolerance.
+fn band_for(put: Contract, volatility: F64, steps: Size) -> F64 {
+  growth = 16.0 * (put.rate - put.dividend_yield).abs() + 4.0 * put.rate.abs()
+  staleness = (volatility * put.years.sqrt() + growth * put.years).clamp(0.03, 16.0)
+  (41.0 + 2.0 * (staleness * F64(steps).ln()).ln()).sqrt()
 }
 
 // Floats reach from e^-708 to e^709. Keeping the scale within e^±600 leaves room for the smallest
 // values that a node holds. Ordinary options pass up to about 10,000 steps.
 fn can_tilt(discount: F64, down_chance: F64, band: F64, steps: Size) -> Bool {
-  levels = min(F64(steps), band * F64(steps).sqrt()) + 12.0  // A grid has a few spare levels.
+  levels = min(F64(steps), band * F64(steps).sqrt()) + 40.0  // A grid has a few spare levels.
   levels * (discount * down_chance).ln().abs() + F64(steps) * discount.ln().abs() <= 600.0
 }
 

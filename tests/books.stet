@@ -92,4 +92,19 @@ pub fn wild(seed: Int, count: Size, steps: Int) -> List<Option> {
   })
 }
 
+// Wild options with longer lives, and strikes within seven deviations of the spot. Their values
+// depend the most on nodes that are far from the middle of the tree.
+pub fn far_reaching(seed: Int, count: Size, steps: Int) -> List<Option> {
+  var rng = random.new(seed)
+  wild(seed, count, steps).map(option => {
+    contract = option.contract
+    years = between(edit rng, -3.5, 3.5).exp()
+    lowest = (contract.rate - contract.dividend_yield).abs() * (years / F64(steps)).sqrt()
+    volatility = lowest + between(edit rng, -4.5, 0.5).exp()
+    deviations = between(edit rng, -7.0, 7.0) * rng.float()
+    strike = contract.spot * (deviations * volatility * years.sqrt()).exp()
+    Option { contract: Contract { ..contract, years, strike }, volatility }
+  })
+}
+
 fn between(edit rng: random.Rng, low: F64, high: F64) -> F64 { low + (high - low) * rng.float() }

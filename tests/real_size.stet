@@ -12,9 +12,15 @@ fn main() {
   check_boundaries(book, 500)
   check_sensitivities(book, 500)
   check_values("wild options", books.wild(2, 2000, 1001), 1001)
+  check_values("far-reaching options", books.far_reaching(5, 2000, 1001), 1001)
+  check_neighbors(
+    books.chains(6, 4) + books.wild(7, 1000, 501) + books.far_reaching(8, 1000, 501),
+    501,
+  )
 
-  // The levels of some of these trees can be rescaled, and those of the others can't.
+  // The levels of ordinary trees can be rescaled at the first of these sizes, but not the second.
   check_values("large trees", books.listed(3, 16), 9500)
+  check_values("larger trees", books.listed(9, 8) + books.far_reaching(9, 8, 20_000), 20_000)
   check_largest_tree()
 }
 
@@ -30,6 +36,20 @@ fn check_values(name: Str, options: [Option], steps: pricer.Steps) {
 
   Console.print("{name}: the worst error is {worst.to_fixed(4)} of the tolerance")
   check(worst <= 1.0, name)
+}
+
+// Trees skip different nodes, so these are the rules that sharing a vector could break.
+fn check_neighbors(options: [Option], steps: pricer.Steps) {
+  twins = options.map(option => Option {
+    ..option,
+    contract: Contract { ..option.contract, style: :european },
+  })
+
+  european = pricer.values(twins, steps)
+  for i, outcome in pricer.values(options, steps) {
+    check(outcome == pricer.values([options[i]], steps)[0], "value {i}, alone")
+    check(accepted(outcome) >= accepted(european[i]), "value {i}, beside its European twin")
+  }
 }
 
 fn check_quotes(options: [Option], steps: pricer.Steps) {

@@ -1,0 +1,284 @@
+// Holds one step of a group's trees, with one tree in each lane, and leaps back to earlier steps.
+//
+// A leap is an even number of steps, so it always lands on the levels that expiry has. Those are
+// the grid's *nodes*. Node n is at level 2n, or at 2n + 1 if the number of steps is odd.
+//
+// Each lane has its own range of nodes to update, and the rest keep their values. So a lane's
+// numbers never depend on its neighbors, which only decide how much work is wasted.
+
+import ./batches { Group }
+import ./rows { Marks, Row, greatest, lanes, larger, least, marks_of, row_of, times, times_plus }
+
+pub const leap = 16
+
+// A node's value depends on this many nodes on each side of it, one leap later.
+const fan = leap / 2
+
+// The number of nodes that go through a leap together. They're independent within a step, which
+// keeps the processor's multipliers busy.
+const tile = 4
+
+// This is further than any node of any tree.
+pub const far = 1 << 24
+
+// What exercising pays at a level where it can no longer win.
+const barred = -1.0
+
+// Some nodes in each lane, with both ends included.
+pub data Range { lowest: Marks, highest: Marks }
+
+// A tree's values are divided by tilt^level. With the weight of a down move as the tilt, that
+// weight becomes 1, and so a node takes one instruction and not two.
+pub type Grid {
+  tilt: Row = [1.0; lanes],
+  is_tilted: Bool = false,  // Every lane's down weight is 1.
+  up_weight: Row = [0.0; lanes],
+  down_weight: Row = [0.0; lanes],
+
+  // Exercising can't win at this node or above it, now or at any earlier step. In a lane that's
+  // one-sided, all the nodes below it are exercised.
+  edge: Marks = [0; lanes],
+  is_one_sided: Marks = [0; lanes],
+
+  parity: Size = 0,          // The level of node 0.
+  middle: Size = 0,          // Its position in `values`.
+  values: List<Row> = [],    // One for each node.
+  exercise: List<Row> = [],  // One for each level, so twice as many.
+}
+
+pub fn Grid.new() -> Grid { Grid {} }
+
+// Returns the highest node that isn't above a level.
+pub inline fn node_under(level: F64, steps: Size) -> i32 {
+  i32((0.5 * (level - F64(steps % 2))).floor().to_int_clamped(-far, far))
+}
+
+// Sets the grid to the trees' values at expiry, with room to update any node in the range.
+pub simd fn Grid.start(edit self, trees: Group, steps: Size, room: Range) {
+  @parity = steps % 2
+  @middle = leap + 1 - min(least(room.lowest), 0)
+  size = @middle + max(greatest(room.highest), 0) + fan + tile + 1
+  @values.grow_to(size, [0.0; lanes])
+  @exercise.grow_to(2 * size, [0.0; lanes])
+
+  tilt = row_of(lane => if trees[lane].can_tilt { trees[lane].down_weight } else { 1.0 })
+  @tilt = tilt
+  @is_tilted = trees.all(tree => tree.can_tilt)
+  @up_weight = row_of(lane => trees[lane].up_weight * tilt[lane])
+  @down_weight = row_of(lane => trees[lane].down_weight / tilt[lane])
+  @edge = marks_of(lane => node_under(trees[lane].edge, steps) + 1)
+  @is_one_sided = marks_of(lane => i32(trees[lane].is_one_sided))
+
+  // Both loops start from level 0, so that rounding doesn't depend on the size of the grid.
+  level_zero = 2 * @middle - @parity
+  rise = row_of(lane => trees[lane].move.exp())
+  untilt = row_of(lane => 1.0 / tilt[lane])
+  var price = row_of(lane => trees[lane].start), scale = [1.0; lanes]
+  for at in level_zero..2 * size {
+    @set_payoff(at, price, scale)
+    (price, scale) = (times(price, rise), times(scale, untilt))
+  }
+
+  fall = row_of(lane => (-trees[lane].move).exp())
+  (price, scale) = (row_of(lane => trees[lane].start), [1.0; lanes])
+  for at in reverse 0..level_zero {
+    (price, scale) = (times(price, fall), times(scale, tilt))
+    @set_payoff(at, price, scale)
+  }
+}
+
+inline fn Grid.set_payoff(edit self, at: Size, price: Row, scale: Row) {
+  payoff = row_of(lane => larger(1.0 - price[lane], 0.0) * scale[lane])
+  if at % 2 == 0 { @values[at / 2] = payoff }
+  @exercise[at] = unless_barred(payoff, at / 2 - @middle, @edge)
+}
+
+inline fn unless_barred(payoff: Row, node: Int, edge: Marks) -> Row {
+  mark = i32(node)
+  row_of(lane => if mark < edge[lane] { payoff[lane] } else { barred })
+}
+
+// Takes the nodes in the range back by `leap` steps.
+pub inline fn Grid.leap_back(edit self, range: Range) {
+  // Each branch gets its own copy of the loops, with no test inside.
+  if @is_tilted { @sweep(range, true) } else { @sweep(range, false) }
+}
+
+// The nodes that a sweep goes through, for all the lanes at once.
+type Route {
+  range: Range,  // It's empty in a lane where no node can change.
+  first: Int,
+  last: Int,
+  edge: Int,           // No lane exercises at this node or above it.
+  shared_lowest: Int,  // These nodes are in every lane's range.
+  shared_highest: Int,
+}
+
+inline fn Grid.route(self, range: Range) -> Route {
+  // A lane can start at its edge, since the nodes below it are known at every step. Otherwise it
+  // needs a run-up, whose results are thrown away.
+  firsts = marks_of(lane => {
+    known = if @is_one_sided[lane] != 0 { @edge[lane] } else { -far }
+    max(known, range.lowest[lane] - fan) - fan
+  })
+
+  highest = marks_of(lane => {
+    can_change = max(firsts[lane], range.lowest[lane]) <= range.highest[lane]
+    if can_change { range.highest[lane] } else { -far }
+  })
+
+  Route {
+    range: Range { lowest: range.lowest, highest },
+    first: least(marks_of(lane => if highest[lane] > -far { firsts[lane] } else { far })),
+    last: greatest(highest),
+    edge: greatest(marks_of(lane => if highest[lane] > -far { @edge[lane] } else { -far })),
+    shared_lowest: greatest(range.lowest),
+    shared_highest: least(highest),
+  }
+}
+
+// Reads each node once, from the bottom up, and takes it through all the steps. At each step it
+// meets the node that came before it, which is waiting in a register, and moves down a level. So
+// what's written to a node comes from the one that was read `fan` above it.
+inline fn Grid.sweep(edit self, range: Range, is_tilted: Bool) {
+  route = @route(range)
+  if route.first > route.last { return }
+
+  // Weights are never negative. Without `abs`, the compiler would load them for each node.
+  up = row_of(lane => @up_weight[lane].abs())
+  down = row_of(lane => @down_weight[lane].abs())
+  middle = @middle
+  edit values = @values[..]
+  exercise = @exercise[..]
+
+  var waiting = [[0.0; lanes]; leap], node = route.first
+  if route.edge >= node + fan {
+    exercised = exercise[2 * (middle + node) - 1..][..leap]
+    for back in 0..leap { waiting[back] = exercised[leap - 1 - back] }
+  } else {
+    // Every lane is in its run-up, which only needs half of the work.
+    later = values[middle + node + fan..][..leap]
+    for i in 0..leap {
+      var value = later[i]
+      for back in 0..leap {
+        if back < i { value = hold(value, edit waiting[back], up, down, is_tilted) }
+      }
+
+      waiting[i] = value
+    }
+
+    node += leap
+  }
+
+  while node <= route.last and node < route.edge {
+    edit window = values[middle + node..][..fan + tile]
+    payoffs = exercise[2 * (middle + node)..][..leap + 2 * tile]
+    var nodes = load(window)
+    for back in 0..leap {
+      for i in 0..tile {
+        held = hold(nodes[i], edit waiting[back], up, down, is_tilted)
+        nodes[i] = row_of(lane => larger(held[lane], payoffs[leap + 2 * i - back - 1][lane]))
+      }
+    }
+
+    store(edit window, nodes, node, route)
+    node += tile
+  }
+
+  while node <= route.last {
+    edit window = values[middle + node..][..fan + tile]
+    var nodes = load(window)
+    for back in 0..leap {
+      for i in 0..tile {
+        nodes[i] = hold(nodes[i], edit waiting[back], up, down, is_tilted)
+      }
+    }
+
+    store(edit window, nodes, node, route)
+    node += tile
+  }
+
+  @lower_edges(route.first, min(route.edge, route.last + fan + 1))
+}
+
+// Returns the value of holding on between two nodes, and leaves the upper one to meet the next.
+inline fn hold(above: Row, edit below: Row, up: Row, down: Row, is_tilted: Bool) -> Row {
+  held = times_plus(up, above, if is_tilted { below } else { times(down, below) })
+  below = above
+  held
+}
+
+inline fn load(window: [Row]) -> [Row; tile] {
+  var nodes = [[0.0; lanes]; tile]
+  for i in 0..tile { nodes[i] = window[fan + i] }
+  nodes
+}
+
+inline fn store(edit window: [Row], nodes: [Row; tile], first: Int, route: Route) {
+  if route.shared_lowest <= first and first + tile - 1 <= route.shared_highest {
+    for i in 0..tile { window[i] = nodes[i] }
+    return
+  }
+
+  for i in 0..tile {
+    mark = i32(first + i)
+    window[i] = row_of(lane => {
+      is_in_range = (route.range.lowest[lane] <= mark) & (mark <= route.range.highest[lane])
+      if is_in_range { nodes[i][lane] } else { window[i][lane] }
+    })
+  }
+}
+
+// An option with longer to live is worth no less. So once holding on wins at a level, it does at
+// every earlier step. Barring those levels keeps it from mattering whether a sweep tests them.
+inline fn Grid.lower_edges(edit self, from: Int, to: Int) {
+  var edge = @edge
+  is_one_sided = @is_one_sided
+  for node in from..to {
+    value = @values[@middle + node]
+    edit payoffs = @exercise[2 * (@middle + node)..][..2]
+    mark = i32(node)
+    for lane in 0..lanes {
+      is_held = (value[lane] > payoffs[0][lane]) & (is_one_sided[lane] != 0)
+      edge[lane] = if is_held { min(edge[lane], mark) } else { edge[lane] }
+    }
+
+    for side in 0..2 { payoffs[side] = unless_barred(payoffs[side], node, edge) }
+  }
+
+  @edge = edge
+}
+
+// The values at a tree's root and in its first two steps, from the lowest level up.
+pub data Tops { root: Row, first: [Row; 2], second: [Row; 3] }
+
+// Takes single steps from `step`, where the last leap landed, back to the root.
+pub simd fn Grid.finish(edit self, step: Size) -> Tops {
+  require step >= 2
+
+  // Each step's values are written over the start of the last one's.
+  bottom = @middle - (step + @parity) / 2
+  for earlier in reverse 2..step { @step_back(bottom, step - earlier, earlier) }
+  second = [@untilted(bottom, -2), @untilted(bottom + 1, 0), @untilted(bottom + 2, 2)]
+  @step_back(bottom, step - 1, 1)
+  first = [@untilted(bottom, -1), @untilted(bottom + 1, 1)]
+  @step_back(bottom, step, 0)
+  Tops { root: @values[bottom], first, second }
+}
+
+// Computes the nodes of `step`, whose lowest level is `shift` above that of the position `bottom`.
+inline fn Grid.step_back(edit self, bottom: Size, shift: Size, step: Size) {
+  for i in 0..=step {
+    at = bottom + i
+    held = times_plus(@up_weight, @values[at + 1], times(@down_weight, @values[at]))
+    @values[at] = row_of(lane => larger(held[lane], @exercise[2 * at + shift][lane]))
+  }
+}
+
+inline fn Grid.untilted(self, at: Size, level: Int) -> Row {
+  var scale = [1.0; lanes]
+  for _ in 0..level.abs() { scale = times(scale, @tilt) }
+  row_of(lane => {
+    if level < 0 { @values[at][lane] / scale[lane] } else { @values[at][lane] * scale[lane] }
+  })
+}

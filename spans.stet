@@ -1,0 +1,81 @@
+// Finds where exercising wins, by visiting every node of a group's trees.
+//
+// There's a row for each level, with level 0 in the middle. One step's nodes are on the even levels
+// and the next step's are on the odd ones, so each step is computed in place.
+
+import ./batches { Group }
+import ./rows { Row, lanes, larger, per_lane, row_of, times, times_plus }
+
+// A worthless node holds this in place of 0. Otherwise the values beside it would fade into
+// subnormal floats, on which a processor is many times slower.
+const floor = 1e-30
+
+// Exercising has to win by this much. With no interest or dividends it ties with holding on deep in
+// the money, and rounding errors would pick winners there at random.
+pub const winning_margin = 1e-13
+
+// The lowest and highest levels of one step at which exercising wins. It wins between them too,
+// since what it pays is linear in the price, and the value of holding on is convex.
+pub data Span { lowest: i32, highest: i32 }
+
+// Returns each tree's span at each step before expiry.
+pub fn of(group: Group, steps: Size) -> [List<Span?>; lanes] {
+  var values = payoffs(group, steps)
+  exercise =
+    values.map(row => row_of(lane => if group[lane].is_american { row[lane] } else { floor }))
+  var spans = per_lane(_ => List<Span?>.filled(steps, none))
+  for step in reverse 0..steps {
+    (from, to) = (steps - step - 1, steps + step + 2)
+    (lowest, highest) = step_back(group, edit values[from..to], exercise[from..to])
+    for lane in 0..lanes {
+      if lowest[lane] <= highest[lane] {
+        spans[lane][step] = Span {
+          lowest: as_level(lowest[lane]),
+          highest: as_level(highest[lane]),
+        }
+      }
+    }
+  }
+
+  spans
+}
+
+fn as_level(x: F64) -> i32 { i32(x.to_int() else panic("a level is finite")) }
+
+simd fn payoffs(group: Group, steps: Size) -> List<Row> {
+  rise = row_of(lane => group[lane].move.exp())
+  fall = row_of(lane => (-group[lane].move).exp())
+  var values = List<Row>.filled(2 * steps + 1, [0.0; lanes])
+  var high = row_of(lane => group[lane].start), low = high
+  for level in 0..=steps {
+    values[steps + level] = row_of(lane => larger(1.0 - high[lane], floor))
+    values[steps - level] = row_of(lane => larger(1.0 - low[lane], floor))
+    (high, low) = (times(high, rise), times(low, fall))
+  }
+
+  values
+}
+
+// Takes the levels of one step, and computes those between them. Returns the lowest and highest at
+// which exercising wins. If there are none, the lowest is above the highest.
+simd fn step_back(group: Group, edit values: [Row], exercise: [Row]) -> (Row, Row) {
+  require exercise.size == values.size
+
+  up_weight = row_of(lane => group[lane].up_weight)
+  down_weight = row_of(lane => group[lane].down_weight)
+  var lowest = [F64.infinity(); lanes], highest = [-F64.infinity(); lanes]
+  var level = [-F64(values.size / 2 - 1); lanes]
+  for at in 1..values.size - 1 by 2 {
+    held = times_plus(up_weight, values[at + 1], times(down_weight, values[at - 1]))
+    values[at] = row_of(lane => larger(held[lane], exercise[at][lane]))
+    for lane in 0..lanes {
+      wins = exercise[at][lane] - held[lane] > winning_margin
+      candidate = if wins { level[lane] } else { F64.infinity() }
+      lowest[lane] = if lowest[lane] < candidate { lowest[lane] } else { candidate }
+      highest[lane] = if wins { level[lane] } else { highest[lane] }
+      level[lane] += 2.0
+    }
+  }
+
+  (lowest, highest)
+}
