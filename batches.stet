@@ -1,52 +1,73 @@
-// Deals a batch of trees into groups that fill a vector, and puts their answers back in order.
+// Deals a batch into groups that fill a vector, spreads them over the processor's cores, and puts
+// their answers back in order.
 
 import parallel
 import ./contracts { Outcome }
-import ./rows { lanes }
-import ./trees { Tree }
+import ./rows { lanes, per_lane }
 
-pub type Group = [Tree; lanes]
+// Where an item goes in the order of work. Items of different kinds never share a group.
+pub data Place { kind: u16 = 0, rank: u32 = 0 }
 
-// Returns `solve`'s answer for each tree, and passes rejections through. Groups are spread over the
-// processor's cores.
-pub fn side_by_side<T: Owned + Copy>(
-  trees: [Outcome<Tree>],
-  solve: pure fn(Group) -> [T; lanes],
+// Answers are put back after this many items, so that few of them are ever held twice.
+const wave_size = 16_384
+
+// Returns the outcomes of the items at some positions, where `solve` takes a group at a time.
+pub inline fn side_by_side<T: Plain, U: Owned + Copy>(
+  items: [T],
+  positions: [Size],
+  solve: fn([T; lanes]) -> [U; lanes],
+) -> List<U> {
+  var outcomes = List<U>()
+  outcomes.reserve(positions.size + lanes)
+  for members in positions.chunks(lanes) {
+    // Spare lanes repeat the last item, so that they compute with ordinary numbers.
+    outcomes.extend(solve(per_lane(lane => items[members[min(lane, members.size - 1)]])))
+  }
+
+  outcomes.truncate(positions.size)
+  outcomes
+}
+
+// Returns `f`'s answer for each item, where `f` takes them a group at a time, as they come.
+pub fn map_groups<T: Plain, U: Plain>(
+  items: [T],
+  blank: U,
+  f: pure fn([T; lanes]) -> [U; lanes],
+) -> List<U> {
+  var answers = List<U>.filled(items.size, blank)
+  answers.parallel_chunks(64 * lanes, (start, edit chunk) => {
+    for at in 0..chunk.size by lanes {
+      found = f(per_lane(lane => items[start + min(at + lane, chunk.size - 1)]))
+      for lane in 0..min(lanes, chunk.size - at) { chunk[at + lane] = found[lane] }
+    }
+  })
+
+  answers
+}
+
+// Returns an outcome for each place. `solve` is given the positions of some neighboring places of
+// one kind, and returns their outcomes in that order.
+pub fn solve_in_order<T: Owned + Copy>(
+  places: [Place],
+  solve: pure fn([Size]) -> List<Outcome<T>>,
 ) -> List<Outcome<T>> {
-  claim result.size == trees.size
-  claim every i in 0..trees.size {
-    if trees[i] is :rejected(reason) {
-      identical(result[i], :rejected(reason))
-    } else {
-      result[i] is :ok(_)
+  claim result.size == places.size
+
+  var order = List<Size>.filled_by(places.size, position => position)
+  order.sort_by_int(position => (Int(places[position].kind) << 32) + Int(places[position].rank))
+
+  // A job is large enough to be worth setting up, unless that would leave cores idle.
+  job_size = lanes * (places.size / (64 * lanes)).clamp(1, 16)
+
+  var outcomes = List<Outcome<T>>.filled(places.size, :rejected(:too_extreme))
+  for wave in order.chunks(wave_size) {
+    jobs = wave
+      .chunks_by(position => places[position].kind)
+      .flat_map(alike => alike.chunks(job_size).list())
+    for job, found in take parallel.map(jobs, solve) {
+      for index, outcome in take found { outcomes[jobs[job][index]] = outcome }
     }
   }
 
-  var jobs = List<Job>()
-  for position, outcome in trees {
-    if outcome is :ok(tree) { jobs.push(Job { position, tree }) }
-  }
-
-  jobs.sort_by_int(job => job.tree.rank)
-  groups = jobs.chunks(lanes).list()
-  solved = parallel.map(groups, members => solve(group_of(members)))
-
-  var answers = List<T?>.filled(trees.size, none)
-  for index, members in groups {
-    for lane, job in members { answers[job.position] = solved[index][lane] }
-  }
-
-  List.filled_by(trees.size, position => match trees[position] {
-    :ok(_) => :ok(answers[position] else panic("each tree is in a group"))
-    :rejected(reason) => :rejected(reason)
-  })
-}
-
-type Job { position: Size, tree: Tree }
-
-// Spare lanes repeat the first tree, so that they compute with ordinary numbers.
-fn group_of(members: [Job]) -> Group {
-  var group = [members[0].tree; lanes]
-  for lane, job in members { group[lane] = job.tree }
-  group
+  outcomes
 }

@@ -20,11 +20,15 @@ pub fn exercise_boundaries(
 ) -> List<Outcome<Boundary>> {
   claim result.size == options.size
 
-  all = batches.side_by_side(trees_of(options, steps), group => spans.of(group, steps))
-
-  List.filled_by(options.size, i => match all[i] {
-    :ok(found) => boundary_of(options[i], steps, found)
-    :rejected(reason) => :rejected(reason)
+  batches.solve_in_order(List.filled(options.size, Place {}), positions => {
+    batches.side_by_side(options, positions, group => {
+      found = Trees.of(group, steps)
+      all = spans.of(found, steps)
+      per_lane(lane => match found.rejections[lane] {
+        some(reason) => :rejected(reason)
+        none => boundary_of(group[lane], steps, all[lane])
+      })
+    })
   })
 }
 

@@ -6,8 +6,8 @@
 // Each lane has its own range of nodes to update, and the rest keep their values. So a lane's
 // numbers never depend on its neighbors, which only decide how much work is wasted.
 
-import ./batches { Group }
 import ./rows { Marks, Row, greatest, lanes, larger, least, marks_of, row_of, times, times_plus }
+import ./trees { Trees }
 
 pub const leap = 16
 
@@ -54,33 +54,33 @@ pub inline fn node_under(level: F64, steps: Size) -> i32 {
 }
 
 // Sets the grid to the trees' values at expiry, with room to update any node in the range.
-pub simd fn Grid.start(edit self, trees: Group, steps: Size, room: Range) {
+pub simd fn Grid.start(edit self, trees: Trees, steps: Size, room: Range) {
   @parity = steps % 2
   @middle = leap + 1 - min(least(room.lowest), 0)
   size = @middle + max(greatest(room.highest), 0) + fan + tile + 1
   @values.grow_to(size, [0.0; lanes])
   @exercise.grow_to(2 * size, [0.0; lanes])
 
-  tilt = row_of(lane => if trees[lane].can_tilt { trees[lane].down_weight } else { 1.0 })
+  tilt = row_of(lane => if trees.can_tilt[lane] { trees.down_weight[lane] } else { 1.0 })
   @tilt = tilt
-  @is_tilted = trees.all(tree => tree.can_tilt)
-  @up_weight = row_of(lane => trees[lane].up_weight * tilt[lane])
-  @down_weight = row_of(lane => trees[lane].down_weight / tilt[lane])
-  @edge = marks_of(lane => node_under(trees[lane].edge, steps) + 1)
-  @is_one_sided = marks_of(lane => i32(trees[lane].is_one_sided))
+  @is_tilted = trees.can_tilt.all(it => it)
+  @up_weight = row_of(lane => trees.up_weight[lane] * tilt[lane])
+  @down_weight = row_of(lane => trees.down_weight[lane] / tilt[lane])
+  @edge = marks_of(lane => node_under(trees.edge[lane], steps) + 1)
+  @is_one_sided = marks_of(lane => i32(trees.is_one_sided[lane]))
 
   // Both loops start from level 0, so that rounding doesn't depend on the size of the grid.
   level_zero = 2 * @middle - @parity
-  rise = row_of(lane => trees[lane].move.exp())
+  rise = trees.rise
   untilt = row_of(lane => 1.0 / tilt[lane])
-  var price = row_of(lane => trees[lane].start), scale = [1.0; lanes]
+  var price = trees.start, scale = [1.0; lanes]
   for at in level_zero..2 * size {
     @set_payoff(at, price, scale)
     (price, scale) = (times(price, rise), times(scale, untilt))
   }
 
-  fall = row_of(lane => (-trees[lane].move).exp())
-  (price, scale) = (row_of(lane => trees[lane].start), [1.0; lanes])
+  fall = row_of(lane => 1.0 / trees.rise[lane])
+  (price, scale) = (trees.start, [1.0; lanes])
   for at in reverse 0..level_zero {
     (price, scale) = (times(price, fall), times(scale, tilt))
     @set_payoff(at, price, scale)

@@ -7,12 +7,15 @@ pub module
 part boundaries, implied, sensitivities
 
 import parallel
-import ./batches
+import ./batches { Place }
 import ./contracts
-import ./rollback { Top }
-import ./spans { Span }
+import ./grids { Grid, Tops }
+import ./likeness
+import ./rollback
+import ./rows { lanes, per_lane }
 import ./search { Search }
-import ./trees { Node, Tree }
+import ./spans { Span }
+import ./trees { Group, Node, Trees }
 
 pub type Right = contracts.Right
 pub type Style = contracts.Style
@@ -29,15 +32,18 @@ pub const default_steps = 500
 // Returns what each option is worth, in the currency of its spot and strike.
 pub fn values(options: [Option], steps: Steps = default_steps) -> List<Outcome<F64>> {
   claim result.size == options.size
-  claim every i in 0..options.size {
+  tested claim every i in 0..options.size {
     if options[i].contract.flaw() is some(reason) { identical(result[i], :rejected(reason)) }
   }
 
-  claim every i in 0..options.size {
+  tested claim every i in 0..options.size {
     if result[i] is :ok(value) { is_sound_value(options[i], value) }
   }
 
-  values_of(options, steps)
+  batches.solve_in_order(places_of(options), positions => {
+    var grid = Grid.new()
+    batches.side_by_side(options, positions, group => values_of(edit grid, group, steps))
+  })
 }
 
 // A value is a real amount that isn't negative. An American option's is at least what exercising
@@ -53,20 +59,17 @@ spec fn is_sound_value(option: Option, value: F64) -> Bool {
   value.is_finite() and value >= 0.0 and (contract.style is :european or value >= gain)
 }
 
-fn values_of(options: [Option], steps: Size) -> List<Outcome<F64>> {
-  tops = tops_of(options, steps)
-  List.filled_by(options.size, i => match tops[i] {
-    :ok(top) => value_of(options[i].contract, top.root)
-    :rejected(reason) => :rejected(reason)
+fn places_of(options: [Option]) -> List<Place> {
+  batches.map_groups(options, Place {}, likeness.places)
+}
+
+fn values_of(edit grid: Grid, group: Group, steps: Size) -> [Outcome<F64>; lanes] {
+  found = Trees.of(group, steps)
+  roots = rollback.tops(edit grid, found, steps).root
+  per_lane(lane => match found.rejections[lane] {
+    some(reason) => :rejected(reason)
+    none => value_of(group[lane].contract, roots[lane])
   })
-}
-
-fn tops_of(options: [Option], steps: Size) -> List<Outcome<Top>> {
-  batches.side_by_side(trees_of(options, steps), group => rollback.tops(group, steps))
-}
-
-fn trees_of(options: [Option], steps: Size) -> List<Outcome<Tree>> {
-  parallel.map(options, option => Tree.of(option, steps))
 }
 
 // Turns the number at a tree's root into money.

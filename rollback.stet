@@ -3,25 +3,17 @@
 // A node only matters if the share is likely enough to reach it, and then to get into the money.
 // The others keep their values from a later step, so the work grows as steps^1.5 and not steps^2.
 
-import ./batches { Group }
-import ./grids { Grid, Range, far, leap, node_under }
-import ./rows { Row, lanes, larger, marks_of, per_lane, row_of, smaller }
+import ./grids { Grid, Range, Tops, far, leap, node_under }
+import ./rows { Row, larger, marks_of, row_of, smaller }
+import ./trees { Trees }
 
-// The values at a tree's root and in its first two steps, from the lowest level up.
-pub data Top { root: F64, first: [F64; 2], second: [F64; 3] }
-
-// Works each tree back to its top.
-pub simd fn tops(trees: Group, steps: Size) -> [Top; lanes] {
+// Works each tree back to its top. The grid is only scratch space.
+pub simd fn tops(edit grid: Grid, trees: Trees, steps: Size) -> Tops {
   require steps >= 2
 
-  paths = Paths {
-    steps,
-    bias: row_of(lane => trees[lane].bias),
-    strike: row_of(lane => trees[lane].strike),
-    band: row_of(lane => trees[lane].band),
-  }
+  paths = Paths { steps, bias: trees.bias, strike: trees.strike, band: trees.band }
 
-  var grid = Grid.new(), step = steps
+  var step = steps
   grid.start(trees, steps, paths.room())
   while step >= leap + 2 {
     decreases step
@@ -30,12 +22,7 @@ pub simd fn tops(trees: Group, steps: Size) -> [Top; lanes] {
     grid.leap_back(paths.range_at(step))
   }
 
-  top = grid.finish(step)
-  per_lane(lane => Top {
-    root: top.root[lane],
-    first: [top.first[0][lane], top.first[1][lane]],
-    second: [top.second[0][lane], top.second[1][lane], top.second[2][lane]],
-  })
+  grid.finish(step)
 }
 
 // The paths through each tree that are likely enough to affect its value.

@@ -19,32 +19,60 @@ pub fn sensitivities(
   steps: Steps = default_steps,
 ) -> List<Outcome<Sensitivities>> {
   claim result.size == options.size
-  claim every i in 0..options.size {
+  tested claim every i in 0..options.size {
     if result[i] is :ok(found) { is_sound_value(options[i], found.value) }
   }
 
+  batches.solve_in_order(places_of(options), positions => {
+    var grid = Grid.new()
+    batches.side_by_side(options, positions, group => sensitivities_of(edit grid, group, steps))
+  })
+}
+
+fn sensitivities_of(
+  edit grid: Grid,
+  group: Group,
+  steps: Steps,
+) -> [Outcome<Sensitivities>; lanes] {
   // The tree with more volatility also has two more steps, so that its nodes are at the same
   // prices. If they slid past the strike, vega would be off by several percent.
   stretch = (F64(steps + 2) / F64(steps)).sqrt()
-  livelier = options.map(option => Option { ..option, volatility: option.volatility * stretch })
-  nudged = options.map(with_nudged_rate)
+  livelier =
+    per_lane(lane => Option { ..group[lane], volatility: group[lane].volatility * stretch })
+  livelier_values = values_of(edit grid, livelier, steps + 2)
 
-  tops = tops_of(options, steps)
-  livelier_values = values_of(livelier, steps + 2)
-  nudged_values = values_of(nudged, steps)
-  List.filled_by(options.size, i => match (tops[i], livelier_values[i], nudged_values[i]) {
-    (:rejected(reason), _, _) => :rejected(reason)
-    (:ok(top), :ok(livelier_value), :ok(nudged_value)) => measure(
-      options[i],
-      steps,
-      top,
-      Nudge { by: livelier[i].volatility - options[i].volatility, value: livelier_value },
-      Nudge { by: nudged[i].contract.rate - options[i].contract.rate, value: nudged_value },
-    )
+  // The rate's nudge is so small that skipping different nodes would show in rho.
+  found = Trees.of(group, steps)
+  nudged = per_lane(lane => with_nudged_rate(group[lane]))
+  nudged_trees = Trees { ..Trees.of(nudged, steps), bias: found.bias, band: found.band }
+  nudged_roots = rollback.tops(edit grid, nudged_trees, steps).root
+
+  tops = rollback.tops(edit grid, found, steps)
+  per_lane(lane => {
+    if found.rejections[lane] is some(reason) { return :rejected(reason) }
+
     // The nudges keep a tree's probabilities valid, so only an overflow can reject one.
-    else => :rejected(:too_extreme)
+    option = group[lane]
+    if nudged_trees.rejections[lane] is not none { return :rejected(:too_extreme) }
+    :ok(nudged_value) =
+      value_of(option.contract, nudged_roots[lane]) else return :rejected(:too_extreme)
+    :ok(livelier_value) = livelier_values[lane] else return :rejected(:too_extreme)
+    measure(
+      option,
+      steps,
+      Top {
+        root: tops.root[lane],
+        first: [tops.first[0][lane], tops.first[1][lane]],
+        second: [tops.second[0][lane], tops.second[1][lane], tops.second[2][lane]],
+      },
+      Nudge { by: livelier[lane].volatility - option.volatility, value: livelier_value },
+      Nudge { by: nudged[lane].contract.rate - option.contract.rate, value: nudged_value },
+    )
   })
 }
+
+// One lane of the trees' tops.
+type Top { root: F64, first: [F64; 2], second: [F64; 3] }
 
 // Moves the rate by a little, compared with what the value responds to. It goes toward the yield,
 // since more drift might outrun the volatility.

@@ -3,8 +3,8 @@
 // There's a row for each level, with level 0 in the middle. One step's nodes are on the even levels
 // and the next step's are on the odd ones, so each step is computed in place.
 
-import ./batches { Group }
 import ./rows { Row, lanes, larger, per_lane, row_of, times, times_plus }
+import ./trees { Trees }
 
 // A worthless node holds this in place of 0. Otherwise the values beside it would fade into
 // subnormal floats, on which a processor is many times slower.
@@ -19,14 +19,18 @@ pub const winning_margin = 1e-13
 pub data Span { lowest: i32, highest: i32 }
 
 // Returns each tree's span at each step before expiry.
-pub fn of(group: Group, steps: Size) -> [List<Span?>; lanes] {
-  var values = payoffs(group, steps)
-  exercise =
-    values.map(row => row_of(lane => if group[lane].is_american { row[lane] } else { floor }))
+pub fn of(trees: Trees, steps: Size) -> [List<Span?>; lanes] {
+  var values = payoffs(trees, steps)
+  exercise = values.map(row => row_of(lane => if trees.edge[lane] > -F64.infinity() {
+    row[lane]
+  } else {
+    floor
+  }))
+
   var spans = per_lane(_ => List<Span?>.filled(steps, none))
   for step in reverse 0..steps {
     (from, to) = (steps - step - 1, steps + step + 2)
-    (lowest, highest) = step_back(group, edit values[from..to], exercise[from..to])
+    (lowest, highest) = step_back(trees, edit values[from..to], exercise[from..to])
     for lane in 0..lanes {
       if lowest[lane] <= highest[lane] {
         spans[lane][step] = Span {
@@ -42,11 +46,11 @@ pub fn of(group: Group, steps: Size) -> [List<Span?>; lanes] {
 
 fn as_level(x: F64) -> i32 { i32(x.to_int() else panic("a level is finite")) }
 
-simd fn payoffs(group: Group, steps: Size) -> List<Row> {
-  rise = row_of(lane => group[lane].move.exp())
-  fall = row_of(lane => (-group[lane].move).exp())
+simd fn payoffs(trees: Trees, steps: Size) -> List<Row> {
+  rise = trees.rise
+  fall = row_of(lane => 1.0 / trees.rise[lane])
   var values = List<Row>.filled(2 * steps + 1, [0.0; lanes])
-  var high = row_of(lane => group[lane].start), low = high
+  var high = trees.start, low = high
   for level in 0..=steps {
     values[steps + level] = row_of(lane => larger(1.0 - high[lane], floor))
     values[steps - level] = row_of(lane => larger(1.0 - low[lane], floor))
@@ -58,11 +62,12 @@ simd fn payoffs(group: Group, steps: Size) -> List<Row> {
 
 // Takes the levels of one step, and computes those between them. Returns the lowest and highest at
 // which exercising wins. If there are none, the lowest is above the highest.
-simd fn step_back(group: Group, edit values: [Row], exercise: [Row]) -> (Row, Row) {
+simd fn step_back(trees: Trees, edit values: [Row], exercise: [Row]) -> (Row, Row) {
   require exercise.size == values.size
 
-  up_weight = row_of(lane => group[lane].up_weight)
-  down_weight = row_of(lane => group[lane].down_weight)
+  // Without `abs`, the compiler would load the weights for each node.
+  up_weight = row_of(lane => trees.up_weight[lane].abs())
+  down_weight = row_of(lane => trees.down_weight[lane].abs())
   var lowest = [F64.infinity(); lanes], highest = [-F64.infinity(); lanes]
   var level = [-F64(values.size / 2 - 1); lanes]
   for at in 1..values.size - 1 by 2 {

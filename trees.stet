@@ -1,4 +1,4 @@
-// Turns an option into the few numbers that describe its Cox-Ross-Rubinstein tree.
+// Turns options into the few numbers that describe their Cox-Ross-Rubinstein trees.
 //
 // Every tree here is that of a put with a strike of 1. A call is the right to give up cash for a
 // share, so counted in shares it's a put on the cash, with the rate and the yield swapped. That
@@ -7,71 +7,135 @@
 //
 // A node's *level* is its number of up moves less its number of down moves.
 
-import ./contracts { Contract, Option, Outcome, is_positive }
-import ./rows { larger, smaller }
+import ./contracts { Contract, Option, Reason, is_positive }
+import ./rows { Lane, Row, lanes, larger, per_lane, row_of, smaller }
 
-pub data Tree {
-  is_american: Bool,
-  start: F64,      // The price at level 0.
-  move: F64,       // The logarithm of the ratio between one level's price and the next one down.
-  up_weight: F64,  // The chance of an up move, discounted by one step.
-  down_weight: F64,
-  bias: F64,       // The level's mean change in one step.
-  strike: F64,     // The level at which the price is 1.
-  band: F64,       // A path that's more than this many deviations from the mean can be ignored.
-  can_tilt: Bool,  // Its values stay in range when each is divided by down_weight^level.
-  edge: F64,       // Exercising early never wins above this level.
+pub type Group = [Option; lanes]
+
+// A group's trees, with one in each lane.
+pub data Trees {
+  rejections: [Reason?; lanes],  // A rejected option's lane has a stand-in's tree.
+  start: Row,  // The price at level 0.
+  move: Row,  // The logarithm of the ratio between one level's price and the next one down.
+  rise: Row,  // That ratio.
+  up_weight: Row,  // The chance of an up move, discounted by one step.
+  down_weight: Row,
+  bias: Row,    // The level's mean change in one step.
+  strike: Row,  // The level at which the price is 1.
+  band: Row,    // A path that's more than this many deviations from the mean can be ignored.
+  edge: Row,    // Exercising early never wins above this level.
 
   // At each step, exercising wins at all the levels up to some point, and at no others.
-  is_one_sided: Bool,
-  rank: Int,  // Trees with close ranks need much the same nodes.
+  is_one_sided: [Bool; lanes],
+
+  // The values stay in range when each is divided by down_weight^level.
+  can_tilt: [Bool; lanes],
 }
 
-pub fn Tree.of(option: Option, steps: Size) -> Outcome<Tree> {
-  if option.contract.flaw() is some(reason) { return :rejected(reason) }
-  if not is_positive(option.volatility) { return :rejected(:bad_volatility) }
+// It has a tree with any number of steps, and that tree takes no work.
+const stand_in = Option {
+  contract: Contract {
+    right: :put,
+    style: :european,
+    spot: 1e9,
+    strike: 1.0,
+    years: 1.0,
+    rate: 0.0,
+  },
+  volatility: 0.1,
+}
 
-  put = as_put(option.contract)
-  step_years = put.years / F64(steps)
-  move = move_of(option, steps)
-  drift = (put.rate - put.dividend_yield) * step_years
-  if drift.abs() > move { return :rejected(:too_few_steps) }
+pub fn Trees.of(group: Group, steps: Size) -> Trees {
+  trees = Trees.unchecked(group, steps)
+  rejections = per_lane(lane => trees.rejection(lane, group[lane], steps))
+  if rejections.all(reason => reason is none) { return trees }
+
+  accepted = per_lane(lane => if rejections[lane] is none { group[lane] } else { stand_in })
+  Trees { ..Trees.unchecked(accepted, steps), rejections }
+}
+
+simd fn Trees.unchecked(group: Group, steps: Size) -> Trees {
+  puts = Puts.of(group)
+  step_years = row_of(lane => puts.years[lane] / F64(steps))
+  move = row_of(lane => puts.volatility[lane] * step_years[lane].sqrt())
+  drift = row_of(lane => (puts.rate[lane] - puts.dividend_yield[lane]) * step_years[lane])
 
   // These are (e^drift - e^-move) / (e^move - e^-move) and its complement, arranged so that they
   // keep their precision when the move is small, and are never negative.
-  spread = (-2.0 * move).expm1()
-  up_chance = (drift - move).exp() * (-drift - move).expm1() / spread
-  down_chance = (drift - move).expm1() / spread
-  discount = (-put.rate * step_years).exp()
-  bias = up_chance - down_chance
-  band = band_for(put, option.volatility, steps)
-  start = put.spot / put.strike
-  strike = -start.ln() / move
-  interest = -(-put.rate * step_years).expm1()
-  dividend = -(-put.dividend_yield * step_years).expm1()
-  is_american = put.style is :american
-  edge = if is_american { edge_for(interest, dividend, strike, move) } else { -F64.infinity() }
-  root = F64(steps).sqrt()
-  tree = Tree {
-    is_american,
+  spread = row_of(lane => (-2.0 * move[lane]).expm1())
+  up_chance = row_of(lane => {
+    (drift[lane] - move[lane]).exp() * (-drift[lane] - move[lane]).expm1() / spread[lane]
+  })
+
+  down_chance = row_of(lane => (drift[lane] - move[lane]).expm1() / spread[lane])
+  discount = row_of(lane => (-puts.rate[lane] * step_years[lane]).exp())
+  interest = row_of(lane => -(-puts.rate[lane] * step_years[lane]).expm1())
+  dividend = row_of(lane => -(-puts.dividend_yield[lane] * step_years[lane]).expm1())
+  start = row_of(lane => puts.spot[lane] / puts.strike[lane])
+  strike = row_of(lane => -start[lane].ln() / move[lane])
+  bias = row_of(lane => up_chance[lane] - down_chance[lane])
+  band = bands_for(puts, steps)
+  down_weight = row_of(lane => discount[lane] * down_chance[lane])
+  levels = row_of(lane => (band[lane] + 2.0) * F64(steps).sqrt() + bias[lane].abs() * F64(steps))
+  scale = row_of(lane => {
+    largest_scale(down_weight[lane], puts.rate[lane] * puts.years[lane], levels[lane], steps)
+  })
+
+  Trees {
+    rejections: [none; lanes],
     start,
     move,
-    up_weight: discount * up_chance,
-    down_weight: discount * down_chance,
+    rise: row_of(lane => move[lane].exp()),
+    up_weight: row_of(lane => discount[lane] * up_chance[lane]),
+    down_weight,
     bias,
     strike,
     band,
-    can_tilt: can_tilt(discount, down_chance, band + bias.abs() * root, steps),
-    edge,
-    is_one_sided: is_one_sided(interest, move),
-    rank: 256 * (4.0 * edge / root).to_int_clamped(-32, 31)
-      + (16.0 * strike / root).to_int_clamped(-128, 127),
+    edge: row_of(lane => {
+      edge = edge_for(interest[lane], dividend[lane], strike[lane], move[lane])
+      if puts.is_american[lane] > 0.0 { edge } else { -F64.infinity() }
+    }),
+    is_one_sided: per_lane(lane => is_one_sided(interest[lane], move[lane])),
+    can_tilt: per_lane(lane => scale[lane] <= 600.0),
   }
+}
 
-  fits = is_positive(tree.start)
-    and is_positive(move.exp())
-    and is_positive(tree.up_weight + tree.down_weight)
-  if fits { :ok(tree) } else { :rejected(:too_extreme) }
+fn Trees.rejection(self, lane: Lane, option: Option, steps: Size) -> Reason? {
+  contract = option.contract
+  if contract.flaw() is some(reason) { return reason }
+  if not is_positive(option.volatility) { return :bad_volatility }
+
+  drift = (contract.rate - contract.dividend_yield) * (contract.years / F64(steps))
+  if drift.abs() > @move[lane] { return :too_few_steps }
+
+  fits = is_positive(@start[lane])
+    and is_positive(@rise[lane])
+    and is_positive(@up_weight[lane] + @down_weight[lane])
+  if fits { none } else { :too_extreme }
+}
+
+// The puts that have the same values as a group's options.
+pub data Puts {
+  spot: Row,
+  strike: Row,
+  years: Row,
+  rate: Row,
+  dividend_yield: Row,
+  volatility: Row,
+  is_american: Row,  // 1 or 0.
+}
+
+pub inline fn Puts.of(group: Group) -> Puts {
+  puts = per_lane(lane => as_put(group[lane].contract))
+  Puts {
+    spot: per_lane(lane => puts[lane].spot),
+    strike: per_lane(lane => puts[lane].strike),
+    years: per_lane(lane => puts[lane].years),
+    rate: per_lane(lane => puts[lane].rate),
+    dividend_yield: per_lane(lane => puts[lane].dividend_yield),
+    volatility: per_lane(lane => group[lane].volatility),
+    is_american: per_lane(lane => if puts[lane].style is :american { 1.0 } else { 0.0 }),
+  }
 }
 
 pub fn move_of(option: Option, steps: Size) -> F64 {
@@ -113,13 +177,10 @@ fn riskless_gain(put: Contract, years: F64) -> F64 {
 // Exercising one step sooner earns the interest on the strike, and gives up the dividend on the
 // price. It can only win in the money, and where that's a gain.
 inline fn edge_for(interest: F64, dividend: F64, strike: F64, move: F64) -> F64 {
-  if is_one_sided(interest, move) {
-    strike + (interest / larger(dividend, interest)).ln() / move
-  } else if (interest > 0.0) | (dividend < interest) {
-    F64.infinity()
-  } else {
-    -F64.infinity()
-  }
+  last_gain = strike + (interest / larger(dividend, interest)).ln() / move
+  can_gain = (interest > 0.0) | (dividend < interest)
+  anywhere = if can_gain { F64.infinity() } else { -F64.infinity() }
+  if is_one_sided(interest, move) { last_gain } else { anywhere }
 }
 
 // With interest to earn, the gain is above zero all the way down from the edge. It has to be well
@@ -131,17 +192,22 @@ inline fn is_one_sided(interest: F64, move: F64) -> Bool { interest * smaller(mo
 // The chance of straying z of them at some step is about ln(steps) × e^(-z² / 2). The error is that
 // times how stale the nodes out there are, which depends on how much the payoff changes across a
 // deviation and over time. The constants are measured, and keep it near a tenth of the tolerance.
-fn band_for(put: Contract, volatility: F64, steps: Size) -> F64 {
-  growth = 16.0 * (put.rate - put.dividend_yield).abs() + 4.0 * put.rate.abs()
-  staleness = (volatility * put.years.sqrt() + growth * put.years).clamp(0.03, 16.0)
-  (41.0 + 2.0 * (staleness * F64(steps).ln()).ln()).sqrt()
+inline fn bands_for(puts: Puts, steps: Size) -> Row {
+  exposure = F64(steps).ln()
+  row_of(lane => {
+    (years, rate) = (puts.years[lane], puts.rate[lane])
+    growth = 16.0 * (rate - puts.dividend_yield[lane]).abs() + 4.0 * rate.abs()
+    staleness = smaller(larger(puts.volatility[lane] * years.sqrt() + growth * years, 0.03), 16.0)
+    (41.0 + 2.0 * (staleness * exposure).ln()).sqrt()
+  })
 }
 
-// Floats reach from e^-708 to e^709. Keeping the scale within e^±600 leaves room for the smallest
-// values that a node holds. Ordinary options pass up to about 10,000 steps.
-fn can_tilt(discount: F64, down_chance: F64, band: F64, steps: Size) -> Bool {
-  levels = min(F64(steps), band * F64(steps).sqrt()) + 40.0  // A grid has a few spare levels.
-  levels * (discount * down_chance).ln().abs() + F64(steps) * discount.ln().abs() <= 600.0
+// Returns the logarithm of the most that tilting and discounting scale a value by. Floats reach
+// from e^-708 to e^709, so up to 600 leaves room for the smallest values that matter. Ordinary
+// options pass up to about 10,000 steps.
+inline fn largest_scale(down_weight: F64, discount: F64, levels: F64, steps: Size) -> F64 {
+  spare_levels = 40.0
+  (smaller(levels, F64(steps)) + spare_levels) * down_weight.ln().abs() + discount.abs()
 }
 
 // The amount of money that 1 stands for at the root of a contract's tree.
