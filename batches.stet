@@ -5,9 +5,6 @@ import parallel
 import ./contracts { Outcome }
 import ./rows { lanes, per_lane }
 
-// Where an item goes in the order of work. Items of different kinds never share a group.
-pub data Place { kind: u16 = 0, rank: u32 = 0 }
-
 // Answers are put back after this many items, so that few of them are ever held twice.
 const wave_size = 16_384
 
@@ -45,25 +42,23 @@ pub fn map_groups<T: Plain, U: Plain>(
   answers
 }
 
-// Returns an outcome for each place. `solve` is given the positions of some neighboring places of
-// one kind, and returns their outcomes in that order.
+// Returns an outcome for each item, given their ranks. `solve` is given the positions of some items
+// whose ranks are close, and returns their outcomes in that order.
 pub fn solve_in_order<T: Owned + Copy>(
-  places: [Place],
+  ranks: [u32],
   solve: pure fn([Size]) -> List<Outcome<T>>,
 ) -> List<Outcome<T>> {
-  claim result.size == places.size
+  claim result.size == ranks.size
 
-  var order = List<Size>.filled_by(places.size, position => position)
-  order.sort_by_int(position => (Int(places[position].kind) << 32) + Int(places[position].rank))
+  var order = List<Size>.filled_by(ranks.size, position => position)
+  order.sort_by_int(position => Int(ranks[position]))
 
   // A job is large enough to be worth setting up, unless that would leave cores idle.
-  job_size = lanes * (places.size / (64 * lanes)).clamp(1, 16)
+  job_size = lanes * (ranks.size / (64 * lanes)).clamp(1, 16)
 
-  var outcomes = List<Outcome<T>>.filled(places.size, :rejected(:too_extreme))
+  var outcomes = List<Outcome<T>>.filled(ranks.size, :rejected(:too_extreme))
   for wave in order.chunks(wave_size) {
-    jobs = wave
-      .chunks_by(position => places[position].kind)
-      .flat_map(alike => alike.chunks(job_size).list())
+    jobs = wave.chunks(job_size).list()
     for job, found in take parallel.map(jobs, solve) {
       for index, outcome in take found { outcomes[jobs[job][index]] = outcome }
     }

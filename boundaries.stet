@@ -4,7 +4,15 @@ part of pricer
 
 // Says where exercising wins at each step of one option's tree. It keeps levels and not prices,
 // since a batch has millions of steps.
-pub type Boundary { contract: Contract, move: F64, spans: List<Span?> }
+pub type Boundary {
+  spot: F64,
+  move: F64,  // The change in the logarithm of the share's price from one level to the next.
+  years: F64,
+  steps: Steps,
+  levels: Levels,
+}
+
+type Levels = one_sided(Trail) | listed(List<Span?>)
 
 // At `years` from now, exercising wins at each of the tree's share prices from `low` to `high`.
 //
@@ -20,43 +28,95 @@ pub fn exercise_boundaries(
 ) -> List<Outcome<Boundary>> {
   claim result.size == options.size
 
-  batches.solve_in_order(List.filled(options.size, Place {}), positions => {
-    batches.side_by_side(options, positions, group => {
-      found = Trees.of(group, steps)
-      all = spans.of(found, steps)
-      per_lane(lane => match found.rejections[lane] {
-        some(reason) => :rejected(reason)
-        none => boundary_of(group[lane], steps, all[lane])
-      })
-    })
+  ranks = batches.map_groups(options, u32(0), group => likeness.boundary_ranks(group, steps))
+  batches.solve_in_order(ranks, positions => {
+    var grid = Grid.new()
+    batches.side_by_side(options, positions, group => boundaries_of(edit grid, group, steps))
   })
 }
 
-fn boundary_of(option: Option, steps: Steps, found: [Span?]) -> Outcome<Boundary> {
-  move = trees.move_of(option, steps)
-  highest_price = option.contract.spot * (F64(steps) * move).exp()
-  if not highest_price.is_finite() { return :rejected(:too_extreme) }
-  :ok(Boundary { contract: option.contract, move, spans: found })
+fn boundaries_of(edit grid: Grid, group: Group, steps: Steps) -> [Outcome<Boundary>; lanes] {
+  found = Trees.of(group, steps)
+  var levels = per_lane(_ => Levels.listed([]))
+  for lane, trail in take trails.of(edit grid, found, steps) { levels[lane] = :one_sided(trail) }
+
+  // With a negative rate, or next to no interest, exercising may win between two levels.
+  if found.edge.has(F64.infinity()) {
+    for lane, listed in take spans.of(found, steps) {
+      if found.edge[lane] == F64.infinity() { levels[lane] = :listed(listed) }
+    }
+  }
+
+  per_lane(lane => {
+    if found.rejections[lane] is some(reason) { return :rejected(reason) }
+    Contract { right, spot, years, .. } = group[lane].contract
+    move = found.move[lane]
+    highest_price = spot * (F64(steps) * move).exp()
+    if not highest_price.is_finite() { return :rejected(:too_extreme) }
+    :ok(Boundary {
+      spot,
+      move: trees.share_move(right, move),
+      years,
+      steps,
+      levels: replace(edit levels[lane], :listed([])),
+    })
+  })
 }
 
 // Returns the window at a step, where 0 is now. It's none if holding on is at least as good at each
 // price that the share can have reached by then, or if the step isn't before expiry.
 pub fn Boundary.at(self, step: Int) -> Window? {
-  span = try try @spans.get(step)
-  first = trees.share_price(@contract, @move, span.lowest)
-  last = trees.share_price(@contract, @move, span.highest)
-  years = @contract.years * F64(step) / F64(@spans.size)
-  Window { years, low: min(first, last), high: max(first, last) }
+  if not (0 <= step < @steps) { return none }
+  (lowest, highest) = match @levels {
+    :one_sided(trail) => (-step, min(trail.level(@steps - step), step))
+    :listed(all) => {
+      span = try all[step]
+      (Int(span.lowest), Int(span.highest))
+    }
+  }
+
+  if lowest > highest { return none }
+  @window(step, @price(lowest), @price(highest))
 }
 
 // Returns all the windows, earliest first.
 pub fn Boundary.windows(self) -> List<Window> {
+  if @levels is :one_sided(trail) { return @windows_up_to(trail.levels_in_reach(@steps)) }
+
   var windows = List<Window>()
-  for step in 0..@spans.size {
+  for step in 0..@steps {
     if @at(step) is some(window) { windows.push(window) }
   }
 
   windows
 }
 
-pub fn Boundary.should_exercise_now(self) -> Bool { @at(0) is not none }
+// Returns the windows of the last steps, given the highest level of each, latest first.
+simd fn Boundary.windows_up_to(self, highest: [Int]) -> List<Window> {
+  top = highest.max() else return []
+
+  // Each level's price is only worked out once, in a loop that's vectorized.
+  bottom = 1 - @steps
+  var prices = List<F64>.filled(top - bottom + 1, 0.0)
+  for i in 0..prices.size { prices[i] = @price(bottom + i) }
+
+  first = @steps - highest.size
+  List.filled_by(highest.size, i => {
+    back = highest.size - 1 - i
+    @window(first + i, prices[back], prices[highest[back] - bottom])
+  })
+}
+
+inline fn Boundary.price(self, level: Int) -> F64 { @spot * (F64(level) * @move).exp() }
+
+inline fn Boundary.window(self, step: Int, first: F64, last: F64) -> Window {
+  years = @years * F64(step) / F64(@steps)
+  Window { years, low: smaller(first, last), high: larger(first, last) }
+}
+
+pub fn Boundary.should_exercise_now(self) -> Bool {
+  match @levels {
+    :one_sided(trail) => trail.is_due_now()
+    :listed(all) => all[0] is not none
+  }
+}

@@ -7,7 +7,7 @@
 // numbers never depend on its neighbors, which only decide how much work is wasted.
 
 import ./rows { Marks, Row, greatest, lanes, larger, least, marks_of, row_of, times, times_plus }
-import ./trees { Trees }
+import ./trees { Trees, winning_margin }
 
 pub const leap = 16
 
@@ -44,6 +44,22 @@ pub type Grid {
   middle: Size = 0,          // Its position in `values`.
   values: List<Row> = [],    // One for each node.
   exercise: List<Row> = [],  // One for each level, so twice as many.
+  margins: List<Row> = [],   // What exercising has to win by at each level, if that's watched.
+
+  // Payoffs are only worked out as sweeps come near, since many are never needed. That goes outward
+  // from level 0, so that rounding doesn't depend on the size of the grid.
+  is_watched: Bool = false,
+  upper: Frontier = Frontier {},
+  lower: Frontier = Frontier {},
+}
+
+// The next level in one direction that has no payoff yet.
+type Frontier {
+  at: Int = 0,  // Its position in `exercise`.
+  price: Row = [0.0; lanes],
+  scale: Row = [0.0; lanes],
+  price_step: Row = [0.0; lanes],
+  scale_step: Row = [0.0; lanes],
 }
 
 pub fn Grid.new() -> Grid { Grid {} }
@@ -54,12 +70,14 @@ pub inline fn node_under(level: F64, steps: Size) -> i32 {
 }
 
 // Sets the grid to the trees' values at expiry, with room to update any node in the range.
-pub simd fn Grid.start(edit self, trees: Trees, steps: Size, room: Range) {
+pub simd fn Grid.start(edit self, trees: Trees, steps: Size, room: Range, is_watched: Bool) {
   @parity = steps % 2
   @middle = leap + 1 - min(least(room.lowest), 0)
   size = @middle + max(greatest(room.highest), 0) + fan + tile + 1
   @values.grow_to(size, [0.0; lanes])
   @exercise.grow_to(2 * size, [0.0; lanes])
+  if is_watched { @margins.grow_to(2 * size, [0.0; lanes]) }
+  @is_watched = is_watched
 
   tilt = row_of(lane => if trees.can_tilt[lane] { trees.down_weight[lane] } else { 1.0 })
   @tilt = tilt
@@ -69,28 +87,45 @@ pub simd fn Grid.start(edit self, trees: Trees, steps: Size, room: Range) {
   @edge = marks_of(lane => node_under(trees.edge[lane], steps) + 1)
   @is_one_sided = marks_of(lane => i32(trees.is_one_sided[lane]))
 
-  // Both loops start from level 0, so that rounding doesn't depend on the size of the grid.
-  level_zero = 2 * @middle - @parity
-  rise = trees.rise
-  untilt = row_of(lane => 1.0 / tilt[lane])
-  var price = trees.start, scale = [1.0; lanes]
-  for at in level_zero..2 * size {
-    @set_payoff(at, price, scale)
-    (price, scale) = (times(price, rise), times(scale, untilt))
+  fall = row_of(lane => 1.0 / trees.rise[lane])
+  @upper = Frontier {
+    at: 2 * @middle - @parity,
+    price: trees.start,
+    scale: [1.0; lanes],
+    price_step: trees.rise,
+    scale_step: row_of(lane => 1.0 / tilt[lane]),
   }
 
-  fall = row_of(lane => 1.0 / trees.rise[lane])
-  (price, scale) = (trees.start, [1.0; lanes])
-  for at in reverse 0..level_zero {
-    (price, scale) = (times(price, fall), times(scale, tilt))
-    @set_payoff(at, price, scale)
+  @lower = Frontier {
+    at: @upper.at - 1,
+    price: times(trees.start, fall),
+    scale: tilt,
+    price_step: fall,
+    scale_step: tilt,
   }
 }
 
-inline fn Grid.set_payoff(edit self, at: Size, price: Row, scale: Row) {
-  payoff = row_of(lane => larger(1.0 - price[lane], 0.0) * scale[lane])
-  if at % 2 == 0 { @values[at / 2] = payoff }
-  @exercise[at] = unless_barred(payoff, at / 2 - @middle, @edge)
+// Makes sure that the nodes from `lowest` to `highest` have payoffs, and the levels beside them.
+inline fn Grid.cover(edit self, lowest: Int, highest: Int) {
+  (from, to) = (2 * (@middle + lowest) - 1, 2 * (@middle + highest) + 1)
+  if from <= @lower.at { @lower = @fill(@lower, from - 1, -1) }
+  if to >= @upper.at { @upper = @fill(@upper, to + 1, 1) }
+}
+
+// Works out payoffs until the position `end`, and returns the new frontier.
+simd fn Grid.fill(edit self, from: Frontier, end: Int, direction: Int) -> Frontier {
+  var at = from.at, price = from.price, scale = from.scale
+  (middle, edge, is_watched) = (@middle, @edge, @is_watched)
+  for _ in 0..(end - at).abs() {
+    payoff = row_of(lane => larger(1.0 - price[lane], 0.0) * scale[lane])
+    if at & 1 == 0 { @values[at >> 1] = payoff }
+    @exercise[at] = unless_barred(payoff, (at >> 1) - middle, edge)
+    if is_watched { @margins[at] = row_of(lane => winning_margin * scale[lane]) }
+    (price, scale) = (times(price, from.price_step), times(scale, from.scale_step))
+    at += direction
+  }
+
+  Frontier { ..from, at, price, scale }
 }
 
 inline fn unless_barred(payoff: Row, node: Int, edge: Marks) -> Row {
@@ -100,8 +135,43 @@ inline fn unless_barred(payoff: Row, node: Int, edge: Marks) -> Row {
 
 // Takes the nodes in the range back by `leap` steps.
 pub inline fn Grid.leap_back(edit self, range: Range) {
+  route = @route(range)
+  if route.first > route.last { return }
+
   // Each branch gets its own copy of the loops, with no test inside.
-  if @is_tilted { @sweep(range, true) } else { @sweep(range, false) }
+  var unused = [[i32(0); lanes]; leap]
+  if @is_tilted {
+    @sweep(route, true, false, edit unused)
+  } else {
+    @sweep(route, false, false, edit unused)
+  }
+}
+
+// Leaps back in a grid that's watched, and whose lanes with a range are one-sided. It updates
+// `winners`, the highest nodes at which exercising wins. It returns a bit for each step, from the
+// latest, which is set if the highest winning level rose, and clear if it fell.
+pub inline fn Grid.leap_back_watching(edit self, range: Range, edit winners: Marks) -> Marks {
+  route = @route(range)
+
+  // These go by the node that's written in the end, so one that stays the same is falling.
+  var highest = [marks_of(_ => i32(route.first - 1)); leap]
+  if @is_tilted {
+    @sweep(route, true, true, edit highest)
+  } else {
+    @sweep(route, false, true, edit highest)
+  }
+
+  var rises = marks_of(_ => 0), followed = marks_of(lane => winners[lane] - fan)
+  for back in 0..leap {
+    for lane in 0..lanes {
+      rose = i32(highest[back][lane] > followed[lane])
+      followed[lane] += rose
+      rises[lane] |= rose << back
+    }
+  }
+
+  winners = followed
+  rises
 }
 
 // The nodes that a sweep goes through, for all the lanes at once.
@@ -140,9 +210,14 @@ inline fn Grid.route(self, range: Range) -> Route {
 // Reads each node once, from the bottom up, and takes it through all the steps. At each step it
 // meets the node that came before it, which is waiting in a register, and moves down a level. So
 // what's written to a node comes from the one that was read `fan` above it.
-inline fn Grid.sweep(edit self, range: Range, is_tilted: Bool) {
-  route = @route(range)
-  if route.first > route.last { return }
+inline fn Grid.sweep(
+  edit self,
+  route: Route,
+  is_tilted: Bool,
+  is_watched: Bool,
+  edit highest: [Marks; leap],
+) {
+  @cover(route.first, route.last + fan + tile - 1)
 
   // Weights are never negative. Without `abs`, the compiler would load them for each node.
   up = row_of(lane => @up_weight[lane].abs())
@@ -173,11 +248,20 @@ inline fn Grid.sweep(edit self, range: Range, is_tilted: Bool) {
   while node <= route.last and node < route.edge {
     edit window = values[middle + node..][..fan + tile]
     payoffs = exercise[2 * (middle + node)..][..leap + 2 * tile]
+    margins = if is_watched { @margins[2 * (middle + node)..][..leap + 2 * tile] } else { payoffs }
     var nodes = load(window)
     for back in 0..leap {
       for i in 0..tile {
         held = hold(nodes[i], edit waiting[back], up, down, is_tilted)
-        nodes[i] = row_of(lane => larger(held[lane], payoffs[leap + 2 * i - back - 1][lane]))
+        at = leap + 2 * i - back - 1
+        nodes[i] = row_of(lane => larger(held[lane], payoffs[at][lane]))
+        if is_watched {
+          mark = i32(node + i)
+          highest[back] = marks_of(lane => {
+            wins = held[lane] < payoffs[at][lane] - margins[at][lane]
+            if wins { mark } else { highest[back][lane] }
+          })
+        }
       }
     }
 
@@ -258,6 +342,7 @@ pub simd fn Grid.finish(edit self, step: Size) -> Tops {
 
   // Each step's values are written over the start of the last one's.
   bottom = @middle - (step + @parity) / 2
+  @cover(bottom - @middle, bottom - @middle + step)
   for earlier in reverse 2..step { @step_back(bottom, step - earlier, earlier) }
   second = [@untilted(bottom, -2), @untilted(bottom + 1, 0), @untilted(bottom + 2, 2)]
   @step_back(bottom, step - 1, 1)

@@ -1,43 +1,79 @@
 // Ranks options so that those which need much the same nodes share a vector. Only the speed depends
 // on it, so rough numbers will do.
 
-import ./batches { Place }
-import ./rows { lanes, larger, per_lane, row_of, smaller }
+import ./rows { Row, lanes, larger, row_of, smaller }
 import ./trees { Group, Puts }
 
-// The nodes depend on the strike, the drift and the exercise boundary, each in deviations from the
-// spot. A rank interleaves their bits, so that neighbors are close in all three.
-pub simd fn places(group: Group) -> [Place; lanes] {
+// The nodes that a value needs depend on the exercise boundary, the strike and the drift.
+pub simd fn ranks(group: Group) -> [u32; lanes] {
+  shape = Shape.of(group)
+  boundary = row_of(lane => {
+    level = shape.edge[lane] - shape.depth[lane]
+    if level > -7.0 { level } else { -8.0 }
+  })
+
+  interleaved(boundary, shape.strike, shape.drift)
+}
+
+// Trails all start at the same node, so what matters is how fast they sink, how far above them the
+// strike is, and how soon they're out of reach.
+pub simd fn boundary_ranks(group: Group, steps: Size) -> [u32; lanes] {
+  shape = Shape.of(group)
+  reach = F64(steps).sqrt()
+  depth = row_of(lane => if shape.edge[lane].abs() < reach { shape.depth[lane] } else { -8.0 })
+  interleaved(
+    row_of(lane => if shape.needs_scan[lane] > 0.0 { 8.0 } else { depth[lane] }),
+    row_of(lane => smaller(shape.strike[lane] - shape.edge[lane], 8.0)),
+    row_of(lane => 8.0 * shape.edge[lane] / reach),
+  )
+}
+
+// These are in deviations of the price at expiry.
+type Shape {
+  strike: Row,
+  drift: Row,
+  edge: Row,        // Where the boundary is at expiry.
+  depth: Row,       // About how far below that it is, halfway through the option's life.
+  needs_scan: Row,  // It's 1 if exercising may win, but not by earning interest.
+}
+
+inline fn Shape.of(group: Group) -> Shape {
   puts = Puts.of(group)
   deviation = row_of(lane => puts.volatility[lane] * puts.years[lane].sqrt())
   interest = row_of(lane => puts.rate[lane] * puts.years[lane] / deviation[lane])
   dividend = row_of(lane => puts.dividend_yield[lane] * puts.years[lane] / deviation[lane])
   strike = row_of(lane => (puts.strike[lane] / puts.spot[lane]).ln() / deviation[lane])
-  boundary = row_of(lane => {
-    level = strike[lane] - depth(interest[lane], dividend[lane], deviation[lane])
-    if (puts.is_american[lane] > 0.0) & (interest[lane] > 0.0) & (level > -7.0) {
-      level
-    } else {
-      -8.0
-    }
-  })
+  ratio = row_of(lane => interest[lane] / larger(dividend[lane], interest[lane]))
+  gap = row_of(lane => -ratio[lane].ln() / deviation[lane])
+  Shape {
+    strike,
+    drift: row_of(lane => interest[lane] - dividend[lane] - 0.5 * deviation[lane]),
+    edge: row_of(lane => {
+      can_earn = (puts.is_american[lane] > 0.0) & (interest[lane] > 0.0)
+      if can_earn { strike[lane] - gap[lane] } else { -F64.infinity() }
+    }),
 
-  var ranks = [u32(0); lanes]
-  for lane in 0..lanes {
-    drift = interest[lane] - dividend[lane] - 0.5 * deviation[lane]
-    ranks[lane] =
-      spread(64.0 * boundary[lane]) << 2 | spread(16.0 * strike[lane]) << 1 | spread(16.0 * drift)
+    // The boundary sinks further where exercising gains less.
+    depth: row_of(lane => {
+      gain = interest[lane] - dividend[lane] * ratio[lane] / (1.0 + deviation[lane])
+      larger(0.55 * (1.0 + 0.16 / (gain * gain)).ln().sqrt() - gap[lane], 0.45)
+    }),
+    needs_scan: row_of(lane => {
+      is_odd = (interest[lane] <= 0.0) & (dividend[lane] < interest[lane])
+      if is_odd { puts.is_american[lane] } else { 0.0 }
+    }),
   }
-
-  per_lane(lane => Place { rank: ranks[lane] })
 }
 
-// Returns about how far the boundary is below the strike, halfway to expiry. Everything is in
-// deviations. It starts where interest outweighs dividends, and sinks more if the gain is small.
-inline fn depth(interest: F64, dividend: F64, deviation: F64) -> F64 {
-  ratio = interest / larger(dividend, interest)
-  gain = interest - dividend * ratio / (1.0 + deviation)
-  larger(0.45 - ratio.ln() / deviation, 0.55 * (1.0 + 0.16 / (gain * gain)).ln().sqrt())
+// Interleaves the bits of three numbers, so that neighbors are close in all of them. The first is
+// the most costly to differ in, and goes from -8 to 8.
+inline fn interleaved(a: Row, b: Row, c: Row) -> [u32; lanes] {
+  var ranks = [u32(0); lanes]
+  for lane in 0..lanes {
+    ranks[lane] = spread(64.0 * a[lane]) << 2 | spread(16.0 * b[lane]) << 1 | spread(16.0 * c[lane])
+  }
+
+  ranks
 }
 
 // Turns a number from -512 to 512 into ten bits, with two zeros between each and the next.

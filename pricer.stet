@@ -7,14 +7,15 @@ pub module
 part boundaries, implied, sensitivities
 
 import parallel
-import ./batches { Place }
+import ./batches
 import ./contracts
 import ./grids { Grid, Tops }
 import ./likeness
 import ./rollback
-import ./rows { lanes, per_lane }
+import ./rows { lanes, larger, per_lane, smaller }
 import ./search { Search }
 import ./spans { Span }
+import ./trails { Trail }
 import ./trees { Group, Node, Trees }
 
 pub type Right = contracts.Right
@@ -40,7 +41,7 @@ pub fn values(options: [Option], steps: Steps = default_steps) -> List<Outcome<F
     if result[i] is :ok(value) { is_sound_value(options[i], value) }
   }
 
-  batches.solve_in_order(places_of(options), positions => {
+  batches.solve_in_order(ranks_of(options), positions => {
     var grid = Grid.new()
     batches.side_by_side(options, positions, group => values_of(edit grid, group, steps))
   })
@@ -59,9 +60,7 @@ spec fn is_sound_value(option: Option, value: F64) -> Bool {
   value.is_finite() and value >= 0.0 and (contract.style is :european or value >= gain)
 }
 
-fn places_of(options: [Option]) -> List<Place> {
-  batches.map_groups(options, Place {}, likeness.places)
-}
+fn ranks_of(options: [Option]) -> List<u32> { batches.map_groups(options, u32(0), likeness.ranks) }
 
 fn values_of(edit grid: Grid, group: Group, steps: Size) -> [Outcome<F64>; lanes] {
   found = Trees.of(group, steps)

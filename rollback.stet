@@ -14,7 +14,7 @@ pub simd fn tops(edit grid: Grid, trees: Trees, steps: Size) -> Tops {
   paths = Paths { steps, bias: trees.bias, strike: trees.strike, band: trees.band }
 
   var step = steps
-  grid.start(trees, steps, paths.room())
+  grid.start(trees, steps, paths.room(), false)
   while step >= leap + 2 {
     decreases step
 

@@ -23,7 +23,7 @@ pub fn sensitivities(
     if result[i] is :ok(found) { is_sound_value(options[i], found.value) }
   }
 
-  batches.solve_in_order(places_of(options), positions => {
+  batches.solve_in_order(ranks_of(options), positions => {
     var grid = Grid.new()
     batches.side_by_side(options, positions, group => sensitivities_of(edit grid, group, steps))
   })

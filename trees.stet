@@ -7,8 +7,12 @@
 //
 // A node's *level* is its number of up moves less its number of down moves.
 
-import ./contracts { Contract, Option, Reason, is_positive }
+import ./contracts { Contract, Option, Reason, Right, is_positive }
 import ./rows { Lane, Row, lanes, larger, per_lane, row_of, smaller }
+
+// Exercising has to win by this much. With no interest or dividends it ties with holding on deep in
+// the money, and rounding errors would pick winners there at random.
+pub const winning_margin = 1e-13
 
 pub type Group = [Option; lanes]
 
@@ -218,14 +222,13 @@ pub data Node { price: F64, value: F64 }
 
 // Turns the number that a contract's tree has at some level into money.
 pub fn node(contract: Contract, move: F64, level: Int, number: F64) -> Node {
-  price = share_price(contract, move, level)
+  price = contract.spot * (F64(level) * share_move(contract.right, move)).exp()
   Node { price, value: number * if contract.right is :call { price } else { contract.strike } }
 }
 
 // A call's tree follows the price of cash in shares, so its levels rise as the share falls.
-pub fn share_price(contract: Contract, move: F64, level: Int) -> F64 {
-  rise = F64(level) * if contract.right is :call { -move } else { move }
-  contract.spot * rise.exp()
+pub fn share_move(right: Right, move: F64) -> F64 {
+  if right is :call { -move } else { move }
 }
 
 // Returns the put that has the same value as the contract.

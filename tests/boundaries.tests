@@ -1,6 +1,6 @@
 import pricer { Boundary, Contract, Option }
 import ./books
-import ./helpers { FewSteps, accepted, at, hull_put }
+import ./helpers { FewSteps, ManySteps, accepted, at, hull_put }
 import ./plain
 
 fn boundary(option: Option, steps: pricer.Steps) -> Boundary {
@@ -20,6 +20,20 @@ test "the windows hold just the nodes where exercising wins" (seed: u32, steps: 
   found = pricer.exercise_boundaries(options, steps)
   expect found.size == options.size
   for i, option in options { expect plain.agrees_with(accepted(found[i]), option, steps) }
+}
+
+test "so do those of trees that take many leaps" (seed: u32, steps: ManySteps) {
+  option = (books.listed(seed, 1) + books.far_reaching(seed, 1, steps))[Int(seed) % 2]
+  expect plain.agrees_with(boundary(option, steps), option, steps)
+}
+
+test "the three ways of reading a boundary agree" (seed: u32, steps: FewSteps) {
+  options = books.listed(seed, 5) + books.wild(seed, 6, steps)
+  for outcome in pricer.exercise_boundaries(options, steps) {
+    found = accepted(outcome)
+    expect found.windows() == List.filled_by(steps, step => found.at(step)).filter_map(it => it)
+    expect found.should_exercise_now() == (found.at(0) is not none)
+  }
 }
 
 test "a boundary doesn't depend on the rest of its batch" (seed: u32, junk: List<Option>) {

@@ -10,6 +10,7 @@ fn main() {
   check_values("a full book", book, 500)
   check_quotes(book, 500)
   check_boundaries(book, 500)
+  check_boundaries(books.chains(10, 6) + books.far_reaching(11, 3000, 777), 777)
   check_sensitivities(book, 500)
   check_values("wild options", books.wild(2, 2000, 1001), 1001)
   check_values("far-reaching options", books.far_reaching(5, 2000, 1001), 1001)
@@ -70,6 +71,9 @@ fn check_quotes(options: [Option], steps: pricer.Steps) {
 fn check_boundaries(options: [Option], steps: pricer.Steps) {
   for i, outcome in pricer.exercise_boundaries(options, steps) {
     boundary = accepted(outcome)
+
+    alone = accepted(pricer.exercise_boundaries([options[i]], steps)[0])
+    check(boundary.windows() == alone.windows(), "boundary {i}, alone")
 
     // Looking at each node is slow, so one option in 101 gets that.
     if i % 101 == 0 {

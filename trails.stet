@@ -1,0 +1,155 @@
+// Follows the exercise boundary of one-sided trees back from expiry, and only visits the nodes that
+// are close enough to affect it.
+//
+// The highest level at which exercising wins can only move by one level in a step, so that takes
+// one bit. It can't fall further, since a node wins if both that it leads to do. It can't rise
+// further, since a level that wins also does at every later step.
+
+import ./grids { Grid, Range, far, leap, node_under }
+import ./rows { Marks, Row, greatest, lanes, larger, marks_of, per_lane, row_of, smaller }
+import ./trees { Trees }
+
+// The highest level at which exercising wins, at each step of one tree. It's only exact where the
+// share can reach it. Elsewhere, it's just beyond reach on the same side.
+pub type Trail {
+  at_expiry: i32,
+  is_due: Bool,  // Exercising wins at the root.
+
+  // There's a bit for each step, from the last to the first, which is set if its level is above
+  // the next step's. Words at the end that would be zero are left out.
+  rises: List<u16>,
+}
+
+// Returns each tree's trail. Exercising never wins in that of a tree which isn't one-sided.
+pub fn of(edit grid: Grid, trees: Trees, steps: Size) -> [Trail; lanes] {
+  at_expiry = marks_of(lane => {
+    edge = if trees.is_one_sided[lane] { trees.edge[lane] } else { -F64.infinity() }
+    i32((2 * Int(node_under(edge, steps)) + steps % 2).clamp(-steps - 2, steps))
+  })
+
+  leaps = follow(edit grid, trees, steps, at_expiry)
+  per_lane(lane => {
+    size = (leaps.find_last_where(rises => rises[lane] != 0) else -1) + 1
+    var trail = Trail {
+      at_expiry: at_expiry[lane],
+      is_due: false,
+      rises: List.filled_by(size, i => u16(leaps[i][lane])),
+    }
+
+    trail.is_due = trail.level(steps) >= 0
+    trail
+  })
+}
+
+pub fn Trail.is_due_now(self) -> Bool { @is_due }
+
+// Returns the level at `back` steps before expiry.
+pub fn Trail.level(self, back: Size) -> Int {
+  var count = 0
+  for word in @rises.first_items(back / leap) { count += word.count_ones() }
+  if @rises.get(back / leap) is some(word) {
+    count += (Int(word) & ((1 << (back % leap)) - 1)).count_ones()
+  }
+
+  Int(@at_expiry) + 2 * count - back
+}
+
+// Returns the level at each step where the share can reach a winning level, latest first. Those
+// steps come last, since the share's reach grows as fast as a trail can move.
+pub fn Trail.levels_in_reach(self, steps: Size) -> List<Int> {
+  var levels = List<Int>(), level = Int(@at_expiry)
+  if level >= -steps { levels.reserve(steps) }
+  for back in 0..steps {
+    word = if back / leap < @rises.size { Int(@rises[back / leap]) } else { 0 }
+    level += 2 * ((word >> (back % leap)) & 1) - 1
+    step = steps - 1 - back
+    if level < -step { break }
+    levels.push(min(level, step))
+  }
+
+  levels
+}
+
+// Returns the bits for each leap, until no trail is in reach. The last leap may pass the root.
+simd fn follow(edit grid: Grid, trees: Trees, steps: Size, at_expiry: Marks) -> List<Marks> {
+  var leaps = List<Marks>()
+  if not any lane in 0..lanes { is_in_reach(at_expiry[lane], steps) } { return leaps }
+
+  // The grid's level 0 is put at the start of each trail, so that they run side by side.
+  shift = row_of(lane => {
+    if is_in_reach(at_expiry[lane], steps) { F64(Int(at_expiry[lane]) - steps % 2) } else { 0.0 }
+  })
+
+  shifted = Trees {
+    ..trees,
+    start: row_of(lane => trees.start[lane] * (shift[lane] * trees.move[lane]).exp()),
+    strike: row_of(lane => trees.strike[lane] - shift[lane]),
+    edge: row_of(lane => {
+      if is_in_reach(at_expiry[lane], steps) {
+        trees.edge[lane] - shift[lane]
+      } else {
+        -F64.infinity()
+      }
+    }),
+  }
+
+  // A node that's nine deviations below the start is too unlikely to get back for waiting to pay.
+  total = F64(steps)
+  room = marks_of(lane => {
+    levels = 9.0 * total.sqrt() + trees.bias[lane].abs() * total
+    node_under(smaller(levels, total) + 2.0 * F64(leap), steps)
+  })
+
+  grid.start(shifted, steps, Range { lowest: marks_of(lane => -room[lane]), highest: room }, true)
+  leaps.reserve(steps.ceil_div(leap))
+
+  var winners = marks_of(_ => 0), step: Int = steps
+  while step > 0 {
+    levels = row_of(lane => 2.0 * F64(winners[lane]) + F64(steps % 2))
+    is_live = marks_of(lane => {
+      level = levels[lane] + shift[lane]
+      i32((shifted.edge[lane] > -F64.infinity()) & (-F64(step) <= level) & (level < F64(step)))
+    })
+
+    if greatest(is_live) == 0 { break }
+    step -= leap
+    highest = highest_that_matter(shifted, shift, levels, step, steps)
+    range = Range {
+      lowest: marks_of(_ => -far),
+      highest: marks_of(lane => if is_live[lane] != 0 { highest[lane] } else { -far }),
+    }
+
+    rises = grid.leap_back_watching(range, edit winners)
+    leaps.push(marks_of(lane => if is_live[lane] != 0 { rises[lane] } else { 0 }))
+  }
+
+  leaps
+}
+
+inline fn is_in_reach(level: Int, step: Size) -> Bool { (-step <= level) & (level < step) }
+
+// Returns the highest node at a step that could affect a trail, which was at `levels` a leap later.
+// It's the top of rollback.stet's ellipse, drawn from the earliest node that the trail could have.
+// The band is wider, since a decision needs a thousand times the precision of a value.
+inline fn highest_that_matter(
+  trees: Trees,
+  shift: Row,
+  levels: Row,
+  step: Int,
+  steps: Size,
+) -> Marks {
+  left = F64(steps - step)
+  marks_of(lane => {
+    origin = levels[lane] + 1.0
+    done = larger(F64(step) + smaller(origin + shift[lane], 0.0), 0.0)
+    share = done / (done + left)
+    squared_band = trees.band[lane] * trees.band[lane] + 14.0
+    mean = origin + larger(trees.bias[lane], 0.0) * done
+    money = larger(trees.strike[lane] - mean - smaller(trees.bias[lane], 0.0) * left, 0.0)
+    is_in_money = money * money >= squared_band * done
+    slack = (squared_band * (done + left) - money * money) * share * (1.0 - share)
+    width = (if is_in_money { squared_band * done } else { slack }).sqrt()
+    high = mean + width + if is_in_money { 0.0 } else { money * share }
+    node_under(smaller(high, origin + done) + 3.0, steps)
+  })
+}
