@@ -6,7 +6,21 @@ import ./contracts { Outcome }
 import ./rows { lanes, per_lane }
 
 // Answers are put back after this many items, so that few of them are ever held twice.
-const wave_size = 16_384
+pub const wave_size = 16_384
+
+// Returns the positions of `count` items, from the lowest rank to the highest.
+pub inline fn order_by(count: Size, rank: pure fn(Size) -> u32) -> List<Size> {
+  var order = List<Size>.filled_by(count, position => position)
+  order.sort_by_int(position => Int(rank(position)))
+  order
+}
+
+// A job is large enough to be worth setting up, unless that would leave cores idle.
+pub fn job_size(count: Size) -> Size {
+  claim result > 0
+
+  lanes * (count / (64 * lanes)).clamp(1, 16)
+}
 
 // Returns the outcomes of the items at some positions, where `solve` takes a group at a time.
 pub inline fn side_by_side<T: Plain, U: Owned + Copy>(
@@ -50,15 +64,10 @@ pub fn solve_in_order<T: Owned + Copy>(
 ) -> List<Outcome<T>> {
   claim result.size == ranks.size
 
-  var order = List<Size>.filled_by(ranks.size, position => position)
-  order.sort_by_int(position => Int(ranks[position]))
-
-  // A job is large enough to be worth setting up, unless that would leave cores idle.
-  job_size = lanes * (ranks.size / (64 * lanes)).clamp(1, 16)
-
+  order = order_by(ranks.size, position => ranks[position])
   var outcomes = List<Outcome<T>>.filled(ranks.size, :rejected(:too_extreme))
   for wave in order.chunks(wave_size) {
-    jobs = wave.chunks(job_size).list()
+    jobs = wave.chunks(job_size(wave.size)).list()
     for job, found in take parallel.map(jobs, solve) {
       for index, outcome in take found { outcomes[jobs[job][index]] = outcome }
     }

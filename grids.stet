@@ -7,7 +7,7 @@
 // numbers never depend on its neighbors, which only decide how much work is wasted.
 
 import ./rows { Marks, Row, greatest, lanes, larger, least, marks_of, row_of, times, times_plus }
-import ./trees { Trees, winning_margin }
+import ./trees { Trees, floor, winning_margin }
 
 pub const leap = 16
 
@@ -117,7 +117,7 @@ simd fn Grid.fill(edit self, from: Frontier, end: Int, direction: Int) -> Fronti
   var at = from.at, price = from.price, scale = from.scale
   (middle, edge, is_watched) = (@middle, @edge, @is_watched)
   for _ in 0..(end - at).abs() {
-    payoff = row_of(lane => larger(1.0 - price[lane], 0.0) * scale[lane])
+    payoff = row_of(lane => larger(1.0 - price[lane], floor) * scale[lane])
     if at & 1 == 0 { @values[at >> 1] = payoff }
     @exercise[at] = unless_barred(payoff, (at >> 1) - middle, edge)
     if is_watched { @margins[at] = row_of(lane => winning_margin * scale[lane]) }
@@ -348,7 +348,7 @@ pub simd fn Grid.finish(edit self, step: Size) -> Tops {
   @step_back(bottom, step - 1, 1)
   first = [@untilted(bottom, -1), @untilted(bottom + 1, 1)]
   @step_back(bottom, step, 0)
-  Tops { root: @values[bottom], first, second }
+  Tops { root: @untilted(bottom, 0), first, second }
 }
 
 // Computes the nodes of `step`, whose lowest level is `shift` above that of the position `bottom`.
@@ -360,10 +360,17 @@ inline fn Grid.step_back(edit self, bottom: Size, shift: Size, step: Size) {
   }
 }
 
+// Returns the values at a position, which is at `level`, with the tilt and the floor taken out.
 inline fn Grid.untilted(self, at: Size, level: Int) -> Row {
   var scale = [1.0; lanes]
   for _ in 0..level.abs() { scale = times(scale, @tilt) }
   row_of(lane => {
-    if level < 0 { @values[at][lane] / scale[lane] } else { @values[at][lane] * scale[lane] }
+    value = if level < 0 {
+      @values[at][lane] / scale[lane]
+    } else {
+      @values[at][lane] * scale[lane]
+    }
+
+    if value < 1e6 * floor { 0.0 } else { value }
   })
 }

@@ -10,37 +10,68 @@ pub fn implied_volatilities(
   allowed: Volatilities = Volatilities {},
 ) -> List<Outcome<F64>> {
   claim result.size == quotes.size
-  claim every outcome in result {
+  tested claim every outcome in result {
     if outcome is :ok(volatility) { allowed.lowest <= volatility <= allowed.highest }
   }
 
-  var progress = parallel.map(quotes, quote => search.start(quote, allowed, steps))
+  guesses = batches.map_groups(quotes, Guess {}, group => guesses_for(group, steps))
+  var outcomes = List<Outcome<F64>>.filled(quotes.size, :rejected(:too_extreme))
+  for wave in batches
+      .order_by(quotes.size, position => guesses[position].rank)
+      .chunks(batches.wave_size) {
+    var open = parallel.map(wave, position => Inquiry {
+      position,
+      contract: quotes[position].contract,
+      progress: search.start(quotes[position], allowed, steps, guesses[position].estimate),
+    })
 
-  // Each round packs the searches that are still open into full vectors.
-  loop {
-    invariant every state in progress { search.stays_within(state, allowed) }
+    // Each round packs the searches that are still open into full vectors.
+    loop {
+      for inquiry in open {
+        if inquiry.progress is :done(outcome) { outcomes[inquiry.position] = outcome }
+      }
 
-    var open = List<(Size, Search)>()
-    for i, state in progress {
-      invariant every entry in open { search.stays_within(:searching(entry.1), allowed) }
-
-      if state is :searching(each) { open.push((i, each)) }
+      open.retain(inquiry => inquiry.progress is :searching(_))
+      if open.is_empty() { break }
+      open.parallel_chunks(batches.job_size(open.size), (_, edit job) => advance(edit job, steps))
     }
+  }
 
-    if open.is_empty() { break }
-    guesses =
-      open.map(((i, each)) => Option { contract: quotes[i].contract, volatility: each.guess })
-    found = values(guesses, steps)
-    for index, (i, each) in open {
-      progress[i] = match found[index] {
+  outcomes
+}
+
+type Guess { estimate: Estimate = Estimate { volatility: 0.0, vega: 0.0 }, rank: u32 = 0 }
+
+fn guesses_for(quotes: [Quote; lanes], steps: Steps) -> [Guess; lanes] {
+  found = estimates.of(quotes, steps)
+  ranks = likeness.ranks(per_lane(lane => Option {
+    contract: quotes[lane].contract,
+    volatility: found[lane].volatility,
+  }))
+
+  per_lane(lane => Guess { estimate: found[lane], rank: ranks[lane] })
+}
+
+type Inquiry { position: Size, contract: Contract, progress: search.Progress }
+
+// Values each search's guess.
+fn advance(edit job: [Inquiry], steps: Steps) {
+  var grid = Grid.new()
+  for start in 0..job.size by lanes {
+    edit members = job[start..min(start + lanes, job.size)]
+    group = per_lane(lane => {
+      inquiry = members[min(lane, members.size - 1)]
+      :searching(each) = inquiry.progress else panic("only open searches are advanced")
+      Option { contract: inquiry.contract, volatility: each.guess }
+    })
+
+    found = values_of(edit grid, group, steps)
+    for lane, edit inquiry in members {
+      :searching(each) = inquiry.progress else panic("only open searches are advanced")
+      inquiry.progress = match found[lane] {
         :ok(value) => each.after(value)
         :rejected(reason) => :done(:rejected(reason))
       }
     }
   }
-
-  progress.map(state => match state {
-    :done(outcome) => outcome
-    :searching(_) => panic("the rounds go on until no search is open")
-  })
 }

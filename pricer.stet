@@ -9,6 +9,7 @@ part boundaries, implied, sensitivities
 import parallel
 import ./batches
 import ./contracts
+import ./estimates { Estimate }
 import ./grids { Grid, Tops }
 import ./likeness
 import ./rollback

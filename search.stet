@@ -4,10 +4,12 @@
 // A tree's value never falls as the volatility rises. The part of it that's due to volatility is
 // close to a power of it, so the search draws secants through the logarithms of the two.
 
-import ./contracts { Contract, Outcome, Quote, Steps, Volatilities }
+import ./contracts { Contract, Outcome, Quote, Steps, Volatilities, is_positive }
+import ./estimates { Estimate }
 import ./trees
 
-const first_guess = 0.3
+// The first guess, if there's no estimate.
+const typical_volatility = 0.3
 
 // No guess is further than this factor from the one before it.
 const longest_stride = 4.0
@@ -40,7 +42,7 @@ pub spec fn stays_within(progress: Progress, allowed: Volatilities) -> Bool {
   }
 }
 
-pub fn start(quote: Quote, allowed: Volatilities, steps: Steps) -> Progress {
+pub fn start(quote: Quote, allowed: Volatilities, steps: Steps, estimate: Estimate) -> Progress {
   claim stays_within(result, allowed)
 
   Quote { contract, price } = quote
@@ -59,19 +61,36 @@ pub fn start(quote: Quote, allowed: Volatilities, steps: Steps) -> Progress {
   lowest = max(allowed.lowest, trees.lowest_volatility(contract, steps))
   if not (lowest <= allowed.highest) { return :done(:rejected(:too_few_steps)) }
 
-  // A price below the riskless value is sure to be rejected, but the reason has to say by how much.
-  guess = if price < riskless_value { lowest } else { first_guess.clamp(lowest, allowed.highest) }
+  // A price that's out of these bounds is sure to be rejected, but the reason has to say by how
+  // much.
+  range = Volatilities { lowest, highest: allowed.highest }
+  guess = if price < riskless_value {
+    lowest
+  } else if trees.exceeds_any_value(contract, price) {
+    allowed.highest
+  } else {
+    first_guess(range, estimate.volatility)
+  }
 
-  // The time value is proportional to the volatility at the money, and steeper away from it.
-  deviations = (contract.spot / contract.strike).ln() / (guess * contract.years.sqrt())
+  slope = estimate.vega * guess / (price - riskless_value)
   :searching(Search {
     guess,
     price,
     tolerance,
     riskless_value,
-    first_slope: 1.0 + deviations.abs() + deviations * deviations,
-    range: Volatilities { lowest, highest: allowed.highest },
+    first_slope: if is_positive(slope) { slope } else { 1.0 },
+    range,
   })
+}
+
+// An end of the range is tried first if it's close, so that it's found exactly if it's the answer.
+fn first_guess(range: Volatilities, estimate: F64) -> F64 {
+  claim range.has(result)
+
+  guess = if is_positive(estimate) { estimate } else { typical_volatility }
+  if not (guess >= range.lowest and guess / range.lowest > 1.05) { return range.lowest }
+  if not (guess <= range.highest and range.highest / guess > 1.05) { return range.highest }
+  guess
 }
 
 // Takes in the tree's value at `guess`.

@@ -4,11 +4,7 @@
 // and the next step's are on the odd ones, so each step is computed in place.
 
 import ./rows { Row, lanes, larger, per_lane, row_of, times, times_plus }
-import ./trees { Trees, winning_margin }
-
-// A worthless node holds this in place of 0. Otherwise the values beside it would fade into
-// subnormal floats, on which a processor is many times slower.
-const floor = 1e-30
+import ./trees { Trees, floor, winning_margin }
 
 // The lowest and highest levels of one step at which exercising wins. It wins between them too,
 // since what it pays is linear in the price, and the value of holding on is convex.

@@ -10,6 +10,10 @@
 import ./contracts { Contract, Option, Reason, Right, is_positive }
 import ./rows { Lane, Row, lanes, larger, per_lane, row_of, smaller }
 
+// A worthless node holds this in place of 0. Otherwise the values beside it would fade into
+// subnormal floats, on which a processor is many times slower.
+pub const floor = 1e-30
+
 // Exercising has to win by this much. With no interest or dividends it ties with holding on deep in
 // the money, and rounding errors would pick winners there at random.
 pub const winning_margin = 1e-13
@@ -171,6 +175,12 @@ pub fn riskless_value(contract: Contract, steps: Size) -> F64 {
     best,
     max(riskless_gain(put, before), riskless_gain(put, min(before + step_years, put.years))),
   )
+}
+
+// Returns true if the price is above what a put could pay, however far the share falls.
+pub fn exceeds_any_value(contract: Contract, price: F64) -> Bool {
+  put = as_put(contract)
+  price > put.strike and price > put.strike * (-put.rate * put.years).exp()
 }
 
 // What it's worth now to be sure of exercising a put after some years.
