@@ -12,10 +12,10 @@ import ./contracts { Option, Quote }
 import ./rows { Lane, Row, lanes, larger, per_lane, row_of, smaller }
 import ./trees { Puts }
 
-// Either may be NaN.
+// Where the model fails, either may be any float.
 pub data Estimate { volatility: F64, vega: F64 }
 
-const smooth_rounds = 6
+const smooth_rounds = 5
 const lattice_rounds = 2
 
 type Market {
@@ -42,15 +42,18 @@ pub simd fn of(quotes: [Quote; lanes], steps: Size) -> [Estimate; lanes] {
   })
 
   time_value = row_of(lane => price[lane] - riskless[lane])
-  var deviation = market.first_deviation(time_value)
-  var boundary = row_of(lane => {
-    ratio = market.interest[lane] / larger(market.dividend[lane], market.interest[lane])
-    ratio.ln() - deviation[lane]
+  var deviation = market.first_deviation(price)
+  edge = row_of(lane => {
+    (market.interest[lane] / larger(market.dividend[lane], market.interest[lane])).ln()
   })
 
+  // The boundary is kept in deviations below where it starts, which changes little between rounds.
+  var depth = [1.0; lanes]
   var premium = Curve { value: [0.0; lanes], slope: [0.0; lanes] }, premium_at = deviation
   for _ in 0..smooth_rounds {
+    var boundary = row_of(lane => edge[lane] - depth[lane] * deviation[lane])
     found = market.premium(deviation, edit boundary)
+    depth = row_of(lane => (edge[lane] - boundary[lane]) / deviation[lane])
     premium = Curve {
       value: row_of(lane => if can_earn[lane] > 0.0 { found.value[lane] } else { 0.0 }),
       slope: row_of(lane => if can_earn[lane] > 0.0 { found.slope[lane] } else { 0.0 }),
@@ -60,12 +63,19 @@ pub simd fn of(quotes: [Quote; lanes], steps: Size) -> [Estimate; lanes] {
     european = market.european(deviation)
     deviation = row_of(lane => {
       value = european.value[lane] + premium.value[lane] - riskless[lane]
+
+      // Newton's step is on a square root from above and a logarithm from below, which both keep it
+      // from overshooting.
       ratio = time_value[lane] / value
       miss = if ratio < 1.0 { 2.0 * (ratio.sqrt() - 1.0) } else { ratio.ln() }
       stride = 1.0 + miss * value / ((european.slope[lane] + premium.slope[lane]) * deviation[lane])
+
+      // Where the put is exercised there's no slope, so the boundary is moved to just past the
+      // spot.
       is_exercised = (can_earn[lane] > 0.0) & (market.log_spot[lane] < boundary[lane])
-      deviation[lane]
-        * if is_exercised | (value <= 0.0) { 1.2 } else { smaller(larger(stride, 0.4), 2.0) }
+      escape = 1.02 * (edge[lane] - market.log_spot[lane]) / (edge[lane] - boundary[lane])
+      factor = if is_exercised { escape } else if value > 0.0 { stride } else { 1.05 }
+      deviation[lane] * smaller(larger(factor, 0.4), 2.0)
     })
   }
 
@@ -76,7 +86,7 @@ pub simd fn of(quotes: [Quote; lanes], steps: Size) -> [Estimate; lanes] {
     deviation = row_of(lane => {
       extra = premium.value[lane] + premium.slope[lane] * (deviation[lane] - premium_at[lane])
       step = (price[lane] - european.value[lane] - extra) / slope[lane]
-      deviation[lane] + if step.abs() < 0.2 * deviation[lane] { step } else { 0.0 }
+      deviation[lane] + if step.abs() < 0.03 * deviation[lane] { step } else { 0.0 }
     })
   }
 
@@ -102,9 +112,11 @@ inline fn Market.of(puts: Puts) -> Market {
 
 // Adds the deviation that would give this time value at the money to the one that would far from
 // it.
-inline fn Market.first_deviation(self, time_value: Row) -> Row {
+inline fn Market.first_deviation(self, price: Row) -> Row {
   row_of(lane => {
-    scaled = smaller(time_value[lane] / (@cash[lane] * @spot[lane] * @share[lane]).sqrt(), 0.9)
+    shares = @spot[lane] * @share[lane]
+    time_value = price[lane] - larger(@cash[lane] - shares, 0.0)
+    scaled = smaller(time_value / (@cash[lane] * shares).sqrt(), 0.9)
     distance = (@log_spot[lane] + @interest[lane] - @dividend[lane]).abs()
     2.5 * scaled + 1.2 * distance / (-2.0 * scaled.ln()).sqrt()
   })

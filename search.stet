@@ -1,8 +1,8 @@
 // The search for one quote's volatility. It proposes a volatility and is told the tree's value
 // there, so that the searches of a whole batch can share each round of trees.
 //
-// A tree's value never falls as the volatility rises. The part of it that's due to volatility is
-// close to a power of it, so the search draws secants through the logarithms of the two.
+// A tree's value never falls as the volatility rises. The search draws secants through its *time
+// value*, the part that's due to volatility, on whichever scale makes that closest to a line.
 
 import ./contracts { Contract, Outcome, Quote, Steps, Volatilities, is_positive }
 import ./estimates { Estimate }
@@ -14,12 +14,17 @@ const typical_volatility = 0.3
 // No guess is further than this factor from the one before it.
 const longest_stride = 4.0
 
+// With nothing to go on, strides start at this factor, and each is the square of the last.
+const shortest_stride = 1.03
+
 pub type Search {
   pub readonly guess: F64,  // The volatility to value next.
   price: F64,
   tolerance: F64,
   riskless_value: F64,
-  first_slope: F64,
+  step_gain: F64,  // It's zero unless a low enough volatility would have the option exercised now.
+  estimated_vega: F64,
+  blind_stride: F64 = shortest_stride,
   range: Volatilities,
   too_low: F64? = none,  // The nearest guesses so far on each side of the answer.
   too_high: F64? = none,
@@ -27,8 +32,7 @@ pub type Search {
   smallest_miss: F64 = F64.infinity(),
 }
 
-// The logarithms of a guess, and of its time value over the quote's.
-type Point { guess: F64, miss: F64 }
+type Point { guess: F64, time_value: F64 }
 
 pub type Progress = searching(Search) | done(Outcome<F64>)
 
@@ -72,13 +76,15 @@ pub fn start(quote: Quote, allowed: Volatilities, steps: Steps, estimate: Estima
     first_guess(range, estimate.volatility)
   }
 
-  slope = estimate.vega * guess / (price - riskless_value)
+  gain = contract.exercise_value()
+  can_be_due = contract.style is :american and gain > 0.0 and gain == riskless_value
   :searching(Search {
     guess,
     price,
     tolerance,
     riskless_value,
-    first_slope: if is_positive(slope) { slope } else { 1.0 },
+    step_gain: if can_be_due { max(trees.step_gain(contract, steps), 0.0) } else { 0.0 },
+    estimated_vega: estimate.vega,
     range,
   })
 }
@@ -106,23 +112,21 @@ pub fn Search.after(self, value: F64) -> Progress {
     return :done(:rejected(:above_highest_value(value)))
   }
 
-  // Where a tree has no time value, the miss isn't finite, and no secant can go through it.
-  point = Point {
-    guess: @guess.ln(),
-    miss: ((value - @riskless_value) / (@price - @riskless_value)).ln(),
-  }
-
+  point = Point { guess: @guess, time_value: value - @riskless_value }
   var next = if is_too_high {
     Search { ..self, too_high: @guess }
   } else {
     Search { ..self, too_low: @guess }
   }
 
-  next.smallest_miss = @smallest_miss.min_ignoring_nan(point.miss.abs())
-  if point.miss.is_finite() { next.last = point }
+  // Where a tree has no time value, no secant can go through it.
+  has_time_value = point.time_value > @tolerance
+  if has_time_value { next.last = point }
 
-  // Either the miss or the bracket keeps shrinking by half, so the search ends.
-  is_converging = point.miss.abs() < @smallest_miss / 2.0
+  // Either the miss or the bracket keeps shrinking by a third, so the search ends.
+  miss = @far_miss(point.time_value).abs()
+  is_converging = has_time_value and miss < @smallest_miss / 1.5
+  if has_time_value { next.smallest_miss = @smallest_miss.min_ignoring_nan(miss) }
   secant = @secant(point)
   guess = if is_converging and next.is_untried(secant) { secant } else { next.cautious_guess() }
 
@@ -133,22 +137,38 @@ pub fn Search.after(self, value: F64) -> Progress {
 }
 
 fn Search.secant(self, point: Point) -> F64 {
+  // Between its kinks, a tree's value is very nearly linear in the volatility.
+  wanted = @price - @riskless_value
+  is_close = ((@last else point).time_value - wanted).abs() < 0.1 * wanted + @step_gain
+  miss = if is_close { point.time_value - wanted } else { @far_miss(point.time_value) }
   slope = if @last is some(last) {
-    (point.miss - last.miss) / (point.guess - last.guess)
+    last_miss = if is_close { last.time_value - wanted } else { @far_miss(last.time_value) }
+    (miss - last_miss) / (point.guess - last.guess)
   } else {
-    @first_slope
+    @estimated_vega
   }
 
-  @stride((-point.miss / slope).exp())
+  @stride(1.0 - miss / (slope * point.guess))
+}
+
+// Returns a time value less the quote's, on a scale that has a slope of 1 there, and is straighter
+// further away. Time value grows as a square from where the option is exercised now, and otherwise
+// about exponentially.
+fn Search.far_miss(self, time_value: F64) -> F64 {
+  wanted = @price - @riskless_value
+  if @step_gain == 0.0 { return wanted * (time_value / wanted).ln() }
+
+  // The tree draws that square as a chain of lines, which starts with a slope.
+  lift = 0.25 * @step_gain
+  2.0 * wanted.sqrt() * ((time_value + lift).sqrt() - (wanted + lift).sqrt())
 }
 
 // Halves the bracket, or strides toward the side that has no guess yet.
-fn Search.cautious_guess(self) -> F64 {
-  match (@too_low, @too_high) {
-    (some(low), some(high)) => low.sqrt() * high.sqrt()
-    (some(_), none) => @stride(longest_stride)
-    (none, _) => @stride(1.0 / longest_stride)
-  }
+fn Search.cautious_guess(edit self) -> F64 {
+  if @too_low is some(low) and @too_high is some(high) { return low.sqrt() * high.sqrt() }
+  factor = @blind_stride
+  @blind_stride = min(factor * factor, longest_stride)
+  @stride(if @too_low is not none { factor } else { 1.0 / factor })
 }
 
 fn Search.stride(self, factor: F64) -> F64 {

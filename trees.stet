@@ -177,6 +177,12 @@ pub fn riskless_value(contract: Contract, steps: Size) -> F64 {
   )
 }
 
+// Returns about how much more exercising now pays than being sure to exercise a step later.
+pub fn step_gain(contract: Contract, steps: Size) -> F64 {
+  put = as_put(contract)
+  (put.rate * put.strike - put.dividend_yield * put.spot) * put.years / F64(steps)
+}
+
 // Returns true if the price is above what a put could pay, however far the share falls.
 pub fn exceeds_any_value(contract: Contract, price: F64) -> Bool {
   put = as_put(contract)
