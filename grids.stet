@@ -333,28 +333,40 @@ inline fn Grid.lower_edges(edit self, from: Int, to: Int) {
   @edge = edge
 }
 
-// The values at a tree's root and in its first two steps, from the lowest level up.
-pub data Tops { root: Row, first: [Row; 2], second: [Row; 3] }
+// The values at a tree's root and in its first steps, from the lowest level up.
+pub data Tops {
+  root: Row,
+  first: [Row; 2],
+  second: [Row; 3],
+  fourth: [Row; 7],  // It has an extra node at each end. It's all zeros if there's no such step.
+}
 
 // Takes single steps from `step`, where the last leap landed, back to the root.
 pub simd fn Grid.finish(edit self, step: Size) -> Tops {
   require step >= 2
 
-  // Each step's values are written over the start of the last one's.
-  bottom = @middle - (step + @parity) / 2
-  @cover(bottom - @middle, bottom - @middle + step)
-  for earlier in reverse 2..step { @step_back(bottom, step - earlier, earlier) }
-  second = [@untilted(bottom, -2), @untilted(bottom + 1, 0), @untilted(bottom + 2, 2)]
+  // Each step's values are written over the start of the last one's, with an extra at each end.
+  bottom = @middle - (step + @parity) / 2 - 1
+  @cover(bottom - @middle, bottom - @middle + step + 2)
+  var fourth = [[0.0; lanes]; 7]
+  for earlier in reverse 2..step {
+    if earlier == 3 {
+      for i in 0..7 { fourth[i] = @untilted(bottom + i, 2 * i - 6) }
+    }
+
+    @step_back(bottom, step - earlier, earlier)
+  }
+
+  second = [@untilted(bottom + 1, -2), @untilted(bottom + 2, 0), @untilted(bottom + 3, 2)]
   @step_back(bottom, step - 1, 1)
-  first = [@untilted(bottom, -1), @untilted(bottom + 1, 1)]
+  first = [@untilted(bottom + 1, -1), @untilted(bottom + 2, 1)]
   @step_back(bottom, step, 0)
-  Tops { root: @untilted(bottom, 0), first, second }
+  Tops { root: @untilted(bottom + 1, 0), first, second, fourth }
 }
 
 // Computes the nodes of `step`, whose lowest level is `shift` above that of the position `bottom`.
 inline fn Grid.step_back(edit self, bottom: Size, shift: Size, step: Size) {
-  for i in 0..=step {
-    at = bottom + i
+  for at in bottom..=bottom + step + 2 {
     held = times_plus(@up_weight, @values[at + 1], times(@down_weight, @values[at]))
     @values[at] = row_of(lane => larger(held[lane], @exercise[2 * at + shift][lane]))
   }

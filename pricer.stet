@@ -12,8 +12,9 @@ import ./contracts
 import ./estimates { Estimate }
 import ./grids { Grid, Tops }
 import ./likeness
+import ./reweighting
 import ./rollback
-import ./rows { lanes, larger, per_lane, smaller }
+import ./rows { Lane, Row, lanes, larger, per_lane, smaller }
 import ./search { Search }
 import ./spans { Span }
 import ./trails { Trail }
@@ -66,10 +67,14 @@ fn ranks_of(options: [Option]) -> List<u32> { batches.map_groups(options, u32(0)
 fn values_of(edit grid: Grid, group: Group, steps: Size) -> [Outcome<F64>; lanes] {
   found = Trees.of(group, steps)
   roots = rollback.tops(edit grid, found, steps).root
-  per_lane(lane => match found.rejections[lane] {
+  per_lane(lane => value_in(found, lane, group[lane].contract, roots))
+}
+
+fn value_in(found: Trees, lane: Lane, contract: Contract, roots: Row) -> Outcome<F64> {
+  match found.rejections[lane] {
     some(reason) => :rejected(reason)
-    none => value_of(group[lane].contract, roots[lane])
-  })
+    none => value_of(contract, roots[lane])
+  }
 }
 
 // Turns the number at a tree's root into money.

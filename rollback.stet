@@ -15,7 +15,7 @@ pub simd fn tops(edit grid: Grid, trees: Trees, steps: Size) -> Tops {
 
   var step = steps
   grid.start(trees, steps, paths.room(), false)
-  while step >= leap + 2 {
+  while step >= leap + 4 {
     decreases step
 
     step -= leap
@@ -68,13 +68,13 @@ inline fn Paths.range_at(self, step: Size) -> Range {
   })
 
   Range {
-    lowest: marks_of(lane => node_under(larger(mean[lane] + low[lane], -done) + 1.0, @steps)),
+    lowest: marks_of(lane => node_under(larger(mean[lane] + low[lane], -done - 2.0) + 1.0, @steps)),
     highest: marks_of(lane => {
       is_worthless = (slack[lane] < 0.0) & (money[lane] < 0.0)
       if is_worthless {
         -far
       } else {
-        node_under(smaller(mean[lane] + high[lane], done) + 1.0, @steps)
+        node_under(smaller(mean[lane] + high[lane], done + 2.0) + 1.0, @steps)
       }
     }),
   }

@@ -13,7 +13,8 @@ pub data Sensitivities {
   rho: F64,    // The change in value with the rate.
 }
 
-// Returns each option's value and sensitivities. It takes three trees for each option.
+// Returns each option's value and sensitivities. It takes three trees for an option that may be
+// exercised early, and usually one for any other.
 pub fn sensitivities(
   options: [Option],
   steps: Steps = default_steps,
@@ -34,45 +35,62 @@ fn sensitivities_of(
   group: Group,
   steps: Steps,
 ) -> [Outcome<Sensitivities>; lanes] {
+  found = Trees.of(group, steps)
+  tops = rollback.tops(edit grid, found, steps)
+
   // The tree with more volatility also has two more steps, so that its nodes are at the same
   // prices. If they slid past the strike, vega would be off by several percent.
   stretch = (F64(steps + 2) / F64(steps)).sqrt()
   livelier =
     per_lane(lane => Option { ..group[lane], volatility: group[lane].volatility * stretch })
-  livelier_values = values_of(edit grid, livelier, steps + 2)
+  livelier_trees = Trees.of(livelier, steps + 2)
+  livelier_roots = roots_near(edit grid, found, tops, steps, livelier_trees, 2)
 
   // The rate's nudge is so small that skipping different nodes would show in rho.
-  found = Trees.of(group, steps)
   nudged = per_lane(lane => with_nudged_rate(group[lane]))
   nudged_trees = Trees { ..Trees.of(nudged, steps), bias: found.bias, band: found.band }
-  nudged_roots = rollback.tops(edit grid, nudged_trees, steps).root
+  nudged_roots = roots_near(edit grid, found, tops, steps, nudged_trees, 0)
 
-  tops = rollback.tops(edit grid, found, steps)
   per_lane(lane => {
     if found.rejections[lane] is some(reason) { return :rejected(reason) }
 
     // The nudges keep a tree's probabilities valid, so only an overflow can reject one.
     option = group[lane]
-    if nudged_trees.rejections[lane] is not none { return :rejected(:too_extreme) }
-    :ok(nudged_value) =
-      value_of(option.contract, nudged_roots[lane]) else return :rejected(:too_extreme)
-    :ok(livelier_value) = livelier_values[lane] else return :rejected(:too_extreme)
-    measure(
-      option,
-      steps,
-      Top {
-        root: tops.root[lane],
-        first: [tops.first[0][lane], tops.first[1][lane]],
-        second: [tops.second[0][lane], tops.second[1][lane], tops.second[2][lane]],
-      },
-      Nudge { by: livelier[lane].volatility - option.volatility, value: livelier_value },
-      Nudge { by: nudged[lane].contract.rate - option.contract.rate, value: nudged_value },
-    )
+    livelier_value = value_in(livelier_trees, lane, option.contract, livelier_roots)
+    nudged_value = value_in(nudged_trees, lane, option.contract, nudged_roots)
+    match (livelier_value, nudged_value) {
+      (:ok(for_vega), :ok(for_rho)) => measure(
+        option,
+        steps,
+        tops,
+        lane,
+        Nudge { by: livelier[lane].volatility - option.volatility, value: for_vega },
+        Nudge { by: nudged[lane].contract.rate - option.contract.rate, value: for_rho },
+      )
+      else => :rejected(:too_extreme)
+    }
   })
 }
 
-// One lane of the trees' tops.
-type Top { root: F64, first: [F64; 2], second: [F64; 3] }
+// Returns the roots of `other`, whose prices are those of `known`, and which has `extra` more
+// steps.
+fn roots_near(
+  edit grid: Grid,
+  known: Trees,
+  tops: Tops,
+  steps: Size,
+  other: Trees,
+  extra: Size,
+) -> Row {
+  require steps >= 2, extra == 0 or extra == 2
+
+  can_reweight = per_lane(lane => reweighting.applies(known, other, lane, steps))
+  reweighted = reweighting.roots(known, tops, steps, other, extra)
+  if can_reweight.all(it => it) { return reweighted }
+
+  worked = rollback.tops(edit grid, other, steps + extra).root
+  per_lane(lane => if can_reweight[lane] { reweighted[lane] } else { worked[lane] })
+}
 
 // Moves the rate by a little, compared with what the value responds to. It goes toward the yield,
 // since more drift might outrun the volatility.
@@ -89,12 +107,13 @@ type Nudge { by: F64, value: F64 }
 fn measure(
   option: Option,
   steps: Steps,
-  top: Top,
+  tops: Tops,
+  lane: Lane,
   volatility: Nudge,
   rate: Nudge,
 ) -> Outcome<Sensitivities> {
   contract = option.contract
-  :ok(value) = value_of(contract, top.root) else return :rejected(:too_extreme)
+  :ok(value) = value_of(contract, tops.root[lane]) else return :rejected(:too_extreme)
 
   // Gamma divides the values' rounding errors by the square of a move. Below this, they'd be all
   // that it showed.
@@ -103,11 +122,11 @@ fn measure(
     return :rejected(:too_extreme)
   }
 
-  down = trees.node(contract, move, -1, top.first[0])
-  up = trees.node(contract, move, 1, top.first[1])
-  low = trees.node(contract, move, -2, top.second[0])
-  middle = trees.node(contract, move, 0, top.second[1])
-  high = trees.node(contract, move, 2, top.second[2])
+  down = trees.node(contract, move, -1, tops.first[0][lane])
+  up = trees.node(contract, move, 1, tops.first[1][lane])
+  low = trees.node(contract, move, -2, tops.second[0][lane])
+  middle = trees.node(contract, move, 0, tops.second[1][lane])
+  high = trees.node(contract, move, 2, tops.second[2][lane])
 
   delta = slope(down, up)
   gamma = (slope(middle, high) - slope(low, middle)) / ((high.price - low.price) / 2.0)

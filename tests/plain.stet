@@ -1,7 +1,7 @@
 // The textbook tree, one contract and one node at a time. The package is tested and timed against
 // it, so none of its numbers come from the package's code.
 
-import pricer { Boundary, Contract, Option }
+import pricer { Boundary, Contract, Option, Sensitivities }
 
 pub fn value(option: Option, steps: Int) -> F64 {
   walk(option, steps, (_, _) => {})
@@ -51,6 +51,23 @@ pub fn agrees_with(boundary: Boundary, option: Option, steps: Int) -> Bool {
   })
 
   mistakes == 0
+}
+
+// Returns true if vega and rho are those of two more trees. One has two more steps of the same
+// size, and the other has a rate that's a little closer to the yield.
+pub fn agrees_on_vega_and_rho(found: Sensitivities, option: Option, steps: Int) -> Bool {
+  Option { contract, volatility } = option
+  base = value(option, steps)
+  livelier = volatility * (F64(steps + 2) / F64(steps)).sqrt()
+  by_volatility = value(Option { contract, volatility: livelier }, steps + 2) - base
+
+  size = 1e-5 * min(volatility / contract.years.sqrt(), 1.0 / contract.years)
+  nudge = if contract.rate > contract.dividend_yield { -size } else { size }
+  nudged = Contract { ..contract, rate: contract.rate + nudge }
+  by_rate = value(Option { contract: nudged, volatility }, steps) - base
+
+  (found.vega * (livelier - volatility)).is_near(by_volatility, 0.1 * tolerance(contract))
+    and (found.rho * nudge).is_near(by_rate, 0.1 * tolerance(contract))
 }
 
 // The value with no volatility: the best of exercising at each step that's allowed.

@@ -85,6 +85,10 @@ fn check_boundaries(options: [Option], steps: pricer.Steps) {
 fn check_sensitivities(options: [Option], steps: pricer.Steps) {
   for i, outcome in pricer.sensitivities(options, steps) {
     check(outcome is :ok(_), "sensitivities {i}")
+    if i % 11 == 0 {
+      check(plain.agrees_on_vega_and_rho(accepted(outcome), options[i], steps), "vega and rho {i}")
+    }
+
     check(outcome == pricer.sensitivities([options[i]], steps)[0], "sensitivities {i}, alone")
   }
 }

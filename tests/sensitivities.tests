@@ -1,7 +1,7 @@
 import math
 import pricer { Contract, Option, Sensitivities }
 import ./books
-import ./helpers { FewSteps, accepted, at, hull_put }
+import ./helpers { FewSteps, ManySteps, accepted, at, hull_put }
 import ./plain { Node }
 
 fn measured(option: Option, steps: pricer.Steps) -> Sensitivities {
@@ -76,6 +76,13 @@ test "delta, gamma and theta are those of the plain tree's nodes" (seed: u32, si
     expect found.delta.is_near(slope(nodes[1][0], nodes[1][1]), 1e-9)
     expect found.gamma.is_near(bend, 1e-9)
     expect found.theta.is_near((middle.value - value) / two_steps, 1e-7)
+  }
+}
+
+test "vega and rho are the changes in the plain tree's value" (seed: u32, steps: ManySteps) {
+  for option in books.listed(seed, 2) {
+    found = measured(option, steps)
+    expect plain.agrees_on_vega_and_rho(found, option, steps)
   }
 }
 
