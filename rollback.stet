@@ -13,16 +13,15 @@ pub simd fn tops(edit grid: Grid, trees: Trees, steps: Size) -> Tops {
 
   paths = Paths { steps, bias: trees.bias, strike: trees.strike, band: trees.band }
 
-  var step = steps
+  // The ranges are worked out ahead, since a leap would have to wait for its square roots.
+  leaps = max(steps - 4, 0) / leap
+  var ranges = List<Range>()
+  ranges.reserve(leaps)
+  for i in 1..=leaps { ranges.push(paths.range_at(steps - i * leap)) }
+
   grid.start(trees, steps, paths.room(), false)
-  while step >= leap + 4 {
-    decreases step
-
-    step -= leap
-    grid.leap_back(paths.range_at(step))
-  }
-
-  grid.finish(step)
+  for range in ranges { grid.leap_back(range) }
+  grid.finish(steps - leaps * leap)
 }
 
 // The paths through each tree that are likely enough to affect its value.
