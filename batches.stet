@@ -2,6 +2,7 @@
 // their answers back in order.
 
 import parallel
+import sorted/numbers
 import ./contracts { Outcome }
 import ./rows { lanes, per_lane }
 
@@ -9,27 +10,36 @@ import ./rows { lanes, per_lane }
 pub const wave_size = 16_384
 
 // Returns the positions of `count` items, from the lowest rank to the highest.
-pub inline fn order_by(count: Size, rank: pure fn(Size) -> u32) -> List<Size> {
-  var order = List<Size>.filled_by(count, position => position)
-  order.sort_by_int(position => Int(rank(position)))
-  order
+pub inline fn order_by(count: Size, rank: pure fn(Size) -> u32) -> List<Int> {
+  // A key has a position in its low bits and as much of a rank as fits above them, so that it can
+  // be sorted in place.
+  spare_bits = Int(max(count, 1).leading_zeros()) - 1
+  rank_bits = min(spare_bits, 32)
+  var keys = List.filled_by(count, position => {
+    ((Int(rank(position)) >> (32 - rank_bits)) << (63 - spare_bits)) + position
+  })
+
+  numbers.sort_ints(edit keys)
+  for edit key in keys { key &= Int.max_value() >> spare_bits }
+  keys
 }
 
 // A job is large enough to be worth setting up, unless that would leave cores idle.
 pub fn job_size(count: Size) -> Size {
   claim result > 0
 
-  lanes * (count / (64 * lanes)).clamp(1, 16)
+  lanes * (count / (64 * lanes)).clamp(1, 8)
 }
 
 // Returns the outcomes of the items at some positions, where `solve` takes a group at a time.
 pub inline fn side_by_side<T: Plain, U: Owned + Copy>(
   items: [T],
-  positions: [Size],
+  positions: [Int],
   solve: fn([T; lanes]) -> [U; lanes],
 ) -> List<U> {
   var outcomes = List<U>()
   outcomes.reserve(positions.size + lanes)
+  for position in positions { items.prefetch(position) }
   for members in positions.chunks(lanes) {
     // Spare lanes repeat the last item, so that they compute with ordinary numbers.
     outcomes.extend(solve(per_lane(lane => items[members[min(lane, members.size - 1)]])))
@@ -60,7 +70,7 @@ pub fn map_groups<T: Plain, U: Plain>(
 // whose ranks are close, and returns their outcomes in that order.
 pub fn solve_in_order<T: Owned + Copy>(
   ranks: [u32],
-  solve: pure fn([Size]) -> List<Outcome<T>>,
+  solve: pure fn([Int]) -> List<Outcome<T>>,
 ) -> List<Outcome<T>> {
   claim result.size == ranks.size
 
@@ -69,6 +79,10 @@ pub fn solve_in_order<T: Owned + Copy>(
   for wave in order.chunks(wave_size) {
     jobs = wave.chunks(job_size(wave.size)).list()
     for job, found in take parallel.map(jobs, solve) {
+      if jobs.get(job + 1) is some(next) {
+        for position in next { outcomes.prefetch(position) }
+      }
+
       for index, outcome in take found { outcomes[jobs[job][index]] = outcome }
     }
   }

@@ -92,18 +92,18 @@ pub fn Boundary.windows(self) -> List<Window> {
 }
 
 // Returns the windows of the last steps, given the highest level of each, latest first.
-simd fn Boundary.windows_up_to(self, highest: [Int]) -> List<Window> {
+simd fn Boundary.windows_up_to(self, highest: [i32]) -> List<Window> {
   top = highest.max() else return []
 
   // Each level's price is only worked out once, in a loop that's vectorized.
   bottom = 1 - @steps
-  var prices = List<F64>.filled(top - bottom + 1, 0.0)
+  var prices = List<F64>.filled(Int(top) - bottom + 1, 0.0)
   for i in 0..prices.size { prices[i] = @price(bottom + i) }
 
   first = @steps - highest.size
   List.filled_by(highest.size, i => {
     back = highest.size - 1 - i
-    @window(first + i, prices[back], prices[highest[back] - bottom])
+    @window(first + i, prices[back], prices[Int(highest[back]) - bottom])
   })
 }
 

@@ -22,7 +22,7 @@ pub fn implied_volatilities(
     var open = parallel.map(wave, position => Inquiry {
       position,
       contract: quotes[position].contract,
-      progress: search.start(quotes[position], allowed, steps, guesses[position].estimate),
+      progress: search.start(quotes[position], allowed, steps, guesses[position].estimate()),
     })
 
     // Each round packs the searches that are still open into full vectors.
@@ -40,7 +40,10 @@ pub fn implied_volatilities(
   outcomes
 }
 
-type Guess { estimate: Estimate = Estimate { volatility: 0.0, vega: 0.0 }, rank: u32 = 0 }
+// There's one of these for each quote, so it's kept small. Vega is only good to a percent anyway.
+type Guess { volatility: F64 = 0.0, vega: F32 = 0.0, rank: u32 = 0 }
+
+fn Guess.estimate(self) -> Estimate { Estimate { volatility: @volatility, vega: F64(@vega) } }
 
 fn guesses_for(quotes: [Quote; lanes], steps: Steps) -> [Guess; lanes] {
   found = estimates.of(quotes, steps)
@@ -49,10 +52,14 @@ fn guesses_for(quotes: [Quote; lanes], steps: Steps) -> [Guess; lanes] {
     volatility: found[lane].volatility,
   }))
 
-  per_lane(lane => Guess { estimate: found[lane], rank: ranks[lane] })
+  per_lane(lane => Guess {
+    volatility: found[lane].volatility,
+    vega: F32(found[lane].vega),
+    rank: ranks[lane],
+  })
 }
 
-type Inquiry { position: Size, contract: Contract, progress: search.Progress }
+type Inquiry { position: Int, contract: Contract, progress: search.Progress }
 
 // Values each search's guess.
 fn advance(edit job: [Inquiry], steps: Steps) {

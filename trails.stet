@@ -56,15 +56,21 @@ pub fn Trail.level(self, back: Size) -> Int {
 
 // Returns the level at each step where the share can reach a winning level, latest first. Those
 // steps come last, since the share's reach grows as fast as a trail can move.
-pub fn Trail.levels_in_reach(self, steps: Size) -> List<Int> {
-  var levels = List<Int>(), level = Int(@at_expiry)
-  if level >= -steps { levels.reserve(steps) }
+pub fn Trail.levels_in_reach(self, steps: Size) -> List<i32> {
+  if @at_expiry < -steps { return [] }
+
+  var levels = List<i32>.filled(steps, 0), level = Int(@at_expiry), word = 0
   for back in 0..steps {
-    word = if back / leap < @rises.size { Int(@rises[back / leap]) } else { 0 }
-    level += 2 * ((word >> (back % leap)) & 1) - 1
+    if back % leap == 0 { word = Int(@rises.get(back / leap) else 0) }
+    level += 2 * (word & 1) - 1
+    word >>= 1
     step = steps - 1 - back
-    if level < -step { break }
-    levels.push(min(level, step))
+    if level < -step {
+      levels.truncate(back)
+      break
+    }
+
+    levels[back] = i32(min(level, step))
   }
 
   levels
