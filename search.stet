@@ -70,7 +70,7 @@ pub fn start(quote: Quote, allowed: Volatilities, steps: Steps, estimate: Estima
   range = Volatilities { lowest, highest: allowed.highest }
   guess = if price < riskless_value {
     lowest
-  } else if trees.exceeds_any_value(contract, price) {
+  } else if trees.exceeds_any_value(contract, price - 2.0 * tolerance) {
     allowed.highest
   } else {
     first_guess(range, estimate.volatility)

@@ -91,6 +91,11 @@ test "a range can be as wide as floats go" {
   expect implied(hull_put, 51.0, allowed) == :rejected(:too_extreme)
 }
 
+test "a price that's within the tolerance of the most that an option can pay is explained" {
+  call = Contract { ..hull_put, right: :call }
+  expect implied(call, 50.0 + 1e-12, Volatilities { highest: 1e300 }) is :ok(_)
+}
+
 test "a quote at or below what exercising pays has no volatility" {
   deep = Contract { ..hull_put, spot: 30.0 }
   expect implied(deep, 19.99) == :rejected(:below_exercise_value)
