@@ -69,7 +69,8 @@ pub inline fn node_under(level: F64, steps: Size) -> i32 {
   i32((0.5 * (level - F64(steps % 2))).floor().to_int_clamped(-far, far))
 }
 
-// Sets the grid to the trees' values at expiry, with room to update any node in the range.
+// Sets the grid to the trees' values at expiry, with room to update any node in the range. Only a
+// grid that's watched can say where exercising wins.
 pub simd fn Grid.start(edit self, trees: Trees, steps: Size, room: Range, is_watched: Bool) {
   @parity = steps % 2
   @middle = leap + 1 - min(least(room.lowest), 0)

@@ -40,7 +40,7 @@ pub fn values(options: [Option], steps: Steps = default_steps) -> List<Outcome<F
   }
 
   tested claim every i in 0..options.size {
-    if result[i] is :ok(value) { is_sound_value(options[i], value) }
+    if result[i] is :ok(value) { is_sound_value(options[i].contract, value) }
   }
 
   batches.solve_in_order(ranks_of(options), positions => {
@@ -51,8 +51,7 @@ pub fn values(options: [Option], steps: Steps = default_steps) -> List<Outcome<F
 
 // A value is a real amount that isn't negative. An American option's is at least what exercising
 // now pays.
-spec fn is_sound_value(option: Option, value: F64) -> Bool {
-  contract = option.contract
+spec fn is_sound_value(contract: Contract, value: F64) -> Bool {
   gain = if contract.right is :call {
     contract.spot - contract.strike
   } else {
@@ -79,6 +78,8 @@ fn value_in(found: Trees, lane: Lane, contract: Contract, roots: Row) -> Outcome
 
 // Turns the number at a tree's root into money.
 fn value_of(contract: Contract, root: F64) -> Outcome<F64> {
+  claim if contract.flaw() is none and result is :ok(found) { is_sound_value(contract, found) }
+
   value = trees.unit(contract) * root
   if not value.is_finite() { return :rejected(:too_extreme) }
 

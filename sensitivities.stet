@@ -21,7 +21,7 @@ pub fn sensitivities(
 ) -> List<Outcome<Sensitivities>> {
   claim result.size == options.size
   tested claim every i in 0..options.size {
-    if result[i] is :ok(found) { is_sound_value(options[i], found.value) }
+    if result[i] is :ok(found) { is_sound_value(options[i].contract, found.value) }
   }
 
   batches.solve_in_order(ranks_of(options), positions => {
@@ -85,8 +85,10 @@ fn roots_near(
   require steps >= 2, extra == 0 or extra == 2
 
   can_reweight = per_lane(lane => reweighting.applies(known, other, lane, steps))
+  if not can_reweight.has(true) { return rollback.tops(edit grid, other, steps + extra).root }
+
   reweighted = reweighting.roots(known, tops, steps, other, extra)
-  if can_reweight.all(it => it) { return reweighted }
+  if not can_reweight.has(false) { return reweighted }
 
   worked = rollback.tops(edit grid, other, steps + extra).root
   per_lane(lane => if can_reweight[lane] { reweighted[lane] } else { worked[lane] })

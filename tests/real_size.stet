@@ -12,6 +12,7 @@ fn main() {
   check_boundaries(book, 500)
   check_boundaries(books.chains(10, 6) + books.far_reaching(11, 3000, 777), 777)
   check_sensitivities(book, 500)
+  check_order(books.chains(12, 70), 20)
   check_values("wild options", books.wild(2, 2000, 1001), 1001)
   check_values("far-reaching options", books.far_reaching(5, 2000, 1001), 1001)
   check_neighbors(
@@ -50,6 +51,18 @@ fn check_neighbors(options: [Option], steps: pricer.Steps) {
   for i, outcome in pricer.values(options, steps) {
     check(outcome == pricer.values([options[i]], steps)[0], "value {i}, alone")
     check(accepted(outcome) >= accepted(european[i]), "value {i}, beside its European twin")
+  }
+}
+
+// A batch this large is answered in several waves.
+fn check_order(options: [Option], steps: pricer.Steps) {
+  quotes = books.quoted(13, options)
+  values = pricer.values(options, steps)
+  volatilities = pricer.implied_volatilities(quotes, steps)
+  for i, option in options {
+    check(values[i] == pricer.values([option], steps)[0], "the order of value {i}")
+    alone = pricer.implied_volatilities([quotes[i]], steps)[0]
+    check(volatilities[i] == alone, "the order of volatility {i}")
   }
 }
 
