@@ -4,6 +4,9 @@
 - SPEC.md doesn't name a tree. This is Cox, Ross and Rubinstein's, the one that textbooks call
   plain. It has no valid probabilities when the volatility is below
   |rate - dividend yield| × √(years / steps), so such an option is rejected.
+- SPEC.md says that the package works backward through a tree. That's taken to hold for every value,
+  even a European option's, which a sum over the tree's last nodes would give far sooner. Formulas
+  only guess where a search for a volatility should start.
 - SPEC.md doesn't give the tolerance. It's taken as 1e-10 of the strike for a put, and of the spot
   for a call. Where a negative rate or yield makes that amount grow by expiry, it's of the grown one.
 - SPEC.md doesn't say which volatilities are allowed. The caller chooses, and the default is 0.01% to
@@ -23,6 +26,8 @@
 
 ## Other rules
 - A contract with no time left is rejected, and so is a volatility of zero.
+- An option that's so far out of the money that it's worth under a tenth of the tolerance may be
+  valued at exactly zero, with sensitivities of zero.
 - Sensitivities are rejected as too extreme if the tree's prices are so close together that gamma
   would be rounding error. The option can still be valued.
 - Exercising only wins if it beats holding on by more than 1e-13 of the strike, or for a call, of the
