@@ -82,7 +82,7 @@ simd fn Trees.unchecked(group: Group, steps: Size) -> Trees {
   start = row_of(lane => puts.spot[lane] / puts.strike[lane])
   strike = row_of(lane => -start[lane].ln() / move[lane])
   bias = row_of(lane => up_chance[lane] - down_chance[lane])
-  band = bands_for(puts, steps)
+  band = bands_for(puts, start, move, steps)
   down_weight = row_of(lane => discount[lane] * down_chance[lane])
   levels = row_of(lane => (band[lane] + 2.0) * F64(steps).sqrt() + bias[lane].abs() * F64(steps))
   scale = row_of(lane => {
@@ -212,13 +212,23 @@ inline fn is_one_sided(interest: F64, move: F64) -> Bool { interest * smaller(mo
 // The chance of straying z of them at some step is about ln(steps) × e^(-z² / 2). The error is that
 // times how stale the nodes out there are, which depends on how much the payoff changes across a
 // deviation and over time. The constants are measured, and keep it near a tenth of the tolerance.
-inline fn bands_for(puts: Puts, steps: Size) -> Row {
+//
+// Gamma divides that error by the price and the square of a move. Where those are small, the band
+// widens until the error is lost in rounding. It does for a value too, so that both calls agree.
+inline fn bands_for(puts: Puts, start: Row, move: Row, steps: Size) -> Row {
   exposure = F64(steps).ln()
+  magnification = row_of(lane => {
+    // A negative rate makes the strike grow, and the error with it.
+    price = start[lane] * smaller(puts.rate[lane] * puts.years[lane], 0.0).exp()
+    by_move = larger(3e-6 / (move[lane] * move[lane]), 0.5)
+    smaller(larger(by_move / smaller(price, 1.0), 1.0), 1e5)
+  })
+
   row_of(lane => {
     (years, rate) = (puts.years[lane], puts.rate[lane])
     growth = 16.0 * (rate - puts.dividend_yield[lane]).abs() + 4.0 * rate.abs()
     staleness = smaller(larger(puts.volatility[lane] * years.sqrt() + growth * years, 0.03), 16.0)
-    (41.0 + 2.0 * (staleness * exposure).ln()).sqrt()
+    (41.0 + 2.0 * (staleness * exposure * magnification[lane]).ln()).sqrt()
   })
 }
 

@@ -53,6 +53,58 @@ pub fn agrees_with(boundary: Boundary, option: Option, steps: Int) -> Bool {
   mistakes == 0
 }
 
+// Each is a share of what README.md allows.
+pub data Errors { value: F64, delta: F64, gamma: F64, theta: F64 }
+
+pub fn Errors.worst(self) -> F64 { max(max(@value, @delta), max(@gamma, @theta)) }
+
+// Returns how far some sensitivities are from those of this tree's first nodes.
+pub fn errors_in(found: Sensitivities, option: Option, steps: Int) -> Errors {
+  Contract { spot, years, .. } = option.contract
+  move = option.volatility * (years / F64(steps)).sqrt()
+
+  // The second step starts out as expiry, which it is in the smallest tree.
+  var second = [-2.0, 0.0, 2.0].map(level => {
+    price = spot * (level * move).exp()
+    paid = payoff(option.contract, price)
+    Node { price, held: paid, exercised: paid, value: paid }
+  })
+
+  var first = List<Node>()
+  if steps > 2 { second.clear() }
+  root = walk(option, steps, (step, node) => {
+    if step == 1 { first.push(node) }
+    if step == 2 { second.push(node) }
+  })
+
+  [low, middle, high] = second else panic("the second step has three nodes")
+  delta = slope(first[0], first[1])
+  gamma = (slope(middle, high) - slope(low, middle)) / ((high.price - low.price) / 2.0)
+  theta = (middle.value - root) / (2.0 * years / F64(steps))
+
+  amount = 1e10 * tolerance(option.contract)
+  rounding = 2e-15 * amount
+  Errors {
+    value: (found.value - root).abs() / tolerance(option.contract),
+    delta: error(found.delta, delta, 1.0, rounding / (spot * move)),
+    gamma: error(found.gamma, gamma, 1.0 / spot, rounding / (spot * move).powi(2)),
+    theta: error(found.theta, theta, amount, rounding * F64(steps) / years),
+  }
+}
+
+// Returns true if rounding a node's value would change gamma by about a hundredth of 1 / spot.
+pub fn loses_gamma(option: Option, steps: Int) -> Bool {
+  contract = option.contract
+  variance = option.volatility.powi(2) * contract.years / F64(steps)
+  contract.spot * variance < 1.001e-4 * tolerance(contract)
+}
+
+pub fn slope(a: Node, b: Node) -> F64 { (b.value - a.value) / (b.price - a.price) }
+
+fn error(found: F64, exact: F64, scale: F64, rounding: F64) -> F64 {
+  (found - exact).abs() / (1e-6 * max(exact.abs(), scale) + rounding)
+}
+
 // Returns true if vega and rho are those of two more trees. One has two more steps of the same
 // size, and the other has a rate that's a little closer to the yield.
 pub fn agrees_on_vega_and_rho(found: Sensitivities, option: Option, steps: Int) -> Bool {

@@ -1,6 +1,7 @@
 // Runs the built package, with its vector code and its threads, at sizes that are too slow for the
 // ordinary tests.
 
+import parallel
 import pricer { Contract, Option, Outcome, Quote }
 import ./books
 import ./plain
@@ -12,6 +13,11 @@ fn main() {
   check_boundaries(book, 500)
   check_boundaries(books.chains(10, 6) + books.far_reaching(11, 3000, 777), 777)
   check_sensitivities(book, 500)
+  for (steps, count) in [(150, 3000), (500, 1000), (2001, 150)] {
+    extreme = books.wild(14, count, steps) + books.far_reaching(15, count, steps)
+    check_slopes(books.chains(16, 6).first_items(count) + extreme, steps)
+  }
+
   check_order(books.chains(12, 70), 20)
   check_values("wild options", books.wild(2, 2000, 1001), 1001)
   check_values("far-reaching options", books.far_reaching(5, 2000, 1001), 1001)
@@ -30,14 +36,12 @@ fn check_values(name: Str, options: [Option], steps: pricer.Steps) {
   values = pricer.values(options, steps)
   check(values.size == options.size, "the number of values")
 
-  var worst = 0.0
-  for i, option in options {
-    error = (accepted(values[i]) - plain.value(option, steps)).abs()
-    worst = max(worst, error / plain.tolerance(option.contract))
-  }
+  errors = parallel.filled_by(options.size, i => {
+    error = accepted(values[i]) - plain.value(options[i], steps)
+    error.abs() / plain.tolerance(options[i].contract)
+  })
 
-  Console.print("{name}: the worst error is {worst.to_fixed(4)} of the tolerance")
-  check(worst <= 1.0, name)
+  check_errors(name, options, errors)
 }
 
 // Trees skip different nodes, so these are the rules that sharing a vector could break.
@@ -104,6 +108,30 @@ fn check_sensitivities(options: [Option], steps: pricer.Steps) {
 
     check(outcome == pricer.sensitivities([options[i]], steps)[0], "sensitivities {i}, alone")
   }
+}
+
+fn check_slopes(options: [Option], steps: pricer.Steps) {
+  outcomes = pricer.sensitivities(options, steps)
+  errors = parallel.filled_by(options.size, i => {
+    :ok(found) = outcomes[i] else {
+      check(plain.loses_gamma(options[i], steps), "the rejection of {options[i]}")
+      return 0.0
+    }
+
+    check(plain.agrees_on_vega_and_rho(found, options[i], steps), "vega or rho of {options[i]}")
+    plain.errors_in(found, options[i], steps).worst()
+  })
+
+  check_errors("sensitivities, {steps} steps", options, errors)
+}
+
+// Each error is a share of its tolerance.
+fn check_errors(name: Str, options: [Option], errors: [F64]) {
+  for i, error in errors {
+    check(error <= 1.0, "{name}: off by {error} for {options[i]}")
+  }
+
+  Console.print("{name}: the worst error is {(errors.max() else 0.0).to_fixed(4)} of the tolerance")
 }
 
 // The plain tree would take too long here. But in any tree, a European call less its put is worth

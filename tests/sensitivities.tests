@@ -2,7 +2,7 @@ import math
 import pricer { Contract, Option, Sensitivities }
 import ./books
 import ./helpers { FewSteps, ManySteps, accepted, at, hull_put }
-import ./plain { Node }
+import ./plain { Node, slope }
 
 fn measured(option: Option, steps: pricer.Steps) -> Sensitivities {
   accepted(pricer.sensitivities([option], steps)[0])
@@ -60,8 +60,6 @@ test "a European option's are within 1% of Black and Scholes's, wherever the str
   expect (found.rho / exact.rho).is_near(1.0, 0.01)
 }
 
-fn slope(a: Node, b: Node) -> F64 { (b.value - a.value) / (b.price - a.price) }
-
 test "delta, gamma and theta are those of the plain tree's nodes" (seed: u32, size: FewSteps) {
   steps = size + 1  // The plain tree doesn't show its last step.
   options = books.listed(seed, 10)
@@ -77,6 +75,43 @@ test "delta, gamma and theta are those of the plain tree's nodes" (seed: u32, si
     expect found.gamma.is_near(bend, 1e-9)
     expect found.theta.is_near((middle.value - value) / two_steps, 1e-7)
   }
+}
+
+fn expect_plain_slopes(options: [Option], steps: pricer.Steps) {
+  for i, outcome in pricer.sensitivities(options, steps) {
+    match outcome {
+      :ok(found) => expect plain.errors_in(found, options[i], steps).worst() <= 1.0
+      :rejected(reason) => expect reason is :too_extreme and plain.loses_gamma(options[i], steps)
+    }
+  }
+}
+
+test "so are those of extreme options, whose trees skip nodes" (seed: u32, steps: ManySteps) {
+  expect_plain_slopes(books.wild(seed, 4, steps) + books.far_reaching(seed, 2, steps), steps)
+}
+
+test "so are those of the smallest trees" (seed: u32) {
+  for steps in 2..=5 { expect_plain_slopes(books.wild(seed, 8, steps), steps) }
+}
+
+test "skipped nodes don't show in gamma where a move is tiny beside the strike" {
+  contract = Contract {
+    right: :put,
+    style: :european,
+    spot: 0.35,
+    strike: 3.0,
+    years: 0.005,
+    rate: 0.35,
+    dividend_yield: 0.14,
+  }
+
+  // The put is sure to end in the money, so any gamma is an error. One rounding is worth 0.0004.
+  expect measured(at(contract, 0.001), 2000).gamma.is_near(0.0, 0.002)
+}
+
+test "nor where a negative rate makes the strike dwarf the spot" {
+  contract = Contract { ..hull_put, spot: 0.043, strike: 0.039, years: 37.6, rate: -0.266 }
+  expect measured(at(contract, 0.075), 2000).gamma.is_near(0.0, 1e-5)
 }
 
 test "vega and rho are the changes in the plain tree's value" (seed: u32, steps: ManySteps) {
