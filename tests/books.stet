@@ -107,4 +107,28 @@ pub fn far_reaching(seed: Int, count: Size, steps: Int) -> List<Option> {
   })
 }
 
+// American puts where a search found that skipping nodes costs the most, at 100,000 steps. Their
+// drift is many times their deviation. The last two also have a boundary for the share to cross.
+pub fn hardest() -> List<Option> {
+  [
+    (0.8147, 667.09, -0.1897, 0.0945, 0.3544),
+    (1.0, 46.96, -0.3255, 0.2852, 0.1455),
+    (1.0636, 39.17, -0.24, 0.0, 0.0509),
+    (0.9988, 0.6294, 0.0, 0.1576, 0.004),
+    (1.0, 47.0, 1e-6, 0.3, 0.1455),
+    (0.9988, 4.0, 0.2, 0.5, 0.01),
+  ].map(((spot, years, rate, dividend_yield, volatility)) => Option {
+    contract: Contract {
+      right: :put,
+      style: :american,
+      spot,
+      strike: 1.0,
+      years,
+      rate,
+      dividend_yield,
+    },
+    volatility,
+  })
+}
+
 fn between(edit rng: random.Rng, low: F64, high: F64) -> F64 { low + (high - low) * rng.float() }

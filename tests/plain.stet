@@ -28,9 +28,47 @@ pub fn walk(option: Option, steps: Int, visit: fn(Int, Node)) -> F64 {
       values[ups] = if contract.style is :american and exercised > held { exercised } else { held }
       visit(step, Node { price, held, exercised, value: values[ups] })
     }
+
+    // Values this small would fade into subnormal floats, which make a large tree very slow.
+    if step % 64 == 63 {
+      for edit each in values[..step + 1] {
+        if each < 1e-200 * contract.strike { each = 0.0 }
+      }
+    }
   }
 
   values[0]
+}
+
+// The same tree's value for a European option, as a sum over its last nodes. It's quick enough to
+// judge thousands of the largest trees.
+pub fn european_value(option: Option, steps: Int) -> F64 {
+  Contract { right, spot, strike, years, rate, dividend_yield, .. } = option.contract
+  dt = years / F64(steps)
+  move = option.volatility * dt.sqrt()
+  chance = (((rate - dividend_yield) * dt).expm1() - (-move).expm1()) / (2.0 * move.sinh())
+  odds = chance / (1.0 - chance)
+
+  // These are the logarithms of each node's chance, as a share of the likeliest one's.
+  likeliest = (chance * F64(steps)).to_int_clamped(0, steps)
+  var logs = List.filled(steps + 1, 0.0)
+  for ups in likeliest..steps {
+    logs[ups + 1] = logs[ups] + (odds * F64(steps - ups) / F64(ups + 1)).ln()
+  }
+
+  for ups in reverse 0..likeliest {
+    logs[ups] = logs[ups + 1] - (odds * F64(steps - ups) / F64(ups + 1)).ln()
+  }
+
+  var paid = 0.0, total = 0.0
+  for ups, log in logs {
+    weight = log.exp()
+    gain = spot * (log + F64(2 * ups - steps) * move).exp() - strike * weight
+    paid += max(0.0, if right is :call { gain } else { -gain })
+    total += weight
+  }
+
+  (-rate * years).exp() * paid / total
 }
 
 // Returns true if the boundary's windows hold just the nodes where exercising wins, apart from

@@ -2,8 +2,9 @@
 // ordinary tests.
 
 import parallel
-import pricer { Contract, Option, Outcome, Quote }
+import pricer { Contract, Option, Quote }
 import ./books
+import ./checks { accepted, check, check_errors }
 import ./plain
 
 fn main() {
@@ -29,7 +30,6 @@ fn main() {
   // The levels of ordinary trees can be rescaled at the first of these sizes, but not the second.
   check_values("large trees", books.listed(3, 16), 9500)
   check_values("larger trees", books.listed(9, 8) + books.far_reaching(9, 8, 20_000), 20_000)
-  check_largest_tree()
 }
 
 fn check_values(name: Str, options: [Option], steps: pricer.Steps) {
@@ -123,48 +123,4 @@ fn check_slopes(options: [Option], steps: pricer.Steps) {
   })
 
   check_errors("sensitivities, {steps} steps", options, errors)
-}
-
-// Each error is a share of its tolerance.
-fn check_errors(name: Str, options: [Option], errors: [F64]) {
-  for i, error in errors {
-    check(error <= 1.0, "{name}: off by {error} for {options[i]}")
-  }
-
-  Console.print("{name}: the worst error is {(errors.max() else 0.0).to_fixed(4)} of the tolerance")
-}
-
-// The plain tree would take too long here. But in any tree, a European call less its put is worth
-// the share less the strike, so that shows how much error has built up.
-fn check_largest_tree() {
-  for option in books.listed(4, 4) {
-    call = Contract { ..option.contract, right: :call, style: :european }
-    put = Contract { ..call, right: :put }
-    values = pricer.values(
-      [Option { ..option, contract: call }, Option { ..option, contract: put }],
-      100_000,
-    )
-    forward = call.spot * (-call.dividend_yield * call.years).exp()
-      - call.strike * (-call.rate * call.years).exp()
-    error = (accepted(values[0]) - accepted(values[1]) - forward).abs() / plain.tolerance(put)
-    Console.print("100,000 steps: parity is off by {error.to_fixed(4)} of the tolerance")
-    check(error <= 1.0, "parity")
-  }
-}
-
-fn accepted<T: Owned + Copy>(outcome: Outcome<T>) -> T {
-  match outcome {
-    :ok(answer) => answer
-    :rejected(reason) => panic("rejected: {reason}")
-  }
-}
-
-type Mismatch { what: Text }
-
-Mismatch is Shown {
-  fn text(self) -> Text { "wrong: {@what}" }
-}
-
-fn check(is_right: Bool, what: Str) {
-  if not is_right { fail Mismatch { what } }
 }

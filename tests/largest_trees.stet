@@ -1,0 +1,84 @@
+// Checks the largest trees, which skip the most nodes and so have the largest errors.
+
+import parallel
+import pricer { Contract, Option }
+import ./books
+import ./checks { accepted, check, check_errors }
+import ./plain
+
+fn main() {
+  for steps in [30_001, 65_536, 100_000] {
+    check_europeans(
+      books.listed(1, 100)
+        + books.wild(2, 300, steps)
+        + books.far_reaching(3, 600, steps)
+        + books.hardest(),
+      steps,
+    )
+  }
+
+  // The plain tree takes seconds for each of these.
+  check_whole_trees(books.hardest(), 100_000)
+  check_whole_trees(books.far_reaching(4, 16, 40_001).map(as_exercised_put), 40_001)
+  check_parity()
+}
+
+fn check_europeans(book: [Option], steps: pricer.Steps) {
+  options = book.map(option => Option {
+    ..option,
+    contract: Contract { ..option.contract, style: :european },
+  })
+
+  values = pricer.values(options, steps)
+  errors = parallel.filled_by(options.size, i => {
+    error = accepted(values[i]) - plain.european_value(options[i], steps)
+    error.abs() / plain.tolerance(options[i].contract)
+  })
+
+  check_errors("European options, {steps} steps", options, errors)
+}
+
+fn check_whole_trees(options: [Option], steps: pricer.Steps) {
+  values = pricer.values(options, steps)
+  outcomes = pricer.sensitivities(options, steps)
+  errors = parallel.filled_by(options.size, i => {
+    option = options[i]
+    if outcomes[i] is :ok(found) {
+      check(values[i] == :ok(found.value), "the two values of {option}")
+      return plain.errors_in(found, option, steps).worst()
+    }
+
+    check(plain.loses_gamma(option, steps), "the rejection of {option}")
+    (accepted(values[i]) - plain.value(option, steps)).abs() / plain.tolerance(option.contract)
+  })
+
+  check_errors("American options, {steps} steps", options, errors)
+}
+
+// A call's values would overflow in the plain tree. The drift stays as it was.
+fn as_exercised_put(option: Option) -> Option {
+  contract = option.contract
+  rate = contract.rate.abs() + 0.001
+  dividend_yield = contract.dividend_yield + rate - contract.rate
+  Option {
+    ..option,
+    contract: Contract { ..contract, right: :put, style: :american, rate, dividend_yield },
+  }
+}
+
+// In any tree, a European call less its put is worth the share less the strike.
+fn check_parity() {
+  for option in books.listed(4, 4) {
+    call = Contract { ..option.contract, right: :call, style: :european }
+    put = Contract { ..call, right: :put }
+    values = pricer.values(
+      [Option { ..option, contract: call }, Option { ..option, contract: put }],
+      100_000,
+    )
+    forward = call.spot * (-call.dividend_yield * call.years).exp()
+      - call.strike * (-call.rate * call.years).exp()
+    error = (accepted(values[0]) - accepted(values[1]) - forward).abs() / plain.tolerance(put)
+    Console.print("100,000 steps: parity is off by {error.to_fixed(4)} of the tolerance")
+    check(error <= 1.0, "parity")
+  }
+}
