@@ -83,8 +83,7 @@ fn value_of(contract: Contract, root: F64) -> Outcome<F64> {
   value = trees.unit(contract) * root
   if not value.is_finite() { return :rejected(:too_extreme) }
 
-  // The tree also tries exercising at its root, but in its own units, so it may come out a rounding
-  // error short.
+  // A root may come out short by its rounding errors, and rollback.tests checks that it's no more.
   least = if contract.style is :american { contract.exercise_value() } else { 0.0 }
   :ok(if value > least { value } else { least })
 }
