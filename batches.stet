@@ -11,18 +11,45 @@ pub const wave_size = 16_384
 
 // Returns the positions of `count` items, from the lowest rank to the highest.
 pub inline fn order_by(count: Size, rank: pure fn(Size) -> u32) -> List<Int> {
-  // A key has a position in its low bits and as much of a rank as fits above them, so that it can
-  // be sorted in place.
-  spare_bits = Int(max(count, 1).leading_zeros()) - 1
-  rank_bits = min(spare_bits, 32)
-  var keys = List.filled_by(count, position => {
-    ((Int(rank(position)) >> (32 - rank_bits)) << (63 - spare_bits)) + position
-  })
+  // No position is lost or made up.
+  claim result.size == count
+  claim every position in result { 0 <= position < count }
+  claim every position in 0..count { result.has(position) }
 
+  width = width_of(count)
+  var keys = List.filled_by(count, position => key_for(rank(position), position, width))
+  spec unsorted = keys
+  prove every position in 0..count { position_in(unsorted[position], width) == position }
   numbers.sort_ints(edit keys)
-  for edit key in keys { key &= Int.max_value() >> spare_bits }
+  spec sorted = keys
+  proof permutation_has_same_items(sorted, unsorted)
+  for edit key in keys { key = position_in(key, width) }
+  prove every i in 0..count { keys[i] == position_in(sorted[i], width) }
+  prove every position in 0..count { keys.has(position) } by {
+    prove sorted.has(unsorted[position])
+  }
+
   keys
 }
+
+// The number of bits that a batch's positions take.
+type Width = Int where 1 <= it <= 57
+
+fn width_of(count: Size) -> Width {
+  claim count < 1 << result
+
+  64 - Int(max(count, 1).leading_zeros())
+}
+
+// A key has a position in its low bits and as much of a rank as fits above them, so that it can be
+// sorted in place.
+inline fn key_for(rank: u32, position: Size, width: Width) -> Int {
+  claim if position < 1 << width { position_in(result, width) == position } by bits
+
+  ((Int(rank) << 31) & ~((1 << width) - 1)) | position
+}
+
+inline fn position_in(key: Int, width: Width) -> Int { key & ((1 << width) - 1) }
 
 // A job is large enough to be worth setting up, unless that would leave cores idle.
 pub fn job_size(count: Size) -> Size {
