@@ -1,10 +1,14 @@
 // Deals a batch into groups that fill a vector, spreads them over the processor's cores, and puts
 // their answers back in order.
 
+part proofs/batches
+
 import parallel
 import sorted/numbers
-import ./contracts { Outcome }
-import ./rows { lanes, per_lane }
+import ./contracts { Option, Outcome, Steps }
+import ./grids { Grid }
+import ./rows { Lane, lanes, per_lane }
+import ./trees { Group }
 
 // Answers are put back after this many items, so that few of them are ever held twice.
 pub const wave_size = 16_384
@@ -58,24 +62,6 @@ pub fn job_size(count: Size) -> Size {
   lanes * (count / (64 * lanes)).clamp(1, 8)
 }
 
-// Returns the outcomes of the items at some positions, where `solve` takes a group at a time.
-pub inline fn side_by_side<T: Plain, U: Owned + Copy>(
-  items: [T],
-  positions: [Int],
-  solve: fn([T; lanes]) -> [U; lanes],
-) -> List<U> {
-  var outcomes = List<U>()
-  outcomes.reserve(positions.size + lanes)
-  for position in positions { items.prefetch(position) }
-  for members in positions.chunks(lanes) {
-    // Spare lanes repeat the last item, so that they compute with ordinary numbers.
-    outcomes.extend(solve(per_lane(lane => items[members[min(lane, members.size - 1)]])))
-  }
-
-  outcomes.truncate(positions.size)
-  outcomes
-}
-
 // Returns `f`'s answer for each item, where `f` takes them a group at a time, as they come.
 pub fn map_groups<T: Plain, U: Plain>(
   items: [T],
@@ -93,26 +79,160 @@ pub fn map_groups<T: Plain, U: Plain>(
   answers
 }
 
-// Returns an outcome for each item, given their ranks. `solve` is given the positions of some items
-// whose ranks are close, and returns their outcomes in that order.
-pub fn solve_in_order<T: Owned + Copy>(
-  ranks: [u32],
-  solve: pure fn([Int]) -> List<Outcome<T>>,
-) -> List<Outcome<T>> {
-  claim result.size == ranks.size
+// One lane of one call of a solver.
+pub spec data Seat { grid: Grid, group: Group, lane: Lane }
 
+// A claim can't make a call that edits its argument, so it makes this one.
+pub fn solved<T>(
+  scratch: Grid,
+  group: Group,
+  steps: Steps,
+  solve: pure fn(edit Grid, Group, Steps) -> [T; lanes],
+) -> [T; lanes]? {
+  var grid = copy scratch
+  solve(edit grid, group, steps)
+}
+
+// Says that `solve` gives this answer in a lane that holds this option. That the other lanes and
+// the grid make no difference to it is only tested.
+pub spec fn is_answer_for<T>(
+  answer: T,
+  option: Option,
+  steps: Steps,
+  solve: pure fn(edit Grid, Group, Steps) -> [T; lanes],
+) -> Bool {
+  opaque
+
+  any seat: Seat {
+    identical(seat.group[seat.lane], option)
+      and solved(seat.grid, seat.group, steps, solve) is some(answers)
+      and identical(answers[seat.lane], answer)
+  }
+}
+
+// Returns each option's outcome. `solve` is given groups of options whose ranks are close.
+pub inline fn solve_in_order<T: Owned + Copy>(
+  options: [Option],
+  rank: pure fn(Group) -> [u32; lanes],
+  steps: Steps,
+  solve: pure fn(edit Grid, Group, Steps) -> [Outcome<T>; lanes],
+) -> List<Outcome<T>> {
+  claim result.size == options.size
+  claim every i in 0..options.size { is_answer_for(result[i], options[i], steps, solve) }
+
+  ranks = map_groups(options, u32(0), rank)
   order = order_by(ranks.size, position => ranks[position])
   var outcomes = List<Outcome<T>>.filled(ranks.size, :rejected(:too_extreme))
-  for wave in order.chunks(wave_size) {
-    jobs = wave.chunks(job_size(wave.size)).list()
-    for job, found in take parallel.map(jobs, solve) {
-      if jobs.get(job + 1) is some(next) {
-        for position in next { outcomes.prefetch(position) }
-      }
-
-      for index, outcome in take found { outcomes[jobs[job][index]] = outcome }
+  var start: Size = 0
+  while start < order.size {
+    invariant outcomes.size == options.size
+    invariant every k in 0..min(start, order.size) {
+      is_answer_for(outcomes[order[k]], options[order[k]], steps, solve)
     }
+
+    solve_wave(
+      edit outcomes,
+      options,
+      order[start..min(start + wave_size, order.size)],
+      steps,
+      solve,
+    )
+    start += wave_size
   }
 
   outcomes
+}
+
+// Answers the options at the wave's positions, and spoils no other answer.
+inline fn solve_wave<T: Owned + Copy>(
+  edit answers: [T],
+  options: [Option],
+  wave: [Int],
+  steps: Steps,
+  solve: pure fn(edit Grid, Group, Steps) -> [T; lanes],
+) {
+  proved require answers.size == options.size
+  proved require every position in wave { 0 <= position < options.size }
+  claim every i in wave { is_answer_for(answers[i], options[i], steps, solve) }
+  claim every i in 0..options.size {
+    identical(answers[i], (old answers)[i]) or is_answer_for(answers[i], options[i], steps, solve)
+  }
+
+  size = job_size(wave.size)
+  jobs = parallel.filled_by(
+    wave.size.ceil_div(size),
+    job => side_by_side(options, share_of(wave, job, size), steps, solve),
+  )
+  spec all = jobs
+  for job, found in take jobs {
+    invariant every k in 0..min(job * size, wave.size) {
+      is_answer_for(answers[wave[k]], options[wave[k]], steps, solve)
+    }
+
+    invariant every i in 0..options.size {
+      identical(answers[i], (old answers)[i]) or is_answer_for(answers[i], options[i], steps, solve)
+    }
+
+    for position in share_of(wave, job + 1, size) { answers.prefetch(position) }
+    positions = share_of(wave, job, size)
+    prove found.size == positions.size
+    prove every i in 0..positions.size {
+      is_answer_for(found[i], options[positions[i]], steps, solve)
+    }
+
+    spec before = answers
+    for index, answer in take found {
+      invariant every k in 0..index {
+        is_answer_for(answers[positions[k]], options[positions[k]], steps, solve)
+      }
+
+      invariant every i in 0..options.size {
+        identical(answers[i], before[i]) or is_answer_for(answers[i], options[i], steps, solve)
+      }
+
+      answers[positions[index]] = answer
+    }
+  }
+}
+
+// Returns one job's positions, where each job has up to `size`.
+inline fn share_of(wave: [Int], job: Size, size: Size) -> [Int] {
+  wave[min(job * size, wave.size)..min(job * size + size, wave.size)]
+}
+
+// Returns the answers for the options at some positions.
+inline fn side_by_side<T: Owned + Copy>(
+  options: [Option],
+  positions: [Int],
+  steps: Steps,
+  solve: pure fn(edit Grid, Group, Steps) -> [T; lanes],
+) -> List<T> {
+  proved require every position in positions { 0 <= position < options.size }
+  claim result.size == positions.size
+  claim every i in 0..positions.size {
+    is_answer_for(result[i], options[positions[i]], steps, solve)
+  }
+
+  var grid = Grid.new(), answers = List<T>()
+  answers.reserve(positions.size + lanes)
+  for position in positions { options.prefetch(position) }
+  while answers.size < positions.size {
+    invariant every i in 0..min(answers.size, positions.size) {
+      is_answer_for(answers[i], options[positions[i]], steps, solve)
+    }
+
+    // Spare lanes repeat the last option, so that they compute with ordinary numbers.
+    group = per_lane(lane => options[positions[min(answers.size + lane, positions.size - 1)]])
+    spec before = grid
+    found = solve(edit grid, group, steps)
+    prove solved(before, group, steps, solve) is some(same) and identical(same, found)
+    prove every lane in 0..lanes { is_answer_for(found[lane], group[lane], steps, solve) } by {
+      seat_has_answer(Seat { grid: before, group, lane }, found, steps, solve)
+    }
+
+    answers.extend(found)
+  }
+
+  answers.truncate(positions.size)
+  answers
 }

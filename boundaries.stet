@@ -26,16 +26,25 @@ pub fn exercise_boundaries(
   options: [Option],
   steps: Steps = default_steps,
 ) -> List<Outcome<Boundary>> {
+  // Each outcome was worked out for the option in the same position.
   claim result.size == options.size
+  claim every i in 0..options.size {
+    batches.is_answer_for(result[i], options[i], steps, boundaries_of)
+  }
 
-  ranks = batches.map_groups(options, u32(0), group => likeness.boundary_ranks(group, steps))
-  batches.solve_in_order(ranks, positions => {
-    var grid = Grid.new()
-    batches.side_by_side(options, positions, group => boundaries_of(edit grid, group, steps))
-  })
+  claim every i in 0..options.size { is_screened(options[i], rejection_in(result[i])) }
+
+  batches.solve_in_order(
+    options,
+    group => likeness.boundary_ranks(group, steps),
+    steps,
+    boundaries_of,
+  )
 }
 
 fn boundaries_of(edit grid: Grid, group: Group, steps: Steps) -> [Outcome<Boundary>; lanes] {
+  claim every lane in 0..lanes { is_screened(group[lane], rejection_in(result[lane])) }
+
   found = Trees.of(group, steps)
   var levels = per_lane(_ => Levels.listed([]))
   for lane, trail in take trails.of(edit grid, found, steps) { levels[lane] = :one_sided(trail) }

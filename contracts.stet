@@ -84,6 +84,18 @@ pub fn Contract.exercise_value(self) -> F64 {
 
 // Returns the first field that's out of range.
 pub fn Contract.flaw(self) -> Reason? {
+  claim match result {
+    none => [@spot, @strike, @years].all(x => 0.0 < x < F64.infinity())
+      and @rate.is_finite()
+      and @dividend_yield.is_finite()
+    some(:bad_spot) => not (0.0 < @spot < F64.infinity())
+    some(:bad_strike) => not (0.0 < @strike < F64.infinity())
+    some(:bad_years) => not (0.0 < @years < F64.infinity())
+    some(:bad_rate) => not @rate.is_finite()
+    some(:bad_dividend_yield) => not @dividend_yield.is_finite()
+    else => false
+  }
+
   if not is_positive(@spot) { return :bad_spot }
   if not is_positive(@strike) { return :bad_strike }
   if not is_positive(@years) { return :bad_years }
@@ -93,3 +105,14 @@ pub fn Contract.flaw(self) -> Reason? {
 }
 
 pub fn is_positive(x: F64) -> Bool { x > 0.0 and x.is_finite() }
+
+pub spec fn rejection_in<T>(outcome: Outcome<T>) -> Reason? {
+  if outcome is :rejected(reason) { reason } else { none }
+}
+
+// Says that a flawed option is rejected for its flaw, and that no other is accused of one.
+pub spec fn is_screened(option: Option, rejection: Reason?) -> Bool {
+  if option.contract.flaw() is not none { return identical(rejection, option.contract.flaw()) }
+  if not (0.0 < option.volatility < F64.infinity()) { return rejection is some(:bad_volatility) }
+  rejection is none | some(:too_few_steps) | some(:too_extreme)
+}

@@ -8,7 +8,7 @@ part boundaries, implied, sensitivities
 
 import parallel
 import ./batches
-import ./contracts
+import ./contracts { is_screened, rejection_in }
 import ./estimates { Estimate }
 import ./grids { Grid, Tops }
 import ./likeness
@@ -34,19 +34,22 @@ pub const default_steps = 500
 
 // Returns what each option is worth, in the currency of its spot and strike.
 pub fn values(options: [Option], steps: Steps = default_steps) -> List<Outcome<F64>> {
+  // Each outcome was worked out for the option in the same position.
   claim result.size == options.size
-  tested claim every i in 0..options.size {
+  claim every i in 0..options.size {
+    batches.is_answer_for(result[i], options[i], steps, values_of)
+  }
+
+  claim every i in 0..options.size { is_screened(options[i], rejection_in(result[i])) }
+  claim every i in 0..options.size {
     if options[i].contract.flaw() is some(reason) { identical(result[i], :rejected(reason)) }
   }
 
-  tested claim every i in 0..options.size {
+  claim every i in 0..options.size {
     if result[i] is :ok(value) { is_sound_value(options[i].contract, value) }
   }
 
-  batches.solve_in_order(ranks_of(options), positions => {
-    var grid = Grid.new()
-    batches.side_by_side(options, positions, group => values_of(edit grid, group, steps))
-  })
+  batches.solve_in_order(options, likeness.ranks, steps, values_of)
 }
 
 // A value is a real amount that isn't negative. An American option's is at least what exercising
@@ -61,9 +64,12 @@ spec fn is_sound_value(contract: Contract, value: F64) -> Bool {
   value.is_finite() and value >= 0.0 and (contract.style is :european or value >= gain)
 }
 
-fn ranks_of(options: [Option]) -> List<u32> { batches.map_groups(options, u32(0), likeness.ranks) }
+fn values_of(edit grid: Grid, group: Group, steps: Steps) -> [Outcome<F64>; lanes] {
+  claim every lane in 0..lanes { is_screened(group[lane], rejection_in(result[lane])) }
+  claim every lane in 0..lanes {
+    if result[lane] is :ok(value) { is_sound_value(group[lane].contract, value) }
+  }
 
-fn values_of(edit grid: Grid, group: Group, steps: Size) -> [Outcome<F64>; lanes] {
   found = Trees.of(group, steps)
   roots = rollback.tops(edit grid, found, steps).root
   per_lane(lane => value_in(found, lane, group[lane].contract, roots))

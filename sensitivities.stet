@@ -19,15 +19,18 @@ pub fn sensitivities(
   options: [Option],
   steps: Steps = default_steps,
 ) -> List<Outcome<Sensitivities>> {
+  // Each outcome was worked out for the option in the same position.
   claim result.size == options.size
-  tested claim every i in 0..options.size {
+  claim every i in 0..options.size {
+    batches.is_answer_for(result[i], options[i], steps, sensitivities_of)
+  }
+
+  claim every i in 0..options.size { is_screened(options[i], rejection_in(result[i])) }
+  claim every i in 0..options.size {
     if result[i] is :ok(found) { is_sound_value(options[i].contract, found.value) }
   }
 
-  batches.solve_in_order(ranks_of(options), positions => {
-    var grid = Grid.new()
-    batches.side_by_side(options, positions, group => sensitivities_of(edit grid, group, steps))
-  })
+  batches.solve_in_order(options, likeness.ranks, steps, sensitivities_of)
 }
 
 fn sensitivities_of(
@@ -35,6 +38,11 @@ fn sensitivities_of(
   group: Group,
   steps: Steps,
 ) -> [Outcome<Sensitivities>; lanes] {
+  claim every lane in 0..lanes { is_screened(group[lane], rejection_in(result[lane])) }
+  claim every lane in 0..lanes {
+    if result[lane] is :ok(all) { is_sound_value(group[lane].contract, all.value) }
+  }
+
   found = Trees.of(group, steps)
   tops = rollback.tops(edit grid, found, steps)
 
@@ -114,6 +122,11 @@ fn measure(
   volatility: Nudge,
   rate: Nudge,
 ) -> Outcome<Sensitivities> {
+  claim result is :ok(_) | :rejected(:too_extreme)
+  claim if option.contract.flaw() is none and result is :ok(all) {
+    is_sound_value(option.contract, all.value)
+  }
+
   contract = option.contract
   :ok(value) = value_of(contract, tops.root[lane]) else return :rejected(:too_extreme)
 

@@ -54,6 +54,8 @@ const stand_in = Option {
 }
 
 pub fn Trees.of(group: Group, steps: Size) -> Trees {
+  claim every lane in 0..lanes { contracts.is_screened(group[lane], result.rejections[lane]) }
+
   trees = Trees.unchecked(group, steps)
   rejections = per_lane(lane => trees.rejection(lane, group[lane], steps))
   if rejections.all(reason => reason is none) { return trees }
@@ -109,6 +111,8 @@ simd fn Trees.unchecked(group: Group, steps: Size) -> Trees {
 }
 
 fn Trees.rejection(self, lane: Lane, option: Option, steps: Size) -> Reason? {
+  claim contracts.is_screened(option, result)
+
   contract = option.contract
   if contract.flaw() is some(reason) { return reason }
   if not is_positive(option.volatility) { return :bad_volatility }
