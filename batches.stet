@@ -223,16 +223,28 @@ inline fn side_by_side<T: Owned + Copy>(
 
     // Spare lanes repeat the last option, so that they compute with ordinary numbers.
     group = per_lane(lane => options[positions[min(answers.size + lane, positions.size - 1)]])
-    spec before = grid
-    found = solve(edit grid, group, steps)
-    prove solved(before, group, steps, solve) is some(same) and identical(same, found)
-    prove every lane in 0..lanes { is_answer_for(found[lane], group[lane], steps, solve) } by {
-      seat_has_answer(Seat { grid: before, group, lane }, found, steps, solve)
-    }
-
-    answers.extend(found)
+    answers.extend(solve_group(edit grid, group, steps, solve))
   }
 
   answers.truncate(positions.size)
   answers
+}
+
+// Calls `solve`, and gives proofs the fact that it did.
+pub inline fn solve_group<T: Owned + Copy>(
+  edit grid: Grid,
+  group: Group,
+  steps: Steps,
+  solve: pure fn(edit Grid, Group, Steps) -> [T; lanes],
+) -> [T; lanes] {
+  claim every lane in 0..lanes { is_answer_for(result[lane], group[lane], steps, solve) }
+
+  spec before = grid
+  found = solve(edit grid, group, steps)
+  prove solved(before, group, steps, solve) is some(same) and identical(same, found)
+  prove every lane in 0..lanes { is_answer_for(found[lane], group[lane], steps, solve) } by {
+    seat_has_answer(Seat { grid: before, group, lane }, found, steps, solve)
+  }
+
+  found
 }

@@ -10,34 +10,156 @@ pub fn implied_volatilities(
   allowed: Volatilities = Volatilities {},
 ) -> List<Outcome<F64>> {
   claim result.size == quotes.size
-  tested claim every outcome in result {
+  claim every outcome in result {
     if outcome is :ok(volatility) { allowed.lowest <= volatility <= allowed.highest }
   }
 
+  claim every i in 0..quotes.size { is_justified(result[i], quotes[i], allowed, steps) }
+
   guesses = batches.map_groups(quotes, Guess {}, group => guesses_for(group, steps))
-  var outcomes = List<Outcome<F64>>.filled(quotes.size, :rejected(:too_extreme))
-  for wave in batches
-      .order_by(quotes.size, position => guesses[position].rank)
-      .chunks(batches.wave_size) {
-    var open = parallel.map(wave, position => Inquiry {
-      position,
-      contract: quotes[position].contract,
-      progress: search.start(quotes[position], allowed, steps, guesses[position].estimate()),
-    })
+  order = batches.order_by(quotes.size, position => guesses[position].rank)
+  request = Request { quotes, allowed, steps }
 
-    // Each round packs the searches that are still open into full vectors.
-    loop {
-      for inquiry in open {
-        if inquiry.progress is :done(outcome) { outcomes[inquiry.position] = outcome }
-      }
+  // This reason is never justified for a quote, so the claim above shows that none is skipped.
+  var outcomes = List<Outcome<F64>>.filled(quotes.size, :rejected(:bad_volatility))
+  var start: Size = 0
+  while start < order.size {
+    invariant outcomes.size == quotes.size
+    invariant every k in 0..min(start, order.size) { is_answered(outcomes[order[k]]) }
+    invariant request.has_no_wrong(outcomes)
 
-      open.retain(inquiry => inquiry.progress is :searching(_))
-      if open.is_empty() { break }
-      open.parallel_chunks(batches.job_size(open.size), (_, edit job) => advance(edit job, steps))
+    request.search_wave(
+      edit outcomes,
+      order[start..min(start + batches.wave_size, order.size)],
+      guesses,
+    )
+    start += batches.wave_size
+  }
+
+  prove every i in 0..quotes.size { is_answered(outcomes[i]) } by { prove order.has(i) }
+  outcomes
+}
+
+// Says that a volatility gives the quote's price back, or that the reason for a rejection is true.
+// It takes `too_few_steps` and `too_extreme` on trust, if the quote has no flaw.
+spec fn is_justified(
+  outcome: Outcome<F64>,
+  quote: Quote,
+  allowed: Volatilities,
+  steps: Steps,
+) -> Bool {
+  Quote { contract, price } = quote
+  tolerance = search.tolerance_for(quote)
+  if outcome is :rejected(reason) and search.rules_out(reason, quote, steps) { return true }
+  contract.flaw() is none and 0.0 <= price < F64.infinity() and match outcome {
+    :ok(volatility) =>
+      allowed.lowest <= volatility <= allowed.highest and gives_price_back(volatility, quote, steps)
+    :rejected(:below_lowest_value(value)) => is_value_at(
+      value,
+      contract,
+      search.lowest_usable(contract, allowed, steps),
+      steps,
+    )
+      and price < value
+      and not value.is_near(price, tolerance)
+    :rejected(:above_highest_value(value)) => is_value_at(value, contract, allowed.highest, steps)
+      and price >= value
+      and not value.is_near(price, tolerance)
+    :rejected(_) => false
+  }
+}
+
+spec fn gives_price_back(volatility: F64, quote: Quote, steps: Steps) -> Bool {
+  opaque
+
+  any value: F64 {
+    is_value_at(value, quote.contract, volatility, steps)
+      and value.is_near(quote.price, search.tolerance_for(quote))
+  }
+}
+
+spec fn is_value_at(value: F64, contract: Contract, volatility: F64, steps: Steps) -> Bool {
+  opaque
+
+  batches.is_answer_for(Outcome<F64>.ok(value), Option { contract, volatility }, steps, values_of)
+}
+
+type Request { quotes: [Quote], allowed: Volatilities, steps: Steps }
+
+// Answers the quotes at the wave's positions, and spoils no other answer.
+fn Request.search_wave(self, edit outcomes: [Outcome<F64>], wave: [Int], guesses: [Guess]) {
+  proved require outcomes.size == @quotes.size and guesses.size == @quotes.size
+  proved require every position in wave { 0 <= position < @quotes.size }
+  proved require @has_no_wrong(outcomes)
+  claim every position in wave { is_answered(outcomes[position]) }
+  claim @has_no_wrong(outcomes) and stays_answered(old outcomes, outcomes)
+
+  var open = parallel.map(wave, position => @inquiry(position, guesses[position]))
+  prove every k in 0..wave.size { open[k].position == wave[k] and @is_on_course(open[k]) }
+
+  // Each round packs the searches that are still open into full vectors.
+  loop {
+    invariant every inquiry in open { @is_on_course(inquiry) }
+    invariant every position in wave { is_answered(outcomes[position]) or is_among(open, position) }
+    invariant @has_no_wrong(outcomes) and stays_answered(old outcomes, outcomes)
+
+    @retire(edit open, edit outcomes)
+    prove every position in wave { is_answered(outcomes[position]) or is_among(open, position) }
+    if open.is_empty() { break }
+    spec before = open
+    @advance_all(edit open)
+    prove every position in wave {
+      if is_among(before, position) { is_among(open, position) }
+    }
+  }
+}
+
+fn Request.inquiry(self, position: Int, guess: Guess) -> Inquiry {
+  proved require 0 <= position < @quotes.size
+  claim result.position == position and @is_on_course(result)
+
+  quote = @quotes[position]
+  Inquiry {
+    position,
+    contract: quote.contract,
+    progress: search.start(quote, @allowed, @steps, guess.estimate()),
+  }
+}
+
+// Moves the searches that have ended to `outcomes`.
+fn Request.retire(self, edit open: List<Inquiry>, edit outcomes: [Outcome<F64>]) {
+  proved require outcomes.size == @quotes.size
+  proved require every inquiry in open { @is_on_course(inquiry) }
+  proved require @has_no_wrong(outcomes)
+  claim identical(open, (old open).filter(inquiry => inquiry.progress is :searching(_)))
+  claim @has_no_wrong(outcomes) and stays_answered(old outcomes, outcomes)
+  claim every inquiry in old open {
+    inquiry.progress is :searching(_) or is_answered(outcomes[inquiry.position])
+  }
+
+  for at, inquiry in open {
+    invariant outcomes.size == @quotes.size
+    invariant @has_no_wrong(outcomes)
+    invariant stays_answered(old outcomes, outcomes)
+    invariant every k in 0..at {
+      open[k].progress is :searching(_) or is_answered(outcomes[open[k].position])
+    }
+
+    if inquiry.progress is :done(outcome) {
+      prove @is_right(outcome, inquiry.position)
+      @settle(edit outcomes, inquiry.position, outcome)
     }
   }
 
-  outcomes
+  open.retain(inquiry => inquiry.progress is :searching(_))
+}
+
+fn Request.settle(self, edit outcomes: [Outcome<F64>], position: Int, outcome: Outcome<F64>) {
+  proved require 0 <= position < outcomes.size
+  proved require @has_no_wrong(outcomes) and @is_right(outcome, position)
+  claim @has_no_wrong(outcomes)
+
+  outcomes[position] = outcome
 }
 
 // There's one of these for each quote, so it's kept small. Vega is only good to a percent anyway.
@@ -61,24 +183,47 @@ fn guesses_for(quotes: [Quote; lanes], steps: Steps) -> [Guess; lanes] {
 
 type Inquiry { position: Int, contract: Contract, progress: search.Progress }
 
+fn Request.advance_all(self, edit open: [Inquiry]) {
+  claim every i in 0..open.size { @follows(open[i], (old open)[i]) }
+
+  open.parallel_chunks(batches.job_size(open.size), (_, edit job) => @advance(edit job))
+}
+
 // Values each search's guess.
-fn advance(edit job: [Inquiry], steps: Steps) {
+fn Request.advance(self, edit job: [Inquiry]) {
+  claim every i in 0..job.size { @follows(job[i], (old job)[i]) }
+
   var grid = Grid.new()
   for start in 0..job.size by lanes {
-    edit members = job[start..min(start + lanes, job.size)]
-    group = per_lane(lane => {
-      inquiry = members[min(lane, members.size - 1)]
-      :searching(each) = inquiry.progress else panic("only open searches are advanced")
-      Option { contract: inquiry.contract, volatility: each.guess }
-    })
+    invariant every i in 0..start { @follows(job[i], (old job)[i]) }
 
-    found = values_of(edit grid, group, steps)
-    for lane, edit inquiry in members {
-      :searching(each) = inquiry.progress else panic("only open searches are advanced")
-      inquiry.progress = match found[lane] {
-        :ok(value) => each.after(value)
-        :rejected(reason) => :done(:rejected(reason))
-      }
-    }
+    @advance_group(edit grid, edit job[start..min(start + lanes, job.size)])
+  }
+}
+
+fn Request.advance_group(self, edit grid: Grid, edit members: [Inquiry]) {
+  require 1 <= members.size <= lanes
+  claim every i in 0..members.size { @follows(members[i], (old members)[i]) }
+
+  group = per_lane(lane => members[min(lane, members.size - 1)].trial())
+  found = batches.solve_group(edit grid, group, @steps, values_of)
+  for lane, edit inquiry in members { inquiry.progress = inquiry.progress_after(found[lane]) }
+  prove every i in 0..members.size { @follows(members[i], (old members)[i]) } by {
+    round_follows(self, members[i], (old members)[i], found[i])
+  }
+}
+
+// The option that a search wants valued. If it has ended, that's one which takes no work.
+fn Inquiry.trial(self) -> Option {
+  volatility = if @progress is :searching(each) { each.guess } else { 0.0 }
+  Option { contract: @contract, volatility }
+}
+
+// Returns how far a search has got, once it's told what its guess is worth.
+fn Inquiry.progress_after(self, found: Outcome<F64>) -> search.Progress {
+  :searching(each) = @progress else return @progress
+  match found {
+    :ok(value) => each.after(value)
+    :rejected(reason) => :done(:rejected(reason))
   }
 }

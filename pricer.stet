@@ -4,7 +4,7 @@
 
 pub module
 
-part boundaries, implied, sensitivities
+part boundaries, implied, sensitivities, proofs/implied
 
 import parallel
 import ./batches

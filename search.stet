@@ -4,7 +4,7 @@
 // A tree's value never falls as the volatility rises. The search draws secants through its *time
 // value*, the part that's due to volatility, on whichever scale makes that closest to a line.
 
-import ./contracts { Contract, Outcome, Quote, Steps, Volatilities, is_positive }
+import ./contracts { Contract, Outcome, Quote, Reason, Steps, Volatilities, is_positive }
 import ./estimates { Estimate }
 import ./trees
 
@@ -46,8 +46,45 @@ pub spec fn stays_within(progress: Progress, allowed: Volatilities) -> Bool {
   }
 }
 
+pub spec fn tolerance_for(quote: Quote) -> F64 {
+  contract = quote.contract
+  1e-10 * max(if contract.right is :put { contract.strike } else { contract.spot }, quote.price)
+}
+
+// The lowest allowed volatility at which the contract has a tree.
+pub spec fn lowest_usable(contract: Contract, allowed: Volatilities, steps: Steps) -> F64 {
+  max(allowed.lowest, trees.lowest_volatility(contract, steps))
+}
+
+// Says that a search aims at the quote's price, and may try every volatility that could explain it.
+pub spec fn Search.is_for(self, quote: Quote, allowed: Volatilities, steps: Steps) -> Bool {
+  quote.contract.flaw() is none
+    and 0.0 <= quote.price < F64.infinity()
+    and identical(@price, quote.price)
+    and identical(@tolerance, tolerance_for(quote))
+    and identical(@range.lowest, lowest_usable(quote.contract, allowed, steps))
+    and identical(@range.highest, allowed.highest)
+}
+
+// Says that this is a true reason to reject a quote without valuing a tree.
+pub spec fn rules_out(reason: Reason, quote: Quote, steps: Steps) -> Bool {
+  Quote { contract, price } = quote
+  if contract.flaw() is some(flaw) { return identical(reason, flaw) }
+  if not (0.0 <= price < F64.infinity()) { return reason is :bad_price }
+  match reason {
+    :below_exercise_value =>
+      contract.style is :american and price < contract.exercise_value() - tolerance_for(quote)
+    :no_time_value => price.is_near(trees.riskless_value(contract, steps), tolerance_for(quote))
+    else => reason is :too_few_steps | :too_extreme
+  }
+}
+
 pub fn start(quote: Quote, allowed: Volatilities, steps: Steps, estimate: Estimate) -> Progress {
   claim stays_within(result, allowed)
+  claim match result {
+    :searching(each) => each.is_for(quote, allowed, steps)
+    :done(outcome) => outcome is :rejected(reason) and rules_out(reason, quote, steps)
+  }
 
   Quote { contract, price } = quote
   if contract.flaw() is some(reason) { return :done(:rejected(reason)) }
@@ -103,6 +140,17 @@ fn first_guess(range: Volatilities, estimate: F64) -> F64 {
 pub fn Search.after(self, value: F64) -> Progress {
   claim if result is :done(:ok(volatility)) { identical(volatility, @guess) }
   claim if result is :searching(next) { identical(next.range, @range) and @range.has(next.guess) }
+  claim match result {
+    :searching(next) => identical(next.price, @price) and identical(next.tolerance, @tolerance)
+    :done(:ok(_)) => value.is_near(@price, @tolerance)
+    :done(:rejected(:below_lowest_value(bound))) =>
+      identical(bound, value) and identical(@guess, @range.lowest) and value > @price
+    :done(:rejected(:above_highest_value(bound))) =>
+      identical(bound, value) and identical(@guess, @range.highest) and not (value > @price)
+    :done(:rejected(reason)) => reason is :too_extreme
+  }
+
+  claim if value.is_near(@price, @tolerance) { result is :done(:ok(_)) }
 
   if value.is_near(@price, @tolerance) { return :done(:ok(@guess)) }
 
