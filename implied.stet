@@ -97,8 +97,13 @@ fn Request.search_wave(self, edit outcomes: [Outcome<F64>], wave: [Int], guesses
   var open = parallel.map(wave, position => @inquiry(position, guesses[position]))
   prove every k in 0..wave.size { open[k].position == wave[k] and @is_on_course(open[k]) }
 
+  spec var most_untried = 1 << 64
+
   // Each round packs the searches that are still open into full vectors.
   loop {
+    decreases most_untried
+    invariant every inquiry in open { search.untried_count(inquiry.progress) <= most_untried }
+    invariant most_untried >= 0
     invariant every inquiry in open { @is_on_course(inquiry) }
     invariant every position in wave { is_answered(outcomes[position]) or is_among(open, position) }
     invariant @has_no_wrong(outcomes) and stays_answered(old outcomes, outcomes)
@@ -108,6 +113,7 @@ fn Request.search_wave(self, edit outcomes: [Outcome<F64>], wave: [Int], guesses
     if open.is_empty() { break }
     spec before = open
     @advance_all(edit open)
+    spec most_untried -= 1
     prove every position in wave {
       if is_among(before, position) { is_among(open, position) }
     }

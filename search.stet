@@ -60,10 +60,21 @@ pub spec fn lowest_usable(contract: Contract, allowed: Volatilities, steps: Step
 pub spec fn Search.is_for(self, quote: Quote, allowed: Volatilities, steps: Steps) -> Bool {
   quote.contract.flaw() is none
     and 0.0 <= quote.price < F64.infinity()
+    and @is_untried(@guess)
     and identical(@price, quote.price)
     and identical(@tolerance, tolerance_for(quote))
     and identical(@range.lowest, lowest_usable(quote.contract, allowed, steps))
     and identical(@range.highest, allowed.highest)
+}
+
+// About how many floats a search has yet to rule out. Positive floats are in the order of their
+// bits.
+pub spec fn untried_count(progress: Progress) -> Int {
+  claim 0 <= result <= 1 << 64
+
+  :searching(each) = progress else return 0
+  low = if each.too_low is some(guess) and guess > 0.0 { guess.bits() } else { 0 }
+  max((each.too_high else F64.infinity()).bits() - low, 0) + 1
 }
 
 // Says that this is a true reason to reject a quote without valuing a tree.
@@ -151,6 +162,8 @@ pub fn Search.after(self, value: F64) -> Progress {
   }
 
   claim if value.is_near(@price, @tolerance) { result is :done(:ok(_)) }
+  claim if result is :searching(next) { next.is_untried(next.guess) }
+  claim if @is_untried(@guess) { untried_count(result) < untried_count(:searching(self)) }
 
   if value.is_near(@price, @tolerance) { return :done(:ok(@guess)) }
 
@@ -171,7 +184,7 @@ pub fn Search.after(self, value: F64) -> Progress {
   has_time_value = point.time_value > @tolerance
   if has_time_value { next.last = point }
 
-  // Either the miss or the bracket keeps shrinking by a third, so the search ends.
+  // Either the miss or the bracket keeps shrinking by a third, so the search ends soon.
   miss = @far_miss(point.time_value).abs()
   is_converging = has_time_value and miss < @smallest_miss / 1.5
   if has_time_value { next.smallest_miss = @smallest_miss.min_ignoring_nan(miss) }

@@ -38,7 +38,10 @@ spec fn Request.is_on_course(self, inquiry: Inquiry) -> Bool {
 // Says what one round does to an inquiry.
 spec fn Request.follows(self, after: Inquiry, before: Inquiry) -> Bool {
   after.position == before.position
-    and if before.progress is :searching(_) and @is_on_course(before) { @is_on_course(after) }
+    and if before.progress is :searching(_) and @is_on_course(before) {
+      @is_on_course(after)
+        and search.untried_count(after.progress) < search.untried_count(before.progress)
+    }
 }
 
 proof fn answers_are_sound(found: Outcome<F64>, option: Option, steps: Steps) {
