@@ -55,7 +55,7 @@ pub type Grid {
 
 // The next level in one direction that has no payoff yet.
 type Frontier {
-  at: Int = 0,  // Its position in `exercise`.
+  at: Int = 0,  // Its position in `exercise`, counting from node 0.
   price: Row = [0.0; lanes],
   scale: Row = [0.0; lanes],
   price_step: Row = [0.0; lanes],
@@ -69,15 +69,15 @@ pub inline fn node_under(level: F64, steps: Size) -> i32 {
   i32((0.5 * (level - F64(steps % 2))).floor().to_int_clamped(-far, far))
 }
 
-// Sets the grid to the trees' values at expiry, with room to update any node in the range. Only a
-// grid that's watched can say where exercising wins.
-pub simd fn Grid.start(edit self, trees: Trees, steps: Size, room: Range, is_watched: Bool) {
+// Sets the grid to the trees' values at expiry. Only a grid that's watched can say where exercising
+// wins.
+pub simd fn Grid.start(edit self, trees: Trees, steps: Size, is_watched: Bool) {
   @parity = steps % 2
-  @middle = leap + 1 - min(least(room.lowest), 0)
-  size = @middle + max(greatest(room.highest), 0) + fan + tile + 1
-  @values.grow_to(size, [0.0; lanes])
-  @exercise.grow_to(2 * size, [0.0; lanes])
-  if is_watched { @margins.grow_to(2 * size, [0.0; lanes]) }
+
+  // This is enough for a tree that doesn't drift far, so few grids have to grow again.
+  reach = 4 * steps.isqrt() + 2 * leap
+  @make_room(-reach, reach, 0)
+  if is_watched { @margins.grow_to(@exercise.size, [0.0; lanes]) }
   @is_watched = is_watched
 
   tilt = row_of(lane => if trees.can_tilt[lane] { trees.down_weight[lane] } else { 1.0 })
@@ -90,7 +90,7 @@ pub simd fn Grid.start(edit self, trees: Trees, steps: Size, room: Range, is_wat
 
   fall = row_of(lane => 1.0 / trees.rise[lane])
   @upper = Frontier {
-    at: 2 * @middle - @parity,
+    at: -@parity,
     price: trees.start,
     scale: [1.0; lanes],
     price_step: trees.rise,
@@ -108,9 +108,35 @@ pub simd fn Grid.start(edit self, trees: Trees, steps: Size, room: Range, is_wat
 
 // Makes sure that the nodes from `lowest` to `highest` have payoffs, and the levels beside them.
 inline fn Grid.cover(edit self, lowest: Int, highest: Int) {
-  (from, to) = (2 * (@middle + lowest) - 1, 2 * (@middle + highest) + 1)
+  if @middle + lowest < 1 or @middle + highest >= @values.size {
+    @make_room(lowest - 1, highest, min(@values.size / 2, far))
+  }
+
+  (from, to) = (2 * lowest - 1, 2 * highest + 1)
   if from <= @lower.at { @lower = @fill(@lower, from - 1, -1) }
   if to >= @upper.at { @upper = @fill(@upper, to + 1, 1) }
+}
+
+// Adds any nodes from `lowest` to `highest` that the grid lacks, and `spare` more beyond those.
+fn Grid.make_room(edit self, lowest: Int, highest: Int, spare: Size) {
+  below = if @middle + lowest < 0 { spare - lowest - @middle } else { 0 }
+  above = if @middle + highest >= @values.size {
+    @middle + highest + 1 - @values.size + spare
+  } else {
+    0
+  }
+
+  pad(edit @values, below, above)
+  pad(edit @exercise, 2 * below, 2 * above)
+  if @is_watched { pad(edit @margins, 2 * below, 2 * above) }
+  @middle += below
+}
+
+fn pad(edit items: List<Row>, before: Size, after: Size) {
+  kept = items.size
+  items.grow_by(before + after, [0.0; lanes])
+  if before == 0 { return }
+  for at in reverse 0..kept { items[before + at] = items[at] }
 }
 
 // Works out payoffs until the position `end`, and returns the new frontier.
@@ -119,9 +145,12 @@ simd fn Grid.fill(edit self, from: Frontier, end: Int, direction: Int) -> Fronti
   (middle, edge, is_watched) = (@middle, @edge, @is_watched)
   for _ in 0..(end - at).abs() {
     payoff = row_of(lane => larger(1.0 - price[lane], floor) * scale[lane])
-    if at & 1 == 0 { @values[at >> 1] = payoff }
-    @exercise[at] = unless_barred(payoff, (at >> 1) - middle, edge)
-    if is_watched { @margins[at] = row_of(lane => winning_margin * scale[lane]) }
+    if at & 1 == 0 { @values[middle + (at >> 1)] = payoff }
+    @exercise[2 * middle + at] = unless_barred(payoff, at >> 1, edge)
+    if is_watched {
+      @margins[2 * middle + at] = row_of(lane => winning_margin * scale[lane])
+    }
+
     (price, scale) = (times(price, from.price_step), times(scale, from.scale_step))
     at += direction
   }
@@ -137,7 +166,6 @@ inline fn unless_barred(payoff: Row, node: Int, edge: Marks) -> Row {
 // Takes the nodes in the range back by `leap` steps.
 pub inline fn Grid.leap_back(edit self, range: Range) {
   route = @route(range)
-  if route.first > route.last { return }
 
   // Each branch gets its own copy of the loops, with no test inside.
   var unused = [[i32(0); lanes]; leap]
@@ -218,7 +246,11 @@ inline fn Grid.sweep(
   is_watched: Bool,
   edit highest: [Marks; leap],
 ) {
-  @cover(route.first, route.last + fan + tile - 1)
+  if route.first > route.last { return }
+
+  is_running_up = route.edge < route.first + fan
+  end = if is_running_up { max(route.last + tile, route.first + leap) } else { route.last + tile }
+  @cover(route.first, end + fan - 1)
 
   // Weights are never negative. Without `abs`, the compiler would load them for each node.
   up = row_of(lane => @up_weight[lane].abs())
@@ -228,7 +260,7 @@ inline fn Grid.sweep(
   exercise = @exercise[..]
 
   var waiting = [[0.0; lanes]; leap], node = route.first
-  if route.edge >= node + fan {
+  if not is_running_up {
     exercised = exercise[2 * (middle + node) - 1..][..leap]
     for back in 0..leap { waiting[back] = exercised[leap - 1 - back] }
   } else {

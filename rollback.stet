@@ -19,27 +19,13 @@ pub simd fn tops(edit grid: Grid, trees: Trees, steps: Size) -> Tops {
   ranges.reserve(leaps)
   for i in 1..=leaps { ranges.push(paths.range_at(steps - i * leap)) }
 
-  grid.start(trees, steps, paths.room(), false)
+  grid.start(trees, steps, false)
   for range in ranges { grid.leap_back(range) }
   grid.finish(steps - leaps * leap)
 }
 
 // The paths through each tree that are likely enough to affect its value.
 type Paths { steps: Size, bias: Row, strike: Row, band: Row }
-
-// Returns a range that holds every step's.
-inline fn Paths.room(self) -> Range {
-  total = F64(@steps)
-  reach = row_of(lane => @band[lane] * total.sqrt())
-  Range {
-    lowest: marks_of(lane => {
-      node_under(larger(smaller(@bias[lane], 0.0) * total - reach[lane], -total) - 2.0, @steps)
-    }),
-    highest: marks_of(lane => {
-      node_under(smaller(larger(@bias[lane], 0.0) * total + reach[lane], total) + 2.0, @steps)
-    }),
-  }
-}
 
 // Returns the nodes that matter at a step.
 //

@@ -99,14 +99,7 @@ simd fn follow(edit grid: Grid, trees: Trees, steps: Size, at_expiry: Marks) -> 
     }),
   }
 
-  // A node that's nine deviations below the start is too unlikely to get back for waiting to pay.
-  total = F64(steps)
-  room = marks_of(lane => {
-    levels = 9.0 * total.sqrt() + trees.bias[lane].abs() * total
-    node_under(smaller(levels, total) + 2.0 * F64(leap), steps)
-  })
-
-  grid.start(shifted, steps, Range { lowest: marks_of(lane => -room[lane]), highest: room }, true)
+  grid.start(shifted, steps, true)
   leaps.reserve(steps.ceil_div(leap))
 
   var winners = marks_of(_ => 0), step: Int = steps

@@ -107,6 +107,20 @@ pub fn far_reaching(seed: Int, count: Size, steps: Int) -> List<Option> {
   })
 }
 
+// Options whose share drifts almost straight up or down, far past the nodes that a grid starts
+// with.
+pub fn drifting(seed: Int, count: Size, steps: Int) -> List<Option> {
+  var rng = random.new(seed)
+  listed(seed, count).map(option => {
+    contract = option.contract
+    drift = contract.rate - contract.dividend_yield
+    lowest = drift.abs() * (contract.years / F64(steps)).sqrt()
+    strike = contract.spot * (between(edit rng, -1.5, 1.5) * drift * contract.years).exp()
+    volatility = lowest * (1.0 + between(edit rng, -6.0, 1.0).exp())
+    Option { contract: Contract { ..contract, strike }, volatility }
+  })
+}
+
 // American puts where a search found that skipping nodes costs the most, at 100,000 steps. Their
 // drift is many times their deviation. The last two also have a boundary for the share to cross.
 pub fn hardest() -> List<Option> {

@@ -27,6 +27,8 @@ fn main() {
     501,
   )
 
+  check_drifting(books.drifting(17, 200, 700), 700)
+
   // The levels of ordinary trees can be rescaled at the first of these sizes, but not the second.
   check_values("large trees", books.listed(3, 16), 9500)
   check_values("larger trees", books.listed(9, 8) + books.far_reaching(9, 8, 20_000), 20_000)
@@ -42,6 +44,16 @@ fn check_values(name: Str, options: [Option], steps: pricer.Steps) {
   })
 
   check_errors(name, options, errors)
+}
+
+fn check_drifting(options: [Option], steps: pricer.Steps) {
+  check_values("drifting options", options, steps)
+  check_slopes(options, steps)
+  check_neighbors(options, steps)
+  boundaries = pricer.exercise_boundaries(options, steps)
+  parallel.each_index(options.size, i => {
+    check(plain.agrees_with(accepted(boundaries[i]), options[i], steps), "boundary of {options[i]}")
+  })
 }
 
 // Trees skip different nodes, so these are the rules that sharing a vector could break.
