@@ -9,6 +9,8 @@
   only guess where a search for a volatility should start.
 - SPEC.md doesn't give the tolerance. It's taken as 1e-10 of the strike for a put, and of the spot
   for a call. Where a negative rate or yield makes that amount grow by expiry, it's of the grown one.
+- SPEC.md gives no tolerance for sensitivities either. For delta, gamma and theta it's taken as a
+  millionth, plus the rounding error that a plain tree has too. README.md has the details.
 - SPEC.md doesn't say which volatilities are allowed. The caller chooses, and the default is 0.01% to
   500%.
 - SPEC.md doesn't say what to do with a quote that has no time value, such as an American put that's
@@ -16,7 +18,7 @@
   them would be a guess, so it's rejected with a reason of its own.
 
 ## Rules that must always hold
-1. Each value is a plain tree's value, within the tolerance.
+1. Each value is a plain tree's value, within the tolerance. So are delta, gamma and theta.
 2. I get exactly one result for each contract, in the order that I gave them.
 3. No contract's result depends on what else is in the batch, even if something there is rejected.
 4. An option that I can exercise early is never worth less than exercising it now.
