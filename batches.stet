@@ -68,6 +68,8 @@ pub fn map_groups<T: Plain, U: Plain>(
   blank: U,
   f: pure fn([T; lanes]) -> [U; lanes],
 ) -> List<U> {
+  claim result.size == items.size
+
   var answers = List<U>.filled(items.size, blank)
   answers.parallel_chunks(64 * lanes, (start, edit chunk) => {
     for at in 0..chunk.size by lanes {
@@ -222,7 +224,11 @@ inline fn side_by_side<T: Owned + Copy>(
     }
 
     // Spare lanes repeat the last option, so that they compute with ordinary numbers.
-    group = per_lane(lane => options[positions[min(answers.size + lane, positions.size - 1)]])
+    var group = [options[positions[positions.size - 1]]; lanes]
+    for lane in 0..min(lanes, positions.size - answers.size) {
+      group[lane] = options[positions[answers.size + lane]]
+    }
+
     answers.extend(solve_group(edit grid, group, steps, solve))
   }
 

@@ -11,8 +11,13 @@ pub type Boundary {
   steps: Steps,
   levels: Levels,
 }
+  claim @levels.covers(@steps)
 
 type Levels = one_sided(Trail) | listed(List<Span?>)
+
+spec fn Levels.covers(self, steps: Steps) -> Bool {
+  if self is :listed(all) { all.size == steps } else { true }
+}
 
 // At `years` from now, exercising wins at each of the tree's share prices from `low` to `high`.
 //
@@ -26,6 +31,8 @@ pub fn exercise_boundaries(
   options: [Option],
   steps: Steps = default_steps,
 ) -> List<Outcome<Boundary>> {
+  claim terminates
+
   // Each outcome was worked out for the option in the same position.
   claim result.size == options.size
   claim every i in 0..options.size {
@@ -102,6 +109,8 @@ pub fn Boundary.windows(self) -> List<Window> {
 
 // Returns the windows of the last steps, given the highest level of each, latest first.
 simd fn Boundary.windows_up_to(self, highest: [i32]) -> List<Window> {
+  proved require trails.are_in_reach(highest, @steps)
+
   top = highest.max() else return []
 
   // Each level's price is only worked out once, in a loop that's vectorized.

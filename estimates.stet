@@ -8,7 +8,7 @@
 // √years.
 
 import math
-import ./contracts { Option, Quote }
+import ./contracts { Option, Quote, Steps }
 import ./rows { Lane, Row, lanes, larger, per_lane, row_of, smaller }
 import ./trees { Puts }
 
@@ -30,7 +30,7 @@ type Market {
 // A value, and its derivative by the deviation.
 type Curve { value: Row, slope: Row }
 
-pub simd fn of(quotes: [Quote; lanes], steps: Size) -> [Estimate; lanes] {
+pub simd fn of(quotes: [Quote; lanes], steps: Steps) -> [Estimate; lanes] {
   puts = Puts.of(per_lane(lane => Option { contract: quotes[lane].contract, volatility: 1.0 }))
   quoted = per_lane(lane => quotes[lane].price)
   price = row_of(lane => quoted[lane] / puts.strike[lane])
@@ -194,7 +194,7 @@ inline fn Market.premium(self, deviation: Row, edit boundary: Row) -> Curve {
 }
 
 // Adds up the binomial chances of the final nodes, outward from the strike on the less likely side.
-inline fn Market.european_on_lattice(self, deviation: Row, steps: Size) -> Curve {
+inline fn Market.european_on_lattice(self, deviation: Row, steps: Steps) -> Curve {
   total = F64(steps)
   move = row_of(lane => deviation[lane] / total.sqrt())
   drift = row_of(lane => (@interest[lane] - @dividend[lane]) / total)

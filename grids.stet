@@ -24,8 +24,17 @@ pub const far = 1 << 24
 // What exercising pays at a level where it can no longer win.
 const barred = -1.0
 
+// Vega's tree has two more steps than a caller can ask for.
+pub type TreeSteps = Int where 2 <= it <= 100_002
+
 // Some nodes in each lane, with both ends included.
 pub data Range { lowest: Marks, highest: Marks }
+
+pub spec fn Range.is_within_far(self) -> Bool {
+  every lane in 0..lanes {
+    -far <= @lowest[lane] <= far and -far <= @highest[lane] <= far
+  }
+}
 
 // A tree's values are divided by tilt^level. With the weight of a down move as the tilt, that
 // weight becomes 1, and so a node takes one instruction and not two.
@@ -48,9 +57,20 @@ pub type Grid {
 
   // Payoffs are only worked out as sweeps come near, since many are never needed. That goes outward
   // from level 0, so that rounding doesn't depend on the size of the grid.
-  is_watched: Bool = false,
+  pub readonly is_watched: Bool = false,
   upper: Frontier = Frontier {},
-  lower: Frontier = Frontier {},
+  lower: Frontier = Frontier { at: -1 },
+}
+
+// Says that the lists agree in size, and that the frontiers can move outward through them.
+pub spec fn Grid.is_started(self) -> Bool {
+  @parity <= 1
+    and 1 <= @middle <= 4 * far
+    and 1 <= @values.size - @middle <= 4 * far
+    and @exercise.size == 2 * @values.size
+    and (@margins.size == @exercise.size or not @is_watched)
+    and -8 * far <= @lower.at <= -1
+    and -1 <= @upper.at <= 8 * far
 }
 
 // The next level in one direction that has no payoff yet.
@@ -65,19 +85,25 @@ type Frontier {
 pub fn Grid.new() -> Grid { Grid {} }
 
 // Returns the highest node that isn't above a level.
-pub inline fn node_under(level: F64, steps: Size) -> i32 {
+pub inline fn node_under(level: F64, steps: TreeSteps) -> i32 {
+  claim -far <= result <= far
+
   i32((0.5 * (level - F64(steps % 2))).floor().to_int_clamped(-far, far))
 }
 
 // Sets the grid to the trees' values at expiry. Only a grid that's watched can say where exercising
 // wins.
-pub simd fn Grid.start(edit self, trees: Trees, steps: Size, is_watched: Bool) {
+pub simd fn Grid.start(edit self, trees: Trees, steps: TreeSteps, is_watched: Bool) {
+  claim @is_started() and @is_watched == is_watched
+
   @parity = steps % 2
 
   // This is enough for a tree that doesn't drift far, so few grids have to grow again.
-  reach = 4 * steps.isqrt() + 2 * leap
-  @make_room(-reach, reach, 0)
-  if is_watched { @margins.grow_to(@exercise.size, [0.0; lanes]) }
+  @middle = 4 * steps.isqrt() + 2 * leap
+  size = 2 * @middle + 1
+  resize(edit @values, size)
+  resize(edit @exercise, 2 * size)
+  if is_watched { resize(edit @margins, 2 * size) }
   @is_watched = is_watched
 
   tilt = row_of(lane => if trees.can_tilt[lane] { trees.down_weight[lane] } else { 1.0 })
@@ -108,28 +134,36 @@ pub simd fn Grid.start(edit self, trees: Trees, steps: Size, is_watched: Bool) {
 
 // Makes sure that the nodes from `lowest` to `highest` have payoffs, and the levels beside them.
 inline fn Grid.cover(edit self, lowest: Int, highest: Int) {
-  if @middle + lowest < 1 or @middle + highest >= @values.size {
-    @make_room(lowest - 1, highest, min(@values.size / 2, far))
-  }
+  proved require @is_started() and -2 * far < lowest <= highest <= 2 * far
+  claim @middle + lowest >= 1 and @middle + highest < @values.size
+  claim @is_started() and @is_watched == old @is_watched
+
+  if @middle + lowest < 1 or @middle + highest >= @values.size { @make_room(lowest - 1, highest) }
 
   (from, to) = (2 * lowest - 1, 2 * highest + 1)
   if from <= @lower.at { @lower = @fill(@lower, from - 1, -1) }
   if to >= @upper.at { @upper = @fill(@upper, to + 1, 1) }
 }
 
-// Adds any nodes from `lowest` to `highest` that the grid lacks, and `spare` more beyond those.
-fn Grid.make_room(edit self, lowest: Int, highest: Int, spare: Size) {
-  below = if @middle + lowest < 0 { spare - lowest - @middle } else { 0 }
-  above = if @middle + highest >= @values.size {
-    @middle + highest + 1 - @values.size + spare
-  } else {
-    0
-  }
+// Adds any nodes from `lowest` to `highest` that the grid lacks, and some to spare.
+fn Grid.make_room(edit self, lowest: Int, highest: Int) {
+  proved require @is_started() and -2 * far <= lowest <= highest <= 2 * far
+  claim @is_started()
+  claim @middle + lowest >= 0 and @middle + highest < @values.size
 
+  spare = min(@values.size / 2, far)
+  (bottom, top) = (-@middle, @values.size - 1 - @middle)
+  below = if lowest < bottom { bottom - lowest + spare } else { 0 }
+  above = if highest > top { highest - top + spare } else { 0 }
   pad(edit @values, below, above)
   pad(edit @exercise, 2 * below, 2 * above)
   if @is_watched { pad(edit @margins, 2 * below, 2 * above) }
   @middle += below
+}
+
+inline fn resize(edit items: List<Row>, size: Size) {
+  items.truncate(size)
+  items.grow_to(size, [0.0; lanes])
 }
 
 fn pad(edit items: List<Row>, before: Size, after: Size) {
@@ -141,9 +175,21 @@ fn pad(edit items: List<Row>, before: Size, after: Size) {
 
 // Works out payoffs until the position `end`, and returns the new frontier.
 simd fn Grid.fill(edit self, from: Frontier, end: Int, direction: Int) -> Frontier {
+  spec positions = (-2 * old @middle, (old @exercise).size - 2 * old @middle)
+  proved require @is_started()
+  proved require if direction == 1 {
+    positions.0 <= from.at <= end <= positions.1
+  } else {
+    direction == -1 and positions.0 - 1 <= end <= from.at < positions.1
+  }
+
+  claim @is_started() and result.at == end
+
   var at = from.at, price = from.price, scale = from.scale
   (middle, edge, is_watched) = (@middle, @edge, @is_watched)
-  for _ in 0..(end - at).abs() {
+  for done in 0..(end - at).abs() {
+    invariant at == if direction == 1 { from.at + done } else { from.at - done }
+
     payoff = row_of(lane => larger(1.0 - price[lane], floor) * scale[lane])
     if at & 1 == 0 { @values[middle + (at >> 1)] = payoff }
     @exercise[2 * middle + at] = unless_barred(payoff, at >> 1, edge)
@@ -165,6 +211,9 @@ inline fn unless_barred(payoff: Row, node: Int, edge: Marks) -> Row {
 
 // Takes the nodes in the range back by `leap` steps.
 pub inline fn Grid.leap_back(edit self, range: Range) {
+  proved require @is_started() and range.is_within_far()
+  claim @is_started()
+
   route = @route(range)
 
   // Each branch gets its own copy of the loops, with no test inside.
@@ -180,10 +229,16 @@ pub inline fn Grid.leap_back(edit self, range: Range) {
 // `winners`, the highest nodes at which exercising wins. It returns a bit for each step, from the
 // latest, which is set if the highest winning level rose, and clear if it fell.
 pub inline fn Grid.leap_back_watching(edit self, range: Range, edit winners: Marks) -> Marks {
+  proved require @is_started() and @is_watched and range.is_within_far()
+  proved require every lane in 0..lanes { -far <= winners[lane] <= far }
+  claim @is_started() and @is_watched
+  claim every lane in 0..lanes { -fan <= winners[lane] - (old winners)[lane] <= fan }
+  claim every lane in 0..lanes { 0 <= result[lane] < 1 << leap }
+
   route = @route(range)
 
   // These go by the node that's written in the end, so one that stays the same is falling.
-  var highest = [marks_of(_ => i32(route.first - 1)); leap]
+  var highest = [[i32(route.first - 1); lanes]; leap]
   if @is_tilted {
     @sweep(route, true, true, edit highest)
   } else {
@@ -213,13 +268,19 @@ type Route {
   shared_highest: Int,
 }
 
+spec fn Route.is_within_far(self) -> Bool { -far - leap <= @first <= far and @last <= far }
+
 inline fn Grid.route(self, range: Range) -> Route {
+  proved require range.is_within_far()
+  claim result.is_within_far()
+
   // A lane can start at its edge, since the nodes below it are known at every step. Otherwise it
   // needs a run-up, whose results are thrown away.
-  firsts = marks_of(lane => {
+  var firsts = [i32(0); lanes]
+  for lane in 0..lanes {
     known = if @is_one_sided[lane] != 0 { @edge[lane] } else { -far }
-    max(known, range.lowest[lane] - fan) - fan
-  })
+    firsts[lane] = max(known, range.lowest[lane] - fan) - fan
+  }
 
   highest = marks_of(lane => {
     can_change = max(firsts[lane], range.lowest[lane]) <= range.highest[lane]
@@ -246,6 +307,9 @@ inline fn Grid.sweep(
   is_watched: Bool,
   edit highest: [Marks; leap],
 ) {
+  proved require @is_started() and route.is_within_far() and (@is_watched or not is_watched)
+  claim @is_started() and @is_watched == old @is_watched
+
   if route.first > route.last { return }
 
   is_running_up = route.edge < route.first + fan
@@ -349,6 +413,9 @@ inline fn store(edit window: [Row], nodes: [Row; tile], first: Int, route: Route
 // An option with longer to live is worth no less. So once holding on wins at a level, it does at
 // every earlier step. Barring those levels keeps it from mattering whether a sweep tests them.
 inline fn Grid.lower_edges(edit self, from: Int, to: Int) {
+  proved require @is_started() and @middle + from >= 0 and @middle + to <= @values.size
+  claim @is_started()
+
   var edge = @edge
   is_one_sided = @is_one_sided
   for node in from..to {
@@ -375,12 +442,13 @@ pub data Tops {
 }
 
 // Takes single steps from `step`, where the last leap landed, back to the root.
-pub simd fn Grid.finish(edit self, step: Size) -> Tops {
-  require step >= 2
+pub simd fn Grid.finish(edit self, step: TreeSteps) -> Tops {
+  proved require @is_started()
 
   // Each step's values are written over the start of the last one's, with an extra at each end.
-  bottom = @middle - (step + @parity) / 2 - 1
-  @cover(bottom - @middle, bottom - @middle + step + 2)
+  lowest = -((step + @parity) / 2) - 1
+  @cover(lowest, lowest + step + 2)
+  bottom = @middle + lowest
   var fourth = [[0.0; lanes]; 7]
   for earlier in reverse 2..step {
     if earlier == 3 {
@@ -399,14 +467,19 @@ pub simd fn Grid.finish(edit self, step: Size) -> Tops {
 
 // Computes the nodes of `step`, whose lowest level is `shift` above that of the position `bottom`.
 inline fn Grid.step_back(edit self, bottom: Size, shift: Size, step: Size) {
+  proved require @is_started() and shift >= 1 and bottom + shift + step + 2 < @values.size
+
   for at in bottom..=bottom + step + 2 {
     held = times_plus(@up_weight, @values[at + 1], times(@down_weight, @values[at]))
-    @values[at] = row_of(lane => larger(held[lane], @exercise[2 * at + shift][lane]))
+    payoff = @exercise[2 * at + shift]
+    @values[at] = row_of(lane => larger(held[lane], payoff[lane]))
   }
 }
 
 // Returns the values at a position, which is at `level`, with the tilt and the floor taken out.
 inline fn Grid.untilted(self, at: Size, level: Int) -> Row {
+  proved require at < @values.size and -6 <= level <= 6
+
   var scale = [1.0; lanes]
   for _ in 0..level.abs() { scale = times(scale, @tilt) }
   row_of(lane => {

@@ -90,13 +90,11 @@ type Request { quotes: [Quote], allowed: Volatilities, steps: Steps }
 fn Request.search_wave(self, edit outcomes: [Outcome<F64>], wave: [Int], guesses: [Guess]) {
   proved require outcomes.size == @quotes.size and guesses.size == @quotes.size
   proved require every position in wave { 0 <= position < @quotes.size }
-  proved require @has_no_wrong(outcomes)
   claim every position in wave { is_answered(outcomes[position]) }
-  claim @has_no_wrong(outcomes) and stays_answered(old outcomes, outcomes)
+  claim stays_answered(old outcomes, outcomes)
+  claim if @has_no_wrong(old outcomes) { @has_no_wrong(outcomes) }
 
-  var open = parallel.map(wave, position => @inquiry(position, guesses[position]))
-  prove every k in 0..wave.size { open[k].position == wave[k] and @is_on_course(open[k]) }
-
+  var open = @inquiries(wave, guesses)
   spec var most_untried = 1 << 64
 
   // Each round packs the searches that are still open into full vectors.
@@ -104,15 +102,22 @@ fn Request.search_wave(self, edit outcomes: [Outcome<F64>], wave: [Int], guesses
     decreases most_untried
     invariant every inquiry in open { search.untried_count(inquiry.progress) <= most_untried }
     invariant most_untried >= 0
-    invariant every inquiry in open { @is_on_course(inquiry) }
+    invariant @are_on_course(open)
     invariant every position in wave { is_answered(outcomes[position]) or is_among(open, position) }
-    invariant @has_no_wrong(outcomes) and stays_answered(old outcomes, outcomes)
+    invariant stays_answered(old outcomes, outcomes)
+    invariant if @has_no_wrong(old outcomes) { @has_no_wrong(outcomes) }
 
-    @retire(edit open, edit outcomes)
+    @record(open, edit outcomes)
+    open.retain(inquiry => inquiry.progress is :searching(_))
     prove every position in wave { is_answered(outcomes[position]) or is_among(open, position) }
     if open.is_empty() { break }
     spec before = open
+    prove every i in 0..before.size {
+      before[i].progress is :searching(_) and @is_on_course(before[i])
+    }
+
     @advance_all(edit open)
+    prove every i in 0..open.size { @is_on_course(open[i]) }
     spec most_untried -= 1
     prove every position in wave {
       if is_among(before, position) { is_among(open, position) }
@@ -120,8 +125,17 @@ fn Request.search_wave(self, edit outcomes: [Outcome<F64>], wave: [Int], guesses
   }
 }
 
+fn Request.inquiries(self, wave: [Int], guesses: [Guess]) -> List<Inquiry> {
+  proved require guesses.size == @quotes.size
+  proved require every position in wave { 0 <= position < @quotes.size }
+  claim result.size == wave.size
+  claim every k in 0..wave.size { result[k].position == wave[k] and @is_on_course(result[k]) }
+
+  parallel.filled_by(wave.size, k => @inquiry(wave[k], guesses[wave[k]]))
+}
+
 fn Request.inquiry(self, position: Int, guess: Guess) -> Inquiry {
-  proved require 0 <= position < @quotes.size
+  require 0 <= position < @quotes.size
   claim result.position == position and @is_on_course(result)
 
   quote = @quotes[position]
@@ -132,38 +146,37 @@ fn Request.inquiry(self, position: Int, guess: Guess) -> Inquiry {
   }
 }
 
-// Moves the searches that have ended to `outcomes`.
-fn Request.retire(self, edit open: List<Inquiry>, edit outcomes: [Outcome<F64>]) {
-  proved require outcomes.size == @quotes.size
-  proved require every inquiry in open { @is_on_course(inquiry) }
-  proved require @has_no_wrong(outcomes)
-  claim identical(open, (old open).filter(inquiry => inquiry.progress is :searching(_)))
-  claim @has_no_wrong(outcomes) and stays_answered(old outcomes, outcomes)
-  claim every inquiry in old open {
-    inquiry.progress is :searching(_) or is_answered(outcomes[inquiry.position])
+// Copies the outcomes of the searches that have ended.
+fn Request.record(self, inquiries: [Inquiry], edit outcomes: [Outcome<F64>]) {
+  proved require every inquiry in inquiries { 0 <= inquiry.position < outcomes.size }
+  spec is_on_course = @are_on_course(inquiries)
+  claim if is_on_course { stays_answered(old outcomes, outcomes) }
+  claim if is_on_course and @has_no_wrong(old outcomes) { @has_no_wrong(outcomes) }
+  claim if is_on_course {
+    every inquiry in inquiries {
+      inquiry.progress is :searching(_) or is_answered(outcomes[inquiry.position])
+    }
   }
 
-  for at, inquiry in open {
-    invariant outcomes.size == @quotes.size
-    invariant @has_no_wrong(outcomes)
-    invariant stays_answered(old outcomes, outcomes)
-    invariant every k in 0..at {
-      open[k].progress is :searching(_) or is_answered(outcomes[open[k].position])
+  for at, inquiry in inquiries {
+    invariant if is_on_course { stays_answered(old outcomes, outcomes) }
+    invariant if is_on_course and @has_no_wrong(old outcomes) { @has_no_wrong(outcomes) }
+    invariant if is_on_course {
+      every k in 0..at {
+        inquiries[k].progress is :searching(_) or is_answered(outcomes[inquiries[k].position])
+      }
     }
 
     if inquiry.progress is :done(outcome) {
-      prove @is_right(outcome, inquiry.position)
+      prove if is_on_course { @is_right(outcome, inquiry.position) }
       @settle(edit outcomes, inquiry.position, outcome)
     }
   }
-
-  open.retain(inquiry => inquiry.progress is :searching(_))
 }
 
 fn Request.settle(self, edit outcomes: [Outcome<F64>], position: Int, outcome: Outcome<F64>) {
   proved require 0 <= position < outcomes.size
-  proved require @has_no_wrong(outcomes) and @is_right(outcome, position)
-  claim @has_no_wrong(outcomes)
+  claim if @has_no_wrong(old outcomes) and @is_right(outcome, position) { @has_no_wrong(outcomes) }
 
   outcomes[position] = outcome
 }

@@ -4,6 +4,8 @@
 
 pub module
 
+must not panic
+
 part boundaries, implied, sensitivities, proofs/implied
 
 import parallel
@@ -34,6 +36,8 @@ pub const default_steps = 500
 
 // Returns what each option is worth, in the currency of its spot and strike.
 pub fn values(options: [Option], steps: Steps = default_steps) -> List<Outcome<F64>> {
+  claim terminates
+
   // Each outcome was worked out for the option in the same position.
   claim result.size == options.size
   claim every i in 0..options.size {

@@ -3,14 +3,12 @@
 // A node only matters if the share is likely enough to reach it, and then to get into the money.
 // The others keep their values from a later step, so the work grows as steps^1.5 and not steps^2.
 
-import ./grids { Grid, Range, Tops, far, leap, node_under }
+import ./grids { Grid, Range, Tops, TreeSteps, far, leap, node_under }
 import ./rows { Row, larger, marks_of, row_of, smaller }
 import ./trees { Trees }
 
 // Works each tree back to its top. The grid is only scratch space.
-pub simd fn tops(edit grid: Grid, trees: Trees, steps: Size) -> Tops {
-  require steps >= 2
-
+pub simd fn tops(edit grid: Grid, trees: Trees, steps: TreeSteps) -> Tops {
   paths = Paths { steps, bias: trees.bias, strike: trees.strike, band: trees.band }
 
   // The ranges are worked out ahead, since a leap would have to wait for its square roots.
@@ -25,7 +23,7 @@ pub simd fn tops(edit grid: Grid, trees: Trees, steps: Size) -> Tops {
 }
 
 // The paths through each tree that are likely enough to affect its value.
-type Paths { steps: Size, bias: Row, strike: Row, band: Row }
+type Paths { steps: TreeSteps, bias: Row, strike: Row, band: Row }
 
 // Returns the nodes that matter at a step.
 //

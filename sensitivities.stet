@@ -19,6 +19,8 @@ pub fn sensitivities(
   options: [Option],
   steps: Steps = default_steps,
 ) -> List<Outcome<Sensitivities>> {
+  claim terminates
+
   // Each outcome was worked out for the option in the same position.
   claim result.size == options.size
   claim every i in 0..options.size {
@@ -86,11 +88,11 @@ fn roots_near(
   edit grid: Grid,
   known: Trees,
   tops: Tops,
-  steps: Size,
+  steps: Steps,
   other: Trees,
   extra: Size,
 ) -> Row {
-  require steps >= 2, extra == 0 or extra == 2
+  require extra == 0 or extra == 2
 
   can_reweight = per_lane(lane => reweighting.applies(known, other, lane, steps))
   if not can_reweight.has(true) { return rollback.tops(edit grid, other, steps + extra).root }

@@ -3,7 +3,8 @@
 // There's a row for each level, with level 0 in the middle. One step's nodes are on the even levels
 // and the next step's are on the odd ones, so each step is computed in place.
 
-import ./rows { Row, lanes, larger, per_lane, row_of, times, times_plus }
+import ./contracts { Steps }
+import ./rows { Marks, Row, lanes, larger, per_lane, row_of, times, times_plus }
 import ./trees { Trees, floor, winning_margin }
 
 // The lowest and highest levels of one step at which exercising wins. It wins between them too,
@@ -11,7 +12,9 @@ import ./trees { Trees, floor, winning_margin }
 pub data Span { lowest: i32, highest: i32 }
 
 // Returns each tree's span at each step before expiry.
-pub fn of(trees: Trees, steps: Size) -> [List<Span?>; lanes] {
+pub fn of(trees: Trees, steps: Steps) -> [List<Span?>; lanes] {
+  claim every lane in 0..lanes { result[lane].size == steps }
+
   var values = payoffs(trees, steps)
   exercise = values.map(row => row_of(lane => if trees.edge[lane] > -F64.infinity() {
     row[lane]
@@ -25,10 +28,7 @@ pub fn of(trees: Trees, steps: Size) -> [List<Span?>; lanes] {
     (lowest, highest) = step_back(trees, edit values[from..to], exercise[from..to])
     for lane in 0..lanes {
       if lowest[lane] <= highest[lane] {
-        spans[lane][step] = Span {
-          lowest: as_level(lowest[lane]),
-          highest: as_level(highest[lane]),
-        }
+        spans[lane][step] = Span { lowest: lowest[lane], highest: highest[lane] }
       }
     }
   }
@@ -36,9 +36,9 @@ pub fn of(trees: Trees, steps: Size) -> [List<Span?>; lanes] {
   spans
 }
 
-fn as_level(x: F64) -> i32 { i32(x.to_int() else panic("a level is finite")) }
+simd fn payoffs(trees: Trees, steps: Steps) -> List<Row> {
+  claim result.size == 2 * steps + 1
 
-simd fn payoffs(trees: Trees, steps: Size) -> List<Row> {
   rise = trees.rise
   fall = row_of(lane => 1.0 / trees.rise[lane])
   var values = List<Row>.filled(2 * steps + 1, [0.0; lanes])
@@ -54,23 +54,21 @@ simd fn payoffs(trees: Trees, steps: Size) -> List<Row> {
 
 // Takes the levels of one step, and computes those between them. Returns the lowest and highest at
 // which exercising wins. If there are none, the lowest is above the highest.
-simd fn step_back(trees: Trees, edit values: [Row], exercise: [Row]) -> (Row, Row) {
-  require exercise.size == values.size
+simd fn step_back(trees: Trees, edit values: [Row], exercise: [Row]) -> (Marks, Marks) {
+  require exercise.size == values.size, values.size <= i32.max_value()
 
   // Without `abs`, the compiler would load the weights for each node.
   up_weight = row_of(lane => trees.up_weight[lane].abs())
   down_weight = row_of(lane => trees.down_weight[lane].abs())
-  var lowest = [F64.infinity(); lanes], highest = [-F64.infinity(); lanes]
-  var level = [-F64(values.size / 2 - 1); lanes]
+  var lowest = [i32.max_value(); lanes], highest = [i32.min_value(); lanes]
   for at in 1..values.size - 1 by 2 {
+    level = i32(at - values.size / 2)
     held = times_plus(up_weight, values[at + 1], times(down_weight, values[at - 1]))
     values[at] = row_of(lane => larger(held[lane], exercise[at][lane]))
     for lane in 0..lanes {
       wins = exercise[at][lane] - held[lane] > winning_margin
-      candidate = if wins { level[lane] } else { F64.infinity() }
-      lowest[lane] = if lowest[lane] < candidate { lowest[lane] } else { candidate }
-      highest[lane] = if wins { level[lane] } else { highest[lane] }
-      level[lane] += 2.0
+      lowest[lane] = min(lowest[lane], if wins { level } else { i32.max_value() })
+      highest[lane] = if wins { level } else { highest[lane] }
     }
   }
 

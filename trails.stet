@@ -5,6 +5,7 @@
 // one bit. It can't fall further, since a node wins if both that it leads to do. It can't rise
 // further, since a level that wins also does at every later step.
 
+import ./contracts { Steps }
 import ./grids { Grid, Range, far, leap, node_under }
 import ./rows { Marks, Row, greatest, lanes, larger, marks_of, per_lane, row_of, smaller }
 import ./trees { Trees }
@@ -21,7 +22,7 @@ pub type Trail {
 }
 
 // Returns each tree's trail. Exercising never wins in that of a tree which isn't one-sided.
-pub fn of(edit grid: Grid, trees: Trees, steps: Size) -> [Trail; lanes] {
+pub fn of(edit grid: Grid, trees: Trees, steps: Steps) -> [Trail; lanes] {
   at_expiry = marks_of(lane => {
     edge = if trees.is_one_sided[lane] { trees.edge[lane] } else { -F64.infinity() }
     i32((2 * Int(node_under(edge, steps)) + steps % 2).clamp(-steps - 2, steps))
@@ -33,7 +34,7 @@ pub fn of(edit grid: Grid, trees: Trees, steps: Size) -> [Trail; lanes] {
     var trail = Trail {
       at_expiry: at_expiry[lane],
       is_due: false,
-      rises: List.filled_by(size, i => u16(leaps[i][lane])),
+      rises: List.filled_by(size, i => leaps[i][lane]),
     }
 
     trail.is_due = trail.level(steps) >= 0
@@ -56,11 +57,15 @@ pub fn Trail.level(self, back: Size) -> Int {
 
 // Returns the level at each step where the share can reach a winning level, latest first. Those
 // steps come last, since the share's reach grows as fast as a trail can move.
-pub fn Trail.levels_in_reach(self, steps: Size) -> List<i32> {
+pub fn Trail.levels_in_reach(self, steps: Steps) -> List<i32> {
+  claim are_in_reach(result, steps)
+
   if @at_expiry < -steps { return [] }
 
   var levels = List<i32>.filled(steps, 0), level = Int(@at_expiry), word = 0
   for back in 0..steps {
+    invariant levels.size == steps and are_in_reach(levels[..back], steps)
+
     if back % leap == 0 { word = Int(@rises.get(back / leap) else 0) }
     level += 2 * (word & 1) - 1
     word >>= 1
@@ -76,9 +81,18 @@ pub fn Trail.levels_in_reach(self, steps: Size) -> List<i32> {
   levels
 }
 
+pub spec fn are_in_reach(levels: [i32], steps: Steps) -> Bool {
+  levels.size <= steps and every back, level in levels { back - steps < level < steps - back }
+}
+
 // Returns the bits for each leap, until no trail is in reach. The last leap may pass the root.
-simd fn follow(edit grid: Grid, trees: Trees, steps: Size, at_expiry: Marks) -> List<Marks> {
-  var leaps = List<Marks>()
+simd fn follow(
+  edit grid: Grid,
+  trees: Trees,
+  steps: Steps,
+  at_expiry: Marks,
+) -> List<[u16; lanes]> {
+  var leaps = List<[u16; lanes]>()
   if not any lane in 0..lanes { is_in_reach(at_expiry[lane], steps) } { return leaps }
 
   // The grid's level 0 is put at the start of each trail, so that they run side by side.
@@ -104,6 +118,9 @@ simd fn follow(edit grid: Grid, trees: Trees, steps: Size, at_expiry: Marks) -> 
 
   var winners = marks_of(_ => 0), step: Int = steps
   while step > 0 {
+    invariant grid.is_started() and grid.is_watched and leaps.size <= steps - step
+    invariant every lane in 0..lanes { step - steps <= winners[lane] <= steps - step }
+
     levels = row_of(lane => 2.0 * F64(winners[lane]) + F64(steps % 2))
     is_live = marks_of(lane => {
       level = levels[lane] + shift[lane]
@@ -119,7 +136,12 @@ simd fn follow(edit grid: Grid, trees: Trees, steps: Size, at_expiry: Marks) -> 
     }
 
     rises = grid.leap_back_watching(range, edit winners)
-    leaps.push(marks_of(lane => if is_live[lane] != 0 { rises[lane] } else { 0 }))
+    var bits = [u16(0); lanes]
+    for lane in 0..lanes {
+      bits[lane] = if is_live[lane] != 0 { u16(rises[lane]) } else { 0 }
+    }
+
+    leaps.push(bits)
   }
 
   leaps
@@ -135,7 +157,7 @@ inline fn highest_that_matter(
   shift: Row,
   levels: Row,
   step: Int,
-  steps: Size,
+  steps: Steps,
 ) -> Marks {
   left = F64(steps - step)
   marks_of(lane => {

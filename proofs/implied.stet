@@ -5,6 +5,8 @@ part of pricer
 spec fn is_answered(outcome: Outcome<F64>) -> Bool { outcome is not :rejected(:bad_volatility) }
 
 spec fn Request.is_right(self, outcome: Outcome<F64>, position: Int) -> Bool {
+  opaque
+
   0 <= position < @quotes.size and is_justified(outcome, @quotes[position], @allowed, @steps)
 }
 
@@ -33,6 +35,10 @@ spec fn Request.is_on_course(self, inquiry: Inquiry) -> Bool {
       each.is_for(quote, @allowed, @steps) and search.stays_within(inquiry.progress, @allowed)
     :done(outcome) => is_answered(outcome) and @is_right(outcome, inquiry.position)
   }
+}
+
+spec fn Request.are_on_course(self, inquiries: [Inquiry]) -> Bool {
+  every i in 0..inquiries.size { @is_on_course(inquiries[i]) }
 }
 
 // Says what one round does to an inquiry.
