@@ -9,6 +9,8 @@ pub fn implied_volatilities(
   steps: Steps = default_steps,
   allowed: Volatilities = Volatilities {},
 ) -> List<Outcome<F64>> {
+  claim terminates
+
   claim result.size == quotes.size
   claim every outcome in result {
     if outcome is :ok(volatility) { allowed.lowest <= volatility <= allowed.highest }
