@@ -82,6 +82,12 @@ pub fn Contract.exercise_value(self) -> F64 {
   if gain > 0.0 { gain } else { 0.0 }
 }
 
+// What exercising now would gain, or lose. Claims use this, so a slip in `exercise_value` shows.
+pub spec fn gain_now(contract: Contract) -> F64 {
+  Contract { right, spot, strike, .. } = contract
+  if right is :call { spot - strike } else { strike - spot }
+}
+
 // Returns the first field that's out of range.
 pub fn Contract.flaw(self) -> Reason? {
   claim match result {

@@ -59,12 +59,7 @@ pub fn values(options: [Option], steps: Steps = default_steps) -> List<Outcome<F
 // A value is a real amount that isn't negative. An American option's is at least what exercising
 // now pays.
 spec fn is_sound_value(contract: Contract, value: F64) -> Bool {
-  gain = if contract.right is :call {
-    contract.spot - contract.strike
-  } else {
-    contract.strike - contract.spot
-  }
-
+  gain = contracts.gain_now(contract)
   value.is_finite() and value >= 0.0 and (contract.style is :european or value >= gain)
 }
 

@@ -84,7 +84,7 @@ pub spec fn rules_out(reason: Reason, quote: Quote, steps: Steps) -> Bool {
   if not (0.0 <= price < F64.infinity()) { return reason is :bad_price }
   match reason {
     :below_exercise_value =>
-      contract.style is :american and price < contract.exercise_value() - tolerance_for(quote)
+      contract.style is :american and price < contracts.gain_now(contract) - tolerance_for(quote)
     :no_time_value => price.is_near(trees.riskless_value(contract, steps), tolerance_for(quote))
     else => reason is :too_few_steps | :too_extreme
   }
