@@ -1,6 +1,8 @@
 // What the programs that test an optimized build have in common.
 
+import parallel
 import pricer { Option, Outcome }
+import ./plain
 
 pub type Mismatch { what: Text }
 
@@ -19,6 +21,15 @@ pub fn check_errors(name: Str, options: [Option], errors: [F64]) {
   }
 
   Console.print("{name}: the worst error is {(errors.max() else 0.0).to_fixed(4)} of the tolerance")
+}
+
+// Compares each option's boundary with every node of the plain tree.
+pub fn check_windows(options: [Option], steps: pricer.Steps) {
+  boundaries = pricer.exercise_boundaries(options, steps)
+  parallel.each_index(options.size, i => {
+    is_right = plain.agrees_with(accepted(boundaries[i]), options[i], steps)
+    check(is_right, "the boundary of {options[i]}, with {steps} steps")
+  })
 }
 
 pub fn accepted<T: Owned + Copy>(outcome: Outcome<T>) -> T {

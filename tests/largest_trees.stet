@@ -3,7 +3,7 @@
 import parallel
 import pricer { Contract, Option }
 import ./books
-import ./checks { accepted, check, check_errors }
+import ./checks { accepted, check, check_errors, check_windows }
 import ./plain
 
 fn main() {
@@ -20,6 +20,7 @@ fn main() {
   // The plain tree takes seconds for each of these.
   check_whole_trees(books.hardest(), 100_000)
   check_whole_trees(books.far_reaching(4, 16, 40_001).map(as_exercised_put), 40_001)
+  check_windows((books.listed(5, 4) + books.wild(6, 4, 40_001)).map(as_exercised_put), 40_001)
   check_parity()
 }
 

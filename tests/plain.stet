@@ -75,9 +75,10 @@ pub fn european_value(option: Option, steps: Int) -> F64 {
 // those where rounding could decide either way.
 pub fn agrees_with(boundary: Boundary, option: Option, steps: Int) -> Bool {
   contract = option.contract
+  windows = List.filled_by(steps, step => boundary.at(step))
   var mistakes = 0
   _ = walk(option, steps, (step, node) => {
-    is_inside = boundary.at(step) is some(window)
+    is_inside = windows[step] is some(window)
       and window.low * (1.0 - 1e-11) <= node.price <= window.high * (1.0 + 1e-11)
     scale = if contract.right is :call { node.price } else { contract.strike }
     gain = (node.exercised - node.held) / scale

@@ -4,7 +4,7 @@
 import parallel
 import pricer { Contract, Option, Quote }
 import ./books
-import ./checks { accepted, check, check_errors }
+import ./checks { accepted, check, check_errors, check_windows }
 import ./plain
 
 fn main() {
@@ -13,6 +13,7 @@ fn main() {
   check_quotes(book, 500)
   check_boundaries(book, 500)
   check_boundaries(books.chains(10, 6) + books.far_reaching(11, 3000, 777), 777)
+  check_boundaries(books.listed(18, 400) + books.wild(19, 400, 2001), 2001)
   check_sensitivities(book, 500)
   for (steps, count) in [(150, 3000), (500, 1000), (2001, 150)] {
     extreme = books.wild(14, count, steps) + books.far_reaching(15, count, steps)
@@ -50,10 +51,7 @@ fn check_drifting(options: [Option], steps: pricer.Steps) {
   check_values("drifting options", options, steps)
   check_slopes(options, steps)
   check_neighbors(options, steps)
-  boundaries = pricer.exercise_boundaries(options, steps)
-  parallel.each_index(options.size, i => {
-    check(plain.agrees_with(accepted(boundaries[i]), options[i], steps), "boundary of {options[i]}")
-  })
+  check_windows(options, steps)
 }
 
 // Trees skip different nodes, so these are the rules that sharing a vector could break.
@@ -98,16 +96,10 @@ fn check_quotes(options: [Option], steps: pricer.Steps) {
 }
 
 fn check_boundaries(options: [Option], steps: pricer.Steps) {
+  check_windows(options, steps)
   for i, outcome in pricer.exercise_boundaries(options, steps) {
-    boundary = accepted(outcome)
-
     alone = accepted(pricer.exercise_boundaries([options[i]], steps)[0])
-    check(boundary.windows() == alone.windows(), "boundary {i}, alone")
-
-    // Looking at each node is slow, so one option in 101 gets that.
-    if i % 101 == 0 {
-      check(plain.agrees_with(boundary, options[i], steps), "boundary {i}")
-    }
+    check(accepted(outcome).windows() == alone.windows(), "boundary {i}, alone")
   }
 }
 
