@@ -2,7 +2,11 @@
 
 part of pricer
 
-spec fn is_answered(outcome: Outcome<F64>) -> Bool { outcome is not :rejected(:bad_volatility) }
+spec fn is_answered(outcome: Outcome<F64>) -> Bool {
+  opaque
+
+  outcome is not :rejected(:bad_volatility)
+}
 
 spec fn Request.is_right(self, outcome: Outcome<F64>, position: Int) -> Bool {
   opaque
