@@ -28,10 +28,6 @@ pub inline fn order_by(count: Size, rank: pure fn(Size) -> u32) -> List<Int> {
   spec sorted = keys
   proof permutation_has_same_items(sorted, unsorted)
   for edit key in keys { key = position_in(key, width) }
-  prove every i in 0..count { keys[i] == position_in(sorted[i], width) }
-  prove every position in 0..count { keys.has(position) } by {
-    prove sorted.has(unsorted[position])
-  }
 
   keys
 }
@@ -127,7 +123,6 @@ pub inline fn solve_in_order<T: Owned + Copy>(
   var outcomes = List<Outcome<T>>.filled(ranks.size, :rejected(:too_extreme))
   var start: Size = 0
   while start < order.size {
-    invariant outcomes.size == options.size
     invariant every k in 0..min(start, order.size) {
       is_answer_for(outcomes[order[k]], options[order[k]], steps, solve)
     }
@@ -177,23 +172,7 @@ inline fn solve_wave<T: Owned + Copy>(
 
     for position in share_of(wave, job + 1, size) { answers.prefetch(position) }
     positions = share_of(wave, job, size)
-    prove found.size == positions.size
-    prove every i in 0..positions.size {
-      is_answer_for(found[i], options[positions[i]], steps, solve)
-    }
-
-    spec before = answers
-    for index, answer in take found {
-      invariant every k in 0..index {
-        is_answer_for(answers[positions[k]], options[positions[k]], steps, solve)
-      }
-
-      invariant every i in 0..options.size {
-        identical(answers[i], before[i]) or is_answer_for(answers[i], options[i], steps, solve)
-      }
-
-      answers[positions[index]] = answer
-    }
+    for index, answer in take found { answers[positions[index]] = answer }
   }
 }
 

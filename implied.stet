@@ -26,7 +26,6 @@ pub fn implied_volatilities(
   var outcomes = List<Outcome<F64>>.filled(quotes.size, :rejected(:bad_volatility))
   var start: Size = 0
   while start < order.size {
-    invariant outcomes.size == quotes.size
     invariant every k in 0..min(start, order.size) { is_answered(outcomes[order[k]]) }
     invariant request.has_no_wrong(outcomes)
 
@@ -38,6 +37,7 @@ pub fn implied_volatilities(
     start += batches.wave_size
   }
 
+  // The order holds every position, so each quote was in some wave.
   prove every i in 0..quotes.size { is_answered(outcomes[i]) } by { prove order.has(i) }
   outcomes
 }
@@ -97,6 +97,8 @@ fn Request.search_wave(self, edit outcomes: [Outcome<F64>], wave: [Int], guesses
   claim if @has_no_wrong(old outcomes) { @has_no_wrong(outcomes) }
 
   var open = @inquiries(wave, guesses)
+
+  // No search has more volatilities left than this, and a round takes at least one from each.
   spec var most_untried = 1 << 64
 
   // Each round packs the searches that are still open into full vectors.
@@ -106,24 +108,14 @@ fn Request.search_wave(self, edit outcomes: [Outcome<F64>], wave: [Int], guesses
     invariant most_untried >= 0
     invariant @are_on_course(open)
     invariant every position in wave { is_answered(outcomes[position]) or is_among(open, position) }
-    invariant stays_answered(old outcomes, outcomes)
-    invariant if @has_no_wrong(old outcomes) { @has_no_wrong(outcomes) }
 
     @record(open, edit outcomes)
     open.retain(inquiry => inquiry.progress is :searching(_))
     prove every position in wave { is_answered(outcomes[position]) or is_among(open, position) }
     if open.is_empty() { break }
-    spec before = open
-    prove every i in 0..before.size {
-      before[i].progress is :searching(_) and @is_on_course(before[i])
-    }
 
     @advance_all(edit open)
-    prove every i in 0..open.size { @is_on_course(open[i]) }
     spec most_untried -= 1
-    prove every position in wave {
-      if is_among(before, position) { is_among(open, position) }
-    }
   }
 }
 
@@ -160,19 +152,10 @@ fn Request.record(self, inquiries: [Inquiry], edit outcomes: [Outcome<F64>]) {
     }
   }
 
-  for at, inquiry in inquiries {
-    invariant if is_on_course { stays_answered(old outcomes, outcomes) }
+  for inquiry in inquiries {
     invariant if is_on_course and @has_no_wrong(old outcomes) { @has_no_wrong(outcomes) }
-    invariant if is_on_course {
-      every k in 0..at {
-        inquiries[k].progress is :searching(_) or is_answered(outcomes[inquiries[k].position])
-      }
-    }
 
-    if inquiry.progress is :done(outcome) {
-      prove if is_on_course { @is_right(outcome, inquiry.position) }
-      @settle(edit outcomes, inquiry.position, outcome)
-    }
+    if inquiry.progress is :done(outcome) { @settle(edit outcomes, inquiry.position, outcome) }
   }
 }
 

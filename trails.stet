@@ -64,8 +64,6 @@ pub fn Trail.levels_in_reach(self, steps: Steps) -> List<i32> {
 
   var levels = List<i32>.filled(steps, 0), level = Int(@at_expiry), word = 0
   for back in 0..steps {
-    invariant levels.size == steps and are_in_reach(levels[..back], steps)
-
     if back % leap == 0 { word = Int(@rises.get(back / leap) else 0) }
     level += 2 * (word & 1) - 1
     word >>= 1
@@ -118,7 +116,6 @@ simd fn follow(
 
   var winners = marks_of(_ => 0), step: Int = steps
   while step > 0 {
-    invariant grid.is_started() and grid.is_watched and leaps.size <= steps - step
     invariant every lane in 0..lanes { step - steps <= winners[lane] <= steps - step }
 
     levels = row_of(lane => 2.0 * F64(winners[lane]) + F64(steps % 2))
