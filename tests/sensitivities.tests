@@ -114,6 +114,20 @@ test "nor where a negative rate makes the strike dwarf the spot" {
   expect measured(at(contract, 0.075), 2000).gamma.is_near(0.0, 1e-5)
 }
 
+test "nor where a negative yield makes a call's share grow, and its strike is far above" {
+  contract = Contract {
+    right: :call,
+    style: :european,
+    spot: 1.0,
+    strike: 1e8,
+    years: 40.0,
+    rate: 0.0,
+    dividend_yield: -0.5,
+  }
+
+  expect_plain_slopes([at(contract, 2.0)], 500)
+}
+
 test "vega and rho are the changes in the plain tree's value" (seed: u32, steps: ManySteps) {
   for option in books.listed(seed, 2) {
     found = measured(option, steps)
