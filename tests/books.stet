@@ -107,6 +107,27 @@ pub fn far_reaching(seed: Int, count: Size, steps: Int) -> List<Option> {
   })
 }
 
+// Wild options whose put's strike or call's share grows by expiry, by a factor of up to e^`most`.
+// Their strikes are within seven deviations of the share's forward price.
+pub fn growing(seed: Int, count: Size, steps: Int, most: F64) -> List<Option> {
+  var rng = random.new(seed)
+  wild(seed, count, steps).map(option => {
+    contract = option.contract
+    years = between(edit rng, 10.0, 50.0)
+    negative = -between(edit rng, 0.0, most) / years
+    (rate, dividend_yield) = match contract.right {
+      :put => (negative, contract.dividend_yield)
+      :call => (contract.rate, negative)
+    }
+
+    drift = rate - dividend_yield
+    volatility = drift.abs() * (years / F64(steps)).sqrt() + between(edit rng, -3.0, 0.5).exp()
+    away = drift * years + between(edit rng, -7.0, 7.0) * rng.float() * volatility * years.sqrt()
+    strike = contract.spot * away.exp()
+    Option { contract: Contract { ..contract, strike, years, rate, dividend_yield }, volatility }
+  })
+}
+
 // Options whose share drifts almost straight up or down, far past the nodes that a grid starts
 // with.
 pub fn drifting(seed: Int, count: Size, steps: Int) -> List<Option> {
