@@ -222,10 +222,11 @@ inline fn is_one_sided(interest: F64, move: F64) -> Bool { interest * smaller(mo
 inline fn bands_for(puts: Puts, start: Row, move: Row, steps: Size) -> Row {
   exposure = F64(steps).ln()
   magnification = row_of(lane => {
-    // A negative rate makes the strike grow, and the error with it.
-    price = start[lane] * smaller(puts.rate[lane] * puts.years[lane], 0.0).exp()
+    // Counted in a tree's units, the share's price is `start` for a put, and 1 for a call. A
+    // negative rate makes the unit grow, and the error with it.
+    price = smaller(start[lane], 1.0) * smaller(puts.rate[lane] * puts.years[lane], 0.0).exp()
     by_move = larger(3e-6 / (move[lane] * move[lane]), 0.5)
-    smaller(larger(by_move / smaller(price, 1.0), 1.0), 1e5)
+    smaller(larger(by_move / price, 1.0), 1e5)
   })
 
   row_of(lane => {
