@@ -135,6 +135,13 @@ test "vega and rho are the changes in the plain tree's value" (seed: u32, steps:
   }
 }
 
+test "a call keeps its rho when the rate is just above zero" {
+  call = Contract { ..hull_put, right: :call, spot: 100.0, years: 0.01, rate: 1e-6 }
+
+  // It's sure to be exercised at expiry, so rho is the strike × the years.
+  expect measured(at(call, 0.4), 50).rho.is_near(0.5, 1e-4)
+}
+
 test "they come with the value, whatever else is in the batch" (
   seed: u32,
   junk: List<Option>,
