@@ -142,6 +142,25 @@ test "a call keeps its rho when the rate is just above zero" {
   expect measured(at(call, 0.4), 50).rho.is_near(0.5, 1e-4)
 }
 
+// With no dividends, a call is never exercised early above a rate of zero, nor a put below it. On
+// the other side, one that can't end out of the money is exercised now.
+test "rho is the slope at the contract's own rate, however near that is to zero" (
+  seed: u32,
+  steps: FewSteps,
+) {
+  rate = each(1.0, -1.0) * each(1e-3, 1e-5, 1e-6, 1e-8)
+  for option in books.listed(seed, 2) {
+    Contract { right, spot, years, .. } = option.contract
+    sign = if right is :call { 1.0 } else { -1.0 }
+    beyond_reach = option.volatility * (years * F64(steps + 2)).sqrt()
+    strike = spot * (-sign * beyond_reach).exp()
+    contract = Contract { right, style: :american, spot, strike, years, rate }
+    exact = if sign * rate > 0.0 { sign * strike * years * (-rate * years).exp() } else { 0.0 }
+    found = measured(at(contract, option.volatility), steps)
+    expect found.rho.is_near(exact, 1e-4 * strike * years)
+  }
+}
+
 test "they come with the value, whatever else is in the batch" (
   seed: u32,
   junk: List<Option>,
