@@ -105,11 +105,14 @@ fn roots_near(
 }
 
 // Moves the rate by a little, compared with what the value responds to. It goes toward the yield,
-// since more drift might outrun the volatility.
+// since more drift might outrun the volatility. But it never passes the yield, since with no
+// dividends an American option's value bends sharply there.
 fn with_nudged_rate(option: Option) -> Option {
   contract = option.contract
   nudge = 1e-5 * min(option.volatility / contract.years.sqrt(), 1.0 / contract.years)
-  rate = contract.rate + if contract.rate > contract.dividend_yield { -nudge } else { nudge }
+  drift = contract.rate - contract.dividend_yield
+  outward = if drift < 0.0 { -nudge } else { nudge }
+  rate = contract.rate + if drift.abs() > nudge { -outward } else { outward }
   Option { ..option, contract: Contract { ..contract, rate } }
 }
 

@@ -145,7 +145,7 @@ fn error(found: F64, exact: F64, scale: F64, rounding: F64) -> F64 {
 }
 
 // Returns true if vega and rho are those of two more trees. One has two more steps of the same
-// size, and the other has a rate that's a little closer to the yield.
+// size, and the other has a rate that's a little closer to the yield, if there's room for that.
 pub fn agrees_on_vega_and_rho(found: Sensitivities, option: Option, steps: Int) -> Bool {
   Option { contract, volatility } = option
   base = value(option, steps)
@@ -153,7 +153,8 @@ pub fn agrees_on_vega_and_rho(found: Sensitivities, option: Option, steps: Int) 
   by_volatility = value(Option { contract, volatility: livelier }, steps + 2) - base
 
   size = 1e-5 * min(volatility / contract.years.sqrt(), 1.0 / contract.years)
-  nudge = if contract.rate > contract.dividend_yield { -size } else { size }
+  drift = contract.rate - contract.dividend_yield
+  nudge = if drift > size or -size <= drift < 0.0 { -size } else { size }
   nudged = Contract { ..contract, rate: contract.rate + nudge }
   by_rate = value(Option { contract: nudged, volatility }, steps) - base
 
