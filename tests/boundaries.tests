@@ -78,6 +78,11 @@ test "there's no window outside the option's life" {
   expect found.at(4) is not none and found.at(5) is none and found.at(-1) is none
 }
 
+test "a put has a boundary even if its tree's top prices overflow" {
+  option = at(Contract { ..hull_put, years: 100.0 }, 10.0)
+  expect plain.agrees_with(boundary(option, 100), option, 100)
+}
+
 test "a boundary whose prices would overflow is rejected" {
   call = Contract { ..hull_put, right: :call, years: 100.0, dividend_yield: 0.1 }
   expect pricer.exercise_boundaries([at(call, 10.0)], 100)[0] is :rejected(:too_extreme)
