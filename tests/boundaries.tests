@@ -1,6 +1,6 @@
-import pricer { Boundary, Contract, Option }
+import pricer { Boundary, Contract, Option, Window }
 import ./books
-import ./helpers { FewSteps, ManySteps, accepted, at, hull_put }
+import ./helpers { FewSteps, ManySteps, accepted, at, huge, hull_put, scaled }
 import ./plain
 
 fn boundary(option: Option, steps: pricer.Steps) -> Boundary {
@@ -81,6 +81,19 @@ test "there's no window outside the option's life" {
 test "a put has a boundary even if its tree's top prices overflow" {
   option = at(Contract { ..hull_put, years: 100.0 }, 10.0)
   expect plain.agrees_with(boundary(option, 100), option, 100)
+}
+
+test "a boundary is only rejected if floats can't hold its windows" (seed: u32, steps: FewSteps) {
+  for option in books.listed(seed, 6) {
+    windows = boundary(option, steps)
+      .windows()
+      .map(window => Window { ..window, low: huge * window.low, high: huge * window.high })
+    match pricer.exercise_boundaries([scaled(option, huge)], steps)[0] {
+      :ok(found) => expect found.windows() == windows and windows.all(it => it.high.is_finite())
+      :rejected(reason) =>
+        expect reason is :too_extreme and windows.any(it => not it.high.is_finite())
+    }
+  }
 }
 
 test "a boundary whose prices would overflow is rejected" {

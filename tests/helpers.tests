@@ -23,6 +23,18 @@ pub fn value(option: Option, steps: pricer.Steps) -> F64 {
   accepted(pricer.values([option], steps)[0])
 }
 
+// The same option, counted in a currency that's `factor` times smaller.
+pub fn scaled(option: Option, factor: F64) -> Option {
+  Contract { spot, strike, .. } = option.contract
+  at(
+    Contract { ..option.contract, spot: factor * spot, strike: factor * strike },
+    option.volatility,
+  )
+}
+
+// A listed option's spot and strike can be scaled by this, but not much more. It's exact.
+pub const huge = 2.0.powi(1014)
+
 // Tests aren't optimized, so generated trees are kept small.
 pub type FewSteps = Int where 2 <= it <= 40
 pub type ManySteps = Int where 60 <= it <= 200
