@@ -16,6 +16,10 @@
 - SPEC.md doesn't say what to do with a quote that has no time value, such as an American put that's
   quoted at just what exercising pays. A whole range of volatilities explains it, and any one of
   them would be a guess, so it's rejected with a reason of its own.
+- SPEC.md doesn't say what a boundary is if a window's price overflows. It's rejected as too extreme.
+  That happens to a call that may be exercised early once volatility × √(years × steps) nears 700,
+  as with 160%, two years and 100,000 steps. The alternative is a `high` of infinity, which would
+  keep the critical price.
 
 ## Rules that must always hold
 1. Each value is a plain tree's value, within the tolerance. So are delta, gamma and theta.
@@ -34,4 +38,4 @@
   would be rounding error. The option can still be valued.
 - Exercising only wins if it beats holding on by more than 1e-13 of the strike, or for a call, of the
   share's price then. A tie goes to holding on.
-- A boundary is rejected as too extreme if the tree's highest share price overflows.
+- A window's `low` is zero if the share's price there is too small for a float.

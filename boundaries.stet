@@ -65,18 +65,25 @@ fn boundaries_of(edit grid: Grid, group: Group, steps: Steps) -> [Outcome<Bounda
 
   per_lane(lane => {
     if found.rejections[lane] is some(reason) { return :rejected(reason) }
+    if not trails.can_start(found, lane, steps) { return :rejected(:too_extreme) }
     Contract { right, spot, years, .. } = group[lane].contract
     move = found.move[lane]
-    highest_price = spot * (F64(steps) * move).exp()
-    if not highest_price.is_finite() { return :rejected(:too_extreme) }
-    :ok(Boundary {
+    boundary = Boundary {
       spot,
       move: trees.share_move(right, move),
       years,
       steps,
       levels: replace(edit levels[lane], :listed([])),
-    })
+    }
+
+    if boundary.overflows() { :rejected(:too_extreme) } else { :ok(boundary) }
   })
+}
+
+// The windows are only looked at if the tree's highest price overflows, which is rare.
+fn Boundary.overflows(self) -> Bool {
+  highest_price = @spot * (F64(@steps) * @move.abs()).exp()
+  not highest_price.is_finite() and @windows().any(window => not window.high.is_finite())
 }
 
 // Returns the window at a step, where 0 is now. It's none if holding on is at least as good at each

@@ -7,7 +7,7 @@
 
 import ./contracts { Steps }
 import ./grids { Grid, Range, far, leap, node_under }
-import ./rows { Marks, Row, greatest, lanes, larger, marks_of, per_lane, row_of, smaller }
+import ./rows { Lane, Marks, Row, greatest, lanes, larger, marks_of, per_lane, row_of, smaller }
 import ./trees { Trees }
 
 // The highest level at which exercising wins, at each step of one tree. It's only exact where the
@@ -19,6 +19,12 @@ pub type Trail {
   // There's a bit for each step, from the last to the first, which is set if its level is above
   // the next step's. Words at the end that would be zero are left out.
   rises: List<u16>,
+}
+
+// Returns true if floats, which reach to about e^±708, can hold the price where a trail starts.
+// That's up to three levels under the edge, which is at most a factor of e^28 under the strike.
+pub fn can_start(trees: Trees, lane: Lane, steps: Steps) -> Bool {
+  smaller(trees.strike[lane].abs() + 3.0, F64(steps)) * trees.move[lane] < 680.0
 }
 
 // Returns each tree's trail. Exercising never wins in that of a tree which isn't one-sided.

@@ -83,6 +83,12 @@ test "a put has a boundary even if its tree's top prices overflow" {
   expect plain.agrees_with(boundary(option, 100), option, 100)
 }
 
+test "a boundary is rejected if the prices beside its strike underflow" {
+  put = Contract { ..hull_put, strike: 25.0, years: 21.0 }
+  expect plain.agrees_with(boundary(at(put, 200.0), 21), at(put, 200.0), 21)
+  expect pricer.exercise_boundaries([at(put, 400.0)], 21)[0] is :rejected(:too_extreme)
+}
+
 test "a boundary is only rejected if floats can't hold its windows" (seed: u32, steps: FewSteps) {
   for option in books.listed(seed, 6) {
     windows = boundary(option, steps)
