@@ -83,6 +83,11 @@ test "a put has a boundary even if its tree's top prices overflow" {
   expect plain.agrees_with(boundary(option, 100), option, 100)
 }
 
+test "a window's time doesn't overflow" {
+  put = Contract { ..hull_put, spot: 1.0, years: 1e308, rate: 1e-307 }
+  expect boundary(at(put, 1e-153), 5).at(4) is some(window) and window.years.is_near(8e307, 1e295)
+}
+
 test "a boundary is rejected if the prices beside its strike underflow" {
   put = Contract { ..hull_put, strike: 25.0, years: 21.0 }
   expect plain.agrees_with(boundary(at(put, 200.0), 21), at(put, 200.0), 21)

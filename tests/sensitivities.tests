@@ -191,6 +191,11 @@ test "an option at the lowest volatility that a tree allows still has them" {
   expect pricer.sensitivities([at(contract, 0.0624)], 16)[0] == :rejected(:too_few_steps)
 }
 
+test "they're rejected if the prices beside the spot overflow" {
+  option = at(Contract { ..hull_put, spot: 1.7e308, strike: 1.7e308 }, 0.4)
+  expect pricer.sensitivities([option], 5)[0] == :rejected(:too_extreme)
+}
+
 test "they're rejected where they'd only show rounding errors" {
   option = each(
     at(Contract { ..hull_put, spot: 1e-12 }, 0.4),

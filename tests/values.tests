@@ -113,3 +113,12 @@ test "numbers that overflow are rejected" {
   growing = Contract { ..hull_put, rate: -2000.0, dividend_yield: -2000.0 }
   expect_rejected(at(growing, 0.4), :too_extreme)
 }
+
+test "a value that overflows is rejected, even where the share can only fall" {
+  expect_rejected(at(Contract { ..hull_put, years: 5.0, rate: -200.0 }, 200.0), :too_extreme)
+}
+
+test "numbers so small that floats drop their digits are rejected" {
+  expect_rejected(at(Contract { ..hull_put, years: 1e-318 }, 1e159), :too_extreme)
+  expect_rejected(at(Contract { ..hull_put, spot: 7e-320, strike: 2e-319 }, 0.4), :too_extreme)
+}
