@@ -135,7 +135,7 @@ simd fn Boundary.windows_up_to(self, highest: [i32]) -> List<Window> {
 inline fn Boundary.price(self, level: Int) -> F64 { @spot * (F64(level) * @move).exp() }
 
 inline fn Boundary.window(self, step: Int, first: F64, last: F64) -> Window {
-  years = @years * F64(step) / F64(@steps)
+  years = @years * (F64(step) / F64(@steps))
   Window { years, low: smaller(first, last), high: larger(first, last) }
 }
 

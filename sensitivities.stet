@@ -148,6 +148,9 @@ fn measure(
   middle = trees.node(contract, move, 0, tops.second[1][lane])
   high = trees.node(contract, move, 2, tops.second[2][lane])
 
+  // Dividing by an infinite price would give a slope of zero.
+  if not (low.price.is_finite() and high.price.is_finite()) { return :rejected(:too_extreme) }
+
   delta = slope(down, up)
   gamma = (slope(middle, high) - slope(low, middle)) / ((high.price - low.price) / 2.0)
   theta = (middle.value - value) / (2.0 * contract.years / F64(steps))

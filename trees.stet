@@ -117,14 +117,20 @@ fn Trees.rejection(self, lane: Lane, option: Option, steps: Size) -> Reason? {
   if contract.flaw() is some(reason) { return reason }
   if not is_positive(option.volatility) { return :bad_volatility }
 
-  drift = (contract.rate - contract.dividend_yield) * (contract.years / F64(steps))
+  step_years = contract.years / F64(steps)
+  drift = (contract.rate - contract.dividend_yield) * step_years
   if drift.abs() > @move[lane] { return :too_few_steps }
 
-  fits = is_positive(@start[lane])
+  // No node is worth more than the grown strike, so none can overflow unless that does.
+  put = as_put(contract)
+  fits = -put.rate * put.years < 709.0
+    and [put.spot, put.strike, @start[lane], step_years].all(has_all_digits)
     and is_positive(@rise[lane])
     and is_positive(@up_weight[lane] + @down_weight[lane])
   if fits { none } else { :too_extreme }
 }
+
+inline fn has_all_digits(x: F64) -> Bool { F64.smallest_normal() <= x < F64.infinity() }
 
 // The puts that have the same values as a group's options.
 pub data Puts {
