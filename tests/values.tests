@@ -77,6 +77,11 @@ test "an option that can't end in the money is worth nothing" {
   expect value(at(Contract { ..hull_put, spot: 5000.0 }, 0.4), 50) == 0.0
 }
 
+test "that's so even if a negative rate makes its strike grow enormously" {
+  put = Contract { ..hull_put, spot: 5000.0, years: 100.0, rate: -1.0, dividend_yield: -1.0 }
+  expect value(at(put, 0.01), 10) == 0.0
+}
+
 test "a call has a value even if its tree's top prices overflow" {
   call = Contract { ..hull_put, right: :call, years: 100.0 }
   expect value(at(call, 10.0), 100).is_near(50.0, 1e-8)
