@@ -70,3 +70,23 @@ test "a put whose strike grows to dwarf the share is worth that strike" (growth:
     (found / put.strike).ln().is_near(-rate, 1e-10)
   })
 }
+
+// The tolerance grows with the strike, so it would let almost any value through here.
+test "no option is overvalued, however much its strike or share grows" (
+  seed: u32,
+  steps: FewSteps,
+) {
+  (growth, away) = (each(0.0, 50.0, 500.0), each(1e-3, 1.0, 1e3))
+  for Option { contract, volatility } in books.listed(seed, 2) {
+    Contract { spot, strike, years, rate, dividend_yield, .. } = contract
+    grown = Contract {
+      ..contract,
+      strike: away * strike,
+      rate: rate - growth / years,
+      dividend_yield: dividend_yield - growth / years,
+    }
+
+    option = at(grown, volatility)
+    expect value(option, steps) <= 1.001 * plain.value(option, steps) + 1e-10 * spot
+  }
+}
