@@ -43,6 +43,7 @@ pub type Grid {
   is_tilted: Bool = false,  // Every lane's down weight is 1.
   up_weight: Row = [0.0; lanes],
   down_weight: Row = [0.0; lanes],
+  least_payoff: Row = [0.0; lanes],
 
   // Exercising can't win at this node or above it, now or at any earlier step. In a lane that's
   // one-sided, all the nodes below it are exercised.
@@ -111,6 +112,7 @@ pub simd fn Grid.start(edit self, trees: Trees, steps: TreeSteps, is_watched: Bo
   @is_tilted = trees.can_tilt.all(it => it)
   @up_weight = row_of(lane => trees.up_weight[lane] * tilt[lane])
   @down_weight = row_of(lane => trees.down_weight[lane] / tilt[lane])
+  @least_payoff = trees.least_payoff
   @edge = marks_of(lane => node_under(trees.edge[lane], steps) + 1)
   @is_one_sided = marks_of(lane => i32(trees.is_one_sided[lane]))
 
@@ -186,11 +188,11 @@ simd fn Grid.fill(edit self, from: Frontier, end: Int, direction: Int) -> Fronti
   claim @is_started() and result.at == end
 
   var at = from.at, price = from.price, scale = from.scale
-  (middle, edge, is_watched) = (@middle, @edge, @is_watched)
+  (middle, edge, is_watched, least_payoff) = (@middle, @edge, @is_watched, @least_payoff)
   for done in 0..(end - at).abs() {
     invariant at == if direction == 1 { from.at + done } else { from.at - done }
 
-    payoff = row_of(lane => larger(1.0 - price[lane], floor) * scale[lane])
+    payoff = row_of(lane => larger(1.0 - price[lane], least_payoff[lane]) * scale[lane])
     if at & 1 == 0 { @values[middle + (at >> 1)] = payoff }
     @exercise[2 * middle + at] = unless_barred(payoff, at >> 1, edge)
     if is_watched {

@@ -5,7 +5,7 @@
 
 import ./contracts { Steps }
 import ./rows { Marks, Row, lanes, larger, per_lane, row_of, times, times_plus }
-import ./trees { Trees, floor, winning_margin }
+import ./trees { Trees, winning_margin }
 
 // The lowest and highest levels of one step at which exercising wins. It wins between them too,
 // since what it pays is linear in the price, and the value of holding on is convex.
@@ -19,7 +19,7 @@ pub fn of(trees: Trees, steps: Steps) -> [List<Span?>; lanes] {
   exercise = values.map(row => row_of(lane => if trees.edge[lane] > -F64.infinity() {
     row[lane]
   } else {
-    floor
+    trees.least_payoff[lane]
   }))
 
   var spans = per_lane(_ => List<Span?>.filled(steps, none))
@@ -44,8 +44,8 @@ simd fn payoffs(trees: Trees, steps: Steps) -> List<Row> {
   var values = List<Row>.filled(2 * steps + 1, [0.0; lanes])
   var high = trees.start, low = high
   for level in 0..=steps {
-    values[steps + level] = row_of(lane => larger(1.0 - high[lane], floor))
-    values[steps - level] = row_of(lane => larger(1.0 - low[lane], floor))
+    values[steps + level] = row_of(lane => larger(1.0 - high[lane], trees.least_payoff[lane]))
+    values[steps - level] = row_of(lane => larger(1.0 - low[lane], trees.least_payoff[lane]))
     (high, low) = (times(high, rise), times(low, fall))
   }
 

@@ -10,7 +10,7 @@
 import ./contracts { Contract, Option, Reason, Right, is_positive }
 import ./rows { Lane, Row, lanes, larger, per_lane, row_of, smaller }
 
-// A worthless node holds this in place of 0. Otherwise the values beside it would fade into
+// A worthless node holds at most this in place of 0. Otherwise the values beside it would fade into
 // subnormal floats, on which a processor is many times slower.
 pub const floor = 1e-30
 
@@ -32,6 +32,9 @@ pub data Trees {
   strike: Row,  // The level at which the price is 1.
   band: Row,    // A path that's more than this many deviations from the mean can be ignored.
   edge: Row,    // Exercising early never wins above this level.
+
+  // What a worthless node holds at expiry. A negative rate makes it grow, but only up to `floor`.
+  least_payoff: Row,
 
   // At each step, exercising wins at all the levels up to some point, and at no others.
   is_one_sided: [Bool; lanes],
@@ -84,7 +87,8 @@ simd fn Trees.unchecked(group: Group, steps: Size) -> Trees {
   start = row_of(lane => puts.spot[lane] / puts.strike[lane])
   strike = row_of(lane => -start[lane].ln() / move[lane])
   bias = row_of(lane => up_chance[lane] - down_chance[lane])
-  band = bands_for(puts, start, move, steps)
+  shrinkage = row_of(lane => smaller(puts.rate[lane] * puts.years[lane], 0.0).exp())
+  band = bands_for(puts, start, move, shrinkage, steps)
   down_weight = row_of(lane => discount[lane] * down_chance[lane])
   levels = row_of(lane => (band[lane] + 2.0) * F64(steps).sqrt() + bias[lane].abs() * F64(steps))
   scale = row_of(lane => {
@@ -105,6 +109,7 @@ simd fn Trees.unchecked(group: Group, steps: Size) -> Trees {
       edge = edge_for(interest[lane], dividend[lane], strike[lane], move[lane])
       if puts.is_american[lane] > 0.0 { edge } else { -F64.infinity() }
     }),
+    least_payoff: row_of(lane => floor * shrinkage[lane]),
     is_one_sided: per_lane(lane => is_one_sided(interest[lane], move[lane])),
     can_tilt: per_lane(lane => scale[lane] <= 600.0),
   }
@@ -225,12 +230,12 @@ inline fn is_one_sided(interest: F64, move: F64) -> Bool { interest * smaller(mo
 //
 // Gamma divides that error by the price and the square of a move. Where those are small, the band
 // widens until the error is lost in rounding. It does for a value too, so that both calls agree.
-inline fn bands_for(puts: Puts, start: Row, move: Row, steps: Size) -> Row {
+inline fn bands_for(puts: Puts, start: Row, move: Row, shrinkage: Row, steps: Size) -> Row {
   exposure = F64(steps).ln()
   magnification = row_of(lane => {
     // Counted in a tree's units, the share's price is `start` for a put, and 1 for a call. A
     // negative rate makes the unit grow, and the error with it.
-    price = smaller(start[lane], 1.0) * smaller(puts.rate[lane] * puts.years[lane], 0.0).exp()
+    price = smaller(start[lane], 1.0) * shrinkage[lane]
     by_move = larger(3e-6 / (move[lane] * move[lane]), 0.5)
     smaller(larger(by_move / price, 1.0), 1e5)
   })
