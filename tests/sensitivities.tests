@@ -128,6 +128,11 @@ test "nor where a negative yield makes a call's share grow, and its strike is fa
   expect_plain_slopes([at(contract, 2.0)], 500)
 }
 
+test "nor in theta, where a wild share's option is about to expire" {
+  put = Contract { ..hull_put, style: :european, spot: 100.0, strike: 89.0, years: 1e-6 }
+  expect_plain_slopes([at(put, 20.0)], 100)
+}
+
 test "vega and rho are the changes in the plain tree's value" (seed: u32, steps: ManySteps) {
   for option in books.listed(seed, 2) {
     found = measured(option, steps)
