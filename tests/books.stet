@@ -128,6 +128,19 @@ pub fn growing(seed: Int, count: Size, steps: Int, most: F64) -> List<Option> {
   })
 }
 
+// Listed options with from a second to a day left, and volatilities from 30% to 40,000%. Their
+// strikes are within seven deviations of the spot.
+pub fn expiring(seed: Int, count: Size) -> List<Option> {
+  var rng = random.new(seed)
+  listed(seed, count).map(option => {
+    contract = option.contract
+    years = between(edit rng, -17.3, -5.9).exp()
+    volatility = min(between(edit rng, -1.2, 6.0).exp(), 1.0 / years.sqrt())
+    strike = contract.spot * (between(edit rng, -7.0, 7.0) * volatility * years.sqrt()).exp()
+    Option { contract: Contract { ..contract, years, strike }, volatility }
+  })
+}
+
 // Options whose share drifts almost straight up or down, far past the nodes that a grid starts
 // with.
 pub fn drifting(seed: Int, count: Size, steps: Int) -> List<Option> {
