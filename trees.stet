@@ -228,8 +228,9 @@ inline fn is_one_sided(interest: F64, move: F64) -> Bool { interest * smaller(mo
 // times how stale the nodes out there are, which depends on how much the payoff changes across a
 // deviation and over time. The constants are measured, and keep it near a tenth of the tolerance.
 //
-// Gamma divides that error by the price and the square of a move. Where those are small, the band
-// widens until the error is lost in rounding. It does for a value too, so that both calls agree.
+// Gamma divides that error by the price and the square of a move, and theta by a step's time. Where
+// those are small, the band widens until the error is lost in rounding. It does for a value too, so
+// that both calls agree.
 inline fn bands_for(puts: Puts, start: Row, move: Row, shrinkage: Row, steps: Size) -> Row {
   exposure = F64(steps).ln()
   magnification = row_of(lane => {
@@ -237,7 +238,8 @@ inline fn bands_for(puts: Puts, start: Row, move: Row, shrinkage: Row, steps: Si
     // negative rate makes the unit grow, and the error with it.
     price = smaller(start[lane], 1.0) * shrinkage[lane]
     by_move = larger(3e-6 / (move[lane] * move[lane]), 0.5)
-    smaller(larger(by_move / price, 1.0), 1e5)
+    by_time = 7e-7 * F64(steps) / puts.years[lane]
+    smaller(larger(larger(by_move / price, by_time), 1.0), 1e5)
   })
 
   row_of(lane => {
