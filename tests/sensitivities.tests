@@ -189,6 +189,13 @@ test "a put that should be exercised now only follows the share" {
   expect [found.gamma, found.theta, found.vega, found.rho].all(x => x.is_near(0.0, 1e-7))
 }
 
+test "with no interest, a put that's deep in the money loses nothing with time" {
+  put = Contract { ..hull_put, spot: 25.0, years: 1e-5, rate: 0.0 }
+
+  // The tolerance is 0.00007.
+  expect measured(at(put, each(0.2, 0.25, 0.3, 0.4)), 2000).theta.is_near(0.0, 0.00007)
+}
+
 test "an option at the lowest volatility that a tree allows still has them" {
   (rate, dividend_yield) = each((0.25, 0.0), (0.0, 0.25))
   contract = Contract { ..hull_put, right: each(:call, :put), years: 1.0, rate, dividend_yield }
