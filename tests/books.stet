@@ -141,6 +141,16 @@ pub fn expiring(seed: Int, count: Size) -> List<Option> {
   })
 }
 
+// Expiring American options, deep in the money, for which exercising only ties with holding on.
+pub fn tied(seed: Int, count: Size) -> List<Option> {
+  expiring(seed, count).map(option => {
+    Contract { right, spot, years, .. } = option.contract
+    strike = spot * if right is :call { 0.5 } else { 2.0 }
+    contract = Contract { right, style: :american, spot, strike, years, rate: 0.0 }
+    Option { ..option, contract }
+  })
+}
+
 // Options whose share drifts almost straight up or down, far past the nodes that a grid starts
 // with.
 pub fn drifting(seed: Int, count: Size, steps: Int) -> List<Option> {

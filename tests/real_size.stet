@@ -19,7 +19,7 @@ fn main() {
     extreme = books.wild(14, count, steps) + books.far_reaching(15, count, steps)
     check_slopes(books.chains(16, 6).first_items(count) + extreme, steps)
     check_slopes(books.growing(20, count, steps, 20.0), steps)
-    check_slopes(books.expiring(21, count), steps)
+    check_slopes(books.expiring(21, count) + books.tied(22, count), steps)
   }
 
   check_order(books.chains(12, 70), 20)
