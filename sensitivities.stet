@@ -142,6 +142,8 @@ fn measure(
     return :rejected(:too_extreme)
   }
 
+  // Theta needs the tree's own root, since `value` may have been raised by many rounding errors.
+  root = trees.node(contract, move, 0, tops.root[lane])
   down = trees.node(contract, move, -1, tops.first[0][lane])
   up = trees.node(contract, move, 1, tops.first[1][lane])
   low = trees.node(contract, move, -2, tops.second[0][lane])
@@ -153,7 +155,7 @@ fn measure(
 
   delta = slope(down, up)
   gamma = (slope(middle, high) - slope(low, middle)) / ((high.price - low.price) / 2.0)
-  theta = (middle.value - value) / (2.0 * contract.years / F64(steps))
+  theta = (middle.value - root.value) / (2.0 * contract.years / F64(steps))
   vega = (volatility.value - value) / volatility.by
   rho = (rate.value - value) / rate.by
   if not [delta, gamma, theta, vega, rho].all(x => x.is_finite()) { return :rejected(:too_extreme) }
