@@ -107,14 +107,14 @@ pub fn far_reaching(seed: Int, count: Size, steps: Int) -> List<Option> {
   })
 }
 
-// Wild options whose put's strike or call's share grows by expiry, by a factor of up to e^`most`.
+// Wild options whose put's strike or call's share grows by expiry, by a factor of up to e^20.
 // Their strikes are within seven deviations of the share's forward price.
-pub fn growing(seed: Int, count: Size, steps: Int, most: F64) -> List<Option> {
+pub fn growing(seed: Int, count: Size, steps: Int) -> List<Option> {
   var rng = random.new(seed)
   wild(seed, count, steps).map(option => {
     contract = option.contract
     years = between(edit rng, 10.0, 50.0)
-    negative = -between(edit rng, 0.0, most) / years
+    negative = -between(edit rng, 0.0, 20.0) / years
     (rate, dividend_yield) = match contract.right {
       :put => (negative, contract.dividend_yield)
       :call => (contract.rate, negative)

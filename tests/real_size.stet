@@ -18,7 +18,7 @@ fn main() {
   for (steps, count) in [(150, 3000), (500, 1000), (2001, 150)] {
     extreme = books.wild(14, count, steps) + books.far_reaching(15, count, steps)
     check_slopes(books.chains(16, 6).first_items(count) + extreme, steps)
-    check_slopes(books.growing(20, count, steps, 20.0), steps)
+    check_slopes(books.growing(20, count, steps), steps)
     check_slopes(books.expiring(21, count) + books.tied(22, count), steps)
   }
 
