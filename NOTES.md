@@ -9,8 +9,13 @@
   only guess where a search for a volatility should start.
 - SPEC.md doesn't give the tolerance. It's taken as 1e-10 of the strike for a put, and of the spot
   for a call. Where a negative rate or yield makes that amount grow by expiry, it's of the grown one.
+  So once rate × years is below -23, the tolerance is more than the strike itself. The alternative
+  is to reject such contracts.
 - SPEC.md gives no tolerance for sensitivities either. For delta, gamma and theta it's taken as a
-  millionth, plus the rounding error that a plain tree has too. README.md has the details.
+  millionth, plus the rounding error that a plain tree has too. README.md has the details. Vega and
+  rho have none, since they're differences between two trees.
+- SPEC.md doesn't say what to do with a `steps` or an `allowed` that's out of range. It's taken as
+  the caller's mistake, and panics in their code. The alternative is for each call to fail.
 - SPEC.md doesn't say which volatilities are allowed. The caller chooses, and the default is 0.01% to
   500%.
 - SPEC.md doesn't say what to do with a quote that has no time value, such as an American put that's
@@ -38,4 +43,10 @@
   would be rounding error. The option can still be valued.
 - Exercising only wins if it beats holding on by more than 1e-13 of the strike, or for a call, of the
   share's price then. A tie goes to holding on.
-- A window's `low` is zero if the share's price there is too small for a float.
+- A window's `low` is zero if the share's price there is too small for a float. A boundary is
+  rejected as too extreme if the tree's prices beside the strike are about e^680 from the spot.
+- An option is rejected as too extreme if its spot, its strike, their ratio or one step's time is
+  under 2.2e-308, or if a negative rate or yield grows its strike or share by e^709 or more.
+- Rho is the slope over a small nudge of the rate, which never passes the yield. If the two are
+  equal, the nudge is upward. Where an American option's value bends within the nudge, rho is an
+  average across the bend.
