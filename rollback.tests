@@ -19,8 +19,10 @@ fn expect_right_roots(book: [Option], steps: Size) {
     expect value.is_near(plain.value(option, steps), plain.tolerance(contract))
 
     // With no interest or dividends, exercising only ties and isn't tried, so each step can round.
+    // Its two weights can add up to a little over one epsilon short of 1.
     if contract.style is :american {
-      expect value >= plain.payoff(contract, contract.spot) - F64(steps) * F64.epsilon() * unit
+      rounding = 2.0 * F64(steps) * F64.epsilon() * unit
+      expect value >= plain.payoff(contract, contract.spot) - rounding
     }
   }
 }
@@ -46,4 +48,17 @@ test "so is one on either side of the exercise boundary" {
   })
 
   expect_right_roots(book, each(2, 21, 100))
+}
+
+test "so is one whose weights both round down" {
+  contract = Contract {
+    right: :call,
+    style: :american,
+    spot: 3168.7529932259404,
+    strike: 691.8490955814588,
+    years: 0.008293560610026084,
+    rate: 0.0,
+  }
+
+  expect_right_roots([Option { contract, volatility: 0.002578103131039685 }; lanes], 2)
 }
