@@ -1,41 +1,50 @@
 # Notes
 
 ## Open questions
-- SPEC.md doesn't name a tree. This is Cox, Ross and Rubinstein's, the one that textbooks call
-  plain. It has no valid probabilities when the volatility is below
-  |rate - dividend yield| × √(years / steps), so such an option is rejected.
-- SPEC.md says that the package works backward through a tree. That's taken to hold for every value,
-  even a European option's, which a sum over the tree's last nodes would give far sooner. Formulas
-  only guess where a search for a volatility should start.
-- SPEC.md doesn't give the tolerance. It's taken as 1e-10 of the strike for a put, and of the spot
-  for a call. Where a negative rate or yield makes that amount grow by expiry, it's of the grown one.
-  So once rate × years is below -23, the tolerance is more than the strike itself. The alternative
-  is to reject such contracts.
-- SPEC.md gives no tolerance for sensitivities either. For delta, gamma and theta it's taken as a
-  millionth, plus the rounding error that a plain tree has too. README.md has the details. Vega and
-  rho have none, since they're differences between two trees.
-- SPEC.md doesn't say what to do with a `steps` or an `allowed` that's out of range. It's taken as
-  the caller's mistake, and panics in their code. The alternative is for each call to fail.
-- SPEC.md doesn't say which volatilities are allowed. The caller chooses, and the default is 0.01% to
-  500%.
-- SPEC.md doesn't say what to do with a quote that has no time value, such as an American put that's
-  quoted at just what exercising pays. A whole range of volatilities explains it, and any one of
-  them would be a guess, so it's rejected with a reason of its own.
-- SPEC.md doesn't say what a boundary is if a window's price overflows. It's rejected as too extreme.
-  That happens to a call that may be exercised early once volatility × √(years × steps) nears 700,
-  as with 160%, two years and 100,000 steps. The alternative is a `high` of infinity, which would
-  keep the critical price.
+- Nothing says what vega is with dividends. The usual second tree, with two more steps, would move
+  the last chance to exercise before each dividend, and that would show as vega. So instead,
+  the same extra variance is spread over the tree's own steps.
+- A dividend within a millionth of a step of a step's time goes on that step. It's taken to be
+  discounted from its own time all the same.
 
 ## Rules that must always hold
-1. Each value is a plain tree's value, within the tolerance. So are delta, gamma and theta.
+1. Each value is a plain tree's value, within the tolerance, with cash dividends or without. So are
+   delta, gamma and theta.
 2. I get exactly one result for each contract, in the order that I gave them.
-3. No contract's result depends on what else is in the batch, even if something there is rejected.
+3. No contract's result depends on what else is in the batch, even if something there is rejected
+   or has bad dividends.
 4. An option that I can exercise early is never worth less than exercising it now.
 5. A volatility that's found for my quote is one that I allowed, and gives my price back.
 6. A quote that no allowed volatility explains is rejected, with the reason.
 7. I'm told to exercise early at just those prices where that beats holding on.
+8. A dividend counts exactly once or not at all. Reordering my list, or adding dividends that are
+   ignored or zero, changes no result by a single bit.
+9. A dividend's drop never shows up as decay or spoils delta, even in the first two steps.
 
 ## Other rules
+- The tree is Cox, Ross and Rubinstein's. It has no valid probabilities when the volatility is below
+  |rate - dividend yield| × √(years / steps), so such an option is rejected.
+- Every value comes from working back through a tree, even a European option's. Formulas only guess
+  where a search for a volatility should start.
+- A value's tolerance is 1e-10 of the strike for a put, and of the whole spot for a call. Where a
+  negative rate or yield makes that amount grow by expiry, it's of the grown one. Very negative
+  rates are accepted, though below a rate × years of -23 the tolerance is more than the strike.
+- The tolerance for delta, gamma and theta is a millionth, plus an allowance for rounding that
+  README.md gives. Vega and rho have none, since they're differences between two trees.
+- A `steps` or an `allowed` that's out of range is the caller's mistake, and panics in their code.
+- The caller chooses which volatilities are allowed, and the default is 0.01% to 500%.
+- A quote that has no time value is rejected with a reason of its own, since a whole range of
+  volatilities explains it. The value with no volatility includes the dividends.
+- A boundary is rejected as too extreme if a window's price overflows. That happens to a call that
+  may be exercised early once volatility × √(years × steps) nears 700.
+- A dividend has gone at the first step that's at or after its time, give or take a millionth of a
+  step. It counts if it hasn't gone now and has gone at expiry. Dividends at the same time add up.
+- The share's price is the counted dividends that haven't gone, discounted at the rate, plus a part
+  that moves with the volatility and the yield. Exercising, windows and ties go by the whole price.
+- `bad_dividend` and then `dividends_too_large` come after a contract's other faults, and before a
+  bad volatility or price. A bad dividend is rejected even if it wouldn't count.
+- Theta is at an unchanged spot, with the dividends drawing nearer. Rho includes the change in what
+  they're worth now.
 - A contract with no time left is rejected, and so is a volatility of zero.
 - An option that's so far out of the money that it's worth under a tenth of the tolerance may be
   valued at exactly zero, with sensitivities of zero.
