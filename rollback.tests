@@ -8,22 +8,29 @@ import ./tests/plain
 
 type SomeSteps = Int where 2 <= it <= 130
 
+// Returns how far a root is below what exercising pays, in epsilons of the tree's unit.
+fn shortfall(contract: Contract, root: F64) -> F64 {
+  unit = if contract.right is :put { contract.strike } else { contract.spot }
+  (plain.payoff(contract, contract.spot) - unit * root) / (unit * F64.epsilon())
+}
+
 fn expect_right_roots(book: [Option], steps: Size) {
   group = per_lane(lane => book[lane])
   var grid = Grid.new()
-  roots = tops(edit grid, Trees.of(group, steps), steps).root
+  found = Trees.of(group, steps)
+  roots = tops(edit grid, found, steps).root
   for lane, option in group {
     contract = option.contract
     unit = if contract.right is :put { contract.strike } else { contract.spot }
-    value = unit * roots[lane]
-    expect value.is_near(plain.value(option, steps), plain.tolerance(contract))
+    expect (unit * roots[lane]).is_near(plain.value(option, steps), plain.tolerance(contract))
+    if contract.style is :european { continue }
 
-    // With no interest or dividends, exercising only ties and isn't tried, so each step can round.
-    // Its two weights can add up to a little over one epsilon short of 1.
-    if contract.style is :american {
-      rounding = 2.0 * F64(steps) * F64.epsilon() * unit
-      expect value >= plain.payoff(contract, contract.spot) - rounding
-    }
+    // Turning a root into money costs an epsilon. Where exercising can at best tie, it isn't tried,
+    // so each step also loses what its weights are short of 1, and what its own sum rounds away.
+    (up, down) = (found.up_weight[lane], found.down_weight[lane])
+    missing = max(1.0 - max(up, down) - min(up, down), 0.0) / F64.epsilon()
+    each_step = if found.edge[lane] >= 0.0 { 0.0 } else { min(missing + 0.5, 1.5) }
+    expect shortfall(contract, roots[lane]) <= 1.0 + F64(steps) * each_step
   }
 }
 
@@ -61,4 +68,21 @@ test "so is one whose weights both round down" {
   }
 
   expect_right_roots([Option { contract, volatility: 0.002578103131039685 }; lanes], 2)
+}
+
+test "no smaller bound would hold, since a tree can lose almost 1.5 epsilons at every step" {
+  contract = Contract {
+    right: :put,
+    style: :american,
+    spot: 0.014549288303109505,
+    strike: 403.92088568674825,
+    years: 0.15484974664461543,
+    rate: -2.0593332869324692e-25,
+  }
+
+  group = [Option { contract, volatility: 0.015590557200532134 }; lanes]
+  expect_right_roots(group, 130)
+
+  var grid = Grid.new()
+  expect shortfall(contract, tops(edit grid, Trees.of(group, 130), 130).root[0]) > 1.49 * 130.0
 }
