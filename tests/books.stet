@@ -165,6 +165,43 @@ pub fn drifting(seed: Int, count: Size, steps: Int) -> List<Option> {
   })
 }
 
+// Wild options whose moves are so small that rounding is most of the error in their sensitivities.
+// Their drifts go from nothing to almost the most that a tree can have.
+pub fn rounded(seed: Int, count: Size, steps: Int) -> List<Option> {
+  var rng = random.new(seed)
+  wild(seed, count, steps).map(option => {
+    contract = option.contract
+    years = between(edit rng, -25.0, 3.0).exp()
+    step_years = years / F64(steps)
+    move = between(edit rng, -16.0, -7.0).exp()
+    bias = (1.0 - (-12.0 * rng.float().powi(3)).exp()) * if rng.below(2) == 0 { 1.0 } else { -1.0 }
+    dividend_yield = contract.rate - bias * move / step_years
+    away = if rng.below(3) == 0 { 3.0 * move * F64(steps).sqrt() } else { 8.0 * rng.float() }
+    strike = contract.spot * (away * between(edit rng, -1.0, 1.0)).exp()
+    Option {
+      contract: Contract { ..contract, strike, years, dividend_yield },
+      volatility: move / step_years.sqrt(),
+    }
+  })
+}
+
+// Rounded American options whose interest and yield cancel near the spot, so that rounding decides
+// where they're exercised.
+pub fn balanced(seed: Int, count: Size, steps: Int) -> List<Option> {
+  var rng = random.new(seed)
+  rounded(seed, count, steps).map(option => {
+    contract = option.contract
+    step_years = contract.years / F64(steps)
+    move = option.volatility * step_years.sqrt()
+    interest = min(between(edit rng, -40.0, -15.0).exp(), 0.1 * move)
+    rate = interest / step_years * if rng.below(3) == 0 { -1.0 } else { 1.0 }
+    ratio = between(edit rng, -2.0, 2.0).exp()
+    strike = contract.spot * ratio * (between(edit rng, -10.0, 10.0) * move).exp()
+    even = Contract { ..contract, style: :american, strike, rate, dividend_yield: rate * ratio }
+    Option { ..option, contract: even }
+  })
+}
+
 // American puts where a search found that skipping nodes costs the most, at 100,000 steps. Their
 // drift is many times their deviation. The last two also have a boundary for the share to cross.
 pub fn hardest() -> List<Option> {

@@ -122,13 +122,21 @@ pub fn errors_in(found: Sensitivities, option: Option, steps: Int) -> Errors {
   theta = (middle.value - root) / (2.0 * years / F64(steps))
 
   amount = 1e10 * tolerance(option.contract)
-  rounding = 2e-15 * amount
+  rounding = 1e-14 * amount * lingering(option, steps)
   Errors {
     value: (found.value - root).abs() / tolerance(option.contract),
     delta: error(found.delta, delta, 1.0, rounding / (spot * move)),
     gamma: error(found.gamma, gamma, 1.0 / spot, rounding / (spot * move).powi(2)),
     theta: error(found.theta, theta, amount, rounding * F64(steps) / years),
   }
+}
+
+// Returns about how many steps a node's rounding error lasts, before it's averaged with its
+// neighbors'. That's 1, unless the share drifts almost straight up or down.
+fn lingering(option: Option, steps: Int) -> F64 {
+  Contract { years, rate, dividend_yield, .. } = option.contract
+  lowest = (rate - dividend_yield).abs() * (years / F64(steps)).sqrt()
+  1.0 / max(1.0 - (lowest / option.volatility).powi(2), 1.0 / F64(steps))
 }
 
 // Returns true if rounding a node's value would change gamma by about a hundredth of 1 / spot.

@@ -20,6 +20,7 @@ fn main() {
     check_slopes(books.chains(16, 6).first_items(count) + extreme, steps)
     check_slopes(books.growing(20, count, steps), steps)
     check_slopes(books.expiring(21, count) + books.tied(22, count), steps)
+    check_slopes(books.rounded(23, count, steps) + books.balanced(24, count, steps), steps)
   }
 
   check_order(books.chains(12, 70), 20)

@@ -94,6 +94,25 @@ test "so are those of the smallest trees" (seed: u32) {
   for steps in 2..=5 { expect_plain_slopes(books.wild(seed, 8, steps), steps) }
 }
 
+test "so are those that are mostly rounding" (seed: u32, steps: ManySteps) {
+  expect_plain_slopes(books.rounded(seed, 3, steps) + books.balanced(seed, 3, steps), steps)
+}
+
+test "rounding adds up over the steps where the share drifts almost straight up" {
+  contract = Contract {
+    right: :call,
+    style: :american,
+    spot: 82.67653154278337,
+    strike: 0.05065042678880178,
+    years: 1.4089207062518282e-8,
+    rate: 0.09679681715136268,
+    dividend_yield: -181087.15120022302,
+  }
+
+  // Its gamma is off by almost twice what would be allowed with no drift.
+  expect_plain_slopes([at(contract, 0.9628538600168501)], 500)
+}
+
 test "skipped nodes don't show in gamma where a move is tiny beside the strike" {
   contract = Contract {
     right: :put,
