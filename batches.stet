@@ -59,7 +59,7 @@ pub fn job_size(count: Size) -> Size {
 }
 
 // Returns `f`'s answer for each item, where `f` takes them a group at a time, as they come.
-pub fn map_groups<T: Plain, U: Plain>(
+pub fn map_groups<T: Owned + Copy, U: Plain>(
   items: [T],
   blank: U,
   f: pure fn([T; lanes]) -> [U; lanes],

@@ -39,7 +39,7 @@ pub fn exercise_boundaries(
     batches.is_answer_for(result[i], options[i], steps, boundaries_of)
   }
 
-  claim every i in 0..options.size { is_screened(options[i], rejection_in(result[i])) }
+  claim every i in 0..options.size { is_screened(options[i], steps, rejection_in(result[i])) }
 
   batches.solve_in_order(
     options,
@@ -50,7 +50,7 @@ pub fn exercise_boundaries(
 }
 
 fn boundaries_of(edit grid: Grid, group: Group, steps: Steps) -> [Outcome<Boundary>; lanes] {
-  claim every lane in 0..lanes { is_screened(group[lane], rejection_in(result[lane])) }
+  claim every lane in 0..lanes { is_screened(group[lane], steps, rejection_in(result[lane])) }
 
   found = Trees.of(group, steps)
   var levels = per_lane(_ => Levels.listed([]))

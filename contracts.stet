@@ -1,5 +1,7 @@
 // What callers pass in, and the reasons why it may be rejected.
 
+import ./schedules { Schedule }
+
 pub type Right = call | put
 
 // An American option may be exercised at any time, and a European one only when it expires.
@@ -14,7 +16,13 @@ pub data Contract {
   years: F64,  // The time until expiry.
   rate: F64,
   dividend_yield: F64 = 0.0,
+
+  // These may be in any order. Those that have gone already, or go after expiry, are ignored.
+  dividends: List<Dividend> = [],
 }
+
+// Cash that's paid for each share, which goes ex-dividend `years` from now.
+pub data Dividend { years: F64, amount: F64 }
 
 // A contract, and the yearly volatility to value it at. 0.2 is 20%.
 pub data Option { contract: Contract, volatility: F64 }
@@ -41,6 +49,8 @@ pub type Reason =
   | bad_years
   | bad_rate
   | bad_dividend_yield
+  | bad_dividend
+  | dividends_too_large
   | bad_volatility
   | too_few_steps
   | too_extreme
@@ -59,6 +69,8 @@ Reason is Shown {
       :bad_years => "the time to expiry has to be finite and above zero"
       :bad_rate => "the rate has to be finite"
       :bad_dividend_yield => "the dividend yield has to be finite"
+      :bad_dividend => "a dividend's time and amount have to be finite, and it can't be negative"
+      :dividends_too_large => "the dividends until expiry are worth the spot or more"
       :bad_volatility => "the volatility has to be finite and above zero"
       :too_few_steps => "the share's drift outruns so low a volatility, unless there are more steps"
       :too_extreme => "the numbers are too large or too small for 64-bit floats"
@@ -94,11 +106,15 @@ pub fn Contract.flaw(self) -> Reason? {
     none => [@spot, @strike, @years].all(x => 0.0 < x < F64.infinity())
       and @rate.is_finite()
       and @dividend_yield.is_finite()
+      and every it in @dividends { it.years.is_finite() and 0.0 <= it.amount < F64.infinity() }
     some(:bad_spot) => not (0.0 < @spot < F64.infinity())
     some(:bad_strike) => not (0.0 < @strike < F64.infinity())
     some(:bad_years) => not (0.0 < @years < F64.infinity())
     some(:bad_rate) => not @rate.is_finite()
     some(:bad_dividend_yield) => not @dividend_yield.is_finite()
+    some(:bad_dividend) => any it in @dividends {
+      not (it.years.is_finite() and 0.0 <= it.amount < F64.infinity())
+    }
     else => false
   }
 
@@ -107,7 +123,19 @@ pub fn Contract.flaw(self) -> Reason? {
   if not is_positive(@years) { return :bad_years }
   if not @rate.is_finite() { return :bad_rate }
   if not @dividend_yield.is_finite() { return :bad_dividend_yield }
+  if not @dividends.all(is_sound) { return :bad_dividend }
   none
+}
+
+fn is_sound(dividend: Dividend) -> Bool {
+  dividend.years.is_finite() and dividend.amount >= 0.0 and dividend.amount.is_finite()
+}
+
+// Returns a contract's first fault. Which of its dividends count depends on the steps.
+pub fn fault(contract: Contract, steps: Size) -> Reason? {
+  if contract.flaw() is some(reason) { return reason }
+  if contract.dividends.is_empty() { return none }
+  if Schedule.of(contract, steps).worth() >= contract.spot { :dividends_too_large } else { none }
 }
 
 pub fn is_positive(x: F64) -> Bool { x > 0.0 and x.is_finite() }
@@ -117,8 +145,8 @@ pub spec fn rejection_in<T>(outcome: Outcome<T>) -> Reason? {
 }
 
 // Says that a flawed option is rejected for its flaw, and that no other is accused of one.
-pub spec fn is_screened(option: Option, rejection: Reason?) -> Bool {
-  if option.contract.flaw() is not none { return identical(rejection, option.contract.flaw()) }
+pub spec fn is_screened(option: Option, steps: Size, rejection: Reason?) -> Bool {
+  if fault(option.contract, steps) is some(reason) { return identical(rejection, some(reason)) }
   if not (0.0 < option.volatility < F64.infinity()) { return rejection is some(:bad_volatility) }
   rejection is none | some(:too_few_steps) | some(:too_extreme)
 }

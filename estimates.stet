@@ -31,7 +31,10 @@ type Market {
 type Curve { value: Row, slope: Row }
 
 pub simd fn of(quotes: [Quote; lanes], steps: Steps) -> [Estimate; lanes] {
-  puts = Puts.of(per_lane(lane => Option { contract: quotes[lane].contract, volatility: 1.0 }))
+  puts = Puts.of(
+    per_lane(lane => Option { contract: quotes[lane].contract, volatility: 1.0 }),
+    [0.0; lanes],
+  )
   quoted = per_lane(lane => quotes[lane].price)
   price = row_of(lane => quoted[lane] / puts.strike[lane])
   market = Market.of(puts)

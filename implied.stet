@@ -53,7 +53,7 @@ spec fn is_justified(
   Quote { contract, price } = quote
   tolerance = search.tolerance_for(quote)
   if outcome is :rejected(reason) and search.rules_out(reason, quote, steps) { return true }
-  contract.flaw() is none and 0.0 <= price < F64.infinity() and match outcome {
+  contracts.fault(contract, steps) is none and 0.0 <= price < F64.infinity() and match outcome {
     :ok(volatility) =>
       allowed.lowest <= volatility <= allowed.highest and gives_price_back(volatility, quote, steps)
     :rejected(:below_lowest_value(value)) => is_value_at(

@@ -38,7 +38,7 @@ type Shape {
 }
 
 inline fn Shape.of(group: Group) -> Shape {
-  puts = Puts.of(group)
+  puts = Puts.of(group, [0.0; lanes])
   deviation = row_of(lane => puts.volatility[lane] * puts.years[lane].sqrt())
   interest = row_of(lane => puts.rate[lane] * puts.years[lane] / deviation[lane])
   dividend = row_of(lane => puts.dividend_yield[lane] * puts.years[lane] / deviation[lane])

@@ -25,6 +25,7 @@ import ./trees { Group, Node, Trees }
 pub type Right = contracts.Right
 pub type Style = contracts.Style
 pub type Contract = contracts.Contract
+pub type Dividend = contracts.Dividend
 pub type Option = contracts.Option
 pub type Quote = contracts.Quote
 pub type Volatilities = contracts.Volatilities
@@ -44,7 +45,7 @@ pub fn values(options: [Option], steps: Steps = default_steps) -> List<Outcome<F
     batches.is_answer_for(result[i], options[i], steps, values_of)
   }
 
-  claim every i in 0..options.size { is_screened(options[i], rejection_in(result[i])) }
+  claim every i in 0..options.size { is_screened(options[i], steps, rejection_in(result[i])) }
   claim every i in 0..options.size {
     if options[i].contract.flaw() is some(reason) { identical(result[i], :rejected(reason)) }
   }
@@ -64,7 +65,7 @@ spec fn is_sound_value(contract: Contract, value: F64) -> Bool {
 }
 
 fn values_of(edit grid: Grid, group: Group, steps: Steps) -> [Outcome<F64>; lanes] {
-  claim every lane in 0..lanes { is_screened(group[lane], rejection_in(result[lane])) }
+  claim every lane in 0..lanes { is_screened(group[lane], steps, rejection_in(result[lane])) }
   claim every lane in 0..lanes {
     if result[lane] is :ok(value) { is_sound_value(group[lane].contract, value) }
   }
@@ -77,15 +78,14 @@ fn values_of(edit grid: Grid, group: Group, steps: Steps) -> [Outcome<F64>; lane
 fn value_in(found: Trees, lane: Lane, contract: Contract, roots: Row) -> Outcome<F64> {
   match found.rejections[lane] {
     some(reason) => :rejected(reason)
-    none => value_of(contract, roots[lane])
+    none => value_of(contract, found.unit[lane] * roots[lane])
   }
 }
 
-// Turns the number at a tree's root into money.
-fn value_of(contract: Contract, root: F64) -> Outcome<F64> {
+// Takes the money that a tree's root stands for.
+fn value_of(contract: Contract, value: F64) -> Outcome<F64> {
   claim if contract.flaw() is none and result is :ok(found) { is_sound_value(contract, found) }
 
-  value = trees.unit(contract) * root
   if not value.is_finite() { return :rejected(:too_extreme) }
 
   // A root may come out short by its rounding errors, and rollback.tests checks that it's no more.

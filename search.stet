@@ -58,7 +58,7 @@ pub spec fn lowest_usable(contract: Contract, allowed: Volatilities, steps: Step
 
 // Says that a search aims at the quote's price, and may try every volatility that could explain it.
 pub spec fn Search.is_for(self, quote: Quote, allowed: Volatilities, steps: Steps) -> Bool {
-  quote.contract.flaw() is none
+  contracts.fault(quote.contract, steps) is none
     and 0.0 <= quote.price < F64.infinity()
     and @is_untried(@guess)
     and identical(@price, quote.price)
@@ -80,7 +80,7 @@ pub spec fn untried_count(progress: Progress) -> Int {
 // Says that this is a true reason to reject a quote without valuing a tree.
 pub spec fn rules_out(reason: Reason, quote: Quote, steps: Steps) -> Bool {
   Quote { contract, price } = quote
-  if contract.flaw() is some(flaw) { return identical(reason, flaw) }
+  if contracts.fault(contract, steps) is some(fault) { return identical(reason, fault) }
   if not (0.0 <= price < F64.infinity()) { return reason is :bad_price }
   match reason {
     :below_exercise_value =>
@@ -98,7 +98,7 @@ pub fn start(quote: Quote, allowed: Volatilities, steps: Steps, estimate: Estima
   }
 
   Quote { contract, price } = quote
-  if contract.flaw() is some(reason) { return :done(:rejected(reason)) }
+  if contracts.fault(contract, steps) is some(reason) { return :done(:rejected(reason)) }
   if not (price >= 0.0 and price.is_finite()) { return :done(:rejected(:bad_price)) }
 
   tolerance = 1e-10 * max(trees.unit(contract), price)

@@ -27,7 +27,7 @@ pub fn sensitivities(
     batches.is_answer_for(result[i], options[i], steps, sensitivities_of)
   }
 
-  claim every i in 0..options.size { is_screened(options[i], rejection_in(result[i])) }
+  claim every i in 0..options.size { is_screened(options[i], steps, rejection_in(result[i])) }
   claim every i in 0..options.size {
     if result[i] is :ok(found) { is_sound_value(options[i].contract, found.value) }
   }
@@ -40,7 +40,7 @@ fn sensitivities_of(
   group: Group,
   steps: Steps,
 ) -> [Outcome<Sensitivities>; lanes] {
-  claim every lane in 0..lanes { is_screened(group[lane], rejection_in(result[lane])) }
+  claim every lane in 0..lanes { is_screened(group[lane], steps, rejection_in(result[lane])) }
   claim every lane in 0..lanes {
     if result[lane] is :ok(all) { is_sound_value(group[lane].contract, all.value) }
   }
@@ -133,7 +133,8 @@ fn measure(
   }
 
   contract = option.contract
-  :ok(value) = value_of(contract, tops.root[lane]) else return :rejected(:too_extreme)
+  :ok(value) =
+    value_of(contract, trees.unit(contract) * tops.root[lane]) else return :rejected(:too_extreme)
 
   // Gamma divides the values' rounding errors by the square of a move. Below this, they'd be all
   // that it showed.

@@ -5,10 +5,14 @@
 // holds exactly at each node. So calls and puts can share a vector, and a call's values don't
 // overflow where the share's price does.
 //
+// With cash dividends, a share's price is what they're worth plus a *moving part*. The prices here
+// are those of the moving part, which is the whole price if no dividend counts.
+//
 // A node's *level* is its number of up moves less its number of down moves.
 
-import ./contracts { Contract, Option, Reason, Right, is_positive }
+import ./contracts { Contract, Option, Reason, Right, Style, is_positive }
 import ./rows { Lane, Row, lanes, larger, per_lane, row_of, smaller }
+import ./schedules { Schedule }
 
 // A worthless node holds at most this in place of 0. Otherwise the values beside it would fade into
 // subnormal floats, on which a processor is many times slower.
@@ -23,9 +27,11 @@ pub type Group = [Option; lanes]
 // A group's trees, with one in each lane.
 pub data Trees {
   rejections: [Reason?; lanes],  // A rejected option's lane has a stand-in's tree.
-  start: Row,  // The price at level 0.
-  move: Row,  // The logarithm of the ratio between one level's price and the next one down.
-  rise: Row,  // That ratio.
+  schedules: [Schedule; lanes],
+  unit: Row,       // The amount of money that 1 stands for at the root.
+  start: Row,      // The price at level 0.
+  move: Row,       // The logarithm of the ratio between one level's price and the next one down.
+  rise: Row,       // That ratio.
   up_weight: Row,  // The chance of an up move, discounted by one step.
   down_weight: Row,
   bias: Row,    // The level's mean change in one step.
@@ -57,7 +63,9 @@ const stand_in = Option {
 }
 
 pub fn Trees.of(group: Group, steps: Size) -> Trees {
-  claim every lane in 0..lanes { contracts.is_screened(group[lane], result.rejections[lane]) }
+  claim every lane in 0..lanes {
+    contracts.is_screened(group[lane], steps, result.rejections[lane])
+  }
 
   trees = Trees.unchecked(group, steps)
   rejections = per_lane(lane => trees.rejection(lane, group[lane], steps))
@@ -68,7 +76,8 @@ pub fn Trees.of(group: Group, steps: Size) -> Trees {
 }
 
 simd fn Trees.unchecked(group: Group, steps: Size) -> Trees {
-  puts = Puts.of(group)
+  schedules = per_lane(lane => Schedule.of(group[lane].contract, steps))
+  puts = Puts.of(group, per_lane(lane => schedules[lane].worth()))
   step_years = row_of(lane => puts.years[lane] / F64(steps))
   move = row_of(lane => puts.volatility[lane] * step_years[lane].sqrt())
   drift = row_of(lane => (puts.rate[lane] - puts.dividend_yield[lane]) * step_years[lane])
@@ -97,6 +106,8 @@ simd fn Trees.unchecked(group: Group, steps: Size) -> Trees {
 
   Trees {
     rejections: [none; lanes],
+    schedules,
+    unit: puts.strike,
     start,
     move,
     rise: row_of(lane => move[lane].exp()),
@@ -116,10 +127,10 @@ simd fn Trees.unchecked(group: Group, steps: Size) -> Trees {
 }
 
 fn Trees.rejection(self, lane: Lane, option: Option, steps: Size) -> Reason? {
-  claim contracts.is_screened(option, result)
+  claim contracts.is_screened(option, steps, result)
 
   contract = option.contract
-  if contract.flaw() is some(reason) { return reason }
+  if contracts.fault(contract, steps) is some(reason) { return reason }
   if not is_positive(option.volatility) { return :bad_volatility }
 
   step_years = contract.years / F64(steps)
@@ -127,7 +138,7 @@ fn Trees.rejection(self, lane: Lane, option: Option, steps: Size) -> Reason? {
   if drift.abs() > @move[lane] { return :too_few_steps }
 
   // No node is worth more than the grown strike, so none can overflow unless that does.
-  put = as_put(contract)
+  put = as_put(contract, @schedules[lane].worth())
   fits = -put.rate * put.years < 709.0
     and [put.spot, put.strike, @start[lane], step_years].all(has_all_digits)
     and is_positive(@rise[lane])
@@ -148,8 +159,9 @@ pub data Puts {
   is_american: Row,  // 1 or 0.
 }
 
-pub inline fn Puts.of(group: Group) -> Puts {
-  puts = per_lane(lane => as_put(group[lane].contract))
+// `dividends` is what each one's cash dividends are worth now.
+pub inline fn Puts.of(group: Group, dividends: Row) -> Puts {
+  puts = per_lane(lane => as_put(group[lane].contract, dividends[lane]))
   Puts {
     spot: per_lane(lane => puts[lane].spot),
     strike: per_lane(lane => puts[lane].strike),
@@ -205,7 +217,7 @@ pub fn exceeds_any_value(contract: Contract, price: F64) -> Bool {
 }
 
 // What it's worth now to be sure of exercising a put after some years.
-fn riskless_gain(put: Contract, years: F64) -> F64 {
+fn riskless_gain(put: Put, years: F64) -> F64 {
   put.strike * (-put.rate * years).exp() - put.spot * (-put.dividend_yield * years).exp()
 }
 
@@ -258,7 +270,7 @@ inline fn largest_scale(down_weight: F64, discount: F64, levels: F64, steps: Siz
   (smaller(levels, F64(steps)) + spare_levels) * down_weight.ln().abs() + discount.abs()
 }
 
-// The amount of money that 1 stands for at the root of a contract's tree.
+// The most that exercising could pay now: a put's strike, or a call's whole spot.
 pub fn unit(contract: Contract) -> F64 { as_put(contract).strike }
 
 // The share's price at a node, and the option's value there, in money.
@@ -275,17 +287,21 @@ pub fn share_move(right: Right, move: F64) -> F64 {
   if right is :call { -move } else { move }
 }
 
-// Returns the put that has the same value as the contract.
-fn as_put(contract: Contract) -> Contract {
+type Put { style: Style, spot: F64, strike: F64, years: F64, rate: F64, dividend_yield: F64 }
+
+// Returns the put that has the same value as the contract, once some cash is taken out of its spot.
+inline fn as_put(contract: Contract, cash: F64 = 0.0) -> Put {
+  Contract { style, strike, years, rate, dividend_yield, .. } = contract
+  spot = contract.spot - cash
   match contract.right {
-    :put => contract
-    :call => Contract {
-      ..contract,
-      right: :put,
-      spot: contract.strike,
-      strike: contract.spot,
-      rate: contract.dividend_yield,
-      dividend_yield: contract.rate,
+    :put => Put { style, spot, strike, years, rate, dividend_yield }
+    :call => Put {
+      style,
+      spot: strike,
+      strike: spot,
+      years,
+      rate: dividend_yield,
+      dividend_yield: rate,
     }
   }
 }

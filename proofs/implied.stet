@@ -56,7 +56,7 @@ spec fn Request.follows(self, after: Inquiry, before: Inquiry) -> Bool {
 
 proof fn answers_are_sound(found: Outcome<F64>, option: Option, steps: Steps) {
   require batches.is_answer_for(found, option, steps, values_of)
-  claim is_screened(option, rejection_in(found))
+  claim is_screened(option, steps, rejection_in(found))
   claim if found is :ok(value) { value.is_finite() }
 }
 

@@ -1,6 +1,6 @@
 // Makes up books of options for the tests and the benchmark.
 
-import pricer { Contract, Option, Quote }
+import pricer { Contract, Dividend, Option, Quote }
 import random
 
 // Options such as an exchange lists. They all have a tree, with any number of steps.
@@ -223,6 +223,45 @@ pub fn hardest() -> List<Option> {
       dividend_yield,
     },
     volatility,
+  })
+}
+
+// Gives each option a dividend every quarter for three years, which yields up to 5% in place of its
+// steady yield.
+pub fn quarterly(seed: Int, book: [Option]) -> List<Option> {
+  var rng = random.new(seed)
+  book.map(option => {
+    first = between(edit rng, 0.0, 0.25)
+    amount = option.contract.spot * between(edit rng, 0.001, 0.0125)
+    dividends = List.filled_by(12, i => Dividend { years: first + 0.25 * F64(i), amount })
+    Option { ..option, contract: Contract { ..option.contract, dividend_yield: 0.0, dividends } }
+  })
+}
+
+// Gives each option up to six dividends, in no order. Some are on a step, in the first few steps,
+// at the same time or outside its life. They're worth from next to nothing to most of the spot,
+// which may be more than the strike.
+pub fn paying(seed: Int, book: [Option], steps: Int) -> List<Option> {
+  var rng = random.new(seed + 1)
+  book.map(option => {
+    contract = option.contract
+    count = 1 + rng.below(6)
+    share = 0.95 * if rng.below(4) == 0 { rng.float() } else { between(edit rng, -12.0, 0.0).exp() }
+    var dividends = List<Dividend>(), position = 0.5 * F64(steps)
+    for _ in 0..count {
+      position = match rng.below(8) {
+        0 => position
+        1 => between(edit rng, 0.0, 3.0)
+        2 => F64(rng.below(steps + 1))
+        else => between(edit rng, -0.1, 1.1) * F64(steps)
+      }
+
+      years = contract.years * position / F64(steps)
+      worth = contract.spot * share * between(edit rng, 0.5, 1.0) / F64(count)
+      dividends.push(Dividend { years, amount: worth * (contract.rate * years).exp() })
+    }
+
+    Option { ..option, contract: Contract { ..contract, dividends } }
   })
 }
 

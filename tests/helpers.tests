@@ -1,4 +1,4 @@
-import pricer { Contract, Option, Outcome }
+import pricer { Contract, Dividend, Option, Outcome }
 
 // The American put that Hull's "Options, Futures, and Other Derivatives" works through.
 pub const hull_put = Contract {
@@ -9,6 +9,25 @@ pub const hull_put = Contract {
   years: 5.0 / 12.0,
   rate: 0.1,
 }
+
+// The call that most tests of cash dividends start from, at a volatility of 20%.
+pub const bare_call = Contract {
+  right: :call,
+  style: :american,
+  spot: 100.0,
+  strike: 90.0,
+  years: 1.0,
+  rate: 0.05,
+}
+
+pub const twice_yearly_call = paying(bare_call, [(4.0, 0.25), (4.0, 0.75)])
+
+// The same contract with other dividends, which are each an amount and a time.
+pub fn paying(contract: Contract, dividends: [(F64, F64)]) -> Contract {
+  Contract { ..contract, dividends: dividends.map(((amount, years)) => Dividend { years, amount }) }
+}
+
+pub fn european(contract: Contract) -> Contract { Contract { ..contract, style: :european } }
 
 pub fn at(contract: Contract, volatility: F64) -> Option { Option { contract, volatility } }
 

@@ -1,7 +1,7 @@
 // The textbook tree, one contract and one node at a time. The package is tested and timed against
 // it, so none of its numbers come from the package's code.
 
-import pricer { Boundary, Contract, Option, Sensitivities }
+import pricer { Boundary, Contract, Dividend, Option, Sensitivities }
 
 pub fn value(option: Option, steps: Int) -> F64 {
   walk(option, steps, (_, _) => {})
@@ -17,12 +17,14 @@ pub fn walk(option: Option, steps: Int, visit: fn(Int, Node)) -> F64 {
   down = 1.0 / up
   chance = (((contract.rate - contract.dividend_yield) * dt).exp() - down) / (up - down)
   discount = (-contract.rate * dt).exp()
-  prices = List.filled_by(2 * steps + 1, i => contract.spot * up.pow(F64(i - steps)))
+  moving = contract.spot - due(contract, steps, 0)
+  prices = List.filled_by(2 * steps + 1, i => moving * up.pow(F64(i - steps)))
 
   var values = List.filled_by(steps + 1, ups => payoff(contract, prices[2 * ups]))
   for step in reverse 0..steps {
+    cash = due(contract, steps, step)
     for ups in 0..=step {
-      price = prices[steps - step + 2 * ups]
+      price = prices[steps - step + 2 * ups] + cash
       held = discount * (chance * values[ups + 1] + (1.0 - chance) * values[ups])
       exercised = payoff(contract, price)
       values[ups] = if contract.style is :american and exercised > held { exercised } else { held }
@@ -40,10 +42,29 @@ pub fn walk(option: Option, steps: Int, visit: fn(Int, Node)) -> F64 {
   values[0]
 }
 
+// What the dividends that count and haven't gone are worth at a step.
+pub fn due(contract: Contract, steps: Int, step: Int) -> F64 {
+  dt = contract.years / F64(steps)
+  var worth = 0.0
+  for it in contract.dividends {
+    counts = not has_gone(it, dt, 0) and has_gone(it, dt, steps)
+    if counts and not has_gone(it, dt, step) {
+      worth += it.amount * (-contract.rate * (it.years - F64(step) * dt)).exp()
+    }
+  }
+
+  worth
+}
+
+fn has_gone(dividend: Dividend, dt: F64, step: Int) -> Bool {
+  dividend.years <= (F64(step) + 1e-6) * dt
+}
+
 // The same tree's value for a European option, as a sum over its last nodes. It's quick enough to
 // judge thousands of the largest trees.
 pub fn european_value(option: Option, steps: Int) -> F64 {
-  Contract { right, spot, strike, years, rate, dividend_yield, .. } = option.contract
+  Contract { right, strike, years, rate, dividend_yield, .. } = option.contract
+  spot = option.contract.spot - due(option.contract, steps, 0)
   dt = years / F64(steps)
   move = option.volatility * dt.sqrt()
   chance = (((rate - dividend_yield) * dt).expm1() - (-move).expm1()) / (2.0 * move.sinh())

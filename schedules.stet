@@ -1,0 +1,57 @@
+// Works out which of a contract's cash dividends count in its tree, and what they're worth.
+
+import ./contracts { Contract, Dividend }
+
+// A time that's this much of a step past a step's time is still on that step.
+const leeway = 1e-6
+
+// The dividends that count. Nothing else reads a caller's list, apart from checking it, so its
+// order and the dividends that it has to spare can't show in a result.
+pub type Schedule {
+  pub readonly drops: List<Drop> = [],  // The latest is first.
+}
+
+// A step at which some dividends have just gone, and what they and all later ones are worth now.
+pub data Drop { step: Size, worth: F64 }
+
+pub fn Schedule.of(contract: Contract, steps: Size) -> Schedule {
+  var drops = List<Drop>(), amount = 0.0, worth = 0.0
+  payments = counted(contract, steps)
+  for i, payment in reverse payments {
+    // Amounts at the same time are added up before they're discounted.
+    amount += payment.amount
+    if i > 0 and payments[i - 1].years == payment.years { continue }
+    worth += amount * (-contract.rate * payment.years).exp()
+    amount = 0.0
+
+    if drops.last() is some(later) and later.step == payment.step { _ = drops.pop() }
+    drops.push(Drop { step: payment.step, worth })
+  }
+
+  Schedule { drops }
+}
+
+type Payment { step: Size, years: F64, amount: F64 }
+
+// Returns the dividends that count, from the earliest. Amounts break ties, since the order of a sum
+// shows in its last bit.
+fn counted(contract: Contract, steps: Size) -> List<Payment> {
+  var payments = List<Payment>()
+  for Dividend { years, amount } in contract.dividends {
+    if amount > 0.0 and step_of(years / contract.years, steps) is some(step) {
+      payments.push(Payment { step, years, amount })
+    }
+  }
+
+  payments.sort_by(payment => (payment.years, payment.amount))
+  payments
+}
+
+// Returns the first step that's at or after a share of the option's life, unless that's now or
+// after expiry.
+fn step_of(share: F64, steps: Size) -> Size? {
+  (share * F64(steps) - leeway).ceil().to_int(1, steps)
+}
+
+// What all the dividends are worth now.
+pub fn Schedule.worth(self) -> F64 { @drops.last()?.worth else 0.0 }
