@@ -13,6 +13,7 @@ import ./batches
 import ./contracts { is_screened, rejection_in }
 import ./estimates { Estimate }
 import ./grids { Grid, Tops }
+import ./ladders
 import ./likeness
 import ./reweighting
 import ./rollback
@@ -71,7 +72,11 @@ fn values_of(edit grid: Grid, group: Group, steps: Steps) -> [Outcome<F64>; lane
   }
 
   found = Trees.of(group, steps)
-  roots = rollback.tops(edit grid, found, steps).root
+  roots = found.by_kind(
+    () => rollback.tops(edit grid, found, steps).root,
+    () => ladders.roots(group, found, steps),
+  )
+
   per_lane(lane => value_in(found, lane, group[lane].contract, roots))
 }
 

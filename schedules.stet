@@ -9,6 +9,7 @@ const leeway = 1e-6
 // order and the dividends that it has to spare can't show in a result.
 pub type Schedule {
   pub readonly drops: List<Drop> = [],  // The latest is first.
+  pub readonly interest: F64 = 0.0,     // The rate × one step's time.
 }
 
 // A step at which some dividends have just gone, and what they and all later ones are worth now.
@@ -28,7 +29,7 @@ pub fn Schedule.of(contract: Contract, steps: Size) -> Schedule {
     drops.push(Drop { step: payment.step, worth })
   }
 
-  Schedule { drops }
+  Schedule { drops, interest: contract.rate * (contract.years / F64(steps)) }
 }
 
 type Payment { step: Size, years: F64, amount: F64 }
@@ -53,5 +54,12 @@ fn step_of(share: F64, steps: Size) -> Size? {
   (share * F64(steps) - leeway).ceil().to_int(1, steps)
 }
 
+pub fn Schedule.is_empty(self) -> Bool { @drops.is_empty() }
+
 // What all the dividends are worth now.
 pub fn Schedule.worth(self) -> F64 { @drops.last()?.worth else 0.0 }
+
+// The dividends that haven't gone are never worth as much as this, even once they're rounded.
+pub fn Schedule.most_due(self, steps: Size) -> F64 {
+  1.001 * @worth() * max(@interest * F64(steps), 0.0).exp()
+}

@@ -143,7 +143,25 @@ fn Trees.rejection(self, lane: Lane, option: Option, steps: Size) -> Reason? {
     and [put.spot, put.strike, @start[lane], step_years].all(has_all_digits)
     and is_positive(@rise[lane])
     and is_positive(@up_weight[lane] + @down_weight[lane])
-  if fits { none } else { :too_extreme }
+  if fits and dividends_fit(contract, @schedules[lane]) { none } else { :too_extreme }
+}
+
+// Dividends are discounted to now and grown again, as a share of the strike. That mustn't lose
+// their digits, or make a price that's too small for a float matter beside them.
+fn dividends_fit(contract: Contract, schedule: Schedule) -> Bool {
+  if schedule.is_empty() { return true }
+  swing = (contract.rate * contract.years).abs().exp()
+  has_all_digits(contract.strike / swing) and schedule.worth() / contract.strike * swing < 1e290
+}
+
+// Returns `paying`'s answer for each lane that has dividends, and `bare`'s for the others. Few
+// groups need both.
+pub inline fn Trees.by_kind(self, bare: fn() -> Row, paying: fn() -> Row) -> Row {
+  if @schedules.all(it => it.is_empty()) { return bare() }
+  if not @schedules.any(it => it.is_empty()) { return paying() }
+
+  (without, with_cash) = (bare(), paying())
+  per_lane(lane => if @schedules[lane].is_empty() { without[lane] } else { with_cash[lane] })
 }
 
 inline fn has_all_digits(x: F64) -> Bool { F64.smallest_normal() <= x < F64.infinity() }

@@ -27,6 +27,22 @@ test "a time within a millionth of a step of now or expiry is on that step" {
   expect (value(at(call, 0.2), 10) < value(at(european(bare_call), 0.2), 10)) == counts
 }
 
+test "a batch's bad lists don't touch its good ones" {
+  calls = [
+    paying(bare_call, [(-1.0, 2.0)]),
+    paying(bare_call, [(1.0, F64.nan())]),
+    twice_yearly_call,
+    paying(bare_call, [(60.0, 0.25), (60.0, 0.75)]),
+    paying(bare_call, [(60.0, 0.25), (60.0, 1.5)]),
+  ]
+
+  found = pricer.values(calls.map(call => at(call, 0.2)))
+  expect found[0] == :rejected(:bad_dividend) and found[1] == :rejected(:bad_dividend)
+  expect found[2] == :ok(value(at(twice_yearly_call, 0.2), 500))
+  expect found[3] == :rejected(:dividends_too_large)
+  expect found[4] is :ok(last) and last.is_near(11.109704, 5e-7)
+}
+
 // Expects each of the four calls to reject the contract, whatever its volatility or price.
 fn expect_rejected(contract: Contract, reason: Reason) {
   options = [0.2, -1.0].map(volatility => Option { contract, volatility })

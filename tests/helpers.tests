@@ -22,6 +22,16 @@ pub const bare_call = Contract {
 
 pub const twice_yearly_call = paying(bare_call, [(4.0, 0.25), (4.0, 0.75)])
 
+// The book's put on a share that pays a dividend. Its volatility is 40% too.
+pub const hull_paying_put = paying(Contract { ..hull_put, spot: 52.0 }, [(2.06, 3.5 / 12.0)])
+
+pub const twice_yearly_put = Contract {
+  ..twice_yearly_call,
+  right: :put,
+  strike: 110.0,
+  dividend_yield: 0.01,
+}
+
 // The same contract with other dividends, which are each an amount and a time.
 pub fn paying(contract: Contract, dividends: [(F64, F64)]) -> Contract {
   Contract { ..contract, dividends: dividends.map(((amount, years)) => Dividend { years, amount }) }

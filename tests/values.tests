@@ -1,11 +1,26 @@
 import pricer { Contract, Option, Reason }
 import ./books
-import ./helpers { Count, FewSteps, ManySteps, accepted, at, hull_put, value }
+import ./helpers {
+  Count, FewSteps, ManySteps, accepted, at, bare_call, hull_paying_put, hull_put, paying,
+  twice_yearly_call, twice_yearly_put, value,
+}
 import ./plain
 
 test "Hull's put has the values that the book prints" {
   (steps, printed) = each((5, 4.488), (30, 4.263), (50, 4.272), (100, 4.278), (500, 4.283))
   expect value(at(hull_put, 0.4), steps).is_near(printed, 0.0005)
+}
+
+test "options with cash dividends have their known values" {
+  expect value(at(hull_paying_put, 0.4), 5).is_near(4.440360, 5e-7)
+  (contract, volatility, known) = each(
+    (hull_paying_put, 0.4, 4.219400),
+    (twice_yearly_call, 0.2, 12.530300),
+    (paying(bare_call, [(4.0, 1.0)]), 0.2, 16.467348),
+    (twice_yearly_put, 0.25, 18.431907),
+  )
+
+  expect value(at(contract, volatility), 500).is_near(known, 5e-7)
 }
 
 test "European options approach the Black-Scholes values" {
@@ -38,6 +53,21 @@ test "so do those of trees that are wider than their bands" (seed: u32, steps: M
   expect_plain_values(books.listed(seed, 2) + books.wild(seed, 4, steps), steps)
 }
 
+test "so do those with cash dividends" (seed: u32, count: Count, steps: FewSteps) {
+  options = books.listed(seed, count) + books.wild(seed, count, steps)
+  expect_plain_values(books.paying(seed, options, steps), steps)
+}
+
+test "so do those with cash dividends that skip nodes" (seed: u32, steps: ManySteps) {
+  options = books.listed(seed, 1) + books.far_reaching(seed, 2, steps)
+  expect_plain_values(books.paying(seed, options, steps), steps)
+}
+
+test "so does a call whose dividends are more than its strike" {
+  call = Contract { ..twice_yearly_call, strike: each(1.0, 6.0), rate: each(0.3, 0.0, -0.3) }
+  expect_plain_values([0.2, 5.0, 40.0].map(volatility => at(call, volatility)), 100)
+}
+
 test "so do those of trees that drift almost straight up or down" {
   contract = Contract {
     ..hull_put,
@@ -52,7 +82,7 @@ test "so do those of trees that drift almost straight up or down" {
 }
 
 test "a value doesn't depend on the rest of its batch" (seed: u32, junk: List<Option>) {
-  var options = books.wild(seed, 12, 90)
+  var options = books.wild(seed, 12, 90) + books.paying(seed, books.wild(seed, 6, 90), 90)
   for i, option in junk.first_items(12) { options.insert(2 * i, option) }
   expect pricer.values(options, 90) == options.map(option => pricer.values([option], 90)[0])
 }
@@ -61,11 +91,12 @@ test "an American option is worth at least its exercise and its European twin" (
   seed: u32,
   steps: FewSteps,
 ) {
-  for option in books.wild(seed, 4, steps) {
+  wild = books.wild(seed, 4, steps)
+  for option in wild + books.paying(seed, wild, steps) {
     american = value(at(Contract { ..option.contract, style: :american }, option.volatility), steps)
-    european = value(at(Contract { ..option.contract, style: :european }, option.volatility), steps)
+    twin = value(at(Contract { ..option.contract, style: :european }, option.volatility), steps)
     expect american >= plain.payoff(option.contract, option.contract.spot)
-    expect american >= european
+    expect american >= twin
   }
 }
 
@@ -85,6 +116,12 @@ test "that's so even if a negative rate makes its strike grow enormously" {
 test "a call has a value even if its tree's top prices overflow" {
   call = Contract { ..hull_put, right: :call, years: 100.0 }
   expect value(at(call, 10.0), 100).is_near(50.0, 1e-8)
+}
+
+test "so does one whose dividends are more than its strike" {
+  // The moving part all but vanishes, or else is worth exercising for.
+  call = paying(Contract { ..bare_call, strike: 1.0, years: 100.0, rate: 0.0 }, [(30.0, 50.0)])
+  expect value(at(call, 100.0), 100).is_near(99.0, 1e-8)
 }
 
 fn expect_rejected(option: Option, reason: Reason) {
@@ -117,6 +154,8 @@ test "numbers that overflow are rejected" {
   expect_rejected(at(hull_put, 1e300), :too_extreme)
   growing = Contract { ..hull_put, rate: -2000.0, dividend_yield: -2000.0 }
   expect_rejected(at(growing, 0.4), :too_extreme)
+  shrinking = Contract { ..hull_paying_put, rate: 2000.0, dividend_yield: 2000.0 }
+  expect_rejected(at(shrinking, 0.4), :too_extreme)
 }
 
 test "a value that overflows is rejected, even where the share can only fall" {

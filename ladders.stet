@@ -1,0 +1,216 @@
+// Works backward through a group of trees whose shares pay cash dividends, with one in each lane.
+//
+// What exercising pays changes at every step, and its boundary can stop and start again. So this
+// goes a step at a time, and assumes nothing about where exercising wins. As in grids.stet, each
+// lane has its own range of nodes to update, so its numbers never depend on its neighbors.
+
+import ./contracts { Steps }
+import ./grids { Range, far }
+import ./payoffs { Payoff, Payoffs }
+import ./rows { Row, greatest, lanes, larger, least, marks_of, row_of, smaller, times, times_plus }
+import ./trees { Group, Trees, floor }
+
+// The range of nodes to update is worked out for this many steps at once.
+const stretch = 16
+
+// Returns the values at the roots of the trees that have dividends.
+pub simd fn roots(group: Group, trees: Trees, steps: Steps) -> Row {
+  var payoffs = Payoffs.of(group, trees, steps)
+  paths = Paths.of(trees, payoffs.least_shares, steps)
+  var ladder = Ladder.at_expiry(trees, payoffs.least_shares, paths.furthest_node(), steps)
+  var route = Route.of(paths.range_before(steps)), sure = [0.0; lanes]
+  for step in reverse 0..steps {
+    if step % stretch == stretch - 1 { route = Route.of(paths.range_before(step + 1)) }
+    payoff = payoffs.next(step)
+    ladder.step_back(payoff, route)
+    sure = payoff.sure
+  }
+
+  ladder.whole_value(0, sure)
+}
+
+// The paths through each tree that are likely enough to affect its value.
+//
+// By Hoeffding's inequality, the chance of being z deviations above the mean at a step is at most
+// e^(-z² / 2), and so is that of being as far below. A node that's skipped is off by at most the
+// tree's grown unit. `band` makes the sum of that over all the steps 2e-15, which is less than
+// rounding is allowed even in gamma.
+type Paths {
+  steps: Steps,
+  band: F64,
+  bias: Row,
+  money: Row,  // Exercising never pays above this level.
+}
+
+inline fn Paths.of(trees: Trees, least_shares: Row, steps: Steps) -> Paths {
+  Paths {
+    steps,
+    band: (2.0 * (1e15 * F64(steps)).ln()).sqrt(),
+    bias: trees.bias,
+    money: row_of(lane => {
+      trees.strike[lane] - larger(least_shares[lane], 0.0).ln() / trees.move[lane]
+    }),
+  }
+}
+
+// No range has a node that's further than this from node 0.
+inline fn Paths.furthest_node(self) -> Size {
+  var drift = 0.0
+  for bias in @bias { drift = larger(bias.abs(), drift) }
+  (0.5 * (drift * F64(@steps) + @reach(@steps))).to_int_clamped(0, far) + 2
+}
+
+// Returns how many levels from its mean a path may be, after some steps.
+inline fn Paths.reach(self, steps: Int) -> F64 { @band * F64(steps).sqrt() + 4.0 }
+
+// Returns the nodes that matter in the stretch before a step. The share has to be likely enough to
+// reach them, and to get into the money from there.
+inline fn Paths.range_before(self, step: Size) -> Range {
+  first = max(step - stretch, 0)
+  (earliest, latest, left) = (F64(first), F64(step), F64(@steps - first))
+  (from_root, from_money) = (@reach(step), @reach(@steps - first))
+  Range {
+    lowest: marks_of(lane => {
+      node_at(smaller(@bias[lane] * earliest, @bias[lane] * latest) - from_root)
+    }),
+    highest: marks_of(lane => {
+      likely = larger(@bias[lane] * earliest, @bias[lane] * latest) + from_root
+      node_at(smaller(@money[lane] - smaller(@bias[lane], 0.0) * left + from_money, likely))
+    }),
+  }
+}
+
+inline fn node_at(level: F64) -> i32 { i32((0.5 * level).floor().to_int_clamped(-far, far)) }
+
+// The nodes that a step goes through, for all the lanes at once. The ends aren't included.
+type Route {
+  range: Range,
+  first: Int,
+  shared_first: Int,  // From here to `shared_end`, each node is in every lane's range.
+  shared_end: Int,
+  end: Int,
+}
+
+inline fn Route.of(range: Range) -> Route {
+  first = least(range.lowest)
+  end = max(greatest(range.highest) + 1, first)
+  shared_first = greatest(range.lowest).clamp(first, end)
+  shared_end = (least(range.highest) + 1).clamp(shared_first, end)
+  Route { range, first, shared_first, shared_end, end }
+}
+
+// Two steps of the trees. Node n is at level 2n in an even step, and at 2n + 1 in an odd one.
+type Ladder {
+  up_weight: Row,
+  down_weight: Row,
+  middle: Size,    // The position of node 0 in each list.
+  money_end: Int,  // Exercising never pays at this node or above it, in any lane.
+  parity: Size,    // That of the step that's `now`.
+  now: Rung,
+  other: Rung,
+}
+
+// The nodes of all the even steps, or of all the odd ones.
+type Rung { prices: List<Row>, values: List<Row> }
+
+inline fn Ladder.at_expiry(
+  trees: Trees,
+  least_shares: Row,
+  furthest: Size,
+  steps: Steps,
+) -> Ladder {
+  middle = furthest + 2
+  parity = steps % 2
+  (now, other) = (Rung.at_expiry(trees, middle, parity), Rung.at_expiry(trees, middle, 1 - parity))
+
+  // This has to round as a payoff does, or a neighbor could decide whether a tiny gain is taken.
+  last_paying = (if parity == 0 { now.prices[..] } else { other.prices[..] }).find_last_where(
+    prices => {
+      paid = row_of(lane => (-least_shares[lane]).mul_add(prices[lane], 1.0))
+      paid.any(it => it > 0.0)
+    }
+  )
+
+  Ladder {
+    up_weight: trees.up_weight,
+    down_weight: trees.down_weight,
+    middle,
+    money_end: (last_paying else -1) + 1 - middle,
+    parity,
+    now,
+    other,
+  }
+}
+
+// Prices go outward from level 0, so that rounding doesn't depend on the size of the lists.
+inline fn Rung.at_expiry(trees: Trees, middle: Size, parity: Size) -> Rung {
+  var prices = List<Row>.filled(2 * middle + 1, [0.0; lanes])
+  fall = row_of(lane => 1.0 / trees.rise[lane])
+  var high = if parity == 0 { trees.start } else { times(trees.start, trees.rise) }
+  var low = high
+  for node in 0..=middle {
+    prices[middle + node] = ordinary(high)
+    prices[middle - node] = ordinary(low)
+    (high, low) = (times(times(high, trees.rise), trees.rise), times(times(low, fall), fall))
+  }
+
+  values = prices.map(row => row_of(lane => larger(1.0 - row[lane], trees.least_payoff[lane])))
+  Rung { prices, values }
+}
+
+// An infinite price would spoil a payoff that has no shares, and a subnormal one would be slow.
+inline fn ordinary(prices: Row) -> Row {
+  row_of(lane => {
+    if prices[lane] < F64.smallest_normal() { 0.0 } else { smaller(prices[lane], F64.max_value()) }
+  })
+}
+
+// How much a run of nodes has to look at. They all give the same answers where they apply.
+type Care = held | tried | full
+
+inline fn Ladder.step_back(edit self, payoff: Payoff, route: Route) {
+  swap(edit @now, edit @other)
+  @parity = 1 - @parity
+
+  shared_end = if payoff.has_toll { route.shared_first } else { route.shared_end }
+  money_end = if payoff.is_tried { @money_end } else { route.shared_first }
+  tried_end = money_end.clamp(route.shared_first, shared_end)
+  @update(route.first, route.shared_first, :full, payoff, route.range)
+  @update(route.shared_first, tried_end, :tried, payoff, route.range)
+  @update(tried_end, shared_end, :held, payoff, route.range)
+  @update(shared_end, route.end, :full, payoff, route.range)
+}
+
+// Works out the nodes from `first` until `end`.
+inline fn Ladder.update(edit self, first: Int, end: Int, care: Care, payoff: Payoff, range: Range) {
+  (from, count) = (@middle + first, end - first)
+  edit values = @now.values[from..][..count]
+  prices = @now.prices[from..][..count]
+  later = @other.values[from + @parity - 1..][..count + 1]
+  (up, down) = (@up_weight, @down_weight)
+  for i in 0..count {
+    var held = times_plus(up, later[i + 1], times(down, later[i]))
+    if care is :held {
+      values[i] = held
+      continue
+    }
+
+    if care is :full { held = less(held, payoff.toll, prices[i]) }
+    paid = less(payoff.cash, payoff.shares, prices[i])
+    node = i32(first + i)
+    values[i] = row_of(lane => {
+      is_in_range = (range.lowest[lane] <= node) & (node <= range.highest[lane])
+      if (care is :tried) | is_in_range { larger(paid[lane], held[lane]) } else { values[i][lane] }
+    })
+  }
+}
+
+inline fn less(amount: Row, count: Row, prices: Row) -> Row {
+  row_of(lane => (-count[lane]).mul_add(prices[lane], amount[lane]))
+}
+
+// Returns a node's values with the sure cash put back, and the floor taken out.
+inline fn Ladder.whole_value(self, node: Int, sure: Row) -> Row {
+  whole = times_plus(sure, @now.prices[@middle + node], @now.values[@middle + node])
+  row_of(lane => if whole[lane] < 1e6 * floor { 0.0 } else { whole[lane] })
+}

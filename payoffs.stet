@@ -1,0 +1,101 @@
+// Says what exercising pays at each step, where shares pay cash dividends.
+//
+// The units are those of trees.stet. With x for a node's price there, and d for the dividends still
+// due as a share of the strike, a put pays (1 - d) - x, and a call pays 1 - (1 - d) × x.
+//
+// Dividends that exceed a call's strike are *sure* cash, however low the moving part goes. Counted
+// in moving parts that has no limit, so it's kept out of the nodes, and only added at the top.
+
+import ./rows { Row, lanes, larger, row_of }
+import ./trees { Group, Trees }
+
+// At a price of x, exercising pays `cash - shares × x`, and holding on costs `toll × x`.
+pub data Payoff {
+  cash: Row,
+  shares: Row,
+  toll: Row,       // The sure cash that's lost by waiting for the next step.
+  sure: Row,       // A node's whole value is its own plus `sure × x`.
+  is_tried: Bool,  // Exercising may win in some lane.
+  has_toll: Bool,
+}
+
+// Gives each step's payoff in turn, from the last. Its amounts are in strikes, and discounted to
+// now.
+pub type Payoffs {
+  is_call: Row,  // These three are 1 or 0.
+  may_win: Row,
+  may_win_before_drop: Row,
+  interest: Row,  // The rate × one step's time.
+
+  // For each step, what's due in the lanes whose next step has a drop, and 0 in the others.
+  drops: List<Row>,
+  due: Row = [0.0; lanes],
+  sure: Row = [0.0; lanes],
+
+  // No step's `shares` is less than this, and no step's `cash` is more than 1.
+  pub readonly least_shares: Row,
+}
+
+pub fn Payoffs.of(group: Group, trees: Trees, steps: Size) -> Payoffs {
+  var drops = List<Row>.filled(steps, [0.0; lanes])
+  var is_call = [0.0; lanes], may_win = [0.0; lanes], may_win_before_drop = [0.0; lanes]
+  var interest = [0.0; lanes], least_shares = [1.0; lanes]
+  for lane in 0..lanes {
+    (contract, schedule) = (group[lane].contract, trees.schedules[lane])
+    if schedule.is_empty() { continue }
+    for drop in schedule.drops { drops[drop.step - 1][lane] = drop.worth / contract.strike }
+    interest[lane] = schedule.interest
+
+    // Between dividends, exercising sooner only gains what's earned, less what's given up.
+    (earned, given_up) = match contract.right {
+      :put => (contract.rate, contract.dividend_yield)
+      :call => (contract.dividend_yield, contract.rate)
+    }
+
+    is_american = contract.style is :american
+    if is_american and (earned > 0.0 or given_up < 0.0) { may_win[lane] = 1.0 }
+    if contract.right is :call {
+      is_call[lane] = 1.0
+      if is_american { may_win_before_drop[lane] = 1.0 }
+      least_shares[lane] = 1.0 - schedule.most_due(steps) / contract.strike
+    }
+  }
+
+  Payoffs { is_call, may_win, may_win_before_drop, interest, drops, least_shares }
+}
+
+// Returns the payoff at a step, which has to be one earlier than the last that was asked for.
+pub inline fn Payoffs.next(edit self, step: Int) -> Payoff {
+  drop = @drops[step]
+  @due = row_of(lane => larger(@due[lane], drop[lane]))
+  is_tried = row_of(lane => {
+    if drop[lane] > 0.0 {
+      larger(@may_win[lane], @may_win_before_drop[lane])
+    } else {
+      @may_win[lane]
+    }
+  })
+
+  growth = row_of(lane => (@interest[lane] * F64(step)).exp())
+  due = row_of(lane => @due[lane] * growth[lane])
+  excess = row_of(lane => (due[lane] - 1.0) * @is_call[lane] * is_tried[lane])
+  later = row_of(lane => @sure[lane] * growth[lane])
+  sure = row_of(lane => larger(excess[lane], later[lane]))
+  toll = row_of(lane => sure[lane] - later[lane])
+  has_toll = toll.any(it => it > 0.0)
+  if has_toll {
+    @sure = row_of(lane => if toll[lane] > 0.0 { sure[lane] / growth[lane] } else { @sure[lane] })
+  }
+
+  is_call = row_of(lane => @is_call[lane] * is_tried[lane])
+  Payoff {
+    cash: row_of(lane => {
+      if is_call[lane] > 0.0 { 1.0 } else { (1.0 - due[lane]) * is_tried[lane] }
+    }),
+    shares: row_of(lane => if is_call[lane] > 0.0 { sure[lane] - excess[lane] } else { 1.0 }),
+    toll,
+    sure,
+    is_tried: is_tried.any(it => it > 0.0),
+    has_toll,
+  }
+}
