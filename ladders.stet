@@ -15,18 +15,58 @@ const stretch = 16
 
 // Returns the values at the roots of the trees that have dividends.
 pub simd fn roots(group: Group, trees: Trees, steps: Steps) -> Row {
+  var root = [0.0; lanes]
+  walk(group, trees, steps, 0, :value, (step, ladder) => {
+    if step == 0 { root = ladder.whole_value(0) }
+  })
+
+  root
+}
+
+// Returns the same, but with two more steps' variance spread evenly over the steps.
+pub simd fn livelier_roots(group: Group, trees: Trees, steps: Steps) -> Row {
+  var root = [0.0; lanes]
+  walk(group, trees, steps, 0, :livelier, (step, ladder) => {
+    if step == 0 { root = ladder.whole_value(0) }
+  })
+
+  root
+}
+
+// Returns the values at nodes -1, 0 and 1 of each step, from two before now until two after.
+pub simd fn nodes_near_root(group: Group, trees: Trees, steps: Steps) -> [[Row; 3]; 5] {
+  var nodes = [[[0.0; lanes]; 3]; 5]
+  walk(group, trees, steps, -2, :value, (step, ladder) => {
+    if step <= 2 {
+      nodes[step + 2] = [ladder.whole_value(-1), ladder.whole_value(0), ladder.whole_value(1)]
+    }
+  })
+
+  nodes
+}
+
+type Task = value | livelier
+
+// Shows `visit` each step, from expiry back to `earliest`.
+inline fn walk(
+  group: Group,
+  trees: Trees,
+  steps: Steps,
+  earliest: Int,
+  task: Task,
+  visit: fn(Int, Ladder),
+) {
   var payoffs = Payoffs.of(group, trees, steps)
   paths = Paths.of(trees, payoffs.least_shares, steps)
   var ladder = Ladder.at_expiry(trees, payoffs.least_shares, paths.furthest_node(), steps)
-  var route = Route.of(paths.range_before(steps)), sure = [0.0; lanes]
-  for step in reverse 0..steps {
-    if step % stretch == stretch - 1 { route = Route.of(paths.range_before(step + 1)) }
-    payoff = payoffs.next(step)
-    ladder.step_back(payoff, route)
-    sure = payoff.sure
-  }
+  visit(steps, ladder)
 
-  ladder.whole_value(0, sure)
+  var route = Route.of(paths.range_before(steps))
+  for step in reverse earliest..steps {
+    if step % stretch == stretch - 1 { route = Route.of(paths.range_before(step + 1)) }
+    ladder.step_back(payoffs.next(step), route, task)
+    visit(step, ladder)
+  }
 }
 
 // The paths through each tree that are likely enough to affect its value.
@@ -103,11 +143,13 @@ inline fn Route.of(range: Range) -> Route {
 type Ladder {
   up_weight: Row,
   down_weight: Row,
+  livelier_weights: [Row; 4],
   middle: Size,    // The position of node 0 in each list.
   money_end: Int,  // Exercising never pays at this node or above it, in any lane.
   parity: Size,    // That of the step that's `now`.
   now: Rung,
   other: Rung,
+  sure: Row = [0.0; lanes],
 }
 
 // The nodes of all the even steps, or of all the odd ones.
@@ -134,12 +176,29 @@ inline fn Ladder.at_expiry(
   Ladder {
     up_weight: trees.up_weight,
     down_weight: trees.down_weight,
+    livelier_weights: livelier_weights(trees, steps),
     middle,
     money_end: (last_paying else -1) + 1 - middle,
     parity,
     now,
     other,
   }
+}
+
+// Returns the weights of the levels -3, -1, 1 and 3 away, in a step that has one chance in `steps`
+// of two more moves. Those take no time, so they have no drift and no discount.
+inline fn livelier_weights(trees: Trees, steps: Steps) -> [Row; 4] {
+  up_chance = row_of(lane => 1.0 / (1.0 + trees.rise[lane]))
+  rise = row_of(lane => up_chance[lane] * up_chance[lane] / F64(steps))
+  fall = row_of(lane => (1.0 - up_chance[lane]) * (1.0 - up_chance[lane]) / F64(steps))
+  stay = row_of(lane => 1.0 - rise[lane] - fall[lane])
+  (up, down) = (trees.up_weight, trees.down_weight)
+  [
+    times(down, fall),
+    times_plus(down, stay, times(up, fall)),
+    times_plus(up, stay, times(down, rise)),
+    times(up, rise),
+  ]
 }
 
 // Prices go outward from level 0, so that rounding doesn't depend on the size of the lists.
@@ -168,28 +227,43 @@ inline fn ordinary(prices: Row) -> Row {
 // How much a run of nodes has to look at. They all give the same answers where they apply.
 type Care = held | tried | full
 
-inline fn Ladder.step_back(edit self, payoff: Payoff, route: Route) {
+inline fn Ladder.step_back(edit self, payoff: Payoff, route: Route, task: Task) {
   swap(edit @now, edit @other)
   @parity = 1 - @parity
+  @sure = payoff.sure
 
   shared_end = if payoff.has_toll { route.shared_first } else { route.shared_end }
   money_end = if payoff.is_tried { @money_end } else { route.shared_first }
   tried_end = money_end.clamp(route.shared_first, shared_end)
-  @update(route.first, route.shared_first, :full, payoff, route.range)
-  @update(route.shared_first, tried_end, :tried, payoff, route.range)
-  @update(tried_end, shared_end, :held, payoff, route.range)
-  @update(shared_end, route.end, :full, payoff, route.range)
+  @update(route.first, route.shared_first, :full, payoff, route.range, task)
+  @update(route.shared_first, tried_end, :tried, payoff, route.range, task)
+  @update(tried_end, shared_end, :held, payoff, route.range, task)
+  @update(shared_end, route.end, :full, payoff, route.range, task)
 }
 
 // Works out the nodes from `first` until `end`.
-inline fn Ladder.update(edit self, first: Int, end: Int, care: Care, payoff: Payoff, range: Range) {
+inline fn Ladder.update(
+  edit self,
+  first: Int,
+  end: Int,
+  care: Care,
+  payoff: Payoff,
+  range: Range,
+  task: Task,
+) {
   (from, count) = (@middle + first, end - first)
   edit values = @now.values[from..][..count]
   prices = @now.prices[from..][..count]
-  later = @other.values[from + @parity - 1..][..count + 1]
-  (up, down) = (@up_weight, @down_weight)
+  later = @other.values[from + @parity - 2..][..count + 3]
+  (up, down, livelier) = (@up_weight, @down_weight, @livelier_weights)
   for i in 0..count {
-    var held = times_plus(up, later[i + 1], times(down, later[i]))
+    var held = if task is :livelier {
+      outer = times_plus(livelier[3], later[i + 3], times(livelier[0], later[i]))
+      times_plus(livelier[2], later[i + 2], times_plus(livelier[1], later[i + 1], outer))
+    } else {
+      times_plus(up, later[i + 2], times(down, later[i + 1]))
+    }
+
     if care is :held {
       values[i] = held
       continue
@@ -210,7 +284,7 @@ inline fn less(amount: Row, count: Row, prices: Row) -> Row {
 }
 
 // Returns a node's values with the sure cash put back, and the floor taken out.
-inline fn Ladder.whole_value(self, node: Int, sure: Row) -> Row {
-  whole = times_plus(sure, @now.prices[@middle + node], @now.values[@middle + node])
+inline fn Ladder.whole_value(self, node: Int) -> Row {
+  whole = times_plus(@sure, @now.prices[@middle + node], @now.values[@middle + node])
   row_of(lane => if whole[lane] < 1e6 * floor { 0.0 } else { whole[lane] })
 }

@@ -64,9 +64,10 @@ pub fn Payoffs.of(group: Group, trees: Trees, steps: Size) -> Payoffs {
   Payoffs { is_call, may_win, may_win_before_drop, interest, drops, least_shares }
 }
 
-// Returns the payoff at a step, which has to be one earlier than the last that was asked for.
+// Returns the payoff at a step, which has to be one earlier than the last that was asked for. It
+// may be before now.
 pub inline fn Payoffs.next(edit self, step: Int) -> Payoff {
-  drop = @drops[step]
+  drop = if step >= 0 { @drops[step] } else { [0.0; lanes] }
   @due = row_of(lane => larger(@due[lane], drop[lane]))
   is_tried = row_of(lane => {
     if drop[lane] > 0.0 {

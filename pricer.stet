@@ -8,6 +8,7 @@ must not panic
 
 part boundaries, implied, sensitivities, proofs/implied
 
+import arrays
 import parallel
 import ./batches
 import ./contracts { is_screened, rejection_in }
@@ -18,6 +19,7 @@ import ./likeness
 import ./reweighting
 import ./rollback
 import ./rows { Lane, Row, lanes, larger, per_lane, smaller }
+import ./schedules { Schedule }
 import ./search { Search }
 import ./spans { Span }
 import ./trails { Trail }

@@ -56,8 +56,15 @@ fn step_of(share: F64, steps: Size) -> Size? {
 
 pub fn Schedule.is_empty(self) -> Bool { @drops.is_empty() }
 
+pub fn Schedule.drops_by(self, step: Size) -> Bool { @drops.last() is some(it) and it.step <= step }
+
 // What all the dividends are worth now.
 pub fn Schedule.worth(self) -> F64 { @drops.last()?.worth else 0.0 }
+
+// The interest that all the dividends earn in the two steps after this one.
+pub fn Schedule.gain_over_two(self, step: Int) -> F64 {
+  @worth() * (@interest * F64(step)).exp() * (2.0 * @interest).expm1()
+}
 
 // The dividends that haven't gone are never worth as much as this, even once they're rounded.
 pub fn Schedule.most_due(self, steps: Size) -> F64 {

@@ -14,7 +14,7 @@ pub data Sensitivities {
 }
 
 // Returns each option's value and sensitivities. It takes three trees for an option that may be
-// exercised early, and usually one for any other.
+// exercised early or has dividends, and usually one for any other.
 pub fn sensitivities(
   options: [Option],
   steps: Steps = default_steps,
@@ -46,40 +46,101 @@ fn sensitivities_of(
   }
 
   found = Trees.of(group, steps)
+  measured = found.by_kind(
+    () => bare_sensitivities(edit grid, group, found, steps),
+    () => paying_sensitivities(group, found, steps),
+  )
+
+  per_lane(lane => {
+    if found.rejections[lane] is some(reason) { :rejected(reason) } else { measured[lane] }
+  })
+}
+
+// Says that an outcome is sound if its contract is.
+spec fn is_measured(outcome: Outcome<Sensitivities>, contract: Contract) -> Bool {
+  match outcome {
+    :ok(all) => contract.flaw() is not none or is_sound_value(contract, all.value)
+    :rejected(reason) => reason is :too_extreme
+  }
+}
+
+// Measures the options that have no dividends.
+fn bare_sensitivities(
+  edit grid: Grid,
+  group: Group,
+  found: Trees,
+  steps: Steps,
+) -> [Outcome<Sensitivities>; lanes] {
+  claim every lane in 0..lanes { is_measured(result[lane], group[lane].contract) }
+
   tops = rollback.tops(edit grid, found, steps)
 
   // The tree with more volatility also has two more steps, so that its nodes are at the same
-  // prices. If they slid past the strike, vega would be off by several percent.
-  stretch = (F64(steps + 2) / F64(steps)).sqrt()
-  livelier =
-    per_lane(lane => Option { ..group[lane], volatility: group[lane].volatility * stretch })
+  // prices. If they slid past the strike, vega would be off by several percent. It has no list of
+  // dividends, since one that's ignored might count with those steps.
+  livelier = per_lane(lane => Option {
+    contract: trees.on_moving_part(group[lane].contract, found.schedules[lane]),
+    volatility: livelier_volatility(group[lane], steps),
+  })
+
   livelier_trees = Trees.of(livelier, steps + 2)
   livelier_roots = roots_near(edit grid, found, tops, steps, livelier_trees, 2)
 
   // The rate's nudge is so small that skipping different nodes would show in rho.
-  nudged = per_lane(lane => with_nudged_rate(group[lane]))
+  nudged = per_lane(lane => with_nudged_rate(group[lane], found.schedules[lane]))
   nudged_trees = Trees { ..Trees.of(nudged, steps), bias: found.bias, band: found.band }
   nudged_roots = roots_near(edit grid, found, tops, steps, nudged_trees, 0)
 
   per_lane(lane => {
-    if found.rejections[lane] is some(reason) { return :rejected(reason) }
-
-    // The nudges keep a tree's probabilities valid, so only an overflow can reject one.
-    option = group[lane]
-    livelier_value = value_in(livelier_trees, lane, option.contract, livelier_roots)
-    nudged_value = value_in(nudged_trees, lane, option.contract, nudged_roots)
-    match (livelier_value, nudged_value) {
-      (:ok(for_vega), :ok(for_rho)) => measure(
-        option,
-        steps,
-        tops,
-        lane,
-        Nudge { by: livelier[lane].volatility - option.volatility, value: for_vega },
-        Nudge { by: nudged[lane].contract.rate - option.contract.rate, value: for_rho },
-      )
-      else => :rejected(:too_extreme)
-    }
+    contract = group[lane].contract
+    measure(group[lane], found.schedules[lane], steps, Reading {
+      root: tops.root[lane],
+      start: tops.root[lane],
+      first: arrays.map(tops.first, row => row[lane]),
+      second: arrays.map(tops.second, row => row[lane]),
+      livelier: value_in(livelier_trees, lane, contract, livelier_roots),
+      nudged: value_in(nudged_trees, lane, contract, nudged_roots),
+      nudged_rate: nudged[lane].contract.rate,
+    })
   })
+}
+
+// Measures the options that have dividends. Vega's tree keeps their steps as well as their prices,
+// since a last chance to exercise that moved in time would show as vega.
+fn paying_sensitivities(
+  group: Group,
+  found: Trees,
+  steps: Steps,
+) -> [Outcome<Sensitivities>; lanes] {
+  claim every lane in 0..lanes { is_measured(result[lane], group[lane].contract) }
+
+  nodes = ladders.nodes_near_root(group, found, steps)
+  livelier_roots = ladders.livelier_roots(group, found, steps)
+  nudged = per_lane(lane => with_nudged_rate(group[lane], found.schedules[lane]))
+  nudged_trees = Trees.of(nudged, steps)
+  nudged_roots = ladders.roots(nudged, nudged_trees, steps)
+
+  per_lane(lane => {
+    (contract, schedule) = (group[lane].contract, found.schedules[lane])
+
+    // Nodes after a drop have lost the chance to exercise before it, so they can't be read.
+    lead = if contract.style is :american and schedule.drops_by(2) { 2 } else { 0 }
+    measure(group[lane], schedule, steps, Reading {
+      root: nodes[2][1][lane],
+      lead,
+      start: nodes[2 - lead][1][lane],
+      first: [nodes[3 - lead][0][lane], nodes[3 - lead][1][lane]],
+      second: arrays.map(nodes[4 - lead], row => row[lane]),
+      livelier: value_in(found, lane, contract, livelier_roots),
+      nudged: value_in(nudged_trees, lane, contract, nudged_roots),
+      nudged_rate: nudged[lane].contract.rate,
+    })
+  })
+}
+
+// Returns the volatility that has two more steps' variance.
+fn livelier_volatility(option: Option, steps: Steps) -> F64 {
+  option.volatility * (F64(steps + 2) / F64(steps)).sqrt()
 }
 
 // Returns the roots of `other`, whose prices are those of `known`, and which has `extra` more
@@ -107,58 +168,73 @@ fn roots_near(
 // Moves the rate by a little, compared with what the value responds to. It goes toward the yield,
 // since more drift might outrun the volatility. But it never passes the yield, since with no
 // dividends an American option's value bends sharply there.
-fn with_nudged_rate(option: Option) -> Option {
+fn with_nudged_rate(option: Option, schedule: Schedule) -> Option {
   contract = option.contract
-  nudge = 1e-5 * min(option.volatility / contract.years.sqrt(), 1.0 / contract.years)
+
+  // Dividends that are nearly all of the spot leave a moving part that responds sharply too.
+  room = min(100.0 * (contract.spot / schedule.worth() - 1.0), 1.0)
+  nudge = 1e-5 * min(option.volatility / contract.years.sqrt(), room / contract.years)
   drift = contract.rate - contract.dividend_yield
   outward = if drift < 0.0 { -nudge } else { nudge }
   rate = contract.rate + if drift.abs() > nudge { -outward } else { outward }
   Option { ..option, contract: Contract { ..contract, rate } }
 }
 
-// An option's value after one of its inputs has been changed a little.
-type Nudge { by: F64, value: F64 }
+// What one option's trees gave. Delta, gamma and theta come from the node at level 0 that's `lead`
+// steps before now, and from the two steps after it.
+type Reading {
+  root: F64,
+  lead: Int = 0,
+  start: F64,
+  first: [F64; 2],
+  second: [F64; 3],
+  livelier: Outcome<F64>,  // The value with a little more volatility.
+  nudged: Outcome<F64>,    // The value at `nudged_rate`.
+  nudged_rate: F64,
+}
 
 fn measure(
   option: Option,
+  schedule: Schedule,
   steps: Steps,
-  tops: Tops,
-  lane: Lane,
-  volatility: Nudge,
-  rate: Nudge,
+  reading: Reading,
 ) -> Outcome<Sensitivities> {
-  claim result is :ok(_) | :rejected(:too_extreme)
-  claim if option.contract.flaw() is none and result is :ok(all) {
-    is_sound_value(option.contract, all.value)
-  }
+  claim is_measured(result, option.contract)
 
-  contract = option.contract
+  // The nudges keep a tree's probabilities valid, so only an overflow can reject one.
+  (:ok(for_vega), :ok(for_rho)) =
+    (reading.livelier, reading.nudged) else return :rejected(:too_extreme)
+
+  moving = trees.on_moving_part(option.contract, schedule)
   :ok(value) =
-    value_of(contract, trees.unit(contract) * tops.root[lane]) else return :rejected(:too_extreme)
+    value_of(option.contract, trees.unit(moving) * reading.root) else return :rejected(:too_extreme)
 
   // Gamma divides the values' rounding errors by the square of a move. Below this, they'd be all
   // that it showed.
   move = trees.move_of(option, steps)
-  if contract.spot * move * move < 1e-14 * max(trees.unit(contract), value) {
+  if moving.spot * move * move < 1e-14 * max(trees.unit(moving), value) {
     return :rejected(:too_extreme)
   }
 
-  // Theta needs the tree's own root, since `value` may have been raised by many rounding errors.
-  root = trees.node(contract, move, 0, tops.root[lane])
-  down = trees.node(contract, move, -1, tops.first[0][lane])
-  up = trees.node(contract, move, 1, tops.first[1][lane])
-  low = trees.node(contract, move, -2, tops.second[0][lane])
-  middle = trees.node(contract, move, 0, tops.second[1][lane])
-  high = trees.node(contract, move, 2, tops.second[2][lane])
+  // Theta needs the tree's own node, since `value` may have been raised by many rounding errors.
+  start = trees.node(moving, move, 0, reading.start)
+  down = trees.node(moving, move, -1, reading.first[0])
+  up = trees.node(moving, move, 1, reading.first[1])
+  low = trees.node(moving, move, -2, reading.second[0])
+  middle = trees.node(moving, move, 0, reading.second[1])
+  high = trees.node(moving, move, 2, reading.second[2])
 
   // Dividing by an infinite price would give a slope of zero.
   if not (low.price.is_finite() and high.price.is_finite()) { return :rejected(:too_extreme) }
 
   delta = slope(down, up)
   gamma = (slope(middle, high) - slope(low, middle)) / ((high.price - low.price) / 2.0)
-  theta = (middle.value - root.value) / (2.0 * contract.years / F64(steps))
-  vega = (volatility.value - value) / volatility.by
-  rho = (rate.value - value) / rate.by
+
+  // At an unchanged spot, the moving part gives up what the dividends gain by drawing nearer.
+  nearer = if schedule.is_empty() { 0.0 } else { delta * schedule.gain_over_two(-reading.lead) }
+  theta = (middle.value - start.value - nearer) / (2.0 * moving.years / F64(steps))
+  vega = (for_vega - value) / (livelier_volatility(option, steps) - option.volatility)
+  rho = (for_rho - value) / (reading.nudged_rate - moving.rate)
   if not [delta, gamma, theta, vega, rho].all(x => x.is_finite()) { return :rejected(:too_extreme) }
   :ok(Sensitivities { value, delta, gamma, theta, vega, rho })
 }

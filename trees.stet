@@ -156,7 +156,11 @@ fn dividends_fit(contract: Contract, schedule: Schedule) -> Bool {
 
 // Returns `paying`'s answer for each lane that has dividends, and `bare`'s for the others. Few
 // groups need both.
-pub inline fn Trees.by_kind(self, bare: fn() -> Row, paying: fn() -> Row) -> Row {
+pub inline fn Trees.by_kind<T: Plain>(
+  self,
+  bare: fn() -> [T; lanes],
+  paying: fn() -> [T; lanes],
+) -> [T; lanes] {
   if @schedules.all(it => it.is_empty()) { return bare() }
   if not @schedules.any(it => it.is_empty()) { return paying() }
 
@@ -290,6 +294,11 @@ inline fn largest_scale(down_weight: F64, discount: F64, levels: F64, steps: Siz
 
 // The most that exercising could pay now: a put's strike, or a call's whole spot.
 pub fn unit(contract: Contract) -> F64 { as_put(contract).strike }
+
+// Returns the same contract on just the moving part of its share.
+pub fn on_moving_part(contract: Contract, schedule: Schedule) -> Contract {
+  Contract { ..contract, spot: contract.spot - schedule.worth(), dividends: [] }
+}
 
 // The share's price at a node, and the option's value there, in money.
 pub data Node { price: F64, value: F64 }

@@ -118,15 +118,44 @@ pub data Errors { value: F64, delta: F64, gamma: F64, theta: F64 }
 
 pub fn Errors.worst(self) -> F64 { max(max(@value, @delta), max(@gamma, @theta)) }
 
-// Returns how far some sensitivities are from those of this tree's first nodes.
+// Returns how far some sensitivities are from this tree's.
 pub fn errors_in(found: Sensitivities, option: Option, steps: Int) -> Errors {
-  Contract { spot, years, .. } = option.contract
-  move = option.volatility * (years / F64(steps)).sqrt()
+  contract = option.contract
+  dt = contract.years / F64(steps)
+  is_imminent = contract.dividends.any(it => {
+    it.amount > 0.0 and has_gone(it, dt, 2) and not has_gone(it, dt, 0)
+  })
+
+  exact = if contract.style is :american and is_imminent {
+    Slopes { ..slopes(two_steps_earlier(option, steps), steps + 2), value: value(option, steps) }
+  } else {
+    slopes(option, steps)
+  }
+
+  one_move = (contract.spot - due(contract, steps, 0)) * option.volatility * dt.sqrt()
+  amount = 1e10 * tolerance(contract)
+  rounding = 1e-14 * amount * lingering(option, steps)
+  Errors {
+    value: (found.value - exact.value).abs() / tolerance(contract),
+    delta: error(found.delta, exact.delta, 1.0, rounding / one_move),
+    gamma: error(found.gamma, exact.gamma, 1.0 / contract.spot, rounding / one_move.powi(2)),
+    theta: error(found.theta, exact.theta, amount, rounding / dt),
+  }
+}
+
+type Slopes { value: F64, delta: F64, gamma: F64, theta: F64 }
+
+// Reads the tree's first nodes.
+fn slopes(option: Option, steps: Int) -> Slopes {
+  contract = option.contract
+  dt = contract.years / F64(steps)
+  move = option.volatility * dt.sqrt()
+  cash = due(contract, steps, 0)
 
   // The second step starts out as expiry, which it is in the smallest tree.
   var second = [-2.0, 0.0, 2.0].map(level => {
-    price = spot * (level * move).exp()
-    paid = payoff(option.contract, price)
+    price = (contract.spot - cash) * (level * move).exp()
+    paid = payoff(contract, price)
     Node { price, held: paid, exercised: paid, value: paid }
   })
 
@@ -139,17 +168,31 @@ pub fn errors_in(found: Sensitivities, option: Option, steps: Int) -> Errors {
 
   [low, middle, high] = second else panic("the second step has three nodes")
   delta = slope(first[0], first[1])
-  gamma = (slope(middle, high) - slope(low, middle)) / ((high.price - low.price) / 2.0)
-  theta = (middle.value - root) / (2.0 * years / F64(steps))
 
-  amount = 1e10 * tolerance(option.contract)
-  rounding = 1e-14 * amount * lingering(option, steps)
-  Errors {
-    value: (found.value - root).abs() / tolerance(option.contract),
-    delta: error(found.delta, delta, 1.0, rounding / (spot * move)),
-    gamma: error(found.gamma, gamma, 1.0 / spot, rounding / (spot * move).powi(2)),
-    theta: error(found.theta, theta, amount, rounding * F64(steps) / years),
+  // The middle node's price has the interest on the dividends, and theta is for an unchanged one.
+  unchanged = middle.value - delta * cash * (2.0 * contract.rate * dt).expm1()
+  Slopes {
+    value: root,
+    delta,
+    gamma: (slope(middle, high) - slope(low, middle)) / ((high.price - low.price) / 2.0),
+    theta: (unchanged - root) / (2.0 * dt),
   }
+}
+
+// The option as it was two steps ago, with the same dividends to come and the same moving part.
+fn two_steps_earlier(option: Option, steps: Int) -> Option {
+  contract = option.contract
+  dt = contract.years / F64(steps)
+  earlier = Contract {
+    ..contract,
+    spot: contract.spot + due(contract, steps, 0) * (-2.0 * contract.rate * dt).expm1(),
+    years: contract.years + 2.0 * dt,
+    dividends: contract.dividends
+      .filter(it => not has_gone(it, dt, 0))
+      .map(it => Dividend { ..it, years: it.years + 2.0 * dt }),
+  }
+
+  Option { ..option, contract: earlier }
 }
 
 // Returns about how many steps a node's rounding error lasts, before it's averaged with its
@@ -164,7 +207,7 @@ fn lingering(option: Option, steps: Int) -> F64 {
 pub fn loses_gamma(option: Option, steps: Int) -> Bool {
   contract = option.contract
   variance = option.volatility.powi(2) * contract.years / F64(steps)
-  contract.spot * variance < 1.001e-4 * tolerance(contract)
+  (contract.spot - due(contract, steps, 0)) * variance < 1.001e-4 * tolerance(contract)
 }
 
 pub fn slope(a: Node, b: Node) -> F64 { (b.value - a.value) / (b.price - a.price) }
@@ -173,15 +216,22 @@ fn error(found: F64, exact: F64, scale: F64, rounding: F64) -> F64 {
   (found - exact).abs() / (1e-6 * max(exact.abs(), scale) + rounding)
 }
 
-// Returns true if vega and rho are those of two more trees. One has two more steps of the same
+// Returns true if vega and rho are those of two more trees. One has two more moves of the same
 // size, and the other has a rate that's a little closer to the yield, if there's room for that.
 pub fn agrees_on_vega_and_rho(found: Sensitivities, option: Option, steps: Int) -> Bool {
   Option { contract, volatility } = option
   base = value(option, steps)
   livelier = volatility * (F64(steps + 2) / F64(steps)).sqrt()
-  by_volatility = value(Option { contract, volatility: livelier }, steps + 2) - base
+  cash = due(contract, steps, 0)
+  by_volatility = -base
+    + if cash > 0.0 {
+      value_with_extra_moves(option, steps)
+    } else {
+      value(Option { contract, volatility: livelier }, steps + 2)
+    }
 
-  size = 1e-5 * min(volatility / contract.years.sqrt(), 1.0 / contract.years)
+  room = min(100.0 * (contract.spot - cash) / cash, 1.0)
+  size = 1e-5 * min(volatility / contract.years.sqrt(), room / contract.years)
   drift = contract.rate - contract.dividend_yield
   nudge = if drift > size or -size <= drift < 0.0 { -size } else { size }
   nudged = Contract { ..contract, rate: contract.rate + nudge }
@@ -189,6 +239,39 @@ pub fn agrees_on_vega_and_rho(found: Sensitivities, option: Option, steps: Int) 
 
   (found.vega * (livelier - volatility)).is_near(by_volatility, 0.1 * tolerance(contract))
     and (found.rho * nudge).is_near(by_rate, 0.1 * tolerance(contract))
+}
+
+// The value if each step has one chance in `steps` of two more moves, which take no time.
+fn value_with_extra_moves(option: Option, steps: Int) -> F64 {
+  contract = option.contract
+  dt = contract.years / F64(steps)
+  up = (option.volatility * dt.sqrt()).exp()
+  chance = (((contract.rate - contract.dividend_yield) * dt).exp() - 1.0 / up) / (up - 1.0 / up)
+  (discount, fair) = ((-contract.rate * dt).exp(), 1.0 / (1.0 + up))
+
+  // Forty extra moves in one direction are too unlikely to show.
+  edge = steps + 40
+  moving = contract.spot - due(contract, steps, 0)
+  prices = List.filled_by(2 * edge + 1, i => moving * up.pow(F64(i - edge)))
+  var values = prices.map(price => payoff(contract, price))
+  for step in reverse 0..steps {
+    moved = stepped(stepped(values, fair), fair)
+    mixed = List.filled_by(values.size, i => values[i] + (moved[i] - values[i]) / F64(steps))
+    cash = due(contract, steps, step)
+    for i, later in stepped(mixed, chance) {
+      exercised = if contract.style is :american { payoff(contract, prices[i] + cash) } else { 0.0 }
+      values[i] = max(discount * later, exercised)
+    }
+  }
+
+  values[edge]
+}
+
+// Each level's mean value after one move.
+fn stepped(values: [F64], chance: F64) -> List<F64> {
+  List.filled_by(values.size, i => {
+    chance * values[min(i + 1, values.size - 1)] + (1.0 - chance) * values[max(i - 1, 0)]
+  })
 }
 
 // The value with no volatility: the best of exercising at each step that's allowed.

@@ -1,7 +1,10 @@
 import math
 import pricer { Contract, Option, Sensitivities }
 import ./books
-import ./helpers { FewSteps, ManySteps, accepted, at, hull_put }
+import ./helpers {
+  FewSteps, ManySteps, accepted, at, bare_call, european, hull_put, paying, twice_yearly_call,
+  twice_yearly_put,
+}
 import ./plain { Node, slope }
 
 fn measured(option: Option, steps: pricer.Steps) -> Sensitivities {
@@ -65,7 +68,7 @@ test "delta, gamma and theta are those of the plain tree's nodes" (seed: u32, si
   options = books.listed(seed, 10)
   for i, outcome in pricer.sensitivities(options, steps) {
     var nodes = List<List<Node>>.filled(steps, [])
-    value = plain.walk(options[i], steps, (step, node) => nodes[step].push(node))
+    root = plain.walk(options[i], steps, (step, node) => nodes[step].push(node))
     [low, middle, high] = nodes[2] else panic("the second step has three nodes")
     bend = (slope(middle, high) - slope(low, middle)) / ((high.price - low.price) / 2.0)
     two_steps = 2.0 * options[i].contract.years / F64(steps)
@@ -73,7 +76,7 @@ test "delta, gamma and theta are those of the plain tree's nodes" (seed: u32, si
     found = accepted(outcome)
     expect found.delta.is_near(slope(nodes[1][0], nodes[1][1]), 1e-9)
     expect found.gamma.is_near(bend, 1e-9)
-    expect found.theta.is_near((middle.value - value) / two_steps, 1e-7)
+    expect found.theta.is_near((middle.value - root) / two_steps, 1e-7)
   }
 }
 
@@ -190,7 +193,8 @@ test "they come with the value, whatever else is in the batch" (
   junk: List<Option>,
   steps: FewSteps,
 ) {
-  options = junk.first_items(6) + books.listed(seed, 6) + books.wild(seed, 6, steps)
+  book = books.listed(seed, 6) + books.wild(seed, 6, steps)
+  options = junk.first_items(6) + book + books.paying(seed, book[3..9], steps)
   values = pricer.values(options, steps)
   found = pricer.sensitivities(options, steps)
   expect found == options.map(option => pricer.sensitivities([option], steps)[0])
@@ -234,4 +238,76 @@ test "they're rejected where they'd only show rounding errors" {
   )
   expect pricer.values([option], 50)[0] is :ok(_)
   expect pricer.sensitivities([option], 50)[0] == :rejected(:too_extreme)
+}
+
+test "with cash dividends, they're the plain tree's too" (seed: u32, steps: FewSteps) {
+  listed = books.paying(seed, books.listed(seed, 4), steps)
+  expect_plain_slopes(listed + books.paying(seed, books.wild(seed, 6, steps), steps), steps)
+  for option in listed.first_items(2) {
+    expect plain.agrees_on_vega_and_rho(measured(option, steps), option, steps)
+  }
+}
+
+test "a European call with cash dividends has its known sensitivities" {
+  found = measured(at(european(twice_yearly_call), 0.2), 500)
+  expect (found.delta / 0.681).is_near(1.0, 0.005)
+  expect (found.gamma / 0.01938).is_near(1.0, 0.005)
+  expect (found.theta / -6.157).is_near(1.0, 0.005)
+  expect (found.vega / 32.92).is_near(1.0, 0.005)
+  expect (found.rho / 54.58).is_near(1.0, 0.005)
+}
+
+test "a call that should be exercised before tomorrow's dividend only follows the share" {
+  call = Contract { ..bare_call, spot: 150.0, strike: 100.0, years: 2.0 }
+  found = measured(at(paying(call, [(15.0, 1.0 / 365.0)]), 0.2), 500)
+  expect found.value.is_near(50.0, 1e-9) and found.delta.is_near(1.0, 0.01)
+  expect -6.0 <= found.theta <= 0.01
+  expect [found.gamma, found.vega, found.rho].all(x => x.is_near(0.0, 1e-6))
+}
+
+test "a drop in the first two steps doesn't show, beside one that's a step later" {
+  contract = Contract {
+    ..bare_call,
+    right: each(:call, :put),
+    style: each(:american, :european),
+    strike: each(60.0, 100.0, 150.0),
+  }
+
+  [first, second, third] = [0.5, 1.5, 2.5].map(position => {
+    measured(at(paying(contract, [(5.0, position / 100.0)]), 0.3), 100)
+  }) else panic("there are three")
+
+  // The drop itself would be a theta of 250.
+  for found in [first, second] {
+    expect found.delta.is_near(third.delta, 0.01) and found.gamma.is_near(third.gamma, 0.001)
+    expect found.theta.is_near(third.theta, 0.3)
+  }
+}
+
+// The slopes are central differences at 40,000 steps. A call's vega is rougher, like its rho, since
+// it depends on where its few critical prices fall between nodes.
+test "an American option's vega is its value's slope, wherever in a step its dividends fall" {
+  (shift, steps) = (each(0.0, 0.001, 0.003), each(200, 201))
+  (contract, exact, margin) = each(
+    (bare_call, 23.1, 0.04),
+    (Contract { ..bare_call, right: :put, strike: 110.0 }, 29.9, 0.01),
+  )
+
+  option = at(paying(contract, [(4.0, 0.25 + shift), (4.0, 0.75 - shift)]), 0.2)
+  expect (measured(option, steps).vega / exact).is_near(1.0, margin)
+}
+
+test "a put that should be exercised now ignores a dividend that's drawing nearer" {
+  put = paying(Contract { ..hull_put, spot: 20.0 }, [(0.01, each(0.001, 0.01, 0.3))])
+  found = measured(at(put, 0.4), 50)
+  expect found.value.is_near(30.0, 1e-12) and found.delta.is_near(-1.0, 1e-9)
+  expect [found.gamma, found.theta, found.vega, found.rho].all(x => x.is_near(0.0, 1e-7))
+}
+
+test "rho is found where the dividends are nearly all of the spot" {
+  put = european(Contract { ..twice_yearly_put, dividend_yield: 0.0 })
+  found = measured(at(paying(put, [(99.99999 * 0.025.exp(), 0.5)]), 0.2), 50)
+
+  // The put is worth its strike and the dividend, both discounted, less the spot.
+  expect found.rho.is_near(-110.0 * (-0.05).exp() - 50.0, 0.01)
 }
