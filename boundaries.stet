@@ -5,7 +5,7 @@ part of pricer
 // Says where exercising wins at each step of one option's tree. It keeps levels and not prices,
 // since a batch has millions of steps.
 pub type Boundary {
-  spot: F64,
+  spot: F64,  // Of the share's moving part.
   move: F64,  // The change in the logarithm of the share's price from one level to the next.
   years: F64,
   steps: Steps,
@@ -13,7 +13,10 @@ pub type Boundary {
 }
   claim @levels.covers(@steps)
 
-type Levels = one_sided(Trail) | listed(List<Span?>)
+type Levels = one_sided(Trail) | listed(List<Span?>) | paying(Box<Openings>)
+
+// With cash dividends, windows come and go, so only the steps that have one are kept.
+type Openings { latest_first: List<Opening>, schedule: Schedule, whole_spot: F64 }
 
 spec fn Levels.covers(self, steps: Steps) -> Bool {
   if self is :listed(all) { all.size == steps } else { true }
@@ -22,8 +25,8 @@ spec fn Levels.covers(self, steps: Steps) -> Bool {
 // At `years` from now, exercising wins at each of the tree's share prices from `low` to `high`.
 //
 // A put's critical price is `high`, and a call's is `low`. The other end is usually just the
-// furthest that the share can have moved by then. But where the rate and the yield are both
-// negative, holding on can win again beyond it.
+// furthest that the share can have moved by then. But where the yield is negative, and either
+// the rate is too or there are cash dividends to come, holding on can win again beyond it.
 pub data Window { years: F64, low: F64, high: F64 }
 
 // Returns each option's exercise boundary. A European option's has no windows.
@@ -54,13 +57,24 @@ fn boundaries_of(edit grid: Grid, group: Group, steps: Steps) -> [Outcome<Bounda
 
   found = Trees.of(group, steps)
   var levels = per_lane(_ => Levels.listed([]))
-  for lane, trail in take trails.of(edit grid, found, steps) { levels[lane] = :one_sided(trail) }
+  if found.schedules.any(it => it.is_empty()) {
+    for lane, trail in take trails.of(edit grid, found, steps) { levels[lane] = :one_sided(trail) }
+  }
 
   // With a negative rate, or next to no interest, exercising may win between two levels.
-  if found.edge.has(F64.infinity()) {
+  is_two_sided =
+    per_lane(lane => found.edge[lane] == F64.infinity() and found.schedules[lane].is_empty())
+  if is_two_sided.has(true) {
     for lane, listed in take spans.of(found, steps) {
-      if found.edge[lane] == F64.infinity() { levels[lane] = :listed(listed) }
+      if is_two_sided[lane] { levels[lane] = :listed(listed) }
     }
+  }
+
+  for lane, latest_first in take openings_of(group, found, steps) {
+    schedule = found.schedules[lane]
+    if schedule.is_empty() { continue }
+    whole_spot = group[lane].contract.spot
+    levels[lane] = :paying(Box.of(Openings { latest_first, schedule, whole_spot }))
   }
 
   per_lane(lane => {
@@ -69,7 +83,7 @@ fn boundaries_of(edit grid: Grid, group: Group, steps: Steps) -> [Outcome<Bounda
     Contract { right, spot, years, .. } = group[lane].contract
     move = found.move[lane]
     boundary = Boundary {
-      spot,
+      spot: spot - found.schedules[lane].worth(),
       move: trees.share_move(right, move),
       years,
       steps,
@@ -80,9 +94,18 @@ fn boundaries_of(edit grid: Grid, group: Group, steps: Steps) -> [Outcome<Bounda
   })
 }
 
+fn openings_of(group: Group, found: Trees, steps: Steps) -> [List<Opening>; lanes] {
+  has_any = any lane in 0..lanes {
+    group[lane].contract.style is :american and not found.schedules[lane].is_empty()
+  }
+
+  if has_any { ladders.openings(group, found, steps) } else { per_lane(_ => List<Opening>()) }
+}
+
 // The windows are only looked at if the tree's highest price overflows, which is rare.
 fn Boundary.overflows(self) -> Bool {
-  highest_price = @spot * (F64(@steps) * @move.abs()).exp()
+  cash = if @levels is :paying(all) { all.schedule.most_due(@steps) } else { 0.0 }
+  highest_price = @spot * (F64(@steps) * @move.abs()).exp() + cash
   not highest_price.is_finite() and @windows().any(window => not window.high.is_finite())
 }
 
@@ -96,6 +119,7 @@ pub fn Boundary.at(self, step: Int) -> Window? {
       span = try all[step]
       (Int(span.lowest), Int(span.highest))
     }
+    :paying(all) => return @whole_window(all, step)
   }
 
   if lowest > highest { return none }
@@ -132,6 +156,17 @@ simd fn Boundary.windows_up_to(self, highest: [i32]) -> List<Window> {
   })
 }
 
+// Returns the window at a step of a tree with dividends, in whole prices.
+fn Boundary.whole_window(self, all: Openings, step: Size) -> Window? {
+  opening = try all.latest_first.get(all.latest_first.partition_point(it => it.step > step))
+  if opening.step != step { return none }
+
+  // The two parts might not add up to the spot's last digit.
+  if step == 0 { return @window(0, all.whole_spot, all.whole_spot) }
+  cash = all.schedule.due_at(step)
+  @window(step, @price(opening.span.lowest) + cash, @price(opening.span.highest) + cash)
+}
+
 inline fn Boundary.price(self, level: Int) -> F64 { @spot * (F64(level) * @move).exp() }
 
 inline fn Boundary.window(self, step: Int, first: F64, last: F64) -> Window {
@@ -143,5 +178,6 @@ pub fn Boundary.should_exercise_now(self) -> Bool {
   match @levels {
     :one_sided(trail) => trail.is_due_now()
     :listed(all) => all[0] is not none
+    :paying(all) => all.latest_first.last() is some(earliest) and earliest.step == 0
   }
 }

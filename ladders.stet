@@ -7,7 +7,10 @@
 import ./contracts { Steps }
 import ./grids { Range, far }
 import ./payoffs { Payoff, Payoffs }
-import ./rows { Row, greatest, lanes, larger, least, marks_of, row_of, smaller, times, times_plus }
+import ./rows {
+  Row, greatest, lanes, larger, least, marks_of, per_lane, row_of, smaller, times, times_plus,
+}
+import ./spans { Span }
 import ./trees { Group, Trees, floor }
 
 // The range of nodes to update is worked out for this many steps at once.
@@ -45,7 +48,28 @@ pub simd fn nodes_near_root(group: Group, trees: Trees, steps: Steps) -> [[Row; 
   nodes
 }
 
-type Task = value | livelier
+// A step at which exercising wins somewhere.
+pub data Opening { step: i32, span: Span }
+
+// Returns the openings of the trees that have dividends, latest first. Exercising may win wherever
+// the share can get to, so this only skips the nodes that are far out of the money.
+pub simd fn openings(group: Group, trees: Trees, steps: Steps) -> [List<Opening>; lanes] {
+  var found = per_lane(_ => List<Opening>())
+  walk(group, trees, steps, 0, :watch, (step, ladder) => {
+    Range { lowest, highest } = ladder.winners
+    parity = i32(step % 2)
+    for lane in 0..lanes {
+      if lowest[lane] <= highest[lane] {
+        span = Span { lowest: 2 * lowest[lane] + parity, highest: 2 * highest[lane] + parity }
+        found[lane].push(Opening { step: i32(step), span })
+      }
+    }
+  })
+
+  found
+}
+
+type Task = value | livelier | watch
 
 // Shows `visit` each step, from expiry back to `earliest`.
 inline fn walk(
@@ -57,14 +81,15 @@ inline fn walk(
   visit: fn(Int, Ladder),
 ) {
   var payoffs = Payoffs.of(group, trees, steps)
-  paths = Paths.of(trees, payoffs.least_shares, steps)
+  paths = Paths.of(trees, payoffs.least_shares, steps, task is :watch)
   var ladder = Ladder.at_expiry(trees, payoffs.least_shares, paths.furthest_node(), steps)
   visit(steps, ladder)
 
   var route = Route.of(paths.range_before(steps))
   for step in reverse earliest..steps {
     if step % stretch == stretch - 1 { route = Route.of(paths.range_before(step + 1)) }
-    ladder.step_back(payoffs.next(step), route, task)
+    nodes = if task is :watch { route.in_reach_at(step) } else { route }
+    ladder.step_back(payoffs.next(step), nodes, task)
     visit(step, ladder)
   }
 }
@@ -79,14 +104,16 @@ type Paths {
   steps: Steps,
   band: F64,
   bias: Row,
-  money: Row,  // Exercising never pays above this level.
+  is_watched: Bool,  // Every node that the share can reach matters, however unlikely it is.
+  money: Row,        // Exercising never pays above this level.
 }
 
-inline fn Paths.of(trees: Trees, least_shares: Row, steps: Steps) -> Paths {
+inline fn Paths.of(trees: Trees, least_shares: Row, steps: Steps, is_watched: Bool) -> Paths {
   Paths {
     steps,
     band: (2.0 * (1e15 * F64(steps)).ln()).sqrt(),
     bias: trees.bias,
+    is_watched,
     money: row_of(lane => {
       trees.strike[lane] - larger(least_shares[lane], 0.0).ln() / trees.move[lane]
     }),
@@ -95,7 +122,7 @@ inline fn Paths.of(trees: Trees, least_shares: Row, steps: Steps) -> Paths {
 
 // No range has a node that's further than this from node 0.
 inline fn Paths.furthest_node(self) -> Size {
-  var drift = 0.0
+  var drift = if @is_watched { 1.0 } else { 0.0 }
   for bias in @bias { drift = larger(bias.abs(), drift) }
   (0.5 * (drift * F64(@steps) + @reach(@steps))).to_int_clamped(0, far) + 2
 }
@@ -111,10 +138,12 @@ inline fn Paths.range_before(self, step: Size) -> Range {
   (from_root, from_money) = (@reach(step), @reach(@steps - first))
   Range {
     lowest: marks_of(lane => {
-      node_at(smaller(@bias[lane] * earliest, @bias[lane] * latest) - from_root)
+      mean = smaller(@bias[lane] * earliest, @bias[lane] * latest)
+      node_at((if @is_watched { -latest } else { mean }) - from_root)
     }),
     highest: marks_of(lane => {
-      likely = larger(@bias[lane] * earliest, @bias[lane] * latest) + from_root
+      mean = larger(@bias[lane] * earliest, @bias[lane] * latest)
+      likely = (if @is_watched { latest } else { mean }) + from_root
       node_at(smaller(@money[lane] - smaller(@bias[lane], 0.0) * left + from_money, likely))
     }),
   }
@@ -139,6 +168,16 @@ inline fn Route.of(range: Range) -> Route {
   Route { range, first, shared_first, shared_end, end }
 }
 
+// Returns the part of the route that the share can have reached by a step.
+inline fn Route.in_reach_at(self, step: Int) -> Route {
+  first = (-((step + 1) / 2)).clamp(@first, @end)
+  end = (step / 2 + 1).clamp(first, @end)
+  shared_first = @shared_first.clamp(first, end)
+  Route { ..self, first, shared_first, shared_end: @shared_end.clamp(shared_first, end), end }
+}
+
+const no_nodes = Range { lowest: [far; lanes], highest: [-far; lanes] }
+
 // Two steps of the trees. Node n is at level 2n in an even step, and at 2n + 1 in an odd one.
 type Ladder {
   up_weight: Row,
@@ -150,6 +189,7 @@ type Ladder {
   now: Rung,
   other: Rung,
   sure: Row = [0.0; lanes],
+  winners: Range = no_nodes,  // Where exercising wins now, if that's watched.
 }
 
 // The nodes of all the even steps, or of all the odd ones.
@@ -231,6 +271,7 @@ inline fn Ladder.step_back(edit self, payoff: Payoff, route: Route, task: Task) 
   swap(edit @now, edit @other)
   @parity = 1 - @parity
   @sure = payoff.sure
+  if task is :watch { @winners = no_nodes }
 
   shared_end = if payoff.has_toll { route.shared_first } else { route.shared_end }
   money_end = if payoff.is_tried { @money_end } else { route.shared_first }
@@ -256,6 +297,7 @@ inline fn Ladder.update(
   prices = @now.prices[from..][..count]
   later = @other.values[from + @parity - 2..][..count + 3]
   (up, down, livelier) = (@up_weight, @down_weight, @livelier_weights)
+  var lowest = @winners.lowest, highest = @winners.highest
   for i in 0..count {
     var held = if task is :livelier {
       outer = times_plus(livelier[3], later[i + 3], times(livelier[0], later[i]))
@@ -269,14 +311,25 @@ inline fn Ladder.update(
       continue
     }
 
+    node = i32(first + i)
+    if task is :watch {
+      to_beat = less(payoff.cash_to_beat, payoff.shares_to_beat, prices[i])
+      for lane in 0..lanes {
+        wins = (held[lane] < to_beat[lane]) & ((care is :tried) | (node <= range.highest[lane]))
+        lowest[lane] = if wins { min(lowest[lane], node) } else { lowest[lane] }
+        highest[lane] = if wins { node } else { highest[lane] }
+      }
+    }
+
     if care is :full { held = less(held, payoff.toll, prices[i]) }
     paid = less(payoff.cash, payoff.shares, prices[i])
-    node = i32(first + i)
     values[i] = row_of(lane => {
       is_in_range = (range.lowest[lane] <= node) & (node <= range.highest[lane])
       if (care is :tried) | is_in_range { larger(paid[lane], held[lane]) } else { values[i][lane] }
     })
   }
+
+  if task is :watch { @winners = Range { lowest, highest } }
 }
 
 inline fn less(amount: Row, count: Row, prices: Row) -> Row {

@@ -7,14 +7,18 @@
 // in moving parts that has no limit, so it's kept out of the nodes, and only added at the top.
 
 import ./rows { Row, lanes, larger, row_of }
-import ./trees { Group, Trees }
+import ./trees { Group, Trees, winning_margin }
 
 // At a price of x, exercising pays `cash - shares × x`, and holding on costs `toll × x`.
 pub data Payoff {
   cash: Row,
   shares: Row,
-  toll: Row,       // The sure cash that's lost by waiting for the next step.
-  sure: Row,       // A node's whole value is its own plus `sure × x`.
+  toll: Row,  // The sure cash that's lost by waiting for the next step.
+  sure: Row,  // A node's whole value is its own plus `sure × x`.
+
+  // Exercising wins if holding on, before its toll, is under `cash_to_beat - shares_to_beat × x`.
+  cash_to_beat: Row,
+  shares_to_beat: Row,
   is_tried: Bool,  // Exercising may win in some lane.
   has_toll: Bool,
 }
@@ -89,11 +93,17 @@ pub inline fn Payoffs.next(edit self, step: Int) -> Payoff {
   }
 
   is_call = row_of(lane => @is_call[lane] * is_tried[lane])
+  cash = row_of(lane => if is_call[lane] > 0.0 { 1.0 } else { (1.0 - due[lane]) * is_tried[lane] })
+  shares = row_of(lane => if is_call[lane] > 0.0 { sure[lane] - excess[lane] } else { 1.0 })
   Payoff {
-    cash: row_of(lane => {
-      if is_call[lane] > 0.0 { 1.0 } else { (1.0 - due[lane]) * is_tried[lane] }
+    cash,
+    shares,
+
+    // A call's margin is of the whole price, which is 1 + d × x.
+    cash_to_beat: row_of(lane => cash[lane] - winning_margin),
+    shares_to_beat: row_of(lane => {
+      shares[lane] - toll[lane] + winning_margin * due[lane] * is_call[lane]
     }),
-    shares: row_of(lane => if is_call[lane] > 0.0 { sure[lane] - excess[lane] } else { 1.0 }),
     toll,
     sure,
     is_tried: is_tried.any(it => it > 0.0),

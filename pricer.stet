@@ -14,7 +14,7 @@ import ./batches
 import ./contracts { is_screened, rejection_in }
 import ./estimates { Estimate }
 import ./grids { Grid, Tops }
-import ./ladders
+import ./ladders { Opening }
 import ./likeness
 import ./reweighting
 import ./rollback

@@ -61,6 +61,12 @@ pub fn Schedule.drops_by(self, step: Size) -> Bool { @drops.last() is some(it) a
 // What all the dividends are worth now.
 pub fn Schedule.worth(self) -> F64 { @drops.last()?.worth else 0.0 }
 
+// What the dividends that haven't gone are worth at a step.
+pub fn Schedule.due_at(self, step: Size) -> F64 {
+  next = @drops[..@drops.partition_point(drop => drop.step > step)].last() else return 0.0
+  next.worth * (@interest * F64(step)).exp()
+}
+
 // The interest that all the dividends earn in the two steps after this one.
 pub fn Schedule.gain_over_two(self, step: Int) -> F64 {
   @worth() * (@interest * F64(step)).exp() * (2.0 * @interest).expm1()

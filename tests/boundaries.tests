@@ -1,6 +1,9 @@
 import pricer { Boundary, Contract, Option, Window }
 import ./books
-import ./helpers { FewSteps, ManySteps, accepted, at, huge, hull_put, scaled }
+import ./helpers {
+  FewSteps, ManySteps, accepted, at, bare_call, european, huge, hull_paying_put, hull_put, paying,
+  scaled, twice_yearly_call, twice_yearly_put,
+}
 import ./plain
 
 fn boundary(option: Option, steps: pricer.Steps) -> Boundary {
@@ -16,7 +19,8 @@ test "Hull's five-step put is exercised at the nodes that the book marks" {
 }
 
 test "the windows hold just the nodes where exercising wins" (seed: u32, steps: FewSteps) {
-  options = books.listed(seed, 5) + books.wild(seed, 6, steps)
+  book = books.listed(seed, 5) + books.wild(seed, 6, steps)
+  options = book + books.paying(seed, book, steps)
   found = pricer.exercise_boundaries(options, steps)
   expect found.size == options.size
   for i, option in options { expect plain.agrees_with(accepted(found[i]), option, steps) }
@@ -24,11 +28,14 @@ test "the windows hold just the nodes where exercising wins" (seed: u32, steps: 
 
 test "so do those of trees that take many leaps" (seed: u32, steps: ManySteps) {
   option = (books.listed(seed, 1) + books.far_reaching(seed, 1, steps))[Int(seed) % 2]
-  expect plain.agrees_with(boundary(option, steps), option, steps)
+  for it in books.paying(seed, [option], steps) + [option] {
+    expect plain.agrees_with(boundary(it, steps), it, steps)
+  }
 }
 
 test "the three ways of reading a boundary agree" (seed: u32, steps: FewSteps) {
-  options = books.listed(seed, 5) + books.wild(seed, 6, steps)
+  book = books.listed(seed, 5) + books.wild(seed, 6, steps)
+  options = book + books.paying(seed, book, steps)
   for outcome in pricer.exercise_boundaries(options, steps) {
     found = accepted(outcome)
     expect found.windows() == List.filled_by(steps, step => found.at(step)).filter_map(it => it)
@@ -37,7 +44,8 @@ test "the three ways of reading a boundary agree" (seed: u32, steps: FewSteps) {
 }
 
 test "a boundary doesn't depend on the rest of its batch" (seed: u32, junk: List<Option>) {
-  options = junk.first_items(6) + books.wild(seed, 10, 12)
+  book = books.wild(seed, 10, 12)
+  options = junk.first_items(6) + book + books.paying(seed, book[..6], 12)
   windows_of = pricer.exercise_boundaries(options, 12).map(shown)
   expect windows_of == options.map(option => shown(pricer.exercise_boundaries([option], 12)[0]))
 }
@@ -110,4 +118,61 @@ test "a boundary is only rejected if floats can't hold its windows" (seed: u32, 
 test "a boundary whose prices would overflow is rejected" {
   call = Contract { ..hull_put, right: :call, years: 100.0, dividend_yield: 0.1 }
   expect pricer.exercise_boundaries([at(call, 10.0)], 100)[0] is :rejected(:too_extreme)
+}
+
+fn steps_with_windows(found: Boundary, steps: Size) -> List<Int> {
+  List.filled_by(steps, step => step).filter(step => found.at(step) is not none)
+}
+
+test "Hull's put with a dividend is only exercised after it" {
+  found = boundary(at(hull_paying_put, 0.4), 5)
+  expect steps_with_windows(found, 5) == [4]
+  expect found.at(4) is some(it)
+    and it.low.is_near(31.5044, 5e-5)
+    and it.high.is_near(39.6887, 5e-5)
+}
+
+test "a call is only exercised on the step before each dividend, at whole prices" {
+  found = boundary(at(twice_yearly_call, 0.2), 500)
+  expect steps_with_windows(found, 500) == [124, 374]
+  expect found.windows().map(window => window.low.to_fixed(4)) == ["103.4556", "94.5619"]
+  expect boundary(at(european(twice_yearly_call), 0.2), 500).windows().is_empty()
+}
+
+test "a put waits for its last large dividend" {
+  found = boundary(at(twice_yearly_put, 0.25), 500)
+  expect steps_with_windows(found, 500) == List.filled_by(125, i => 375 + i)
+  expect found.at(375) is some(window) and window.high.is_near(89.1558, 5e-5)
+}
+
+test "a put's windows stop before a small dividend, and start again after it" {
+  option = at(paying(Contract { ..hull_put, spot: 30.0 }, [(0.3, 0.21)]), 0.4)
+  found = boundary(option, 50)
+  expect plain.agrees_with(found, option, 50)
+  expect [5, 25, 26].map(step => found.at(step) is not none) == [true, false, true]
+}
+
+test "a dividend that lands a hair after a step goes on that step" {
+  call = paying(Contract { ..bare_call, years: 100.0 / 365.0 }, [(4.0, 43.0 / 365.0)])
+  expect steps_with_windows(boundary(at(call, 0.2), 500), 500) == [214]
+}
+
+test "a call should be exercised now, at just its spot, before tomorrow's large dividend" {
+  call = Contract { ..bare_call, spot: 150.0, strike: 100.0, years: 2.0 }
+  found = boundary(at(paying(call, [(15.0, 1.0 / 365.0)]), 0.2), 500)
+  expect found.should_exercise_now()
+  expect found.windows() == [Window { years: 0.0, low: 150.0, high: 150.0 }]
+}
+
+test "a call's tie is judged by its whole price" {
+  // Exercising now gains the first dividend, and the second is nine tenths of the price.
+  (first, wins) = each((0.5e-11, false), (2e-11, true))
+  call = paying(Contract { ..bare_call, strike: 1.0, rate: 0.0 }, [(first, 0.05), (90.0, 0.5)])
+  expect boundary(at(call, 0.2), 10).should_exercise_now() == wins
+}
+
+test "a boundary is rejected if only its dividends make a window overflow" {
+  call = Contract { ..bare_call, spot: 1.79e308, strike: 1e307 }
+  option = at(paying(call, [(1.7e308, 0.9)]), 0.2)
+  expect pricer.exercise_boundaries([option], 10)[0] is :rejected(:too_extreme)
 }
