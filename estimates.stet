@@ -5,11 +5,12 @@
 // last steps use the chances of the tree's own final nodes, which a smooth model is 1e-4 away from.
 //
 // As in trees.stet, each contract is a put with a strike of 1. A *deviation* is volatility ×
-// √years.
+// √years. Cash dividends only come out of the spot, so the guess is rougher for an American option.
 
 import math
 import ./contracts { Option, Quote, Steps }
 import ./rows { Lane, Row, lanes, larger, per_lane, row_of, smaller }
+import ./schedules { Schedule }
 import ./trees { Puts }
 
 // Where the model fails, either may be any float.
@@ -33,8 +34,9 @@ type Curve { value: Row, slope: Row }
 pub simd fn of(quotes: [Quote; lanes], steps: Steps) -> [Estimate; lanes] {
   puts = Puts.of(
     per_lane(lane => Option { contract: quotes[lane].contract, volatility: 1.0 }),
-    [0.0; lanes],
+    per_lane(lane => Schedule.of(quotes[lane].contract, steps).worth()),
   )
+
   quoted = per_lane(lane => quotes[lane].price)
   price = row_of(lane => quoted[lane] / puts.strike[lane])
   market = Market.of(puts)

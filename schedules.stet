@@ -61,10 +61,14 @@ pub fn Schedule.drops_by(self, step: Size) -> Bool { @drops.last() is some(it) a
 // What all the dividends are worth now.
 pub fn Schedule.worth(self) -> F64 { @drops.last()?.worth else 0.0 }
 
-// What the dividends that haven't gone are worth at a step.
+// What the dividends that haven't gone at a step are worth now.
+pub fn Schedule.worth_after(self, step: Int) -> F64 {
+  @drops[..@drops.partition_point(drop => drop.step > step)].last()?.worth else 0.0
+}
+
+// What they're worth at that step.
 pub fn Schedule.due_at(self, step: Size) -> F64 {
-  next = @drops[..@drops.partition_point(drop => drop.step > step)].last() else return 0.0
-  next.worth * (@interest * F64(step)).exp()
+  @worth_after(step) * (@interest * F64(step)).exp()
 }
 
 // The interest that all the dividends earn in the two steps after this one.

@@ -208,22 +208,32 @@ pub fn lowest_volatility(contract: Contract, steps: Size) -> F64 {
 // Returns the contract's value if the share were sure to follow its drift. No volatility gives
 // less.
 pub fn riskless_value(contract: Contract, steps: Size) -> F64 {
-  put = as_put(contract)
+  schedule = Schedule.of(contract, steps)
+  put = as_put(contract, schedule.worth())
   at_expiry = max(0.0, riskless_gain(put, put.years))
   if put.style is :european { return at_expiry }
 
-  // The gain has at most one turning point, so the best step is beside it, or at either end.
-  best = max(at_expiry, put.strike - put.spot)
+  // Between dividends, the gain has at most one turning point. So the best step is beside it, or
+  // beside a drop, or at either end.
+  var best = max(at_expiry, contract.exercise_value())
+  step_years = put.years / F64(steps)
+  sign = if contract.right is :call { 1.0 } else { -1.0 }
+  for drop in schedule.drops {
+    for step in drop.step - 1..=drop.step {
+      due = schedule.worth_after(step)
+      best = max(best, riskless_gain(put, F64(step) * step_years) + sign * due)
+    }
+  }
+
   turn =
     (put.rate * put.strike / (put.dividend_yield * put.spot)).ln() / (put.rate - put.dividend_yield)
   if not (0.0 < turn < put.years) { return best }
 
-  step_years = put.years / F64(steps)
-  before = (turn / step_years).floor() * step_years
-  max(
-    best,
-    max(riskless_gain(put, before), riskless_gain(put, min(before + step_years, put.years))),
-  )
+  step = (turn / step_years).to_int_clamped(0, steps)
+  before = F64(step) * step_years
+  after = min(before + step_years, put.years)
+  best = max(best, riskless_gain(put, before) + sign * schedule.worth_after(step))
+  max(best, riskless_gain(put, after) + sign * schedule.worth_after(step + 1))
 }
 
 // Returns about how much more exercising now pays than being sure to exercise a step later.

@@ -1,6 +1,6 @@
 import pricer { Contract, Outcome, Quote, Volatilities }
 import ./books
-import ./helpers { FewSteps, accepted, at, hull_put, value }
+import ./helpers { FewSteps, accepted, at, hull_put, twice_yearly_call, value }
 import ./plain
 
 fn implied(
@@ -55,7 +55,8 @@ test "each quote is explained, or rejected for a true reason" (
 ) {
   allowed = if is_narrow { Volatilities { lowest: 0.15, highest: 0.5 } } else { Volatilities {} }
   var quotes = List<Quote>()
-  for option in books.listed(seed, 3) + books.wild(seed, 4, steps) {
+  book = books.listed(seed, 3) + books.wild(seed, 4, steps)
+  for option in book + books.paying(seed, book[1..5], steps) {
     fair = plain.value(option, steps)
     for price in [fair, 0.9 * fair, 3.0 * fair] {
       quotes.push(Quote { contract: option.contract, price })
@@ -68,8 +69,12 @@ test "each quote is explained, or rejected for a true reason" (
 }
 
 test "a volatility doesn't depend on the rest of its batch" (seed: u32, junk: List<Quote>) {
-  fair = books.listed(seed, 10)
-    .map(option => Quote { contract: option.contract, price: plain.value(option, 8) })
+  book = books.listed(seed, 10)
+  fair = (book + books.paying(seed, book[..4], 8)).map(option => Quote {
+    contract: option.contract,
+    price: plain.value(option, 8),
+  })
+
   quotes = junk.first_items(6) + fair
   alone = quotes.map(quote => pricer.implied_volatilities([quote], 8)[0])
   expect pricer.implied_volatilities(quotes, 8) == alone
@@ -127,4 +132,21 @@ test "a bad price or contract is rejected by name" {
 
 test "a quote is rejected if no allowed volatility has a tree" {
   expect implied(hull_put, 4.0, Volatilities { highest: 0.005 }) == :rejected(:too_few_steps)
+}
+
+test "a quote's volatility and reasons allow for its cash dividends" {
+  quotes = [13.5, 11.0, 9.5].map(price => Quote { contract: twice_yearly_call, price })
+  [fair, low, lower] = pricer.implied_volatilities(quotes) else panic("there are three")
+  expect fair is :ok(volatility) and volatility.is_near(0.238507, 5e-7)
+  expect low is :rejected(:below_lowest_value(bound)) and bound.is_near(11.1091, 5e-5)
+  expect lower == :rejected(:below_exercise_value)
+}
+
+test "so does the value with no volatility" (seed: u32, steps: FewSteps) {
+  book = books.listed(seed, 10) + books.far_reaching(seed, 10, steps)
+  quotes = books.paying(seed, book, steps).map(option => {
+    Quote { contract: option.contract, price: plain.riskless_value(option.contract, steps) }
+  })
+
+  expect pricer.implied_volatilities(quotes, steps).all(it => it == :rejected(:no_time_value))
 }

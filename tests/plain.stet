@@ -280,7 +280,9 @@ pub fn riskless_value(contract: Contract, steps: Int) -> F64 {
   for step in 0..=steps {
     if contract.style is :european and step < steps { continue }
     years = contract.years * F64(step) / F64(steps)
-    price = contract.spot * ((contract.rate - contract.dividend_yield) * years).exp()
+    moving = contract.spot - due(contract, steps, 0)
+    price = moving * ((contract.rate - contract.dividend_yield) * years).exp()
+      + due(contract, steps, step)
     best = max(best, payoff(contract, price) * (-contract.rate * years).exp())
   }
 
