@@ -19,7 +19,7 @@ pub fn Schedule.of(contract: Contract, steps: Size) -> Schedule {
   var drops = List<Drop>(), amount = 0.0, worth = 0.0
   payments = counted(contract, steps)
   for i, payment in reverse payments {
-    // Amounts at the same time are added up before they're discounted.
+    // Amounts at the same time are added up, from the smallest, before they're discounted.
     amount += payment.amount
     if i > 0 and payments[i - 1].years == payment.years { continue }
     worth += amount * (-contract.rate * payment.years).exp()
@@ -44,7 +44,7 @@ fn counted(contract: Contract, steps: Size) -> List<Payment> {
     }
   }
 
-  payments.sort_by(payment => (payment.years, payment.amount))
+  payments.sort_by(payment => (payment.years, -payment.amount))
   payments
 }
 

@@ -1,6 +1,7 @@
 // Which of a contract's dividends count, and which lists are rejected.
 
-import pricer { Contract, Option, Quote, Reason }
+import pricer { Contract, Dividend, Option, Quote, Reason }
+import random
 import ./books
 import ./helpers { FewSteps, at, bare_call, european, paying, twice_yearly_call, value }
 import ./plain
@@ -25,6 +26,73 @@ test "a time within a millionth of a step of now or expiry is on that step" {
     each((0.9e-6, false), (1.1e-6, true), (10.0000009, true), (10.0000011, false))
   call = european(paying(bare_call, [(4.0, position / 10.0)]))
   expect (value(at(call, 0.2), 10) < value(at(european(bare_call), 0.2), 10)) == counts
+}
+
+// Returns all that the four calls say about each option. A float prints every one of its bits.
+fn results(options: [Option], steps: pricer.Steps) -> List<Text> {
+  quotes = options.map(it => Quote { contract: it.contract, price: 0.135 * it.contract.spot })
+  values = pricer.values(options, steps)
+  measured = pricer.sensitivities(options, steps)
+  boundaries = pricer.exercise_boundaries(options, steps)
+  implied = pricer.implied_volatilities(quotes, steps)
+  List.filled_by(options.size, i => {
+    windows = if boundaries[i] is :ok(boundary) { "{boundary.windows()}" } else { "rejected" }
+    "{values[i]} {measured[i]} {windows} {implied[i]}"
+  })
+}
+
+test "dividends that have gone, go after expiry or are zero change nothing" {
+  spare = paying(bare_call, [(4.0, 0.0), (4.0, -0.25), (4.0, 1.001), (0.0, 0.5)])
+  dividends = (twice_yearly_call.dividends + spare.dividends).reversed()
+  calls = [bare_call, spare, twice_yearly_call, Contract { ..bare_call, dividends }]
+  found = results(calls.map(call => at(call, 0.2)), 500)
+  expect found[0] == found[1] and found[2] == found[3]
+  expect value(at(spare, 0.2), 500).is_near(16.698710, 5e-7)
+}
+
+test "nor does any list's order, or what it has to spare" (seed: u32, steps: FewSteps) {
+  book = books.listed(seed, 3) + books.wild(seed, 2, steps)
+  options = book.first_items(2) + books.paying(seed, book, steps)
+  var rng = random.new(seed)
+  size = each(0.1, 10.0)
+  padded = options.map(option => {
+    var contract = option.contract
+    step = contract.years / F64(steps)
+
+    // The second would count in a tree with two more steps, such as vega's.
+    for years in [-step, 0.999e-6 * step, contract.years + 1.1e-6 * step, 1e308] {
+      contract.dividends.push(Dividend { years, amount: size * contract.spot })
+    }
+
+    for position in [0.5, 1.5, rng.float() * F64(steps)] {
+      contract.dividends.push(Dividend { years: position * step, amount: 0.0 })
+    }
+
+    rng.shuffle(edit contract.dividends)
+    at(contract, option.volatility)
+  })
+
+  expect results(padded, steps) == results(options, steps)
+}
+
+test "dividends at the same time add up, in any order" {
+  lists: List<List<(F64, F64)>> = [
+    [(0.1 + 0.2 + 0.3, 0.4)],
+    [(0.1, 0.4), (0.2, 0.4), (0.3, 0.4)],
+    [(0.3, 0.4), (0.2, 0.4), (0.1, 0.4)],
+  ]
+
+  found = results(
+    lists.map(list => at(paying(Contract { ..bare_call, spot: 1.0, strike: 0.9 }, list), 0.2)),
+    20,
+  )
+  expect found[0] == found[1] and found[0] == found[2]
+}
+
+test "each of many dividends in one step counts once" {
+  many = List.filled_by(1000, i => (0.01, F64(i * 7 % 1000 + 1) / 1000.0))
+  option = at(paying(Contract { ..bare_call, right: each(:call, :put) }, many), 0.2)
+  expect value(option, 7).is_near(plain.value(option, 7), plain.tolerance(option.contract))
 }
 
 test "a batch's bad lists don't touch its good ones" {
