@@ -6,15 +6,12 @@
 
 import ./contracts { Steps }
 import ./grids { Range, far }
-import ./payoffs { Payoff, Payoffs }
+import ./payoffs { Payoff, Payoffs, stretch }
 import ./rows {
   Row, greatest, lanes, larger, least, marks_of, per_lane, row_of, smaller, times, times_plus,
 }
 import ./spans { Span }
 import ./trees { Group, Trees, floor }
-
-// The range of nodes to update is worked out for this many steps at once.
-const stretch = 16
 
 // Returns the values at the roots of the trees that have dividends.
 pub simd fn roots(group: Group, trees: Trees, steps: Steps) -> Row {

@@ -1,7 +1,7 @@
 // Ranks options so that those which need much the same nodes share a vector. Only the speed depends
 // on it, so rough numbers will do.
 
-import ./rows { Row, lanes, larger, row_of, smaller }
+import ./rows { Row, lanes, larger, per_lane, row_of, smaller }
 import ./trees { Group, Puts }
 
 // The nodes that a value needs depend on the exercise boundary, the strike and the drift.
@@ -12,7 +12,7 @@ pub simd fn ranks(group: Group) -> [u32; lanes] {
     if level > -7.0 { level } else { -8.0 }
   })
 
-  interleaved(boundary, shape.strike, shape.drift)
+  with_dividends_last(group, shape, interleaved(boundary, shape.strike, shape.drift))
 }
 
 // Trails all start at the same node, so what matters is how fast they sink, how far above them the
@@ -21,11 +21,30 @@ pub simd fn boundary_ranks(group: Group, steps: Size) -> [u32; lanes] {
   shape = Shape.of(group)
   reach = F64(steps).sqrt()
   depth = row_of(lane => if shape.edge[lane].abs() < reach { shape.depth[lane] } else { -8.0 })
-  interleaved(
+  bare = interleaved(
     row_of(lane => if shape.needs_scan[lane] > 0.0 { 8.0 } else { depth[lane] }),
     row_of(lane => smaller(shape.strike[lane] - shape.edge[lane], 8.0)),
     row_of(lane => 8.0 * shape.edge[lane] / reach),
   )
+
+  with_dividends_last(group, shape, bare)
+}
+
+// Options with cash dividends go through other code, so they're kept apart. There, what matters
+// most is how often they try exercising: never, before each drop, or at every step.
+inline fn with_dividends_last(group: Group, shape: Shape, bare: [u32; lanes]) -> [u32; lanes] {
+  if group.all(option => option.contract.dividends.is_empty()) { return bare }
+
+  paying = interleaved(shape.strike, shape.drift, [0.0; lanes])
+  per_lane(lane => {
+    contract = group[lane].contract
+    pays = contract.dividends.any(it => it.amount > 0.0 and 0.0 < it.years <= contract.years)
+    if not pays { return bare[lane] }
+
+    is_always_tried = shape.edge[lane] > -F64.infinity() or shape.needs_scan[lane] > 0.0
+    kind: u32 = if contract.style is :european { 1 } else if is_always_tried { 3 } else { 2 }
+    kind << 30 | paying[lane]
+  })
 }
 
 // These are in deviations of the price at expiry.

@@ -6,8 +6,11 @@
 // Dividends that exceed a call's strike are *sure* cash, however low the moving part goes. Counted
 // in moving parts that has no limit, so it's kept out of the nodes, and only added at the top.
 
-import ./rows { Row, lanes, larger, row_of }
+import ./rows { Row, lanes, larger, row_of, times }
 import ./trees { Group, Trees, winning_margin }
+
+// Whatever changes slowly is worked out for this many steps at once.
+pub const stretch = 16
 
 // At a price of x, exercising pays `cash - shares × x`, and holding on costs `toll × x`.
 pub data Payoff {
@@ -31,6 +34,10 @@ pub type Payoffs {
   may_win_before_drop: Row,
   interest: Row,  // The rate × one step's time.
 
+  // A step's growth since now is one of `powers` times `base`, which saves an exponential.
+  powers: [Row; stretch],
+  base: Row,
+
   // For each step, what's due in the lanes whose next step has a drop, and 0 in the others.
   drops: List<Row>,
   due: Row = [0.0; lanes],
@@ -40,7 +47,7 @@ pub type Payoffs {
   pub readonly least_shares: Row,
 }
 
-pub fn Payoffs.of(group: Group, trees: Trees, steps: Size) -> Payoffs {
+pub simd fn Payoffs.of(group: Group, trees: Trees, steps: Size) -> Payoffs {
   var drops = List<Row>.filled(steps, [0.0; lanes])
   var is_call = [0.0; lanes], may_win = [0.0; lanes], may_win_before_drop = [0.0; lanes]
   var interest = [0.0; lanes], least_shares = [1.0; lanes]
@@ -65,7 +72,14 @@ pub fn Payoffs.of(group: Group, trees: Trees, steps: Size) -> Payoffs {
     }
   }
 
-  Payoffs { is_call, may_win, may_win_before_drop, interest, drops, least_shares }
+  var powers = [[0.0; lanes]; stretch]
+  for step in 0..stretch { powers[step] = grown(interest, step) }
+  base = grown(interest, steps / stretch * stretch)
+  Payoffs { is_call, may_win, may_win_before_drop, interest, powers, base, drops, least_shares }
+}
+
+inline fn grown(interest: Row, steps: Int) -> Row {
+  row_of(lane => (interest[lane] * F64(steps)).exp())
 }
 
 // Returns the payoff at a step, which has to be one earlier than the last that was asked for. It
@@ -81,7 +95,9 @@ pub inline fn Payoffs.next(edit self, step: Int) -> Payoff {
     }
   })
 
-  growth = row_of(lane => (@interest[lane] * F64(step)).exp())
+  (stretches, rest) = (step.floor_div(stretch), step.floor_mod(stretch))
+  if rest == stretch - 1 { @base = grown(@interest, stretches * stretch) }
+  growth = times(@base, @powers[rest])
   due = row_of(lane => @due[lane] * growth[lane])
   excess = row_of(lane => (due[lane] - 1.0) * @is_call[lane] * is_tried[lane])
   later = row_of(lane => @sure[lane] * growth[lane])

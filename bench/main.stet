@@ -18,6 +18,13 @@ fn main() -> u8 {
 
   book = books.listed(1, book_size)
   Console.print("{book_size.with_commas()} options, {steps} steps")
+  time_all(book, steps)
+  Console.print("The same, with quarterly dividends")
+  time_all(books.quarterly(2, book), steps)
+  0
+}
+
+fn time_all(book: [pricer.Option], steps: pricer.Steps) {
   time("plain tree", () => book[..plain_size].count(option => plain.value(option, steps) >= 0.0))
   time("values", () => pricer.values(book, steps).size)
   time("sensitivities", () => pricer.sensitivities(book, steps).size)
@@ -25,7 +32,6 @@ fn main() -> u8 {
 
   quotes = quotes_for(book, steps)
   time("implied volatilities", () => pricer.implied_volatilities(quotes, steps).size)
-  0
 }
 
 fn quotes_for(book: [pricer.Option], steps: pricer.Steps) -> List<pricer.Quote> {
