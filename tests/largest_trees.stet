@@ -22,6 +22,17 @@ fn main() {
   check_whole_trees(books.far_reaching(4, 16, 40_001).map(as_exercised_put), 40_001)
   check_windows((books.listed(5, 4) + books.wild(6, 4, 40_001)).map(as_exercised_put), 40_001)
   check_parity()
+  check_dividends()
+}
+
+fn check_dividends() {
+  book = books.listed(7, 8) + books.far_reaching(8, 8, 100_000)
+  check_europeans(books.paying(9, book, 100_000), 100_000)
+
+  options = books.quarterly(10, books.listed(11, 4))
+    + books.paying(12, books.wild(13, 4, 20_001).map(as_exercised_put), 20_001)
+  check_whole_trees(options, 20_001)
+  check_windows(options, 20_001)
 }
 
 fn check_europeans(book: [Option], steps: pricer.Steps) {

@@ -36,6 +36,34 @@ fn main() {
   // The levels of ordinary trees can be rescaled at the first of these sizes, but not the second.
   check_values("large trees", books.listed(3, 16), 9500)
   check_values("larger trees", books.listed(9, 8) + books.far_reaching(9, 8, 20_000), 20_000)
+  check_dividends()
+}
+
+fn check_dividends() {
+  book = books.quarterly(30, books.listed(31, 3000))
+  check_values("quarterly dividends", book, 500)
+  check_quotes(book, 500)
+  check_boundaries(book, 500)
+  check_sensitivities(book[..1000], 500)
+  check_order(books.quarterly(32, books.chains(33, 35)), 20)
+
+  for (steps, count) in [(17, 1000), (150, 300), (777, 30)] {
+    bare = books.listed(34, count)
+      + books.wild(35, count, steps)
+      + books.far_reaching(36, count, steps)
+      + books.drifting(37, count, steps)
+      + books.expiring(38, count)
+      + books.tied(39, count)
+    options = books.paying(40, bare, steps)
+    check_values("any dividends, {steps} steps", options, steps)
+    check_boundaries(options, steps)
+    check_neighbors(options + bare.first_items(count), steps)
+
+    extreme = books.growing(41, count, steps)
+      + books.rounded(42, count, steps)
+      + books.balanced(43, count, steps)
+    check_slopes(options + books.paying(44, extreme, steps), steps)
+  }
 }
 
 fn check_values(name: Str, options: [Option], steps: pricer.Steps) {
