@@ -76,7 +76,8 @@ pub fn Schedule.gain_over_two(self, step: Int) -> F64 {
   @worth() * (@interest * F64(step)).exp() * (2.0 * @interest).expm1()
 }
 
-// The dividends that haven't gone are never worth as much as this, even once they're rounded.
+// The dividends that haven't gone are never worth as much as this, even once they're rounded, at
+// any step from two before now.
 pub fn Schedule.most_due(self, steps: Size) -> F64 {
-  1.001 * @worth() * max(@interest * F64(steps), 0.0).exp()
+  1.001 * @worth() * max(@interest * F64(steps), -2.0 * @interest).exp()
 }

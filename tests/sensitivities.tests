@@ -311,3 +311,8 @@ test "rho is found where the dividends are nearly all of the spot" {
   // The put is worth its strike and the dividend, both discounted, less the spot.
   expect found.rho.is_near(-110.0 * (-0.05).exp() - 50.0, 0.01)
 }
+
+test "a negative rate can have put a call in the money two steps ago" {
+  call = Contract { ..bare_call, strike: 125.0, years: 15.0, rate: -0.1, dividend_yield: -0.1 }
+  expect_plain_slopes([at(paying(call, [(10.0, 6.0)]), 0.001)], 2)
+}
