@@ -32,11 +32,9 @@ type Market {
 type Curve { value: Row, slope: Row }
 
 pub simd fn of(quotes: [Quote; lanes], steps: Steps) -> [Estimate; lanes] {
-  puts = Puts.of(
-    per_lane(lane => Option { contract: quotes[lane].contract, volatility: 1.0 }),
-    per_lane(lane => Schedule.of(quotes[lane].contract, steps).worth()),
-  )
-
+  cash = per_lane(lane => Schedule.of(quotes[lane].contract, steps).worth())
+  puts =
+    Puts.of(per_lane(lane => Option { contract: quotes[lane].contract, volatility: 1.0 }), cash)
   quoted = per_lane(lane => quotes[lane].price)
   price = row_of(lane => quoted[lane] / puts.strike[lane])
   market = Market.of(puts)
@@ -96,7 +94,13 @@ pub simd fn of(quotes: [Quote; lanes], steps: Steps) -> [Estimate; lanes] {
   }
 
   root = row_of(lane => puts.years[lane].sqrt())
-  volatility = row_of(lane => deviation[lane] / root[lane])
+  volatility = row_of(lane => {
+    // A call that can capture its dividends may be worth more than this model ever gives. The
+    // deviation then runs off to where a tree overflows.
+    has_run_off = (cash[lane] > 0.0) & (deviation[lane] > 10.0)
+    if has_run_off { F64.nan() } else { deviation[lane] / root[lane] }
+  })
+
   vega = row_of(lane => slope[lane] * root[lane] * puts.strike[lane])
   per_lane(lane => Estimate { volatility: volatility[lane], vega: vega[lane] })
 }

@@ -1,6 +1,6 @@
 import pricer { Contract, Outcome, Quote, Volatilities }
 import ./books
-import ./helpers { FewSteps, accepted, at, hull_put, twice_yearly_call, value }
+import ./helpers { FewSteps, accepted, at, bare_call, hull_put, paying, twice_yearly_call, value }
 import ./plain
 
 fn implied(
@@ -149,4 +149,12 @@ test "so does the value with no volatility" (seed: u32, steps: FewSteps) {
   })
 
   expect pricer.implied_volatilities(quotes, steps).all(it => it == :rejected(:no_time_value))
+}
+
+test "a call that's worth more than its moving part is explained, however wide the range" {
+  call = Contract { ..bare_call, strike: 1e-4, years: 20.0, rate: 0.1, dividend_yield: -0.01 }
+  contract = paying(call, [(40.0, 12.0)])
+  quote = Quote { contract, price: value(at(contract, 1.0), 2) }
+  found = pricer.implied_volatilities([quote], 2, Volatilities { highest: 1e6 })[0]
+  expect accepted(found).is_near(1.0, 1e-6)
 }
