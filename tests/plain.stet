@@ -1,7 +1,7 @@
 // The textbook tree, one contract and one node at a time. The package is tested and timed against
 // it, so none of its numbers come from the package's code.
 
-import pricer { Boundary, Contract, Dividend, Option, Sensitivities }
+import pricer { Boundary, Contract, Dividend, Option, Sensitivities, Window }
 
 pub fn value(option: Option, steps: Int) -> F64 {
   walk(option, steps, (_, _) => {})
@@ -60,6 +60,13 @@ fn has_gone(dividend: Dividend, dt: F64, step: Int) -> Bool {
   dividend.years <= (F64(step) + 1e-6) * dt
 }
 
+// Returns how far under its European twin an American option may round. That's zero, unless it's a
+// call whose dividends exceed its strike, where the package works the two out in different ways.
+pub fn twin_rounding(contract: Contract, steps: Int) -> F64 {
+  exceeds = any step in 0..steps { due(contract, steps, step) > contract.strike }
+  if contract.right is :call and exceeds { 1e-3 * tolerance(contract) } else { 0.0 }
+}
+
 // The same tree's value for a European option, as a sum over its last nodes. It's quick enough to
 // judge thousands of the largest trees.
 pub fn european_value(option: Option, steps: Int) -> F64 {
@@ -97,10 +104,11 @@ pub fn european_value(option: Option, steps: Int) -> F64 {
 pub fn agrees_with(boundary: Boundary, option: Option, steps: Int) -> Bool {
   contract = option.contract
   windows = List.filled_by(steps, step => boundary.at(step))
+  cash = List.filled_by(steps, step => due(contract, steps, step))
   var mistakes = 0
   _ = walk(option, steps, (step, node) => {
-    is_inside = windows[step] is some(window)
-      and window.low * (1.0 - 1e-11) <= node.price <= window.high * (1.0 + 1e-11)
+    is_inside = windows[step] is some(Window { low, high, .. })
+      and low - slack(low, cash[step]) <= node.price <= high + slack(high, cash[step])
     scale = if contract.right is :call { node.price } else { contract.strike }
     gain = (node.exercised - node.held) / scale
     if contract.style is :european or gain < 1e-14 {
@@ -112,6 +120,9 @@ pub fn agrees_with(boundary: Boundary, option: Option, steps: Int) -> Bool {
 
   mistakes == 0
 }
+
+// Nodes only differ in their moving parts, which may be tiny beside the dividends.
+fn slack(price: F64, cash: F64) -> F64 { 1e-11 * (price - cash) + 1e-14 * cash }
 
 // Each is a share of what README.md allows.
 pub data Errors { value: F64, delta: F64, gamma: F64, theta: F64 }

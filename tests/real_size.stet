@@ -95,7 +95,8 @@ fn check_neighbors(options: [Option], steps: pricer.Steps) {
   european = pricer.values(twins, steps)
   for i, outcome in pricer.values(options, steps) {
     check(outcome == pricer.values([options[i]], steps)[0], "value {i}, alone")
-    check(accepted(outcome) >= accepted(european[i]), "value {i}, beside its European twin")
+    least = accepted(european[i]) - plain.twin_rounding(options[i].contract, steps)
+    check(accepted(outcome) >= least, "value {i}, beside its European twin")
   }
 }
 
