@@ -163,8 +163,8 @@ fn Boundary.whole_window(self, all: Openings, step: Size) -> Window? {
 
   // The two parts might not add up to the spot's last digit.
   if step == 0 { return @window(0, all.whole_spot, all.whole_spot) }
-  cash = all.schedule.due_at(step)
-  @window(step, @price(opening.span.lowest) + cash, @price(opening.span.highest) + cash)
+  ((lowest, highest), cash) = (opening.levels(), all.schedule.due_at(step))
+  @window(step, @price(lowest) + cash, @price(highest) + cash)
 }
 
 inline fn Boundary.price(self, level: Int) -> F64 { @spot * (F64(level) * @move).exp() }

@@ -1,5 +1,6 @@
 // What callers pass in, and the reasons why it may be rejected.
 
+import ./grids { TreeSteps }
 import ./schedules { Schedule }
 
 pub type Right = call | put
@@ -132,10 +133,24 @@ fn is_sound(dividend: Dividend) -> Bool {
 }
 
 // Returns a contract's first fault. Which of its dividends count depends on the steps.
-pub fn fault(contract: Contract, steps: Size) -> Reason? {
+pub fn fault(contract: Contract, steps: TreeSteps) -> Reason? {
+  claim if contract.flaw() is not none { identical(result, contract.flaw()) }
+  claim if contract.flaw() is none {
+    if outweighs_spot(contract, steps) {
+      result is some(:dividends_too_large)
+    } else {
+      result is none
+    }
+  }
+
   if contract.flaw() is some(reason) { return reason }
-  if contract.dividends.is_empty() { return none }
-  if Schedule.of(contract, steps).worth() >= contract.spot { :dividends_too_large } else { none }
+  if outweighs_spot(contract, steps) { :dividends_too_large } else { none }
+}
+
+fn outweighs_spot(contract: Contract, steps: TreeSteps) -> Bool {
+  claim if contract.dividends.is_empty() { not result }
+
+  not contract.dividends.is_empty() and Schedule.of(contract, steps).worth() >= contract.spot
 }
 
 pub fn is_positive(x: F64) -> Bool { x > 0.0 and x.is_finite() }
@@ -145,7 +160,7 @@ pub spec fn rejection_in<T>(outcome: Outcome<T>) -> Reason? {
 }
 
 // Says that a flawed option is rejected for its flaw, and that no other is accused of one.
-pub spec fn is_screened(option: Option, steps: Size, rejection: Reason?) -> Bool {
+pub spec fn is_screened(option: Option, steps: TreeSteps, rejection: Reason?) -> Bool {
   if fault(option.contract, steps) is some(reason) { return identical(rejection, some(reason)) }
   if not (0.0 < option.volatility < F64.infinity()) { return rejection is some(:bad_volatility) }
   rejection is none | some(:too_few_steps) | some(:too_extreme)

@@ -10,7 +10,6 @@ import ./payoffs { Payoff, Payoffs, stretch }
 import ./rows {
   Row, greatest, lanes, larger, least, marks_of, per_lane, row_of, smaller, times, times_plus,
 }
-import ./spans { Span }
 import ./trees { Group, Trees, floor }
 
 // Returns the values at the roots of the trees that have dividends.
@@ -45,8 +44,14 @@ pub simd fn nodes_near_root(group: Group, trees: Trees, steps: Steps) -> [[Row; 
   nodes
 }
 
-// A step at which exercising wins somewhere.
-pub data Opening { step: i32, span: Span }
+// A step, and the lowest and highest of its nodes at which exercising wins. It wins between them
+// too, for the reason that spans.stet gives.
+pub type Opening { pub readonly step: i32, lowest: i32, highest: i32 }
+
+pub fn Opening.levels(self) -> (Int, Int) {
+  parity = Int(@step) % 2
+  (2 * Int(@lowest) + parity, 2 * Int(@highest) + parity)
+}
 
 // Returns the openings of the trees that have dividends, latest first. Exercising may win wherever
 // the share can get to, so this only skips the nodes that are far out of the money.
@@ -54,11 +59,9 @@ pub simd fn openings(group: Group, trees: Trees, steps: Steps) -> [List<Opening>
   var found = per_lane(_ => List<Opening>())
   walk(group, trees, steps, 0, :watch, (step, ladder) => {
     Range { lowest, highest } = ladder.winners
-    parity = i32(step % 2)
     for lane in 0..lanes {
       if lowest[lane] <= highest[lane] {
-        span = Span { lowest: 2 * lowest[lane] + parity, highest: 2 * highest[lane] + parity }
-        found[lane].push(Opening { step: i32(step), span })
+        found[lane].push(Opening { step: i32(step), lowest: lowest[lane], highest: highest[lane] })
       }
     }
   })
@@ -77,14 +80,19 @@ inline fn walk(
   task: Task,
   visit: fn(Int, Ladder),
 ) {
+  proved require -2 <= earliest <= 0
+
   var payoffs = Payoffs.of(group, trees, steps)
   paths = Paths.of(trees, payoffs.least_shares, steps, task is :watch)
-  var ladder = Ladder.at_expiry(trees, payoffs.least_shares, paths.furthest_node(), steps)
+  var ladder = Ladder.at_expiry(trees, payoffs.least_shares, paths.furthest, steps)
   visit(steps, ladder)
 
-  var route = Route.of(paths.range_before(steps))
+  var route = paths.route_before(steps)
   for step in reverse earliest..steps {
-    if step % stretch == stretch - 1 { route = Route.of(paths.range_before(step + 1)) }
+    invariant ladder.is_built() and ladder.middle == paths.furthest + 2
+    invariant route.is_within(paths.furthest)
+
+    if step % stretch == stretch - 1 { route = paths.route_before(step + 1) }
     nodes = if task is :watch { route.in_reach_at(step) } else { route }
     ladder.step_back(payoffs.next(step), nodes, task)
     visit(step, ladder)
@@ -103,50 +111,59 @@ type Paths {
   bias: Row,
   is_watched: Bool,  // Every node that the share can reach matters, however unlikely it is.
   money: Row,        // Exercising never pays above this level.
+  furthest: Furthest,
 }
 
+// No range goes further than this from node 0.
+type Furthest = Int where 1 <= it <= far
+
 inline fn Paths.of(trees: Trees, least_shares: Row, steps: Steps, is_watched: Bool) -> Paths {
+  band = (2.0 * (1e15 * F64(steps)).ln()).sqrt()
+  var drift = if is_watched { 1.0 } else { 0.0 }
+  for bias in trees.bias { drift = larger(bias.abs(), drift) }
   Paths {
     steps,
-    band: (2.0 * (1e15 * F64(steps)).ln()).sqrt(),
+    band,
     bias: trees.bias,
     is_watched,
     money: row_of(lane => {
       trees.strike[lane] - larger(least_shares[lane], 0.0).ln() / trees.move[lane]
     }),
+    furthest: (0.5 * (drift * F64(steps) + reach(band, steps)) + 2.0).to_int_clamped(1, far),
   }
 }
 
-// No range has a node that's further than this from node 0.
-inline fn Paths.furthest_node(self) -> Size {
-  var drift = if @is_watched { 1.0 } else { 0.0 }
-  for bias in @bias { drift = larger(bias.abs(), drift) }
-  (0.5 * (drift * F64(@steps) + @reach(@steps))).to_int_clamped(0, far) + 2
-}
-
 // Returns how many levels from its mean a path may be, after some steps.
-inline fn Paths.reach(self, steps: Int) -> F64 { @band * F64(steps).sqrt() + 4.0 }
+inline fn reach(band: F64, steps: Int) -> F64 { band * F64(steps).sqrt() + 4.0 }
 
 // Returns the nodes that matter in the stretch before a step. The share has to be likely enough to
 // reach them, and to get into the money from there.
-inline fn Paths.range_before(self, step: Size) -> Range {
+inline fn Paths.route_before(self, step: Size) -> Route {
+  claim result.is_within(@furthest)
+
   first = max(step - stretch, 0)
   (earliest, latest, left) = (F64(first), F64(step), F64(@steps - first))
-  (from_root, from_money) = (@reach(step), @reach(@steps - first))
-  Range {
+  (from_root, from_money) = (reach(@band, step), reach(@band, @steps - first))
+  range = Range {
     lowest: marks_of(lane => {
       mean = smaller(@bias[lane] * earliest, @bias[lane] * latest)
-      node_at((if @is_watched { -latest } else { mean }) - from_root)
+      @node_at((if @is_watched { -latest } else { mean }) - from_root)
     }),
     highest: marks_of(lane => {
       mean = larger(@bias[lane] * earliest, @bias[lane] * latest)
       likely = (if @is_watched { latest } else { mean }) + from_root
-      node_at(smaller(@money[lane] - smaller(@bias[lane], 0.0) * left + from_money, likely))
+      @node_at(smaller(@money[lane] - smaller(@bias[lane], 0.0) * left + from_money, likely))
     }),
   }
+
+  Route.of(range)
 }
 
-inline fn node_at(level: F64) -> i32 { i32((0.5 * level).floor().to_int_clamped(-far, far)) }
+inline fn Paths.node_at(self, level: F64) -> i32 {
+  claim -@furthest <= result <= @furthest
+
+  i32((0.5 * level).floor().to_int_clamped(-@furthest, @furthest))
+}
 
 // The nodes that a step goes through, for all the lanes at once. The ends aren't included.
 type Route {
@@ -155,6 +172,10 @@ type Route {
   shared_first: Int,  // From here to `shared_end`, each node is in every lane's range.
   shared_end: Int,
   end: Int,
+}
+
+spec fn Route.is_within(self, furthest: Int) -> Bool {
+  -furthest <= @first <= @shared_first <= @shared_end <= @end <= furthest + 1
 }
 
 inline fn Route.of(range: Range) -> Route {
@@ -167,6 +188,9 @@ inline fn Route.of(range: Range) -> Route {
 
 // Returns the part of the route that the share can have reached by a step.
 inline fn Route.in_reach_at(self, step: Int) -> Route {
+  proved require @is_within(far) and step <= far
+  claim result.is_within(far) and @first <= result.first and result.end <= @end
+
   first = (-((step + 1) / 2)).clamp(@first, @end)
   end = (step / 2 + 1).clamp(first, @end)
   shared_first = @shared_first.clamp(first, end)
@@ -189,15 +213,27 @@ type Ladder {
   winners: Range = no_nodes,  // Where exercising wins now, if that's watched.
 }
 
+spec fn Ladder.is_built(self) -> Bool {
+  size = 2 * @middle + 1
+  3 <= @middle <= far + 2
+    and @parity <= 1
+    and @now.prices.size == size
+    and @now.values.size == size
+    and @other.prices.size == size
+    and @other.values.size == size
+}
+
 // The nodes of all the even steps, or of all the odd ones.
 type Rung { prices: List<Row>, values: List<Row> }
 
 inline fn Ladder.at_expiry(
   trees: Trees,
   least_shares: Row,
-  furthest: Size,
+  furthest: Furthest,
   steps: Steps,
 ) -> Ladder {
+  claim result.is_built() and result.middle == furthest + 2
+
   middle = furthest + 2
   parity = steps % 2
   (now, other) = (Rung.at_expiry(trees, middle, parity), Rung.at_expiry(trees, middle, 1 - parity))
@@ -240,6 +276,9 @@ inline fn livelier_weights(trees: Trees, steps: Steps) -> [Row; 4] {
 
 // Prices go outward from level 0, so that rounding doesn't depend on the size of the lists.
 inline fn Rung.at_expiry(trees: Trees, middle: Size, parity: Size) -> Rung {
+  proved require middle <= 2 * far
+  claim result.prices.size == 2 * middle + 1 and result.values.size == 2 * middle + 1
+
   var prices = List<Row>.filled(2 * middle + 1, [0.0; lanes])
   fall = row_of(lane => 1.0 / trees.rise[lane])
   var high = if parity == 0 { trees.start } else { times(trees.start, trees.rise) }
@@ -265,6 +304,9 @@ inline fn ordinary(prices: Row) -> Row {
 type Care = held | tried | full
 
 inline fn Ladder.step_back(edit self, payoff: Payoff, route: Route, task: Task) {
+  proved require @is_built() and route.is_within(@middle - 2)
+  claim @is_built() and @middle == old @middle
+
   swap(edit @now, edit @other)
   @parity = 1 - @parity
   @sure = payoff.sure
@@ -289,6 +331,9 @@ inline fn Ladder.update(
   range: Range,
   task: Task,
 ) {
+  proved require @is_built() and 2 - @middle <= first <= end <= @middle - 1
+  claim @is_built() and @middle == old @middle
+
   (from, count) = (@middle + first, end - first)
   edit values = @now.values[from..][..count]
   prices = @now.prices[from..][..count]
@@ -335,6 +380,8 @@ inline fn less(amount: Row, count: Row, prices: Row) -> Row {
 
 // Returns a node's values with the sure cash put back, and the floor taken out.
 inline fn Ladder.whole_value(self, node: Int) -> Row {
+  proved require @is_built() and -1 <= node <= 1
+
   whole = times_plus(@sure, @now.prices[@middle + node], @now.values[@middle + node])
   row_of(lane => if whole[lane] < 1e6 * floor { 0.0 } else { whole[lane] })
 }

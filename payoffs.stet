@@ -6,7 +6,8 @@
 // Dividends that exceed a call's strike are *sure* cash, however low the moving part goes. Counted
 // in moving parts that has no limit, so it's kept out of the nodes, and only added at the top.
 
-import ./rows { Row, lanes, larger, row_of, times }
+import ./rows { Lane, Row, lanes, larger, row_of, times }
+import ./schedules { Drop }
 import ./trees { Group, Trees, winning_margin }
 
 // Whatever changes slowly is worked out for this many steps at once.
@@ -38,8 +39,7 @@ pub type Payoffs {
   powers: [Row; stretch],
   base: Row,
 
-  // For each step, what's due in the lanes whose next step has a drop, and 0 in the others.
-  drops: List<Row>,
+  drops: List<(Lane, Drop)>,  // Those that haven't been passed, with the latest last.
   due: Row = [0.0; lanes],
   sure: Row = [0.0; lanes],
 
@@ -48,13 +48,16 @@ pub type Payoffs {
 }
 
 pub simd fn Payoffs.of(group: Group, trees: Trees, steps: Size) -> Payoffs {
-  var drops = List<Row>.filled(steps, [0.0; lanes])
+  var drops = List<(Lane, Drop)>()
   var is_call = [0.0; lanes], may_win = [0.0; lanes], may_win_before_drop = [0.0; lanes]
   var interest = [0.0; lanes], least_shares = [1.0; lanes]
   for lane in 0..lanes {
     (contract, schedule) = (group[lane].contract, trees.schedules[lane])
     if schedule.is_empty() { continue }
-    for drop in schedule.drops { drops[drop.step - 1][lane] = drop.worth / contract.strike }
+    for drop in schedule.drops {
+      drops.push((lane, Drop { ..drop, worth: drop.worth / contract.strike }))
+    }
+
     interest[lane] = schedule.interest
 
     // Between dividends, exercising sooner only gains what's earned, less what's given up.
@@ -72,6 +75,7 @@ pub simd fn Payoffs.of(group: Group, trees: Trees, steps: Size) -> Payoffs {
     }
   }
 
+  drops.sort_by(((_, drop)) => drop.step)
   var powers = [[0.0; lanes]; stretch]
   for step in 0..stretch { powers[step] = grown(interest, step) }
   base = grown(interest, steps / stretch * stretch)
@@ -85,15 +89,16 @@ inline fn grown(interest: Row, steps: Int) -> Row {
 // Returns the payoff at a step, which has to be one earlier than the last that was asked for. It
 // may be before now.
 pub inline fn Payoffs.next(edit self, step: Int) -> Payoff {
-  drop = if step >= 0 { @drops[step] } else { [0.0; lanes] }
-  @due = row_of(lane => larger(@due[lane], drop[lane]))
-  is_tried = row_of(lane => {
-    if drop[lane] > 0.0 {
-      larger(@may_win[lane], @may_win_before_drop[lane])
-    } else {
-      @may_win[lane]
-    }
-  })
+  proved require step >= -2
+
+  var is_tried = copy @may_win
+  while @drops.last() is some((lane, drop)) and drop.step > step {
+    decreases @drops.size
+
+    @due[lane] = drop.worth
+    is_tried[lane] = larger(@may_win[lane], @may_win_before_drop[lane])
+    _ = @drops.pop()
+  }
 
   (stretches, rest) = (step.floor_div(stretch), step.floor_mod(stretch))
   if rest == stretch - 1 { @base = grown(@interest, stretches * stretch) }

@@ -1,6 +1,7 @@
 // Works out which of a contract's cash dividends count in its tree, and what they're worth.
 
 import ./contracts { Contract, Dividend }
+import ./grids { TreeSteps }
 
 // A time that's this much of a step past a step's time is still on that step.
 const leeway = 1e-6
@@ -15,7 +16,7 @@ pub type Schedule {
 // A step at which some dividends have just gone, and what they and all later ones are worth now.
 pub data Drop { step: Size, worth: F64 }
 
-pub fn Schedule.of(contract: Contract, steps: Size) -> Schedule {
+pub fn Schedule.of(contract: Contract, steps: TreeSteps) -> Schedule {
   var drops = List<Drop>(), amount = 0.0, worth = 0.0
   payments = counted(contract, steps)
   for i, payment in reverse payments {
@@ -36,7 +37,7 @@ type Payment { step: Size, years: F64, amount: F64 }
 
 // Returns the dividends that count, from the earliest. Amounts break ties, since the order of a sum
 // shows in its last bit.
-fn counted(contract: Contract, steps: Size) -> List<Payment> {
+fn counted(contract: Contract, steps: TreeSteps) -> List<Payment> {
   var payments = List<Payment>()
   for Dividend { years, amount } in contract.dividends {
     if amount > 0.0 and step_of(years / contract.years, steps) is some(step) {
@@ -50,7 +51,7 @@ fn counted(contract: Contract, steps: Size) -> List<Payment> {
 
 // Returns the first step that's at or after a share of the option's life, unless that's now or
 // after expiry.
-fn step_of(share: F64, steps: Size) -> Size? {
+fn step_of(share: F64, steps: TreeSteps) -> Size? {
   (share * F64(steps) - leeway).ceil().to_int(1, steps)
 }
 

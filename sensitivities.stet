@@ -184,7 +184,7 @@ fn with_nudged_rate(option: Option, schedule: Schedule) -> Option {
 // steps before now, and from the two steps after it.
 type Reading {
   root: F64,
-  lead: Int = 0,
+  lead: Size = 0,
   start: F64,
   first: [F64; 2],
   second: [F64; 3],

@@ -11,6 +11,7 @@
 // A node's *level* is its number of up moves less its number of down moves.
 
 import ./contracts { Contract, Option, Reason, Right, Style, is_positive }
+import ./grids { TreeSteps }
 import ./rows { Lane, Row, lanes, larger, per_lane, row_of, smaller }
 import ./schedules { Schedule }
 
@@ -62,7 +63,7 @@ const stand_in = Option {
   volatility: 0.1,
 }
 
-pub fn Trees.of(group: Group, steps: Size) -> Trees {
+pub fn Trees.of(group: Group, steps: TreeSteps) -> Trees {
   claim every lane in 0..lanes {
     contracts.is_screened(group[lane], steps, result.rejections[lane])
   }
@@ -75,7 +76,7 @@ pub fn Trees.of(group: Group, steps: Size) -> Trees {
   Trees { ..Trees.unchecked(accepted, steps), rejections }
 }
 
-simd fn Trees.unchecked(group: Group, steps: Size) -> Trees {
+simd fn Trees.unchecked(group: Group, steps: TreeSteps) -> Trees {
   schedules = per_lane(lane => Schedule.of(group[lane].contract, steps))
   puts = Puts.of(group, per_lane(lane => schedules[lane].worth()))
   step_years = row_of(lane => puts.years[lane] / F64(steps))
@@ -126,7 +127,7 @@ simd fn Trees.unchecked(group: Group, steps: Size) -> Trees {
   }
 }
 
-fn Trees.rejection(self, lane: Lane, option: Option, steps: Size) -> Reason? {
+fn Trees.rejection(self, lane: Lane, option: Option, steps: TreeSteps) -> Reason? {
   claim contracts.is_screened(option, steps, result)
 
   contract = option.contract
@@ -207,7 +208,9 @@ pub fn lowest_volatility(contract: Contract, steps: Size) -> F64 {
 
 // Returns the contract's value if the share were sure to follow its drift. No volatility gives
 // less.
-pub fn riskless_value(contract: Contract, steps: Size) -> F64 {
+pub fn riskless_value(contract: Contract, steps: TreeSteps) -> F64 {
+  claim not (result < 0.0)
+
   schedule = Schedule.of(contract, steps)
   put = as_put(contract, schedule.worth())
   at_expiry = max(0.0, riskless_gain(put, put.years))
