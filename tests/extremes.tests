@@ -1,7 +1,7 @@
 // Near the limits of floats, an answer is right or else it's rejected. The plain tree can't go
 // there, so these tests use laws that give the answer.
 
-import pricer { Contract, Option, Outcome }
+import pricer { Contract, Dividend, Option, Outcome }
 import ./books
 import ./helpers { FewSteps, accepted, at, huge, hull_put, scaled, value }
 import ./plain
@@ -15,12 +15,14 @@ fn expect_right_or_extreme<T>(outcome: Outcome<T>, is_right: fn(T) -> Bool) {
 
 test "the unit of money makes no difference" (seed: u32, steps: FewSteps) {
   factor = each(huge, 1.0 / huge, 1e-12 / huge)
-  for listed in books.listed(seed, 3) {
+  book = books.listed(seed, 3)
+  for listed in book + books.quarterly(seed, book[..2]) {
     // The option is scaled back, in case that rounded its spot and strike.
     option = scaled(listed, factor)
     Contract { spot, strike, .. } = option.contract
+    dividends = option.contract.dividends.map(it => Dividend { ..it, amount: it.amount / factor })
     ordinary = at(
-      Contract { ..option.contract, spot: spot / factor, strike: strike / factor },
+      Contract { ..option.contract, spot: spot / factor, strike: strike / factor, dividends },
       option.volatility,
     )
 

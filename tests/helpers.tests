@@ -55,8 +55,9 @@ pub fn value(option: Option, steps: pricer.Steps) -> F64 {
 // The same option, counted in a currency that's `factor` times smaller.
 pub fn scaled(option: Option, factor: F64) -> Option {
   Contract { spot, strike, .. } = option.contract
+  dividends = option.contract.dividends.map(it => Dividend { ..it, amount: factor * it.amount })
   at(
-    Contract { ..option.contract, spot: factor * spot, strike: factor * strike },
+    Contract { ..option.contract, spot: factor * spot, strike: factor * strike, dividends },
     option.volatility,
   )
 }
