@@ -9,7 +9,7 @@
 
 ## Rules that must always hold
 1. Each value is a plain tree's value, within the tolerance, with cash dividends or without. So are
-   delta, gamma and theta.
+   delta, gamma and theta, read as README.md says.
 2. I get exactly one result for each contract, in the order that I gave them.
 3. No contract's result depends on what else is in the batch, even if something there is rejected
    or has bad dividends.
@@ -56,6 +56,9 @@
   rejected as too extreme if the tree's prices beside the strike are about e^680 from the spot.
 - An option is rejected as too extreme if its spot, its strike, their ratio or one step's time is
   under 2.2e-308, or if a negative rate or yield grows its strike or share by e^709 or more.
+- An option whose dividends count is also too extreme if its strike, discounted by |rate| × years, is
+  under 2.2e-308, if that product is about 710 or more, or if the dividends could grow to 1e290
+  times the strike.
 - Rho is the slope over a small nudge of the rate, which never passes the yield. If the two are
   equal, the nudge is upward. Where an American option's value bends within the nudge, rho is an
-  average across the bend.
+  average across the bend. The nudge is smaller where dividends are over 99% of the spot.

@@ -1,6 +1,7 @@
 // Values a few puts on one share, shows when to exercise one of them, and reads some quotes.
+// Then it shows when to exercise a call on a share that pays cash dividends.
 
-import pricer { Contract, Option, Quote }
+import pricer { Contract, Dividend, Option, Quote }
 
 const put = Contract {
   right: :put,
@@ -18,6 +19,7 @@ fn main() {
   show_sensitivities()
   show_boundary()
   show_volatilities()
+  show_dividends()
 }
 
 fn show_sensitivities() {
@@ -62,6 +64,21 @@ fn show_volatilities() {
         :rejected(reason) => "  rejected: {reason}"
       }
     )
+  }
+}
+
+fn show_dividends() {
+  dividends = [0.25, 0.75].map(years => Dividend { years, amount: 4.0 })
+  call = Contract { ..put, right: :call, strike: 90.0, dividend_yield: 0.0, dividends }
+
+  Console.print("\nWhen to exercise a call at 90, if the share pays 4 after 0.25 and 0.75 years")
+  match pricer.exercise_boundaries([Option { contract: call, volatility }])[0] {
+    :ok(boundary) => for window in boundary.windows() {
+      Console.print(
+        "  after {window.years.to_fixed(3)} years, at {window.low.to_fixed(2)} or above"
+      )
+    }
+    :rejected(reason) => Console.print("  rejected: {reason}")
   }
 }
 
