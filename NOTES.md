@@ -56,9 +56,9 @@
   rejected as too extreme if the tree's prices beside the strike are about e^680 from the spot.
 - An option is rejected as too extreme if its spot, its strike, their ratio or one step's time is
   under 2.2e-308, or if a negative rate or yield grows its strike or share by e^709 or more.
-- An option whose dividends count is also too extreme if its strike, discounted by |rate| × years, is
-  under 2.2e-308, if that product is about 710 or more, or if the dividends could grow to 1e290
-  times the strike.
+- An option whose dividends count is also too extreme if |rate × years| is about 710 or more, if its
+  strike is under 2.2e-308 once it's discounted by that, or if its dividends are 1e290 times its
+  strike once they're grown by that.
 - Rho is the slope over a small nudge of the rate, which never passes the yield. If the two are
   equal, the nudge is upward. Where an American option's value bends within the nudge, rho is an
   average across the bend. The nudge is smaller where dividends are over 99% of the spot.

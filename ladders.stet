@@ -165,7 +165,7 @@ inline fn Paths.node_at(self, level: F64) -> i32 {
   i32((0.5 * level).floor().to_int_clamped(-@furthest, @furthest))
 }
 
-// The nodes that a step goes through, for all the lanes at once. The ends aren't included.
+// The nodes that a step goes through, for all the lanes at once. `end` is just past them.
 type Route {
   range: Range,
   first: Int,

@@ -8,7 +8,6 @@ must not panic
 
 part boundaries, implied, sensitivities, proofs/implied
 
-import arrays
 import parallel
 import ./batches
 import ./contracts { is_screened, rejection_in }

@@ -96,8 +96,8 @@ fn bare_sensitivities(
     measure(group[lane], found.schedules[lane], steps, Reading {
       root: tops.root[lane],
       start: tops.root[lane],
-      first: arrays.map(tops.first, row => row[lane]),
-      second: arrays.map(tops.second, row => row[lane]),
+      first: [tops.first[0][lane], tops.first[1][lane]],
+      second: in_lane(tops.second, lane),
       livelier: value_in(livelier_trees, lane, contract, livelier_roots),
       nudged: value_in(nudged_trees, lane, contract, nudged_roots),
       nudged_rate: nudged[lane].contract.rate,
@@ -130,12 +130,16 @@ fn paying_sensitivities(
       lead,
       start: nodes[2 - lead][1][lane],
       first: [nodes[3 - lead][0][lane], nodes[3 - lead][1][lane]],
-      second: arrays.map(nodes[4 - lead], row => row[lane]),
+      second: in_lane(nodes[4 - lead], lane),
       livelier: value_in(found, lane, contract, livelier_roots),
       nudged: value_in(nudged_trees, lane, contract, nudged_roots),
       nudged_rate: nudged[lane].contract.rate,
     })
   })
+}
+
+fn in_lane(nodes: [Row; 3], lane: Lane) -> [F64; 3] {
+  [nodes[0][lane], nodes[1][lane], nodes[2][lane]]
 }
 
 // Returns the volatility that has two more steps' variance.
