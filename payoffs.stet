@@ -89,8 +89,6 @@ inline fn grown(interest: Row, steps: Int) -> Row {
 // Returns the payoff at a step, which has to be one earlier than the last that was asked for. It
 // may be before now.
 pub inline fn Payoffs.next(edit self, step: Int) -> Payoff {
-  proved require step >= -2
-
   var is_tried = copy @may_win
   while @drops.last() is some((lane, drop)) and drop.step > step {
     decreases @drops.size
@@ -100,9 +98,9 @@ pub inline fn Payoffs.next(edit self, step: Int) -> Payoff {
     _ = @drops.pop()
   }
 
-  (stretches, rest) = (step.floor_div(stretch), step.floor_mod(stretch))
-  if rest == stretch - 1 { @base = grown(@interest, stretches * stretch) }
-  growth = times(@base, @powers[rest])
+  rest = step % stretch
+  if rest == stretch - 1 { @base = grown(@interest, step - rest) }
+  growth = if step >= 0 { times(@base, @powers[rest]) } else { grown(@interest, step) }
   due = row_of(lane => @due[lane] * growth[lane])
   excess = row_of(lane => (due[lane] - 1.0) * @is_call[lane] * is_tried[lane])
   later = row_of(lane => @sure[lane] * growth[lane])

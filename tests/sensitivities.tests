@@ -312,6 +312,11 @@ test "rho is found where the dividends are nearly all of the spot" {
   expect found.rho.is_near(-110.0 * (-0.05).exp() - 50.0, 0.01)
 }
 
+test "the steps before now are found at a rate that's enormous beside a step" {
+  call = paying(Contract { ..bare_call, rate: 100.0, dividend_yield: 100.0 }, [(4.0, 0.01)])
+  expect_plain_slopes([at(call, 0.2)], 2)
+}
+
 test "a negative rate can have put a call in the money two steps ago" {
   call = Contract { ..bare_call, strike: 125.0, years: 15.0, rate: -0.1, dividend_yield: -0.1 }
   expect_plain_slopes([at(paying(call, [(10.0, 6.0)]), 0.001)], 2)
