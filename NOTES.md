@@ -1,15 +1,16 @@
 # Notes
 
 ## Open questions
-- Nothing says what vega is with dividends. The usual second tree, with two more steps, would move
-  the last chance to exercise before each dividend, and that would show as vega. So instead,
-  the same extra variance is spread over the tree's own steps.
-- A dividend within a millionth of a step of a step's time goes on that step. It's taken to be
-  discounted from its own time all the same.
+- What's the decay when a dividend goes within the span? "The market stands still" could leave the
+  spot as it is, but then the dividend would vanish, and a call would gain and a put lose by it.
+  That breaks rule 9. So the share falls by the dividend's amount as it goes, and by nothing else.
+- Should decay count the loss from not exercising a call before such a dividend? That's the drop
+  too, so by rule 9 it doesn't. An American option ends up worth at least what exercising now pays,
+  even if it expires within the span and would pay less then.
 
 ## Rules that must always hold
 1. Each value is a plain tree's value, within the tolerance, with cash dividends or without. So are
-   delta, gamma and theta, read as README.md says.
+   delta, gamma and theta, read as README.md says. A decay is within twice a value's tolerance.
 2. I get exactly one result for each contract, in the order that I gave them.
 3. No contract's result depends on what else is in the batch, even if something there is rejected
    or has bad dividends.
@@ -20,6 +21,7 @@
 8. A dividend counts exactly once or not at all. Reordering my list, or adding dividends that are
    ignored or zero, changes no result by a single bit.
 9. A dividend's drop never shows up as decay or spoils delta, even in the first two steps.
+10. A span of zero gives a decay of exactly zero for every option that can be valued.
 
 ## Other rules
 - The tree is Cox, Ross and Rubinstein's. It has no valid probabilities when the volatility is below
@@ -32,6 +34,7 @@
 - The tolerance for delta, gamma and theta is a millionth, plus an allowance for rounding that
   README.md gives. Vega and rho have none, since they're differences between two trees.
 - A `steps` or an `allowed` that's out of range is the caller's mistake, and panics in their code.
+  So is a `span` that's negative or isn't finite.
 - The caller chooses which volatilities are allowed, and the default is 0.01% to 500%.
 - A quote that has no time value is rejected with a reason of its own, since a whole range of
   volatilities explains it. The value with no volatility includes the dividends.
@@ -39,12 +42,21 @@
   may be exercised early once volatility × √(years × steps) nears 700.
 - A dividend has gone at the first step that's at or after its time, give or take a millionth of a
   step. It counts if it hasn't gone now and has gone at expiry. Dividends at the same time add up.
+- A dividend is discounted from its own time, even if it's within a millionth of a step of a step.
 - The share's price is the counted dividends that haven't gone, discounted at the rate, plus a part
   that moves with the volatility and the yield. Exercising, windows and ties go by the whole price.
 - `bad_dividend` and then `dividends_too_large` come after a contract's other faults, and before a
   bad volatility or price. A bad dividend is rejected even if it wouldn't count.
 - Theta is at an unchanged spot, with the dividends drawing nearer. Rho includes the change in what
   they're worth now.
+- Vega with dividends keeps the tree's dates, and spreads two more steps' variance over its steps.
+- A decay is the value at the end of the span less the value now, both from trees with the given
+  steps. The market stands still, while expiry and the dividends draw nearer. An option that expires
+  within the span, or just at its end, ends up worth what it pays at expiry.
+- A decay is rejected for the same reason as the value now, or else as the value at the end of the
+  span. That's `dividends_too_large` if the dividends that go within it add up to the spot or more.
+- The tree for now decides which dividends count in a decay. Each of those has either gone by the
+  end of the span, give or take a millionth of the later tree's step, or counts in that tree too.
 - A contract with no time left is rejected, and so is a volatility of zero.
 - An option that's so far out of the money that it's worth under a tenth of the tolerance may be
   valued at exactly zero, with sensitivities of zero.
