@@ -41,6 +41,9 @@ pub fn Volatilities.has(self, volatility: F64) -> Bool { @lowest <= volatility <
 // outgrow the package's tolerance in a much larger tree.
 pub type Steps = Int where 2 <= it <= 100_000
 
+// A length of time from now, in years.
+pub type TimeSpan = F64 where 0.0 <= it and it.is_finite()
+
 // One contract's result. A rejection doesn't affect the rest of its batch.
 pub type Outcome<T> = ok(T) | rejected(Reason)
 

@@ -6,7 +6,7 @@ pub module
 
 must not panic
 
-part boundaries, implied, sensitivities, proofs/implied
+part boundaries, decays, implied, sensitivities, proofs/implied
 
 import parallel
 import ./batches
@@ -32,6 +32,7 @@ pub type Option = contracts.Option
 pub type Quote = contracts.Quote
 pub type Volatilities = contracts.Volatilities
 pub type Steps = contracts.Steps
+pub type TimeSpan = contracts.TimeSpan
 pub type Outcome<T> = contracts.Outcome<T>
 pub type Reason = contracts.Reason
 

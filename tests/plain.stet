@@ -60,6 +60,20 @@ fn has_gone(dividend: Dividend, dt: F64, step: Int) -> Bool {
   dividend.years <= (F64(step) + 1e-6) * dt
 }
 
+// The value at the end of a span, less the value now.
+pub fn decay(option: Option, span: F64, steps: Int) -> F64 {
+  contract = option.contract
+  dividends = contract.dividends.map(it => Dividend { ..it, years: it.years - span })
+  later = Contract { ..contract, years: contract.years - span, dividends }
+  at_end = if contract.years <= span {
+    payoff(later, later.spot)
+  } else {
+    value(Option { ..option, contract: later }, steps)
+  }
+
+  at_end - value(option, steps)
+}
+
 // Returns how far under its European twin an American option may round. That's zero, unless it's a
 // call whose dividends exceed its strike, where the package works the two out in different ways.
 pub fn twin_rounding(contract: Contract, steps: Int) -> F64 {

@@ -1,0 +1,122 @@
+import pricer { Contract, Option, TimeSpan }
+import ./books
+import ./helpers {
+  Count, FewSteps, accepted, at, bare_call, european, paying, twice_yearly_call, value,
+}
+import ./plain
+
+const day = 1.0 / 365.0
+
+const expiring_put = Contract {
+  right: :put,
+  style: :american,
+  spot: 100.0,
+  strike: 100.0,
+  years: 4.0 / 365.0,
+  rate: 0.05,
+}
+
+// At a volatility of 20%, with 500 steps.
+fn decay(contract: Contract, span: TimeSpan) -> F64 {
+  accepted(pricer.decays([at(contract, 0.2)], span)[0])
+}
+
+test "a put at the money decays faster as it nears expiry" {
+  expect decay(expiring_put, day).is_near(-0.105890, 5e-7)
+  expect decay(expiring_put, 3.0 * day).is_near(-0.399425, 5e-7)
+  expect decay(expiring_put, 0.0) == 0.0
+}
+
+test "an option that expires within the span, or at its end, ends up worth what it pays" {
+  span = each(4.0 / 365.0, 10.0 * day, F64.max_value())
+  expect decay(expiring_put, span).is_near(-0.810699, 5e-7)
+  expect decay(expiring_put, span) == -value(at(expiring_put, 0.2), 500)
+  expect decay(Contract { ..expiring_put, strike: 101.0 }, span).is_near(-0.401657, 5e-7)
+}
+
+test "a put that should be exercised doesn't decay, and its European twin gains" {
+  put = Contract { ..expiring_put, spot: 50.0, years: 1.0 }
+  expect decay(put, day) == 0.0
+  expect decay(european(put), day).is_near(0.012981, 5e-7)
+}
+
+test "dividends draw nearer" {
+  expect decay(twice_yearly_call, 3.0 * day).is_near(-0.055133, 5e-7)
+  expect decay(twice_yearly_call, 7.0 * day).is_near(-0.131473, 5e-7)
+  expect decay(european(twice_yearly_call), 7.0 * day).is_near(-0.118347, 5e-7)
+}
+
+test "an option that can't be valued at the end of the span is rejected" {
+  call = at(paying(bare_call, [(102.0, 0.5)]), 0.2)
+  expect value(call, 500).is_near(12.213330, 5e-7)
+  expect pricer.decays([call], 0.25) == [:rejected(:dividends_too_large)]
+
+  // What's left is too short for a float to hold one step of it.
+  brief = at(Contract { ..expiring_put, years: 1e-300 }, 2e149)
+  expect pricer.values([brief])[0] is :ok(_)
+  expect pricer.decays([brief], 0.9999999e-300) == [:rejected(:too_extreme)]
+}
+
+test "a batch's bad options don't touch its good ones" {
+  options = [
+    at(Contract { ..expiring_put, strike: -5.0 }, 0.2),
+    at(expiring_put, 0.2),
+    at(expiring_put, 0.0),
+    at(paying(expiring_put, [(-1.0, 2.0)]), 0.2),
+  ]
+
+  span = each(3.0 * day, 0.0, 10.0 * day)
+  expect pricer.decays(options, span) == [
+    :rejected(:bad_strike),
+    :ok(decay(expiring_put, span)),
+    :rejected(:bad_volatility),
+    :rejected(:bad_dividend),
+  ]
+
+  expect pricer.decays([], span).is_empty()
+}
+
+test "an option that can't be valued now is rejected, even if it could be later" {
+  slow = at(Contract { ..expiring_put, years: 1.0 }, 0.02)
+  expect pricer.decays([slow], each(0.9, 2.0), 5) == [:rejected(:too_few_steps)]
+}
+
+test "a span can't be negative, and has to be finite" {
+  expect TimeSpan.of(each(-1e-300, F64.nan(), F64.infinity())) is none
+}
+
+fn expect_plain_decays(options: [Option], span: TimeSpan, steps: pricer.Steps) {
+  decays = pricer.decays(options, span, steps)
+  expect decays.size == options.size
+  for i, option in options {
+    exact = plain.decay(option, span, steps)
+    expect accepted(decays[i]).is_near(exact, 2.0 * plain.tolerance(option.contract))
+  }
+}
+
+test "decays match the plain tree's, in order" (seed: u32, count: Count, steps: FewSteps) {
+  options = books.listed(seed, count) + books.wild(seed, count, steps)
+  expect_plain_decays(options, each(day, 0.5), steps)
+}
+
+test "so do those that end a rounding error short of expiry" (seed: u32, steps: FewSteps) {
+  for option in books.listed(seed, 2) + [at(expiring_put, 0.2)] {
+    expect_plain_decays([option], option.contract.years * (1.0 - F64.epsilon()), steps)
+  }
+}
+
+test "a span of zero gives zero, or the value's rejection" (seed: u32, junk: List<Option>) {
+  wild = books.wild(seed, 6, 20)
+  options = wild + books.paying(seed, wild, 20) + junk.first_items(12)
+  values = pricer.values(options, 20)
+  for i, outcome in pricer.decays(options, 0.0, 20) {
+    expect outcome == if values[i] is :ok(_) { :ok(0.0) } else { values[i] }
+  }
+}
+
+test "a decay doesn't depend on the rest of its batch" (seed: u32, junk: List<Option>) {
+  var options = books.wild(seed, 8, 30) + books.paying(seed, books.listed(seed, 6), 30)
+  for i, option in junk.first_items(12) { options.insert(2 * i, option) }
+  alone = options.map(option => pricer.decays([option], 0.3, 30)[0])
+  expect pricer.decays(options, 0.3, 30) == alone
+}
