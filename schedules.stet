@@ -1,6 +1,6 @@
 // Works out which of a contract's cash dividends count in its tree, and what they're worth.
 
-import ./contracts { Contract, Dividend }
+import ./contracts { Contract, Dividend, TimeSpan }
 import ./grids { TreeSteps }
 
 // A time that's this much of a step past a step's time is still on that step.
@@ -31,6 +31,25 @@ pub fn Schedule.of(contract: Contract, steps: TreeSteps) -> Schedule {
   }
 
   Schedule { drops, interest: contract.rate * (contract.years / F64(steps)) }
+}
+
+// Returns the contract as it will be at the end of a span, when it may have no time left. Each
+// dividend that counts now either still counts then, or has gone and come out of the spot.
+pub fn aged(contract: Contract, span: TimeSpan, steps: TreeSteps) -> Contract {
+  left = contract.years - span
+  var dividends = List<Dividend>(), gone = 0.0
+  for payment in reverse counted(contract, steps) {
+    // Shorter steps have less leeway, so one that's just after expiry is discounted back to it.
+    years = min(payment.years, contract.years)
+    if left > 0.0 and step_of((years - span) / left, steps) is not none {
+      amount = payment.amount * (-contract.rate * (payment.years - years)).exp()
+      dividends.push(Dividend { years: years - span, amount })
+    } else {
+      gone += payment.amount
+    }
+  }
+
+  Contract { ..contract, spot: contract.spot - gone, years: left, dividends }
 }
 
 type Payment { step: Size, years: F64, amount: F64 }

@@ -89,8 +89,7 @@ fn expect_plain_decays(options: [Option], span: TimeSpan, steps: pricer.Steps) {
   decays = pricer.decays(options, span, steps)
   expect decays.size == options.size
   for i, option in options {
-    exact = plain.decay(option, span, steps)
-    expect accepted(decays[i]).is_near(exact, 2.0 * plain.tolerance(option.contract))
+    expect plain.decay_error(decays[i], option, span, steps) <= 1.0
   }
 }
 
@@ -102,6 +101,16 @@ test "decays match the plain tree's, in order" (seed: u32, count: Count, steps: 
 test "so do those that end a rounding error short of expiry" (seed: u32, steps: FewSteps) {
   for option in books.listed(seed, 2) + [at(expiring_put, 0.2)] {
     expect_plain_decays([option], option.contract.years * (1.0 - F64.epsilon()), steps)
+  }
+}
+
+test "so do those with cash dividends" (seed: u32, steps: FewSteps) {
+  for option in books.paying(seed, books.listed(seed, 2) + books.wild(seed, 2, steps), steps) {
+    years = option.contract.years
+    first = option.contract.dividends[0].years.abs()
+    for span in [1e-9 * years, 0.3 * years, years, first] {
+      expect_plain_decays([option], span, steps)
+    }
   }
 }
 
@@ -119,4 +128,46 @@ test "a decay doesn't depend on the rest of its batch" (seed: u32, junk: List<Op
   for i, option in junk.first_items(12) { options.insert(2 * i, option) }
   alone = options.map(option => pricer.decays([option], 0.3, 30)[0])
   expect pricer.decays(options, 0.3, 30) == alone
+}
+
+test "a dividend that goes within the span comes out of the spot" {
+  call = european(paying(bare_call, [(4.0, day), (4.0, 0.75)]))
+  later = paying(Contract { ..call, spot: 96.0, years: 1.0 - 3.0 * day }, [(4.0, 0.75 - 3.0 * day)])
+  expect decay(call, 3.0 * day) == value(at(later, 0.2), 500) - value(at(call, 0.2), 500)
+  expect decay(call, 1.0) == 2.0 - value(at(call, 0.2), 500)
+}
+
+test "a dividend's drop doesn't show as decay" {
+  contract = Contract {
+    ..paying(bare_call, [(4.0, 2.0 * day)]),
+    right: each(:call, :put),
+    style: each(:american, :european),
+    strike: each(60.0, 97.0, 140.0),
+    years: each(2.0 * day, 3.0 * day, 1.0),
+  }
+
+  // One span ends just before the drop. Crossing it is only worth a step's interest or so.
+  before = decay(contract, 2.0 * day - 1e-8)
+  for span in [2.0 * day, 2.0 * day + 1e-8] { expect decay(contract, span).is_near(before, 0.02) }
+}
+
+test "a call that should be exercised before a dividend doesn't lose it" {
+  call = Contract { ..bare_call, spot: 150.0, strike: 100.0, years: each(2.0 * day, 2.0) }
+  expect -0.02 < decay(paying(call, [(15.0, day)]), 3.0 * day) <= 0.0
+}
+
+test "a dividend that's a hair from the end of the span, or from expiry, counts once" {
+  // Each tree's leeway is a millionth of its own step, so the later one's is 5e-8 here.
+  years = each(0.5, 1.0) + each(-1e-7, 0.0, 4e-8, 6e-8, 9e-8)
+  call = european(paying(Contract { ..bare_call, strike: 1.0, rate: 0.0 }, [(4.0, years)]))
+  expect accepted(pricer.decays([at(call, 0.2)], 0.5, 10)[0]).is_near(0.0, 2e-8)
+
+  earning = at(Contract { ..call, rate: 0.5 }, 0.2)
+  expect_plain_decays([earning], 0.5, 10)
+  expect pricer.decays([earning], 0.0, 10) == [:ok(0.0)]
+}
+
+test "dividends that go within the span have to leave something of the spot" {
+  call = at(paying(bare_call, [(each(100.0, 102.0), 0.5)]), 0.2)
+  expect pricer.decays([call], each(0.6, 2.0)) == [:rejected(:dividends_too_large)]
 }

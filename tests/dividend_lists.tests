@@ -28,16 +28,17 @@ test "a time within a millionth of a step of now or expiry is on that step" {
   expect (value(at(call, 0.2), 10) < value(at(european(bare_call), 0.2), 10)) == counts
 }
 
-// Returns all that the four calls say about each option. A float prints every one of its bits.
+// Returns all that the five calls say about each option. A float prints every one of its bits.
 fn results(options: [Option], steps: pricer.Steps) -> List<Text> {
   quotes = options.map(it => Quote { contract: it.contract, price: 0.135 * it.contract.spot })
   values = pricer.values(options, steps)
   measured = pricer.sensitivities(options, steps)
   boundaries = pricer.exercise_boundaries(options, steps)
   implied = pricer.implied_volatilities(quotes, steps)
+  decays = [1e-9, 0.5].map(span => pricer.decays(options, span, steps))
   List.filled_by(options.size, i => {
     windows = if boundaries[i] is :ok(boundary) { "{boundary.windows()}" } else { "rejected" }
-    "{values[i]} {measured[i]} {windows} {implied[i]}"
+    "{values[i]} {measured[i]} {windows} {implied[i]} {decays[0][i]} {decays[1][i]}"
   })
 }
 
@@ -111,12 +112,13 @@ test "a batch's bad lists don't touch its good ones" {
   expect found[4] is :ok(last) and last.is_near(11.109704, 5e-7)
 }
 
-// Expects each of the four calls to reject the contract, whatever its volatility or price.
+// Expects each of the five calls to reject the contract, whatever its volatility or price.
 fn expect_rejected(contract: Contract, reason: Reason) {
   options = [0.2, -1.0].map(volatility => Option { contract, volatility })
   quotes = [15.0, -1.0].map(price => Quote { contract, price })
   expect pricer.values(options, 5).all(it => it == :rejected(reason))
   expect pricer.sensitivities(options, 5).all(it => it == :rejected(reason))
+  expect pricer.decays(options, 0.6, 5).all(it => it == :rejected(reason))
   expect pricer.implied_volatilities(quotes, 5).all(it => it == :rejected(reason))
   expect pricer.exercise_boundaries(options, 5).all(it => it is :rejected(why) and why == reason)
 }

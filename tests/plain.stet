@@ -1,7 +1,7 @@
 // The textbook tree, one contract and one node at a time. The package is tested and timed against
 // it, so none of its numbers come from the package's code.
 
-import pricer { Boundary, Contract, Dividend, Option, Sensitivities, Window }
+import pricer { Boundary, Contract, Dividend, Option, Outcome, Sensitivities, Window }
 
 pub fn value(option: Option, steps: Int) -> F64 {
   walk(option, steps, (_, _) => {})
@@ -60,18 +60,45 @@ fn has_gone(dividend: Dividend, dt: F64, step: Int) -> Bool {
   dividend.years <= (F64(step) + 1e-6) * dt
 }
 
-// The value at the end of a span, less the value now.
-pub fn decay(option: Option, span: F64, steps: Int) -> F64 {
+// The value at the end of a span, less the value now. It's none if the dividends leave nothing of
+// the share by then.
+pub fn decay(option: Option, span: F64, steps: Int) -> F64? {
   contract = option.contract
-  dividends = contract.dividends.map(it => Dividend { ..it, years: it.years - span })
-  later = Contract { ..contract, years: contract.years - span, dividends }
-  at_end = if contract.years <= span {
+  (dt, left) = (contract.years / F64(steps), contract.years - span)
+  var later = Contract { ..contract, years: left, dividends: [] }
+  for it in contract.dividends {
+    if has_gone(it, dt, 0) or not has_gone(it, dt, steps) { continue }
+    nearer = Dividend { ..it, years: it.years - span }
+    if left <= 0.0 or has_gone(nearer, left / F64(steps), 0) {
+      later.spot -= it.amount
+    } else if has_gone(nearer, left / F64(steps), steps) {
+      later.dividends.push(nearer)
+    } else {
+      // It's on the last step now, so it stays there.
+      amount = it.amount * (contract.rate * (left - nearer.years)).exp()
+      later.dividends.push(Dividend { years: left, amount })
+    }
+  }
+
+  if later.spot <= due(later, steps, 0) { return none }
+
+  held = if left <= 0.0 {
     payoff(later, later.spot)
   } else {
     value(Option { ..option, contract: later }, steps)
   }
 
-  at_end - value(option, steps)
+  exercised = if contract.style is :american { payoff(contract, contract.spot) } else { 0.0 }
+  max(held, exercised) - value(option, steps)
+}
+
+// Returns how far a decay is from this tree's, as a share of what README.md allows.
+pub fn decay_error(found: Outcome<F64>, option: Option, span: F64, steps: Int) -> F64 {
+  match (found, decay(option, span, steps)) {
+    (:ok(amount), some(exact)) => (amount - exact).abs() / (2.0 * tolerance(option.contract))
+    (:rejected(:dividends_too_large), none) => 0.0
+    else => F64.infinity()
+  }
 }
 
 // Returns how far under its European twin an American option may round. That's zero, unless it's a
