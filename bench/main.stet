@@ -29,6 +29,7 @@ fn time_all(book: [pricer.Option], steps: pricer.Steps) {
   time("values", () => pricer.values(book, steps).size)
   time("sensitivities", () => pricer.sensitivities(book, steps).size)
   time("exercise boundaries", () => pricer.exercise_boundaries(book, steps).size)
+  time("decays", () => pricer.decays(book, 3.0 / 365.0, steps).size)
 
   quotes = quotes_for(book, steps)
   time("implied volatilities", () => pricer.implied_volatilities(quotes, steps).size)

@@ -15,6 +15,8 @@ fn main() {
   check_boundaries(books.chains(10, 6) + books.far_reaching(11, 3000, 777), 777)
   check_boundaries(books.listed(18, 400) + books.wild(19, 400, 2001), 2001)
   check_sensitivities(book, 500)
+  check_decays(book, 3.0 / 365.0, 500)
+  check_decays(books.expiring(25, 1000) + books.wild(26, 1000, 500), 1e-4, 500)
   for (steps, count) in [(150, 3000), (500, 1000), (2001, 150)] {
     extreme = books.wild(14, count, steps) + books.far_reaching(15, count, steps)
     check_slopes(books.chains(16, 6).first_items(count) + extreme, steps)
@@ -45,6 +47,7 @@ fn check_dividends() {
   check_quotes(book, 500)
   check_boundaries(book, 500)
   check_sensitivities(book[..1000], 500)
+  check_decays(book, 0.1, 500)
   check_order(books.quarterly(32, books.chains(33, 35)), 20)
 
   for (steps, count) in [(17, 1000), (150, 300), (777, 30)] {
@@ -57,6 +60,7 @@ fn check_dividends() {
     options = books.paying(40, bare, steps)
     check_values("any dividends, {steps} steps", options, steps)
     check_boundaries(options, steps)
+    for span in [1e-6, 0.3] { check_decays(options, span, steps) }
     check_neighbors(options + bare.first_items(count), steps)
 
     extreme = books.growing(41, count, steps)
@@ -144,6 +148,16 @@ fn check_sensitivities(options: [Option], steps: pricer.Steps) {
 
     check(outcome == pricer.sensitivities([options[i]], steps)[0], "sensitivities {i}, alone")
   }
+}
+
+fn check_decays(options: [Option], span: pricer.TimeSpan, steps: pricer.Steps) {
+  decays = pricer.decays(options, span, steps)
+  errors = parallel.filled_by(options.size, i => {
+    check(decays[i] == pricer.decays([options[i]], span, steps)[0], "decay {i}, alone")
+    plain.decay_error(decays[i], options[i], span, steps)
+  })
+
+  check_errors("decays over {span} years, {steps} steps", options, errors)
 }
 
 fn check_slopes(options: [Option], steps: pricer.Steps) {
