@@ -36,6 +36,18 @@ pub fn Schedule.of(contract: Contract, steps: TreeSteps) -> Schedule {
 // Returns the contract as it will be at the end of a span, when it may have no time left. Each
 // dividend that counts now either still counts then, or has gone and come out of the spot.
 pub fn aged(contract: Contract, span: TimeSpan, steps: TreeSteps) -> Contract {
+  // Apart from the time, nothing changes that a dividend doesn't.
+  claim identical(result, Contract {
+    ..contract,
+    spot: result.spot,
+    years: contract.years - span,
+    dividends: result.dividends,
+  })
+
+  claim if contract.dividends.is_empty() and contract.spot > 0.0 {
+    result.spot == contract.spot and result.dividends.is_empty()
+  }
+
   left = contract.years - span
   var dividends = List<Dividend>(), gone = 0.0
   for payment in reverse counted(contract, steps) {
