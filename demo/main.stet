@@ -1,5 +1,6 @@
 // Values a few puts on one share, shows when to exercise one of them, and reads some quotes.
-// Then it shows when to exercise a call on a share that pays cash dividends.
+// Then it shows when to exercise a call on a share that pays cash dividends, and what a weekend
+// costs some puts.
 
 import pricer { Contract, Dividend, Option, Quote }
 
@@ -20,6 +21,7 @@ fn main() {
   show_boundary()
   show_volatilities()
   show_dividends()
+  show_decays()
 }
 
 fn show_sensitivities() {
@@ -79,6 +81,23 @@ fn show_dividends() {
       )
     }
     :rejected(reason) => Console.print("  rejected: {reason}")
+  }
+}
+
+fn show_decays() {
+  days_left = [2.0, 4.0, 10.0, 30.0]
+  options =
+    days_left.map(days => Option { contract: Contract { ..put, years: days / 365.0 }, volatility })
+
+  Console.print("\nThree days' decay for puts whose strike is 100")
+  Console.print("days left    decay")
+  for i, outcome in pricer.decays(options, 3.0 / 365.0) {
+    Console.print(
+      columns([days_left[i]]) + match outcome {
+        :ok(decay) => columns([decay])
+        :rejected(reason) => "  rejected: {reason}"
+      }
+    )
   }
 }
 
