@@ -74,3 +74,82 @@ floats. Nothing else went wrong.
   None panicked. Shuffling the batch, reversing the dividends and adding spare ones changed no bit.
 - Vega and rho against nudged trees, each call's time for 1,000 single options with 20,000 steps, and
   README.md's three examples in a new project.
+
+## 2027-01-07, of 693721e
+
+This one looked where the review above didn't, and has the same defaults. That review's bug is still
+open, since no code has changed.
+
+### Bug: a program that calls `implied_volatilities` can't be released
+
+**Input.** README.md's first example, unchanged, as the src/main.stet of a new project. That project
+comes from `stet new DIR tool`, less the starter's sample rules and tests, and has the package from
+`stet add PATH quant/pricer`. Then run `stet release`.
+
+**The right answer** is a released program. SPEC.md asks for "a package that other programs import",
+and a release is how they ship. README.md's other two examples are released this way.
+
+**It gave** no program, with Stet 20270105-b000e3838:
+
+```
+deps/quant.pricer/implied.stet:145: not proved: its proof doesn't get past `solved`, and Stet can't say why.
+release: FAILED: the claim at deps/quant.pricer/implied.stet:145 isn't proved.
+```
+
+It fails the same way with `--fresh` and with `--fresh --thorough`, after about a minute each, and
+`stet prove` fails there too. So does a program whose only call is `implied_volatilities`. One that
+only calls `values`, `sensitivities`, `exercise_boundaries` or `decays` is released.
+
+Nothing warns of it here: `stet prove --thorough` and `stet release` pass in the package itself, and
+so does `stet prove deps` in the caller's project. `stet build` works, and the example then prints
+what README.md says. Stet adds that this "may be a gap in Stet", so the claim may well be true.
+
+### Bug: two stale quotes make a batch many times slower than its quotes are apart
+
+**Input.** Three quotes for American options with spot 100, 1 year left, and dividends of 1 at 0.125,
+0.375, 0.625 and 0.875 years. They're a put with strike 100 at 7, a put with strike 130 at 30, and a
+call with strike 70 at 30.10. The last two are `below_lowest_value`, as a few quotes in any real
+book are.
+
+**The right time** is no more than the three take apart. README.md says to "pass whole batches, since
+one contract takes as long as eight", and that time grows as steps^1.5, with two exceptions that are
+both boundaries.
+
+**The program took** 18 times that with the most steps, and its time grew faster than steps². The
+answers were right.
+
+| Steps | Three calls, in all | One batch |
+|-:|-:|-:|
+| 10,000 | 0.07 s | 0.2 s |
+| 100,000 | 2.1 s | 39 s |
+
+It doesn't need dividends. With none, and the second put European and quoted at 20, the three take
+0.16 s apart and 5.2 s together at 100,000 steps. Nor does it need so many steps: 50 listed quotes
+with no dividends took 0.21 s at 5,000 steps, and 0.005 s without their one stale quote. It matters
+little at 500 steps, or in a book of thousands.
+
+### For the owner to decide
+
+- **On the day before a dividend, a long call's vega and rho can be zero when they're far from it.**
+  README.md says "a few percent", and the review above found 17%. An American call has spot 100,
+  strike 77.5, 2 years left, and 1.5 each quarter from tomorrow. A step is longer than a day, so it's
+  to be exercised now, for 22.50, and its vega and rho are 0. With 100,000 steps it's worth 22.53,
+  and they're 6.15 and 13.44. With a strike of 78, they're 36% and 39% too high.
+
+### What I tried
+
+I called the package from other projects, in optimized builds. Nothing else went wrong.
+
+- 173,000 quotes that weren't built from a known volatility: rounded to the cent, stale, zero, at what
+  exercising pays, a hair above the lowest value, and at the spot or the strike. I judged each by
+  `values` at its volatility, or at both ends of ranges from a single volatility up to 1e-300 to 1e300.
+  None that an allowed volatility explains was rejected, unless it had no time value.
+- `at`, `windows` and `should_exercise_now` agreed with each other for 117,000 boundaries, and an
+  option that's to be exercised now was worth what that pays.
+- No bit changed on one core, in a development build, in batches that reuse a grid at up to 30,000
+  steps, or beside options that drift straight up or down. Eight tasks that called at the same time
+  got the same totals as one did.
+- Sensitivities of 6,000 listed options against 8,000 steps, many with a dividend in the next five
+  days, and the signs of gamma, vega and rho.
+- Lists of up to 2,000 dividends, for time, and spans that are a rounding error away from expiry or
+  from a dividend. Those moved a decay by at most 1.1e-7.
