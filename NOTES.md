@@ -22,6 +22,7 @@
    ignored or zero, changes no result by a single bit.
 9. A dividend's drop never shows up as decay or spoils delta, even in the first two steps.
 10. A span of zero gives a decay of exactly zero for every option that can be valued.
+11. A program that imports the package can be released, whichever calls it makes.
 
 ## Other rules
 - The tree is Cox, Ross and Rubinstein's. It has no valid probabilities when the volatility is below

@@ -92,7 +92,8 @@ pub fn solved<T>(
 }
 
 // Says that `solve` gives this answer in a lane that holds this option. That the other lanes and
-// the grid make no difference to it is only tested.
+// the grid make no difference to it is only tested. It says that the call returns, or else each
+// proof that uses this would have to show that again, which fails in a caller's project.
 pub spec fn is_answer_for<T>(
   answer: T,
   option: Option,
@@ -103,6 +104,7 @@ pub spec fn is_answer_for<T>(
 
   any seat: Seat {
     identical(seat.group[seat.lane], option)
+      and solved(seat.grid, seat.group, steps, solve) returns _
       and solved(seat.grid, seat.group, steps, solve) is some(answers)
       and identical(answers[seat.lane], answer)
   }
