@@ -156,6 +156,39 @@ test "a call that should be exercised before a dividend doesn't lose it" {
   expect -0.02 < decay(paying(call, [(15.0, day)]), 3.0 * day) <= 0.0
 }
 
+test "a call that's better held has its European twin's decay" {
+  call = paying(Contract { ..bare_call, spot: 110.0, strike: 100.0 }, [(2.0, 0.25)])
+  expect decay(each(call, european(call)), 1.0).is_near(-8.119309, 5e-7)
+
+  deeper = paying(Contract { ..call, spot: 130.0 }, [(3.0, 0.1)])
+  expect decay(deeper, 0.75).is_near(-4.355049, 5e-7)
+}
+
+test "a call is only exercised before a drop if that pays more than holding it" {
+  (spot, exact) = each((100.0, -1.278365), (103.0, -0.113492))
+  call = paying(Contract { ..bare_call, spot, strike: 99.0, years: 3.0 * day }, [(0.5, day)])
+  expect accepted(pricer.decays([at(call, 0.4)], 3.0 * day)[0]).is_near(exact, 5e-7)
+}
+
+test "a call can be held through one drop, and exercised before the next" {
+  expect decay(twice_yearly_call, 0.5).is_near(-3.955351, 5e-7)
+  expect decay(twice_yearly_call, each(0.8, 1.0)).is_near(-6.530300, 5e-7)
+  expect decay(Contract { ..twice_yearly_call, spot: 110.0 }, 1.0).is_near(-1.381742, 5e-7)
+}
+
+test "a call that's exercised keeps what that paid, even before a drop at expiry" {
+  call = Contract { ..bare_call, spot: 150.0, strike: 100.0, years: 2.0 }
+  expect decay(paying(call, [(15.0, day)]), 3.0 * day).is_near(0.0, 1e-9)
+
+  expiring = paying(Contract { ..call, spot: 105.0, years: 1.0 }, [(3.0, 1.0)])
+  expect decay(expiring, each(1.0, 2.0)).is_near(-8.647181, 5e-7)
+}
+
+test "a put is held through a drop" {
+  put = paying(Contract { ..expiring_put, years: 3.0 * day }, [(1.0, day)])
+  expect decay(put, 3.0 * day).is_near(-0.303676, 5e-7)
+}
+
 test "a dividend that's a hair from the end of the span, or from expiry, counts once" {
   // Each tree's leeway is a millionth of its own step, so the later one's is 5e-8 here.
   years = each(0.5, 1.0) + each(-1e-7, 0.0, 4e-8, 6e-8, 9e-8)
