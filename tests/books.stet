@@ -265,4 +265,23 @@ pub fn paying(seed: Int, book: [Option], steps: Int) -> List<Option> {
   })
 }
 
+// Listed American calls that are never worth exercising early. They have no yield, and each
+// dividend is less than the interest on the strike until the next one, or until expiry.
+pub fn held_calls(seed: Int, count: Size) -> List<Option> {
+  var rng = random.new(seed + 1)
+  listed(seed, count).map(option => {
+    Contract { spot, strike, years, rate, .. } = option.contract
+    var dividends = List<Dividend>(), next = years
+    for _ in 0..=rng.below(4) {
+      time = next * rng.float()
+      interest = -strike * (-rate * (next - time)).expm1()
+      dividends.push(Dividend { years: time, amount: interest * rng.float() })
+      next = time
+    }
+
+    contract = Contract { right: :call, style: :american, spot, strike, years, rate, dividends }
+    Option { ..option, contract }
+  })
+}
+
 fn between(edit rng: random.Rng, low: F64, high: F64) -> F64 { low + (high - low) * rng.float() }

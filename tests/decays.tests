@@ -114,6 +114,10 @@ test "so do those with cash dividends" (seed: u32, steps: FewSteps) {
   }
 }
 
+test "so do those of a batch whose calls meet many drops" (seed: u32, steps: FewSteps) {
+  expect_plain_decays(books.quarterly(seed, books.listed(seed, 12)), each(0.3, 2.0), steps)
+}
+
 test "a span of zero gives zero, or the value's rejection" (seed: u32, junk: List<Option>) {
   wild = books.wild(seed, 6, 20)
   options = wild + books.paying(seed, wild, 20) + junk.first_items(12)
@@ -164,6 +168,16 @@ test "a call that's better held has its European twin's decay" {
   expect decay(deeper, 0.75).is_near(-4.355049, 5e-7)
 }
 
+test "so has any call that's never worth exercising early" (seed: u32, steps: FewSteps) {
+  calls = books.held_calls(seed, 8)
+  twins = calls.map(call => at(european(call.contract), call.volatility))
+  span = each(0.1, 0.7, 2.0)
+  exact = pricer.decays(twins, span, steps)
+  for i, outcome in pricer.decays(calls, span, steps) {
+    expect accepted(outcome).is_near(accepted(exact[i]), 2.0 * plain.tolerance(calls[i].contract))
+  }
+}
+
 test "a call is only exercised before a drop if that pays more than holding it" {
   (spot, exact) = each((100.0, -1.278365), (103.0, -0.113492))
   call = paying(Contract { ..bare_call, spot, strike: 99.0, years: 3.0 * day }, [(0.5, day)])
@@ -182,6 +196,15 @@ test "a call that's exercised keeps what that paid, even before a drop at expiry
 
   expiring = paying(Contract { ..call, spot: 105.0, years: 1.0 }, [(3.0, 1.0)])
   expect decay(expiring, each(1.0, 2.0)).is_near(-8.647181, 5e-7)
+}
+
+test "a tie goes to holding on" {
+  // The dividend is just the interest on the strike, and the call can't end out of the money.
+  call = Contract { ..bare_call, strike: each(1.0, 2.0, 3.0, 4.0), years: 0.5 }
+  amount = -call.strike * (-call.rate * 0.25).expm1()
+  option = at(paying(call, [(amount, 0.25)]), 0.2)
+  held = call.spot - amount - call.strike - value(option, 20)
+  expect accepted(pricer.decays([option], 0.5, 20)[0]).is_near(held, 1e-9)
 }
 
 test "a put is held through a drop" {

@@ -60,17 +60,43 @@ fn has_gone(dividend: Dividend, dt: F64, step: Int) -> Bool {
   dividend.years <= (F64(step) + 1e-6) * dt
 }
 
-// The value at the end of a span, less the value now. It's none if the dividends leave nothing of
-// the share by then.
+// What the option ends up worth after a span, less its value now. It's none if the dividends leave
+// nothing of the share by then.
 pub fn decay(option: Option, span: F64, steps: Int) -> F64? {
   contract = option.contract
+  (later, drops) = after(contract, span, steps)
+  if later.spot <= due(later, steps, 0) { return none }
+
+  if contract.style is :american and contract.right is :call {
+    var price = contract.spot
+    for years in drops.sorted() {
+      (dropped, _) = after(contract, years, steps)
+      paid = payoff(contract, price)
+      held = value_or_payoff(Option { ..option, contract: dropped }, steps)
+      if paid - held > 1e-13 * price { return paid - value(option, steps) }
+      price = dropped.spot
+    }
+  }
+
+  value_or_payoff(Option { ..option, contract: later }, steps) - value(option, steps)
+}
+
+// An option's value, or what it pays if it has expired.
+fn value_or_payoff(option: Option, steps: Int) -> F64 {
+  contract = option.contract
+  if contract.years <= 0.0 { payoff(contract, contract.spot) } else { value(option, steps) }
+}
+
+// Returns the contract at the end of a span, and the times at which its share fell.
+fn after(contract: Contract, span: F64, steps: Int) -> (Contract, List<F64>) {
   (dt, left) = (contract.years / F64(steps), contract.years - span)
-  var later = Contract { ..contract, years: left, dividends: [] }
+  var later = Contract { ..contract, years: left, dividends: [] }, drops = List<F64>()
   for it in contract.dividends {
-    if has_gone(it, dt, 0) or not has_gone(it, dt, steps) { continue }
+    if it.amount == 0.0 or has_gone(it, dt, 0) or not has_gone(it, dt, steps) { continue }
     nearer = Dividend { ..it, years: it.years - span }
     if left <= 0.0 or has_gone(nearer, left / F64(steps), 0) {
       later.spot -= it.amount
+      drops.push(min(it.years, span))
     } else if has_gone(nearer, left / F64(steps), steps) {
       later.dividends.push(nearer)
     } else {
@@ -80,16 +106,7 @@ pub fn decay(option: Option, span: F64, steps: Int) -> F64? {
     }
   }
 
-  if later.spot <= due(later, steps, 0) { return none }
-
-  held = if left <= 0.0 {
-    payoff(later, later.spot)
-  } else {
-    value(Option { ..option, contract: later }, steps)
-  }
-
-  exercised = if contract.style is :american { payoff(contract, contract.spot) } else { 0.0 }
-  max(held, exercised) - value(option, steps)
+  (later, drops)
 }
 
 // Returns how far a decay is from this tree's, as a share of what README.md allows.

@@ -48,6 +48,7 @@ fn check_dividends() {
   check_boundaries(book, 500)
   check_sensitivities(book[..1000], 500)
   check_decays(book, 0.1, 500)
+  check_decays(book[..500] + books.held_calls(45, 500), 1.0, 500)
   check_order(books.quarterly(32, books.chains(33, 35)), 20)
 
   for (steps, count) in [(17, 1000), (150, 300), (777, 30)] {
