@@ -1,12 +1,11 @@
 # Notes
 
 ## Open questions
-- What's the decay when a dividend goes within the span? "The market stands still" could leave the
-  spot as it is, but then the dividend would vanish, and a call would gain and a put lose by it.
-  That breaks rule 9. So the share falls by the dividend's amount as it goes, and by nothing else.
-- Should decay count the loss from not exercising a call before such a dividend? That's the drop
-  too, so by rule 9 it doesn't. An American option ends up worth at least what exercising now pays,
-  even if it expires within the span and would pay less then.
+- Is a call "never worth exercising early" (rule 12) just because its boundary has no windows? I
+  took it to mean never, even at the instant before a drop. A tree can only exercise at a step, so
+  it can miss a gain that's smaller than a step's interest or decay. A call with spot 105, strike
+  100, a year left and a dividend of 0.005 at expiry has no windows at 500 steps. A decay over that
+  year still exercises it just before the drop, and so is 0.005 above its European twin's.
 
 ## Rules that must always hold
 1. Each value is a plain tree's value, within the tolerance, with cash dividends or without. So are
@@ -23,6 +22,8 @@
 9. A dividend's drop never shows up as decay or spoils delta, even in the first two steps.
 10. A span of zero gives a decay of exactly zero for every option that can be valued.
 11. A program that imports the package can be released, whichever calls it makes.
+12. An American call that's never worth exercising early has its European twin's decay, within the
+    tolerance.
 
 ## Other rules
 - The tree is Cox, Ross and Rubinstein's. It has no valid probabilities when the volatility is below
@@ -54,8 +55,15 @@
 - A decay is the value at the end of the span less the value now, both from trees with the given
   steps. The market stands still, while expiry and the dividends draw nearer. An option that expires
   within the span, or just at its end, ends up worth what it pays at expiry.
+- The share falls by each dividend that goes within the span, and by nothing else.
+- Just before each such drop, in order of time, an American call is exercised if that pays more than
+  the call is worth just after the drop. That worth comes from a tree with the given steps, or is
+  what the call pays if the drop is at expiry. Dividends at the same time are one drop.
+- A call that's exercised ends up worth what that paid, with no interest. One that isn't ends up
+  like any other option. Either may be less than exercising now pays.
 - A decay is rejected for the same reason as the value now, or else as the value at the end of the
-  span. That's `dividends_too_large` if the dividends that go within it add up to the spot or more.
+  span, even if the call is exercised before then. That's `dividends_too_large` if the dividends that
+  go within it add up to the spot or more. It's also rejected if a worth that decides on exercising is.
 - The tree for now decides which dividends count in a decay. Each of those has either gone by the
   end of the span, give or take a millionth of the later tree's step, or counts in that tree too.
 - A contract with no time left is rejected, and so is a volatility of zero.
@@ -64,7 +72,7 @@
 - Sensitivities are rejected as too extreme if the tree's prices are so close together that gamma
   would be rounding error. The option can still be valued.
 - Exercising only wins if it beats holding on by more than 1e-13 of the strike, or for a call, of the
-  share's price then. A tie goes to holding on.
+  share's price then. A tie goes to holding on, in a boundary and in a decay.
 - A window's `low` is zero if the share's price there is too small for a float. A boundary is
   rejected as too extreme if the tree's prices beside the strike are about e^680 from the spot.
 - An option is rejected as too extreme if its spot, its strike, their ratio or one step's time is

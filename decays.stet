@@ -4,7 +4,8 @@ part of pricer
 
 // Returns each option's value at the end of a span of years, less its value now, so a loss is
 // negative. The market stands still, while expiry and the dividends draw nearer. The share only
-// falls by a dividend that goes within the span, so that the drop isn't counted as decay.
+// falls by a dividend that goes within the span, so that the drop isn't counted as decay. An
+// American call is exercised just before such a drop, if that pays more than holding on.
 pub fn decays(
   options: [Option],
   span: TimeSpan,
@@ -15,7 +16,9 @@ pub fn decays(
   // Each outcome follows from the two values of the option in the same position.
   claim result.size == options.size
   claim every i in 0..options.size {
-    is_sound_decay(result[i], options[i].contract, values(options, steps)[i])
+    contract = options[i].contract
+    aged = schedules.aged(contract, span, steps)
+    is_sound_decay(result[i], contract, values(options, steps)[i], aged)
   }
 
   claim every i in 0..options.size {
@@ -38,22 +41,32 @@ pub fn decays(
 
   aged = all_aged(options, span, steps)
   later = values(aged, steps)
+  choices = choices_within(options, aged, span, steps)
   List.filled_by(
     options.size,
-    i => decay_of(options[i].contract, now[i], aged[i].contract, later[i]),
+    i => decay_of(options[i].contract, now[i], aged[i].contract, later[i], choices[i]),
   )
 }
 
 // An option with no value now is rejected for the same reason. Waiting never loses more than its
-// value, and an American option keeps what exercising now pays.
-spec fn is_sound_decay(outcome: Outcome<F64>, contract: Contract, now: Outcome<F64>) -> Bool {
+// value. An American option keeps what exercising now pays, unless it's a call whose share falls.
+spec fn is_sound_decay(
+  outcome: Outcome<F64>,
+  contract: Contract,
+  now: Outcome<F64>,
+  aged: Contract,
+) -> Bool {
   :ok(value) = now else return identical(outcome, now)
   :ok(decay) = outcome else return true
-  gain = contracts.gain_now(contract)
-  decay.is_finite() and decay >= -value and (contract.style is :european or decay >= gain - value)
+  keeps_gain = contract.style is :american and not is_falling_call(contract, aged)
+  decay.is_finite()
+    and decay >= -value
+    and if keeps_gain { decay >= contracts.gain_now(contract) - value }
 }
 
 // Says that a decay is the aged contract's value, or what it pays if it has expired, less `value`.
+// An American call whose share falls may instead have been exercised, at the spot or below it, or
+// have had no value after a drop.
 spec fn is_difference(
   outcome: Outcome<F64>,
   contract: Contract,
@@ -65,9 +78,14 @@ spec fn is_difference(
   if aged.years > 0.0 and later is :rejected(_) { return identical(outcome, later) }
 
   held = if aged.years > 0.0 and later is :ok(found) { found } else { contracts.gain_now(aged) }
-  kept = if contract.style is :american { contracts.gain_now(contract) } else { 0.0 }
-  not held.is_finite()
-    or (outcome is :ok(decay) and decay == larger(held, larger(kept, 0.0)) - value)
+  may_exercise = is_falling_call(contract, aged)
+  :ok(decay) = outcome else return may_exercise
+  decay == larger(held, 0.0) - value
+    or (may_exercise and decay <= contracts.gain_now(contract) - value)
+}
+
+spec fn is_falling_call(contract: Contract, aged: Contract) -> Bool {
+  contract.style is :american and contract.right is :call and aged.spot < contract.spot
 }
 
 fn all_aged(options: [Option], span: TimeSpan, steps: Steps) -> List<Option> {
@@ -77,10 +95,11 @@ fn all_aged(options: [Option], span: TimeSpan, steps: Steps) -> List<Option> {
       and identical(result[i].volatility, options[i].volatility)
   }
 
-  parallel.filled_by(options.size, i => Option {
-    ..options[i],
-    contract: schedules.aged(options[i].contract, span, steps),
-  })
+  parallel.filled_by(options.size, i => aged_by(options[i], span, steps))
+}
+
+fn aged_by(option: Option, years: F64, steps: Steps) -> Option {
+  Option { ..option, contract: schedules.aged(option.contract, years, steps) }
 }
 
 // Takes a contract now and at the end of the span, each with what `values` gave for it.
@@ -89,23 +108,108 @@ fn decay_of(
   now: Outcome<F64>,
   aged: Contract,
   later: Outcome<F64>,
+  choice: Choice,
 ) -> Outcome<F64> {
   proved require if now is :ok(value) {
-    contract.flaw() is none and is_sound_value(contract, value)
+    contract.flaw() is none and is_sound_value(contract, value) and aged.spot <= contract.spot
   }
 
-  claim is_sound_decay(result, contract, now)
+  proved require aged.style == contract.style and aged.right == contract.right
+  proved require identical(aged.strike, contract.strike)
+  proved require if later is :ok(value) { is_sound_value(aged, value) }
+  proved require is_open_to(choice, contract, aged)
+  claim is_sound_decay(result, contract, now, aged)
   claim if now is :ok(value) { is_difference(result, contract, value, aged, later) }
 
   :ok(before) = now else return now
   if aged.spot <= 0.0 { return :rejected(:dividends_too_large) }
 
-  held: Outcome<F64> = if aged.years > 0.0 { later } else { :ok(aged.exercise_value()) }
-  :ok(if_held) = held else return held
+  at_end = worth_of(aged, later)
+  :ok(if_held) = at_end else return at_end
 
-  // This is at least what exercising now pays, since a call could be exercised before a dividend
-  // goes. Otherwise the drop would show as decay.
-  at_end = value_of(contract, if_held)
-  :ok(after) = at_end else return at_end
-  :ok(after - before)
+  // A put only gains by a drop, so it keeps what exercising now pays.
+  prove contract.strike - aged.spot >= contract.strike - contract.spot
+  prove if contract.right is :put { contracts.gain_now(aged) >= contracts.gain_now(contract) }
+  prove if_held.is_finite() and if_held >= 0.0
+  prove if contract.style is :american and not is_falling_call(contract, aged) {
+    if_held >= contracts.gain_now(contract)
+  }
+
+  match choice {
+    :held => :ok(if_held - before)
+    :exercised(paid) => :ok(paid - before)
+    :unknown(reason) => :rejected(reason)
+  }
+}
+
+// Takes what `values` gave for an aged contract, which means nothing if it has expired.
+fn worth_of(aged: Contract, value: Outcome<F64>) -> Outcome<F64> {
+  if aged.spot <= 0.0 { return :rejected(:dividends_too_large) }
+  if aged.years > 0.0 { value } else { :ok(aged.exercise_value()) }
+}
+
+// What an option's holder does within a span. It's unknown if a value that decides it is rejected.
+type Choice = held | exercised(F64) | unknown(Reason)
+
+// An American call, and the times at which its share falls.
+type Holding { position: Size, drop_times: List<F64> }
+
+// Returns each holder's choice. A round values all the calls that are still held, just after their
+// next drops.
+fn choices_within(options: [Option], aged: [Option], span: TimeSpan, steps: Steps) -> List<Choice> {
+  proved require aged.size == options.size
+  claim are_open_to(result, options, aged)
+
+  var holdings = List<Holding>()
+  for position, Option { contract, .. } in options {
+    invariant are_falling_calls(holdings, options, aged)
+
+    is_american_call = contract.style is :american and contract.right is :call
+    if is_american_call and aged[position].contract.spot < contract.spot {
+      holdings.push(Holding { position, drop_times: schedules.drop_times(contract, span, steps) })
+    }
+  }
+
+  var choices = List<Choice>.filled(options.size, :held)
+  rounds = holdings.map(it => it.drop_times.size).max() else 0
+  for round in 0..rounds {
+    invariant are_falling_calls(holdings, options, aged)
+    invariant are_open_to(choices, options, aged)
+
+    holdings.retain(it => round < it.drop_times.size and choices[it.position] is :held)
+    dropped = parallel.filled_by(holdings.size, k => {
+      aged_by(options[holdings[k].position], holdings[k].drop_times[round], steps)
+    })
+
+    worths = values(dropped, steps)
+    for k, Holding { position, drop_times } in holdings {
+      invariant are_open_to(choices, options, aged)
+
+      worth = worth_of(dropped[k].contract, worths[k])
+      choices[position] = choice_at(options[position].contract, drop_times[..round], worth, steps)
+    }
+  }
+
+  choices
+}
+
+// Decides whether to exercise a call just before a drop, given the times of the earlier ones and
+// what the call is worth just after it.
+fn choice_at(call: Contract, earlier: [F64], worth: Outcome<F64>, steps: Steps) -> Choice {
+  claim if call.flaw() is none and result is :exercised(paid) {
+    0.0 <= paid <= call.spot - call.strike
+  }
+
+  price = if earlier.last() is some(years) {
+    schedules.aged(call, years, steps).spot
+  } else {
+    call.spot
+  }
+
+  paid = price - call.strike
+  match worth {
+    :ok(held) if paid > 0.0 and paid - held > trees.winning_margin * price => :exercised(paid)
+    :ok(_) => :held
+    :rejected(reason) => :unknown(reason)
+  }
 }

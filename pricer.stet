@@ -6,7 +6,7 @@ pub module
 
 must not panic
 
-part boundaries, decays, implied, sensitivities, proofs/implied
+part boundaries, decays, implied, sensitivities, proofs/decays, proofs/implied
 
 import parallel
 import ./batches

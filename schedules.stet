@@ -1,6 +1,6 @@
 // Works out which of a contract's cash dividends count in its tree, and what they're worth.
 
-import ./contracts { Contract, Dividend, TimeSpan }
+import ./contracts { Contract, Dividend }
 import ./grids { TreeSteps }
 
 // A time that's this much of a step past a step's time is still on that step.
@@ -35,7 +35,7 @@ pub fn Schedule.of(contract: Contract, steps: TreeSteps) -> Schedule {
 
 // Returns the contract as it will be at the end of a span, when it may have no time left. Each
 // dividend that counts now either still counts then, or has gone and come out of the spot.
-pub fn aged(contract: Contract, span: TimeSpan, steps: TreeSteps) -> Contract {
+pub fn aged(contract: Contract, span: F64, steps: TreeSteps) -> Contract {
   // Apart from the time, nothing changes that a dividend doesn't.
   claim identical(result, Contract {
     ..contract,
@@ -48,12 +48,15 @@ pub fn aged(contract: Contract, span: TimeSpan, steps: TreeSteps) -> Contract {
     result.spot == contract.spot and result.dividends.is_empty()
   }
 
-  left = contract.years - span
+  claim if contract.spot.is_finite() { result.spot <= contract.spot }
+
   var dividends = List<Dividend>(), gone = 0.0
   for payment in reverse counted(contract, steps) {
-    // Shorter steps have less leeway, so one that's just after expiry is discounted back to it.
-    years = min(payment.years, contract.years)
-    if left > 0.0 and step_of((years - span) / left, steps) is not none {
+    invariant gone >= 0.0
+
+    if payment.outlasts(span, contract, steps) {
+      // Shorter steps have less leeway, so one that's just after expiry is discounted back to it.
+      years = min(payment.years, contract.years)
       amount = payment.amount * (-contract.rate * (payment.years - years)).exp()
       dividends.push(Dividend { years: years - span, amount })
     } else {
@@ -61,14 +64,31 @@ pub fn aged(contract: Contract, span: TimeSpan, steps: TreeSteps) -> Contract {
     }
   }
 
-  Contract { ..contract, spot: contract.spot - gone, years: left, dividends }
+  Contract { ..contract, spot: contract.spot - gone, years: contract.years - span, dividends }
+}
+
+// Returns the times at which the share falls within a span, from the earliest.
+pub fn drop_times(contract: Contract, span: F64, steps: TreeSteps) -> List<F64> {
+  var times = counted(contract, steps)
+    .filter(payment => not payment.outlasts(span, contract, steps))
+    .map(payment => min(payment.years, span))
+  times.dedup()
+  times
 }
 
 type Payment { step: Size, years: F64, amount: F64 }
 
+// Returns true if it still counts in the contract's tree at the end of a span.
+fn Payment.outlasts(self, span: F64, contract: Contract, steps: TreeSteps) -> Bool {
+  left = contract.years - span
+  left > 0.0 and step_of((min(@years, contract.years) - span) / left, steps) is not none
+}
+
 // Returns the dividends that count, from the earliest. Amounts break ties, since the order of a sum
 // shows in its last bit.
 fn counted(contract: Contract, steps: TreeSteps) -> List<Payment> {
+  claim every payment in result { payment.amount > 0.0 }
+
   var payments = List<Payment>()
   for Dividend { years, amount } in contract.dividends {
     if amount > 0.0 and step_of(years / contract.years, steps) is some(step) {

@@ -198,6 +198,12 @@ test "a call that's exercised keeps what that paid, even before a drop at expiry
   expect decay(expiring, each(1.0, 2.0)).is_near(-8.647181, 5e-7)
 }
 
+test "a call is exercised just before a drop, even if a whole step before would be too soon" {
+  call = paying(Contract { ..bare_call, spot: 105.0, strike: 100.0 }, [(0.005, 1.0)])
+  expect accepted(pricer.exercise_boundaries([at(call, 0.2)])[0]).windows().is_empty()
+  expect decay(call, 1.0).is_near(decay(european(call), 1.0) + 0.005, 1e-9)
+}
+
 test "a tie goes to holding on" {
   // The dividend is just the interest on the strike, and the call can't end out of the money.
   call = Contract { ..bare_call, strike: each(1.0, 2.0, 3.0, 4.0), years: 0.5 }
