@@ -1,6 +1,8 @@
 // Checks that a batch takes about as long as its items do apart, or less, on an optimized build.
 
 import pricer { Contract, Dividend, Outcome, Quote }
+import random
+import ./books
 import ./checks { accepted, check }
 
 const put = Contract {
@@ -13,6 +15,12 @@ const put = Contract {
 }
 
 fn main() {
+  check_stale_quotes()
+  check_any_quotes(12_000)
+  check_any_options(12_000)
+}
+
+fn check_stale_quotes() {
   dividends = [0.125, 0.375, 0.625, 0.875].map(years => Dividend { years, amount: 1.0 })
   paying = [
     Quote { contract: Contract { ..put, dividends }, price: 7.0 },
@@ -39,6 +47,36 @@ fn is_below(outcome: Outcome<F64>, lowest: F64) -> Bool {
   outcome is :rejected(:below_lowest_value(value)) and value.is_near(lowest, 5e-7)
 }
 
+// Each listed option has a fair quote, one that's too low and one that's too high.
+fn check_any_quotes(steps: pricer.Steps) {
+  book = books.listed(1, 50) + books.quarterly(2, books.listed(3, 50))
+  var quotes = List<Quote>()
+  for i, outcome in pricer.values(book) {
+    contract = book[i].contract
+    for price in [accepted(outcome), contract.exercise_value() + 0.001, 9.0 * contract.spot] {
+      quotes.push(Quote { contract, price })
+    }
+  }
+
+  for i, batch in batches_from(quotes, 60) { check_quotes("quotes {i}", batch, steps) }
+}
+
+// The other calls meet the same trees, if they're given a volatility that's close to the lowest.
+fn check_any_options(steps: pricer.Steps) {
+  bare = books.listed(4, 50) + books.drifting(5, 50, steps)
+  for i, batch in batches_from(bare + books.quarterly(6, bare), 20) {
+    check_batch("values {i}", batch, options => pricer.values(options, steps))
+    check_batch("sensitivities {i}", batch, options => pricer.sensitivities(options, steps))
+    check_batch("decays {i}", batch, options => pricer.decays(options, 0.01, steps))
+  }
+}
+
+// Draws batches of two to four, where one item's waste can't hide among the others' work.
+fn batches_from<T: Owned + Copy>(items: [T], count: Size) -> List<List<T>> {
+  var rng = random.new(7)
+  List.filled_by(count, _ => List.filled_by(2 + rng.below(3), _ => items[rng.below(items.size)]))
+}
+
 fn check_quotes(name: Str, quotes: [Quote], steps: pricer.Steps) {
   check_batch("{name}, {steps} steps", quotes, batch => pricer.implied_volatilities(batch, steps))
 }
@@ -57,7 +95,5 @@ fn check_batch<T, U: Owned + Copy + Equal>(name: Str, items: [T], call: fn([T]) 
     if together <= 2.0 * apart { break }
   }
 
-  times = "{name}: {together.to_fixed(4)} s together, and {apart.to_fixed(4)} s apart"
-  check(together <= 2.0 * apart, times)
-  Console.print(times)
+  check(together <= 2.0 * apart, "{name}: {together} s together, and {apart} s apart")
 }
