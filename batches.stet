@@ -7,6 +7,7 @@ import parallel
 import sorted/numbers
 import ./contracts { Option, Outcome, Steps }
 import ./grids { Grid }
+import ./likeness { Course }
 import ./rows { Lane, lanes, per_lane }
 import ./trees { Group }
 
@@ -110,10 +111,12 @@ pub spec fn is_answer_for<T>(
   }
 }
 
-// Returns each option's outcome. `solve` is given groups of options whose ranks are close.
+// Returns each option's outcome. `solve` is given groups of options whose ranks are close, and
+// whose courses are the same.
 pub inline fn solve_in_order<T: Owned + Copy>(
   options: [Option],
   rank: pure fn(Group) -> [u32; lanes],
+  courses_of: pure fn(Group, Steps) -> [Course; lanes],
   steps: Steps,
   solve: pure fn(edit Grid, Group, Steps) -> [Outcome<T>; lanes],
 ) -> List<Outcome<T>> {
@@ -133,6 +136,7 @@ pub inline fn solve_in_order<T: Owned + Copy>(
       edit outcomes,
       options,
       order[start..min(start + wave_size, order.size)],
+      courses_of,
       steps,
       solve,
     )
@@ -147,6 +151,7 @@ inline fn solve_wave<T: Owned + Copy>(
   edit answers: [T],
   options: [Option],
   wave: [Int],
+  courses_of: pure fn(Group, Steps) -> [Course; lanes],
   steps: Steps,
   solve: pure fn(edit Grid, Group, Steps) -> [T; lanes],
 ) {
@@ -160,7 +165,7 @@ inline fn solve_wave<T: Owned + Copy>(
   size = job_size(wave.size)
   jobs = parallel.filled_by(
     wave.size.ceil_div(size),
-    job => side_by_side(options, share_of(wave, job, size), steps, solve),
+    job => side_by_side(options, share_of(wave, job, size), courses_of, steps, solve),
   )
   spec all = jobs
   for job, found in take jobs {
@@ -187,6 +192,7 @@ inline fn share_of(wave: [Int], job: Size, size: Size) -> [Int] {
 inline fn side_by_side<T: Owned + Copy>(
   options: [Option],
   positions: [Int],
+  courses_of: pure fn(Group, Steps) -> [Course; lanes],
   steps: Steps,
   solve: pure fn(edit Grid, Group, Steps) -> [T; lanes],
 ) -> List<T> {
@@ -210,15 +216,53 @@ inline fn side_by_side<T: Owned + Copy>(
       group[lane] = options[positions[answers.size + lane]]
     }
 
-    answers.extend(solve_group(edit grid, group, steps, solve))
+    answers.extend(solve_group(edit grid, group, courses_of(group, steps), steps, solve))
   }
 
   answers.truncate(positions.size)
   answers
 }
 
-// Calls `solve`, and gives proofs the fact that it did.
+// Returns each lane's answer, from one call of `solve` for each of the courses.
 pub inline fn solve_group<T: Owned + Copy>(
+  edit grid: Grid,
+  group: Group,
+  courses: [Course; lanes],
+  steps: Steps,
+  solve: pure fn(edit Grid, Group, Steps) -> [T; lanes],
+) -> [T; lanes] {
+  claim every lane in 0..lanes { is_answer_for(result[lane], group[lane], steps, solve) }
+
+  if courses.all(it => it == courses[0]) { return solve_together(edit grid, group, steps, solve) }
+
+  var answers = solve_together(edit grid, on_course(group, courses, 0), steps, solve)
+  for leader in 1..lanes {
+    invariant every lane in 0..lanes {
+      if any earlier in 0..leader { courses[earlier] == courses[lane] } {
+        is_answer_for(answers[lane], group[lane], steps, solve)
+      }
+    }
+
+    if any earlier in 0..leader { courses[earlier] == courses[leader] } { continue }
+    found = solve_together(edit grid, on_course(group, courses, leader), steps, solve)
+    answers =
+      per_lane(lane => if courses[lane] == courses[leader] { found[lane] } else { answers[lane] })
+  }
+
+  answers
+}
+
+// Returns the group with the leader's option in place of each that takes another course.
+fn on_course(group: Group, courses: [Course; lanes], leader: Lane) -> Group {
+  claim every lane in 0..lanes {
+    if courses[lane] == courses[leader] { identical(result[lane], group[lane]) }
+  }
+
+  per_lane(lane => group[if courses[lane] == courses[leader] { lane } else { leader }])
+}
+
+// Calls `solve`, and gives proofs the fact that it did.
+inline fn solve_together<T: Owned + Copy>(
   edit grid: Grid,
   group: Group,
   steps: Steps,

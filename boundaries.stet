@@ -47,6 +47,7 @@ pub fn exercise_boundaries(
   batches.solve_in_order(
     options,
     group => likeness.boundary_ranks(group, steps),
+    likeness.boundary_courses,
     steps,
     boundaries_of,
   )

@@ -210,7 +210,7 @@ fn Request.advance_group(self, edit grid: Grid, edit members: [Inquiry]) {
   claim every i in 0..members.size { @follows(members[i], (old members)[i]) }
 
   group = per_lane(lane => members[min(lane, members.size - 1)].trial())
-  found = batches.solve_group(edit grid, group, @steps, values_of)
+  found = batches.solve_group(edit grid, group, likeness.courses(group, @steps), @steps, values_of)
   for lane, edit inquiry in members { inquiry.progress = inquiry.progress_after(found[lane]) }
   prove every i in 0..members.size { @follows(members[i], (old members)[i]) } by {
     round_follows(self, members[i], (old members)[i], found[i])

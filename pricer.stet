@@ -57,7 +57,7 @@ pub fn values(options: [Option], steps: Steps = default_steps) -> List<Outcome<F
     if result[i] is :ok(value) { is_sound_value(options[i].contract, value) }
   }
 
-  batches.solve_in_order(options, likeness.ranks, steps, values_of)
+  batches.solve_in_order(options, likeness.ranks, likeness.courses, steps, values_of)
 }
 
 // A value is a real amount that isn't negative. An American option's is at least what exercising

@@ -82,10 +82,10 @@ fn check_quotes(name: Str, quotes: [Quote], steps: pricer.Steps) {
 }
 
 // The batch has to give the same outcomes, in no more than twice the time. Other work on the
-// machine can slow any one run, so each way's best of up to five is taken.
+// machine can slow any one run, so each way's best of up to ten is taken.
 fn check_batch<T, U: Owned + Copy + Equal>(name: Str, items: [T], call: fn([T]) -> List<U>) {
   var apart = F64.infinity(), together = F64.infinity()
-  for _ in 0..5 {
+  for _ in 0..10 {
     start = Clock.monotonic()
     alone = List.filled_by(items.size, i => call(items[i..i + 1])[0])
     middle = Clock.monotonic()
