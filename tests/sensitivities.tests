@@ -169,6 +169,24 @@ test "a call keeps its rho when the rate is just above zero" {
   expect measured(at(call, 0.4), 50).rho.is_near(0.5, 1e-4)
 }
 
+test "a call that can't end out of the money has its discounted strike × years for rho" {
+  call = Contract {
+    right: :call,
+    style: :european,
+    spot: 30_000.0,
+    strike: 1400.0,
+    years: 0.00007,
+    rate: -0.021,
+    dividend_yield: -0.017,
+  }
+
+  found = measured(at(call, 0.0004), 500)
+  expect found.value.is_near(28600.033642, 5e-7) and found.rho.is_near(0.098, 5e-7)
+
+  listed = european(Contract { ..bare_call, years: 1.0 / 8760.0 })
+  expect measured(at(listed, 0.2), 500).rho.is_near(0.010274, 5e-7)
+}
+
 // With no dividends, a call is never exercised early above a rate of zero, nor a put below it. On
 // the other side, one that can't end out of the money is exercised now.
 test "rho is the slope at the contract's own rate, however near that is to zero" (
