@@ -119,16 +119,24 @@ type Furthest = Int where 1 <= it <= far
 
 inline fn Paths.of(trees: Trees, least_shares: Row, steps: Steps, is_watched: Bool) -> Paths {
   band = (2.0 * (1e15 * F64(steps)).ln()).sqrt()
+
+  // A lane with no dividends, as a rejected option's is, isn't read. It follows one that has some,
+  // since nodes that aren't in every lane's range take longer.
+  guide = trees.schedules.find_where(it => not it.is_empty()) else 0
+  followed = per_lane(lane => if trees.schedules[lane].is_empty() { guide } else { lane })
+  biases = row_of(lane => trees.bias[followed[lane]])
+  money = row_of(lane => {
+    trees.strike[lane] - larger(least_shares[lane], 0.0).ln() / trees.move[lane]
+  })
+
   var drift = if is_watched { 1.0 } else { 0.0 }
-  for bias in trees.bias { drift = larger(bias.abs(), drift) }
+  for bias in biases { drift = larger(bias.abs(), drift) }
   Paths {
     steps,
     band,
-    bias: trees.bias,
+    bias: biases,
     is_watched,
-    money: row_of(lane => {
-      trees.strike[lane] - larger(least_shares[lane], 0.0).ln() / trees.move[lane]
-    }),
+    money: row_of(lane => money[followed[lane]]),
     furthest: (0.5 * (drift * F64(steps) + reach(band, steps)) + 2.0).to_int_clamped(1, far),
   }
 }

@@ -39,7 +39,8 @@ inline fn with_dividends_last(group: Group, shape: Shape, bare: [u32; lanes]) ->
   paying = interleaved(shape.strike, shape.drift, [0.0; lanes])
   per_lane(lane => {
     contract = group[lane].contract
-    if not pays_cash(contract) { return bare[lane] }
+    pays = contract.dividends.any(it => it.amount > 0.0 and 0.0 < it.years <= contract.years)
+    if not pays { return bare[lane] }
 
     is_always_tried = shape.edge[lane] > -F64.infinity() or shape.needs_scan[lane] > 0.0
     kind: u32 = if contract.style is :european { 1 } else if is_always_tried { 3 } else { 2 }
@@ -47,46 +48,36 @@ inline fn with_dividends_last(group: Group, shape: Shape, bare: [u32; lanes]) ->
   })
 }
 
-inline fn pays_cash(contract: Contract) -> Bool {
-  contract.dividends.any(it => it.amount > 0.0 and 0.0 < it.years <= contract.years)
-}
+// Trees share a *course* if their mean paths end within about `course_width` deviations of each
+// other. An ordinary tree's is 0.
+pub type Course = Int
 
-// Trees that share a *course* can share a vector without wasting much.
-pub data Course { heading: Int = 0, pays_cash: Bool = false }
-
-// The mean paths of the trees with one heading end within this many deviations of each other.
-const heading_width = 8.0
+const course_width = 8.0
 
 // Smaller trees have too few nodes between them to be worth a second pass.
 const fewest_steps_apart = 256
 
-// A vector goes through all the nodes between its trees, so if they head apart, its work grows as
-// steps^2. That happens near the lowest volatility, where a stale quote is valued, as the share
-// then drifts almost straight up or down. And if one pays cash, they all go through the slower
-// code.
+// A vector goes through all the nodes between its trees, so if their courses differ, its work grows
+// as steps^2. That happens near the lowest volatility, where a stale quote is valued, as the share
+// then drifts almost straight up or down.
 pub fn courses(group: Group, steps: Steps) -> [Course; lanes] {
-  var found = per_lane(lane => Course { pays_cash: pays_cash(group[lane].contract) })
-  if steps < fewest_steps_apart or group.all(drifts_little) { return found }
+  if steps < fewest_steps_apart or group.all(drifts_little) { return [0; lanes] }
 
   bias = Trees.of(group, steps).bias
-  for lane, edit course in found {
-    deviations = bias[lane] * F64(steps).sqrt()
-    course.heading = (deviations / heading_width).round().to_int_clamped(-steps, steps)
-  }
-
-  found
+  scale = F64(steps).sqrt() / course_width
+  per_lane(lane => (bias[lane] * scale).round().to_int_clamped(-steps, steps))
 }
 
-// Returns true if the heading is sure to be 0, which saves setting up most groups' trees twice.
+// Returns true if the course is sure to be 0, which saves setting up most groups' trees twice.
 inline fn drifts_little(option: Option) -> Bool {
   Contract { years, rate, dividend_yield, .. } = option.contract
   variance = option.volatility * option.volatility
   drift = (rate - dividend_yield).abs() + 0.5 * variance
-  drift * drift * years < 0.25 * heading_width * heading_width * variance
+  drift * drift * years < 0.25 * course_width * course_width * variance
 }
 
-// A boundary's nodes don't follow the mean path, so its trees are never worth separating.
-pub fn boundary_courses(_group: Group, _steps: Steps) -> [Course; lanes] { [Course {}; lanes] }
+// A boundary's nodes don't follow the mean path, so its trees are never worth parting.
+pub fn boundary_courses(_group: Group, _steps: Steps) -> [Course; lanes] { [0; lanes] }
 
 // These are in deviations of the price at expiry.
 type Shape {
