@@ -265,6 +265,27 @@ pub fn paying(seed: Int, book: [Option], steps: Int) -> List<Option> {
   })
 }
 
+// Makes each option European, and so far in the money that none of its tree's last nodes is out of
+// it. It's from one move to a factor of e^20 past the furthest.
+pub fn sure(seed: Int, book: [Option], steps: Int) -> List<Option> {
+  var rng = random.new(seed + 2)
+  book.map(option => {
+    contract = option.contract
+    move = option.volatility * (contract.years / F64(steps)).sqrt()
+    away = move * F64(steps + 1) + 20.0 * rng.float().powi(4)
+
+    // Dividends may leave a moving part that's only a twentieth of the spot.
+    lowest = contract.spot * if contract.dividends.is_empty() { 1.0 } else { 0.05 }
+    strike = if contract.right is :call {
+      lowest * (-away).exp()
+    } else {
+      contract.spot * away.exp()
+    }
+
+    Option { ..option, contract: Contract { ..contract, style: :european, strike } }
+  })
+}
+
 // Listed American calls that are never worth exercising early. They have no yield, and each
 // dividend is less than the interest on the strike until the next one, or until expiry.
 pub fn held_calls(seed: Int, count: Size) -> List<Option> {

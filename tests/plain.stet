@@ -310,6 +310,29 @@ pub fn agrees_on_vega_and_rho(found: Sensitivities, option: Option, steps: Int) 
     and (found.rho * nudge).is_near(by_rate, 0.1 * tolerance(contract))
 }
 
+// The rho of an option that's sure to be exercised at expiry. It's worth the difference between
+// the share and the strike, where the strike and the dividends are discounted.
+pub fn sure_rho(contract: Contract, steps: Int) -> F64 {
+  Contract { strike, years, rate, dividend_yield, .. } = contract
+  dt = years / F64(steps)
+  var rho = strike * years * (-rate * years).exp()
+  for it in contract.dividends {
+    if not has_gone(it, dt, 0) and has_gone(it, dt, steps) {
+      rho += it.amount * it.years * (-rate * it.years - dividend_yield * years).exp()
+    }
+  }
+
+  if contract.right is :call { rho } else { -rho }
+}
+
+// Returns true if such an option's rho is within a ten-thousandth of that, or its gamma is lost.
+pub fn has_sure_rho(outcome: Outcome<Sensitivities>, option: Option, steps: Int) -> Bool {
+  match outcome {
+    :ok(found) => (found.rho / sure_rho(option.contract, steps)).is_near(1.0, 1e-4)
+    :rejected(reason) => reason is :too_extreme and loses_gamma(option, steps)
+  }
+}
+
 // The value if each step has one chance in `steps` of two more moves, which take no time.
 fn value_with_extra_moves(option: Option, steps: Int) -> F64 {
   contract = option.contract

@@ -23,6 +23,7 @@ fn main() {
     check_slopes(books.growing(20, count, steps), steps)
     check_slopes(books.expiring(21, count) + books.tied(22, count), steps)
     check_slopes(books.rounded(23, count, steps) + books.balanced(24, count, steps), steps)
+    check_sure_rhos(books.expiring(27, count) + books.rounded(28, count, steps) + extreme, steps)
   }
 
   check_order(books.chains(12, 70), 20)
@@ -148,6 +149,15 @@ fn check_sensitivities(options: [Option], steps: pricer.Steps) {
     }
 
     check(outcome == pricer.sensitivities([options[i]], steps)[0], "sensitivities {i}, alone")
+  }
+}
+
+fn check_sure_rhos(book: [Option], steps: pricer.Steps) {
+  // No float is beyond the reach of the other trees.
+  near = book.filter(it => it.volatility * (it.contract.years * F64(steps)).sqrt() < 500.0)
+  options = books.sure(29, near + books.paying(29, near, steps), steps)
+  for i, outcome in pricer.sensitivities(options, steps) {
+    check(plain.has_sure_rho(outcome, options[i], steps), "the rho of {options[i]}")
   }
 }
 

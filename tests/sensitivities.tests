@@ -187,6 +187,24 @@ test "a call that can't end out of the money has its discounted strike × years 
   expect measured(at(listed, 0.2), 500).rho.is_near(0.010274, 5e-7)
 }
 
+test "so has any such option, with what its dividends add" (seed: u32, size: FewSteps) {
+  steps = each(size, 3 * size)
+  bare = books.wild(seed, 4, steps) + books.expiring(seed, 2) + books.rounded(seed, 4, steps)
+  options = books.sure(seed, bare + books.paying(seed, bare[2..8], steps), steps)
+  for i, outcome in pricer.sensitivities(options, steps) {
+    expect plain.has_sure_rho(outcome, options[i], steps)
+  }
+}
+
+test "so has one that all but can't, or an American call that's never exercised early" {
+  (years, volatility) = each((0.00007, 0.0004), (4.0, 1.5))
+  deviation = volatility * years.sqrt()
+  strike = 100.0 * (-deviation * (each(6.5, 10.0, 14.0) + 0.5 * deviation)).exp()
+  style: pricer.Style = each(:european, :american)
+  call = at(Contract { ..bare_call, style, strike, years, rate: 0.02 }, volatility)
+  expect (measured(call, 500).rho / plain.sure_rho(call.contract, 500)).is_near(1.0, 1e-4)
+}
+
 // With no dividends, a call is never exercised early above a rate of zero, nor a put below it. On
 // the other side, one that can't end out of the money is exercised now.
 test "rho is the slope at the contract's own rate, however near that is to zero" (
