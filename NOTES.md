@@ -29,12 +29,13 @@
 - The tree is Cox, Ross and Rubinstein's. It has no valid probabilities when the volatility is below
   |rate - dividend yield| × √(years / steps), so such an option is rejected.
 - Every value comes from working back through a tree, even a European option's. Formulas only guess
-  where a search for a volatility should start.
+  where a search for a volatility should start, and give the rho of an option that's sure to be
+  exercised at expiry.
 - A value's tolerance is 1e-10 of the strike for a put, and of the whole spot for a call. Where a
   negative rate or yield makes that amount grow by expiry, it's of the grown one. Very negative
   rates are accepted, though below a rate × years of -23 the tolerance is more than the strike.
 - The tolerance for delta, gamma and theta is a millionth, plus an allowance for rounding that
-  README.md gives. Vega and rho have none, since they're differences between two trees.
+  README.md gives. Vega and rho have none, where they're differences between two trees.
 - A `steps` or an `allowed` that's out of range is the caller's mistake, and panics in their code.
   So is a `span` that's negative or isn't finite.
 - The caller chooses which volatilities are allowed, and the default is 0.01% to 500%.

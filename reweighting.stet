@@ -8,14 +8,13 @@
 // enough.
 
 import ./grids { Tops }
-import ./rows { Lane, Row, lanes, row_of, smaller, times, times_plus }
+import ./rows { Lane, Row, lanes, row_of, times, times_plus }
 import ./trees { Trees }
 
 // Returns true if `roots` is as good as working back through `other`.
 pub fn applies(trees: Trees, other: Trees, lane: Lane, steps: Size) -> Bool {
   total = F64(steps)
-  lowest = smaller(trees.bias[lane], 0.0) * total - trees.band[lane] * total.sqrt()
-  is_never_exercised = trees.edge[lane] < lowest and other.edge[lane] < lowest
+  is_never_exercised = trees.is_never_exercised(other, lane, steps)
 
   // Differences are only small after enough steps that could each go either way.
   is_smooth = steps >= 64 and trees.bias[lane].abs() < 0.25

@@ -11,26 +11,31 @@ const leeway = 1e-6
 pub type Schedule {
   pub readonly drops: List<Drop> = [],  // The latest is first.
   pub readonly interest: F64 = 0.0,     // The rate × one step's time.
+
+  // How fast what they're worth falls as the rate rises.
+  pub readonly rate_risk: F64 = 0.0,
 }
 
 // A step at which some dividends have just gone, and what they and all later ones are worth now.
 pub data Drop { step: Size, worth: F64 }
 
 pub fn Schedule.of(contract: Contract, steps: TreeSteps) -> Schedule {
-  var drops = List<Drop>(), amount = 0.0, worth = 0.0
+  var drops = List<Drop>(), amount = 0.0, worth = 0.0, rate_risk = 0.0
   payments = counted(contract, steps)
   for i, payment in reverse payments {
     // Amounts at the same time are added up, from the smallest, before they're discounted.
     amount += payment.amount
     if i > 0 and payments[i - 1].years == payment.years { continue }
-    worth += amount * (-contract.rate * payment.years).exp()
+    discounted = amount * (-contract.rate * payment.years).exp()
+    worth += discounted
+    rate_risk += discounted * payment.years
     amount = 0.0
 
     if drops.last() is some(later) and later.step == payment.step { _ = drops.pop() }
     drops.push(Drop { step: payment.step, worth })
   }
 
-  Schedule { drops, interest: contract.rate * (contract.years / F64(steps)) }
+  Schedule { drops, interest: contract.rate * (contract.years / F64(steps)), rate_risk }
 }
 
 // Returns the contract as it will be at the end of a span, when it may have no time left. Each

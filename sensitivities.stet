@@ -101,6 +101,8 @@ fn bare_sensitivities(
       livelier: value_in(livelier_trees, lane, contract, livelier_roots),
       nudged: value_in(nudged_trees, lane, contract, nudged_roots),
       nudged_rate: nudged[lane].contract.rate,
+      is_sure: found.ends_in_money(lane, steps)
+        and found.is_never_exercised(nudged_trees, lane, steps),
     })
   })
 }
@@ -134,6 +136,7 @@ fn paying_sensitivities(
       livelier: value_in(found, lane, contract, livelier_roots),
       nudged: value_in(nudged_trees, lane, contract, nudged_roots),
       nudged_rate: nudged[lane].contract.rate,
+      is_sure: found.ends_in_money(lane, steps) and contract.style is :european,
     })
   })
 }
@@ -195,6 +198,7 @@ type Reading {
   livelier: Outcome<F64>,  // The value with a little more volatility.
   nudged: Outcome<F64>,    // The value at `nudged_rate`.
   nudged_rate: F64,
+  is_sure: Bool,  // It's sure to be exercised at expiry, and not before.
 }
 
 fn measure(
@@ -238,9 +242,28 @@ fn measure(
   nearer = if schedule.is_empty() { 0.0 } else { delta * schedule.gain_over_two(-reading.lead) }
   theta = (middle.value - start.value - nearer) / (2.0 * moving.years / F64(steps))
   vega = (for_vega - value) / (livelier_volatility(option, steps) - option.volatility)
-  rho = (for_rho - value) / (reading.nudged_rate - moving.rate)
+  nudge = reading.nudged_rate - moving.rate
+  rho = if reading.is_sure {
+    // The slope over the nudge is the one at its middle.
+    sure_rho(Contract { ..option.contract, rate: moving.rate + 0.5 * nudge }, steps)
+  } else {
+    (for_rho - value) / nudge
+  }
+
   if not [delta, gamma, theta, vega, rho].all(x => x.is_finite()) { return :rejected(:too_extreme) }
   :ok(Sensitivities { value, delta, gamma, theta, vega, rho })
+}
+
+// An option that's sure to be exercised at expiry is worth the difference between the share and the
+// strike, so the rate only discounts the strike and the dividends. That can be so small a part of
+// its value that the difference of two trees would be mostly rounding.
+fn sure_rho(contract: Contract, steps: Steps) -> F64 {
+  Contract { right, strike, years, rate, dividend_yield, .. } = contract
+
+  // A discount alone might not fit in a float, so it's added to a logarithm.
+  by_strike = years * (strike.ln() - rate * years).exp()
+  by_dividends = (Schedule.of(contract, steps).rate_risk.ln() - dividend_yield * years).exp()
+  if right is :call { by_strike + by_dividends } else { -by_strike - by_dividends }
 }
 
 fn slope(a: Node, b: Node) -> F64 { (b.value - a.value) / (b.price - a.price) }

@@ -169,6 +169,21 @@ pub inline fn Trees.by_kind<T: Plain>(
   per_lane(lane => if @schedules[lane].is_empty() { without[lane] } else { with_cash[lane] })
 }
 
+// Returns true if no path that matters is exercised early, in this tree or in another that has the
+// same prices. It doesn't allow for cash dividends.
+pub fn Trees.is_never_exercised(self, other: Trees, lane: Lane, steps: Size) -> Bool {
+  total = F64(steps)
+  lowest = smaller(@bias[lane], 0.0) * total - @band[lane] * total.sqrt()
+  @edge[lane] < lowest and other.edge[lane] < lowest
+}
+
+// Returns true if no path ends out of the money, or only those six deviations out. Counted in
+// shares, the mean path rises by up to `move` more levels in each step.
+pub fn Trees.ends_in_money(self, lane: Lane, steps: Size) -> Bool {
+  total = F64(steps)
+  @strike[lane] >= smaller((@bias[lane] + @move[lane]) * total + 6.0 * total.sqrt(), total)
+}
+
 inline fn has_all_digits(x: F64) -> Bool { F64.smallest_normal() <= x < F64.infinity() }
 
 // The puts that have the same values as a group's options.
