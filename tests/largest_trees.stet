@@ -1,7 +1,7 @@
 // Checks the largest trees, which skip the most nodes and so have the largest errors.
 
 import parallel
-import pricer { Contract, Option }
+import pricer { Contract, Dividend, Option }
 import ./books
 import ./checks { accepted, check, check_errors, check_windows }
 import ./plain
@@ -23,6 +23,34 @@ fn main() {
   check_windows((books.listed(5, 4) + books.wild(6, 4, 40_001)).map(as_exercised_put), 40_001)
   check_parity()
   check_dividends()
+  check_eve_of_dividend()
+}
+
+// README.md gives these as its example of a coarse tree's limit, and of the steps that cure it.
+fn check_eve_of_dividend() {
+  dividends = List.filled_by(8, i => Dividend { years: 1.0 / 365.0 + 0.25 * F64(i), amount: 1.5 })
+  calls = [77.5, 78.0].map(strike => Option {
+    contract: Contract {
+      right: :call,
+      style: :american,
+      spot: 100.0,
+      strike,
+      years: 2.0,
+      rate: 0.05,
+      dividends,
+    },
+    volatility: 0.2,
+  })
+
+  for (steps, expected) in [
+    (500, [(0.0, 0.0), (18.49, 41.59)]),
+    (100_000, [(6.15, 13.44), (13.63, 29.87)]),
+  ] {
+    for i, outcome in pricer.sensitivities(calls, steps) {
+      (found, (vega, rho)) = (accepted(outcome), expected[i])
+      check(found.vega.is_near(vega, 0.005) and found.rho.is_near(rho, 0.005), "{found}")
+    }
+  }
 }
 
 fn check_dividends() {
