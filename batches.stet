@@ -169,6 +169,7 @@ inline fn solve_wave<T: Owned + Copy>(
   )
   spec all = jobs
   for job, found in take jobs {
+    // The jobs so far are answered, and no other answer is spoiled.
     invariant every k in 0..min(job * size, wave.size) {
       is_answer_for(answers[wave[k]], options[wave[k]], steps, solve)
     }

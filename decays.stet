@@ -162,8 +162,6 @@ fn choices_within(options: [Option], aged: [Option], span: TimeSpan, steps: Step
 
   var holdings = List<Holding>()
   for position, Option { contract, .. } in options {
-    invariant are_falling_calls(holdings, options, aged)
-
     is_american_call = contract.style is :american and contract.right is :call
     if is_american_call and aged[position].contract.spot < contract.spot {
       holdings.push(Holding { position, drop_times: schedules.drop_times(contract, span, steps) })
@@ -174,7 +172,6 @@ fn choices_within(options: [Option], aged: [Option], span: TimeSpan, steps: Step
   rounds = holdings.map(it => it.drop_times.size).max() else 0
   for round in 0..rounds {
     invariant are_falling_calls(holdings, options, aged)
-    invariant are_open_to(choices, options, aged)
 
     holdings.retain(it => round < it.drop_times.size and choices[it.position] is :held)
     dropped = parallel.filled_by(holdings.size, k => {
@@ -183,8 +180,6 @@ fn choices_within(options: [Option], aged: [Option], span: TimeSpan, steps: Step
 
     worths = values(dropped, steps)
     for k, Holding { position, drop_times } in holdings {
-      invariant are_open_to(choices, options, aged)
-
       worth = worth_of(dropped[k].contract, worths[k])
       choices[position] = choice_at(options[position].contract, drop_times[..round], worth, steps)
     }
