@@ -63,8 +63,9 @@
 - A call that's exercised ends up worth what that paid, with no interest. One that isn't ends up
   like any other option. Either may be less than exercising now pays.
 - A decay is rejected for the same reason as the value now, or else as the value at the end of the
-  span, even if the call is exercised before then. That's `dividends_too_large` if the dividends that
-  go within it add up to the spot or more. It's also rejected if a worth that decides on exercising is.
+  span, even if the call is exercised before then. That's `dividends_too_large` if the dividends
+  that go within it add up to the spot or more. A call's decay is also rejected if its value just
+  after a drop is, unless it has been exercised already.
 - The tree for now decides which dividends count in a decay. Each of those has either gone by the
   end of the span, give or take a millionth of the later tree's step, or counts in that tree too.
 - A contract with no time left is rejected, and so is a volatility of zero.

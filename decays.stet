@@ -157,7 +157,8 @@ type Holding { position: Size, drop_times: List<F64> }
 // Returns each holder's choice. A round values all the calls that are still held, just after their
 // next drops.
 fn choices_within(options: [Option], aged: [Option], span: TimeSpan, steps: Steps) -> List<Choice> {
-  proved require aged.size == options.size
+  require aged.size == options.size
+  claim result.size == options.size
   claim are_open_to(result, options, aged)
 
   var holdings = List<Holding>()

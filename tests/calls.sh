@@ -1,8 +1,11 @@
-# Releases a caller's program that makes just the named calls, and checks that each is answered.
+# Releases a caller's program that makes just the named calls, and checks that each is answered. It
+# says `must not panic`, which asks more of the package than README.md's examples do.
 set -e
 
 program() {
   cat <<'END'
+must not panic
+
 import quant/pricer
 
 const contract = pricer.Contract {
