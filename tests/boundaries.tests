@@ -1,8 +1,8 @@
 import pricer { Boundary, Contract, Option, Window }
 import ./books
 import ./helpers {
-  FewSteps, ManySteps, accepted, at, bare_call, european, huge, hull_paying_put, hull_put, paying,
-  scaled, twice_yearly_call, twice_yearly_put,
+  FewSteps, ManySteps, accepted, at, bare_call, european, huge, hull_paying_put, hull_put,
+  one_year_put, paying, scaled, twice_yearly_call, twice_yearly_put, value,
 }
 import ./plain
 
@@ -122,6 +122,25 @@ test "a boundary whose prices would overflow is rejected" {
 
 fn steps_with_windows(found: Boundary, steps: Size) -> List<Int> {
   List.filled_by(steps, step => step).filter(step => found.at(step) is not none)
+}
+
+test "a put with two steps has one window, at its lower node" {
+  option = at(one_year_put, 0.2)
+  expect not boundary(option, 2).should_exercise_now()
+  [window] = boundary(option, 2).windows() else panic("there's one window")
+  expect window.years == 0.5 and window.low.is_near(86.812345, 5e-7) and window.high == window.low
+}
+
+test "a call with a high yield has a window at each step once the share can reach one" {
+  option = at(Contract { ..one_year_put, right: :call, dividend_yield: 0.08 }, 0.2)
+  expect value(option, 500).is_near(6.540259, 5e-7)
+
+  found = boundary(option, 500)
+  expect found.windows().size == 474
+  expect steps_with_windows(found, 500) == List.filled_by(474, i => 26 + i)
+  for (step, critical) in [(26, 126.181489), (250, 121.746884), (499, 100.898439)] {
+    expect found.at(step) is some(window) and window.low.is_near(critical, 5e-7)
+  }
 }
 
 test "Hull's put with a dividend is only exercised after it" {

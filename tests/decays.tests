@@ -1,7 +1,8 @@
 import pricer { Contract, Option, TimeSpan }
 import ./books
 import ./helpers {
-  Count, FewSteps, accepted, at, bare_call, european, paying, twice_yearly_call, value,
+  Count, FewSteps, accepted, at, bare_call, european, one_year_put, paying, twice_yearly_call,
+  value,
 }
 import ./plain
 
@@ -211,6 +212,24 @@ test "a tie goes to holding on" {
   option = at(paying(call, [(amount, 0.25)]), 0.2)
   held = call.spot - amount - call.strike - value(option, 20)
   expect accepted(pricer.decays([option], 0.5, 20)[0]).is_near(held, 1e-9)
+}
+
+test "a call with a yield is held through a drop, unless it's deep in the money" {
+  (spot, now, exact) = each((105.0, 10.463339, -2.666932), (125.0, 26.065211, 25.0 - 26.065211))
+  call =
+    paying(Contract { ..one_year_put, right: :call, spot, dividend_yield: 0.03 }, [(2.0, 0.25)])
+  expect value(at(call, 0.2), 500).is_near(now, 5e-7)
+  expect decay(call, 0.5).is_near(exact, 5e-7)
+}
+
+test "a call's decay is rejected if it can't be valued just after a drop" {
+  call = paying(Contract { ..bare_call, years: 1e-300 }, [(1.0, 0.9999999e-300)])
+  expect value(at(call, 2e149), 500).is_near(13.516225, 5e-7)
+  expect pricer.decays([at(call, 2e149)], 1.0) == [:rejected(:too_extreme)]
+
+  twin = at(european(call), 2e149)
+  expect value(twin, 500).is_near(12.865071, 5e-7)
+  expect accepted(pricer.decays([twin], 1.0)[0]).is_near(-3.865071, 5e-7)
 }
 
 test "a put is held through a drop" {

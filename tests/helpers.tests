@@ -10,6 +10,16 @@ pub const hull_put = Contract {
   rate: 0.1,
 }
 
+// Many tests of known answers start from this put, at a volatility of 20%.
+pub const one_year_put = Contract {
+  right: :put,
+  style: :american,
+  spot: 100.0,
+  strike: 100.0,
+  years: 1.0,
+  rate: 0.05,
+}
+
 // The call that most tests of cash dividends start from, at a volatility of 20%.
 pub const bare_call = Contract {
   right: :call,

@@ -1,6 +1,9 @@
 import pricer { Contract, Outcome, Quote, Volatilities }
 import ./books
-import ./helpers { FewSteps, accepted, at, bare_call, hull_put, paying, twice_yearly_call, value }
+import ./helpers {
+  FewSteps, accepted, at, bare_call, european, hull_put, one_year_put, paying, twice_yearly_call,
+  value,
+}
 import ./plain
 
 fn implied(
@@ -88,6 +91,15 @@ test "both ends of the range are allowed, and nothing beyond them" {
   expect implied(hull_put, low - 1e-6, allowed) == :rejected(:below_lowest_value(low))
   expect implied(hull_put, high + 1e-6, allowed) == :rejected(:above_highest_value(high))
   expect implied(hull_put, low, Volatilities { lowest: 0.2, highest: 0.2 }) == :ok(0.2)
+}
+
+test "one batch has quotes that are inside the range, below it and above it" {
+  contract = european(Contract { ..one_year_put, rate: -0.01 })
+  quotes = [8.0, 3.0, 30.0].map(price => Quote { contract, price })
+  found = pricer.implied_volatilities(quotes, allowed: Volatilities { lowest: 0.1, highest: 0.5 })
+  expect found[0] is :ok(volatility) and volatility.is_near(0.187095, 5e-7)
+  expect found[1] is :rejected(:below_lowest_value(bound)) and bound.is_near(4.528300, 5e-7)
+  expect found[2] is :rejected(:above_highest_value(bound)) and bound.is_near(20.336944, 5e-7)
 }
 
 test "a range can be as wide as floats go" {

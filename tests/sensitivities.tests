@@ -2,8 +2,8 @@ import math
 import pricer { Contract, Option, Sensitivities }
 import ./books
 import ./helpers {
-  FewSteps, ManySteps, accepted, at, bare_call, european, hull_put, paying, twice_yearly_call,
-  twice_yearly_put,
+  FewSteps, ManySteps, accepted, at, bare_call, european, hull_put, one_year_put, paying,
+  twice_yearly_call, twice_yearly_put,
 }
 import ./plain { Node, slope }
 
@@ -18,6 +18,12 @@ test "Hull's put has the sensitivities that the book prints" {
   expect (found.theta / 365.0).is_near(-0.0117, 0.00005)
   expect (found.vega / 100.0).is_near(0.123, 0.001)
   expect (found.rho / 100.0).is_near(-0.072, 0.001)
+}
+
+test "a put with two steps has its known sensitivities" {
+  found = measured(at(one_year_put, 0.2), 2)
+  expect found.value.is_near(5.737654, 5e-7) and found.delta.is_near(-0.464703, 5e-7)
+  expect found.gamma.is_near(0.034888, 5e-7) and found.theta.is_near(-5.737654, 5e-7)
 }
 
 fn black_scholes(option: Option) -> Sensitivities {
@@ -291,6 +297,19 @@ test "a European call with cash dividends has its known sensitivities" {
   expect (found.theta / -6.157).is_near(1.0, 0.005)
   expect (found.vega / 32.92).is_near(1.0, 0.005)
   expect (found.rho / 54.58).is_near(1.0, 0.005)
+}
+
+test "a put whose dividend goes at the second step has its known sensitivities" {
+  put = paying(Contract { ..one_year_put, strike: 105.0 }, [(2.0, 0.003)])
+  found = measured(at(put, 0.2), 500)
+  expect found.value.is_near(9.853137, 5e-7) and found.delta.is_near(-0.583081, 5e-7)
+  expect found.gamma.is_near(0.027258, 5e-7) and found.theta.is_near(-1.826562, 5e-7)
+}
+
+test "a put that's sure to be exercised has its known rho, with a yield and a dividend" {
+  put = european(Contract { ..one_year_put, strike: 400.0, years: 0.5, dividend_yield: 0.02 })
+  found = measured(at(paying(put, [(3.0, 0.25)]), 0.2), 500)
+  expect found.value.is_near(294.052235, 5e-7) and found.rho.is_near(-195.795, 5e-4)
 }
 
 test "a call that should be exercised before tomorrow's dividend only follows the share" {
