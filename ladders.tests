@@ -2,9 +2,7 @@
 // pays.
 
 import ./tests/books
-import ./tests/plain
-
-type SomeSteps = Int where 2 <= it <= 130
+import ./tests/helpers { SomeSteps, shortfall }
 
 test "a root is at most a rounding error short of what exercising pays" (
   seed: u32,
@@ -19,9 +17,7 @@ test "a root is at most a rounding error short of what exercising pays" (
     if contract.style is :european or found.schedules[lane].is_empty() { continue }
 
     // Splitting the spot in two costs one more epsilon than a tree with no dividends loses.
-    amount = if contract.right is :put { contract.strike } else { contract.spot }
     each_step = if contract.rate == 0.0 and contract.dividend_yield == 0.0 { 1.5 } else { 0.0 }
-    rounding = (2.0 + F64(steps) * each_step) * F64.epsilon() * amount
-    expect found.unit[lane] * root >= plain.payoff(contract, contract.spot) - rounding
+    expect shortfall(contract, found.unit[lane] * root) <= 2.0 + F64(steps) * each_step
   }
 }

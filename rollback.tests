@@ -4,15 +4,8 @@
 import ./contracts { Contract, Option }
 import ./rows { lanes, per_lane }
 import ./tests/books
+import ./tests/helpers { SomeSteps, shortfall, unit }
 import ./tests/plain
-
-type SomeSteps = Int where 2 <= it <= 130
-
-// Returns how far a root is below what exercising pays, in epsilons of the tree's unit.
-fn shortfall(contract: Contract, root: F64) -> F64 {
-  unit = if contract.right is :put { contract.strike } else { contract.spot }
-  (plain.payoff(contract, contract.spot) - unit * root) / (unit * F64.epsilon())
-}
 
 fn expect_right_roots(book: [Option], steps: Size) {
   group = per_lane(lane => book[lane])
@@ -21,8 +14,8 @@ fn expect_right_roots(book: [Option], steps: Size) {
   roots = tops(edit grid, found, steps).root
   for lane, option in group {
     contract = option.contract
-    unit = if contract.right is :put { contract.strike } else { contract.spot }
-    expect (unit * roots[lane]).is_near(plain.value(option, steps), plain.tolerance(contract))
+    amount = unit(contract) * roots[lane]
+    expect amount.is_near(plain.value(option, steps), plain.tolerance(contract))
     if contract.style is :european { continue }
 
     // Turning a root into money costs an epsilon. Where exercising can at best tie, it isn't tried,
@@ -30,7 +23,7 @@ fn expect_right_roots(book: [Option], steps: Size) {
     (up, down) = (found.up_weight[lane], found.down_weight[lane])
     missing = max(1.0 - max(up, down) - min(up, down), 0.0) / F64.epsilon()
     each_step = if found.edge[lane] >= 0.0 { 0.0 } else { min(missing + 0.5, 1.5) }
-    expect shortfall(contract, roots[lane]) <= 1.0 + F64(steps) * each_step
+    expect shortfall(contract, amount) <= 1.0 + F64(steps) * each_step
   }
 }
 
@@ -84,5 +77,6 @@ test "no smaller bound would hold, since a tree can lose almost 1.5 epsilons at 
   expect_right_roots(group, 130)
 
   var grid = Grid.new()
-  expect shortfall(contract, tops(edit grid, Trees.of(group, 130), 130).root[0]) > 1.49 * 130.0
+  root = tops(edit grid, Trees.of(group, 130), 130).root[0]
+  expect shortfall(contract, unit(contract) * root) > 1.49 * 130.0
 }

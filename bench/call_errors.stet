@@ -3,7 +3,7 @@
 
 import pricer { Contract, Dividend, Option }
 import random
-import ../tests/checks { accepted }
+import ../tests/helpers { accepted }
 
 // A miss is a share of the vega or rho of the same call at the money.
 type Miss { steps_away: F64, vega: F64, rho: F64 }

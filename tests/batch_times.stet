@@ -3,16 +3,8 @@
 import pricer { Contract, Dividend, Outcome, Quote }
 import random
 import ./books
-import ./checks { accepted, check }
-
-const put = Contract {
-  right: :put,
-  style: :american,
-  spot: 100.0,
-  strike: 100.0,
-  years: 1.0,
-  rate: 0.05,
-}
+import ./checks { check }
+import ./helpers { accepted, one_year_put }
 
 fn main() {
   check_stale_quotes()
@@ -21,6 +13,7 @@ fn main() {
 }
 
 fn check_stale_quotes() {
+  put = one_year_put
   dividends = [0.125, 0.375, 0.625, 0.875].map(years => Dividend { years, amount: 1.0 })
   paying = [
     Quote { contract: Contract { ..put, dividends }, price: 7.0 },

@@ -2,6 +2,7 @@
 
 import pricer { Contract, Dividend, Option, Quote }
 import random
+import ./plain { lowest_volatility }
 
 // Options such as an exchange lists. They all have a tree, with any number of steps.
 pub fn listed(seed: Int, count: Size) -> List<Option> {
@@ -87,8 +88,8 @@ pub fn wild(seed: Int, count: Size, steps: Int) -> List<Option> {
       dividend_yield: if rng.below(5) == 0 { 0.0 } else { between(edit rng, -0.1, 0.3) },
     }
 
-    lowest = (contract.rate - contract.dividend_yield).abs() * (contract.years / F64(steps)).sqrt()
-    Option { contract, volatility: lowest + between(edit rng, -7.0, 1.0).exp() }
+    volatility = lowest_volatility(contract, steps) + between(edit rng, -7.0, 1.0).exp()
+    Option { contract, volatility }
   })
 }
 
@@ -97,13 +98,11 @@ pub fn wild(seed: Int, count: Size, steps: Int) -> List<Option> {
 pub fn far_reaching(seed: Int, count: Size, steps: Int) -> List<Option> {
   var rng = random.new(seed)
   wild(seed, count, steps).map(option => {
-    contract = option.contract
-    years = between(edit rng, -3.5, 3.5).exp()
-    lowest = (contract.rate - contract.dividend_yield).abs() * (years / F64(steps)).sqrt()
-    volatility = lowest + between(edit rng, -4.5, 0.5).exp()
+    contract = Contract { ..option.contract, years: between(edit rng, -3.5, 3.5).exp() }
+    volatility = lowest_volatility(contract, steps) + between(edit rng, -4.5, 0.5).exp()
     deviations = between(edit rng, -7.0, 7.0) * rng.float()
-    strike = contract.spot * (deviations * volatility * years.sqrt()).exp()
-    Option { contract: Contract { ..contract, years, strike }, volatility }
+    strike = contract.spot * (deviations * volatility * contract.years.sqrt()).exp()
+    Option { contract: Contract { ..contract, strike }, volatility }
   })
 }
 
@@ -112,19 +111,17 @@ pub fn far_reaching(seed: Int, count: Size, steps: Int) -> List<Option> {
 pub fn growing(seed: Int, count: Size, steps: Int) -> List<Option> {
   var rng = random.new(seed)
   wild(seed, count, steps).map(option => {
-    contract = option.contract
     years = between(edit rng, 10.0, 50.0)
     negative = -between(edit rng, 0.0, 20.0) / years
-    (rate, dividend_yield) = match contract.right {
-      :put => (negative, contract.dividend_yield)
-      :call => (contract.rate, negative)
+    contract = match option.contract.right {
+      :put => Contract { ..option.contract, years, rate: negative }
+      :call => Contract { ..option.contract, years, dividend_yield: negative }
     }
 
-    drift = rate - dividend_yield
-    volatility = drift.abs() * (years / F64(steps)).sqrt() + between(edit rng, -3.0, 0.5).exp()
+    drift = contract.rate - contract.dividend_yield
+    volatility = lowest_volatility(contract, steps) + between(edit rng, -3.0, 0.5).exp()
     away = drift * years + between(edit rng, -7.0, 7.0) * rng.float() * volatility * years.sqrt()
-    strike = contract.spot * away.exp()
-    Option { contract: Contract { ..contract, strike, years, rate, dividend_yield }, volatility }
+    Option { contract: Contract { ..contract, strike: contract.spot * away.exp() }, volatility }
   })
 }
 
@@ -158,9 +155,8 @@ pub fn drifting(seed: Int, count: Size, steps: Int) -> List<Option> {
   listed(seed, count).map(option => {
     contract = option.contract
     drift = contract.rate - contract.dividend_yield
-    lowest = drift.abs() * (contract.years / F64(steps)).sqrt()
     strike = contract.spot * (between(edit rng, -1.5, 1.5) * drift * contract.years).exp()
-    volatility = lowest * (1.0 + between(edit rng, -6.0, 1.0).exp())
+    volatility = lowest_volatility(contract, steps) * (1.0 + between(edit rng, -6.0, 1.0).exp())
     Option { contract: Contract { ..contract, strike }, volatility }
   })
 }

@@ -1,7 +1,8 @@
 // What the programs that test an optimized build have in common.
 
 import parallel
-import pricer { Option, Outcome }
+import pricer { Option }
+import ./helpers { accepted }
 import ./plain
 
 pub type Mismatch { what: Text }
@@ -30,11 +31,4 @@ pub fn check_windows(options: [Option], steps: pricer.Steps) {
     is_right = plain.agrees_with(accepted(boundaries[i]), options[i], steps)
     check(is_right, "the boundary of {options[i]}, with {steps} steps")
   })
-}
-
-pub fn accepted<T: Owned + Copy>(outcome: Outcome<T>) -> T {
-  match outcome {
-    :ok(answer) => answer
-    :rejected(reason) => panic("rejected: {reason}")
-  }
 }

@@ -1,21 +1,14 @@
 import pricer { Contract, Option, TimeSpan }
 import ./books
 import ./helpers {
-  Count, FewSteps, accepted, at, bare_call, european, one_year_put, paying, twice_yearly_call,
-  value,
+  Count, FewSteps, accepted, at, bare_call, european, european_twin, one_year_put, paying,
+  twice_yearly_call, value,
 }
 import ./plain
 
 const day = 1.0 / 365.0
 
-const expiring_put = Contract {
-  right: :put,
-  style: :american,
-  spot: 100.0,
-  strike: 100.0,
-  years: 4.0 / 365.0,
-  rate: 0.05,
-}
+const expiring_put = Contract { ..one_year_put, years: 4.0 / 365.0 }
 
 // At a volatility of 20%, with 500 steps.
 fn decay(contract: Contract, span: TimeSpan) -> F64 {
@@ -171,7 +164,7 @@ test "a call that's better held has its European twin's decay" {
 
 test "so has any call that's never worth exercising early" (seed: u32, steps: FewSteps) {
   calls = books.held_calls(seed, 8)
-  twins = calls.map(call => at(european(call.contract), call.volatility))
+  twins = calls.map(european_twin)
   span = each(0.1, 0.7, 2.0)
   exact = pricer.decays(twins, span, steps)
   for i, outcome in pricer.decays(calls, span, steps) {

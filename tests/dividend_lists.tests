@@ -3,7 +3,9 @@
 import pricer { Contract, Dividend, Option, Quote, Reason }
 import random
 import ./books
-import ./helpers { FewSteps, at, bare_call, european, paying, twice_yearly_call, value }
+import ./helpers {
+  FewSteps, at, bare_call, european, european_twin, paying, twice_yearly_call, value,
+}
 import ./plain
 
 test "a European call's dividends come out of its spot" {
@@ -12,7 +14,7 @@ test "a European call's dividends come out of its spot" {
 
 test "so do those of any European option" (seed: u32, steps: FewSteps) {
   for option in books.paying(seed, books.listed(seed, 4) + books.wild(seed, 4, steps), steps) {
-    twin = at(european(option.contract), option.volatility)
+    twin = european_twin(option)
     expect value(twin, steps).is_near(plain.value(twin, steps), plain.tolerance(twin.contract))
   }
 }

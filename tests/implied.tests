@@ -28,7 +28,7 @@ test "the volatility comes back, however far it is from the first guess" {
 fn expect_justified(quote: Quote, steps: Int, allowed: Volatilities, outcome: Outcome<F64>) {
   Quote { contract, price } = quote
   tolerance = max(plain.tolerance(contract), 1e-10 * price)
-  edge = (contract.rate - contract.dividend_yield).abs() * (contract.years / F64(steps)).sqrt()
+  edge = plain.lowest_volatility(contract, steps)
   lowest_value = plain.value(at(contract, max(allowed.lowest, edge)), steps)
   highest_value = plain.value(at(contract, allowed.highest), steps)
   match outcome {

@@ -3,7 +3,8 @@
 import parallel
 import pricer { Contract, Dividend, Option }
 import ./books
-import ./checks { accepted, check, check_errors, check_windows }
+import ./checks { check, check_errors, check_windows }
+import ./helpers { accepted, european_twin }
 import ./plain
 
 fn main() {
@@ -64,11 +65,7 @@ fn check_dividends() {
 }
 
 fn check_europeans(book: [Option], steps: pricer.Steps) {
-  options = book.map(option => Option {
-    ..option,
-    contract: Contract { ..option.contract, style: :european },
-  })
-
+  options = book.map(european_twin)
   values = pricer.values(options, steps)
   errors = parallel.filled_by(options.size, i => {
     error = accepted(values[i]) - plain.european_value(options[i], steps)

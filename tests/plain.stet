@@ -264,11 +264,15 @@ fn two_steps_earlier(option: Option, steps: Int) -> Option {
   Option { ..option, contract: earlier }
 }
 
+// Below this volatility, the share's drift outruns its moves, and a tree has no valid chances.
+pub fn lowest_volatility(contract: Contract, steps: Int) -> F64 {
+  (contract.rate - contract.dividend_yield).abs() * (contract.years / F64(steps)).sqrt()
+}
+
 // Returns about how many steps a node's rounding error lasts, before it's averaged with its
 // neighbors'. That's 1, unless the share drifts almost straight up or down.
 fn lingering(option: Option, steps: Int) -> F64 {
-  Contract { years, rate, dividend_yield, .. } = option.contract
-  lowest = (rate - dividend_yield).abs() * (years / F64(steps)).sqrt()
+  lowest = lowest_volatility(option.contract, steps)
   1.0 / max(1.0 - (lowest / option.volatility).powi(2), 1.0 / F64(steps))
 }
 

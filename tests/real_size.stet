@@ -2,9 +2,10 @@
 // ordinary tests.
 
 import parallel
-import pricer { Contract, Option, Quote }
+import pricer { Option, Quote }
 import ./books
-import ./checks { accepted, check, check_errors, check_windows }
+import ./checks { check, check_errors, check_windows }
+import ./helpers { accepted, european_twin }
 import ./plain
 
 fn main() {
@@ -93,15 +94,10 @@ fn check_drifting(options: [Option], steps: pricer.Steps) {
 
 // Trees skip different nodes, so these are the rules that sharing a vector could break.
 fn check_neighbors(options: [Option], steps: pricer.Steps) {
-  twins = options.map(option => Option {
-    ..option,
-    contract: Contract { ..option.contract, style: :european },
-  })
-
-  european = pricer.values(twins, steps)
+  twins = pricer.values(options.map(european_twin), steps)
   for i, outcome in pricer.values(options, steps) {
     check(outcome == pricer.values([options[i]], steps)[0], "value {i}, alone")
-    least = accepted(european[i]) - plain.twin_rounding(options[i].contract, steps)
+    least = accepted(twins[i]) - plain.twin_rounding(options[i].contract, steps)
     check(accepted(outcome) >= least, "value {i}, beside its European twin")
   }
 }

@@ -1,8 +1,8 @@
 import pricer { Contract, Option, Reason }
 import ./books
 import ./helpers {
-  Count, FewSteps, ManySteps, accepted, at, bare_call, hull_paying_put, hull_put, paying,
-  twice_yearly_call, twice_yearly_put, value,
+  Count, FewSteps, ManySteps, accepted, at, bare_call, european_twin, hull_paying_put, hull_put,
+  paying, twice_yearly_call, twice_yearly_put, value,
 }
 import ./plain
 
@@ -94,7 +94,7 @@ test "an American option is worth at least its exercise and its European twin" (
   wild = books.wild(seed, 4, steps)
   for option in wild + books.paying(seed, wild, steps) {
     american = value(at(Contract { ..option.contract, style: :american }, option.volatility), steps)
-    twin = value(at(Contract { ..option.contract, style: :european }, option.volatility), steps)
+    twin = value(european_twin(option), steps)
     expect american >= plain.payoff(option.contract, option.contract.spot)
     expect american >= twin - plain.twin_rounding(option.contract, steps)
   }

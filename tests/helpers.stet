@@ -1,4 +1,7 @@
+// Contracts and helpers that the tests share with the programs that check an optimized build.
+
 import pricer { Contract, Dividend, Option, Outcome }
+import ./plain
 
 // The American put that Hull's "Options, Futures, and Other Derivatives" works through.
 pub const hull_put = Contract {
@@ -49,6 +52,8 @@ pub fn paying(contract: Contract, dividends: [(F64, F64)]) -> Contract {
 
 pub fn european(contract: Contract) -> Contract { Contract { ..contract, style: :european } }
 
+pub fn european_twin(option: Option) -> Option { at(european(option.contract), option.volatility) }
+
 pub fn at(contract: Contract, volatility: F64) -> Option { Option { contract, volatility } }
 
 pub fn accepted<T: Owned + Copy>(outcome: Outcome<T>) -> T {
@@ -60,6 +65,16 @@ pub fn accepted<T: Owned + Copy>(outcome: Outcome<T>) -> T {
 
 pub fn value(option: Option, steps: pricer.Steps) -> F64 {
   accepted(pricer.values([option], steps)[0])
+}
+
+// The amount of money that a tree's numbers are shares of: a put's strike, or a call's spot.
+pub fn unit(contract: Contract) -> F64 {
+  if contract.right is :put { contract.strike } else { contract.spot }
+}
+
+// Returns how far an amount is below what exercising now pays, in epsilons of that unit.
+pub fn shortfall(contract: Contract, amount: F64) -> F64 {
+  (plain.payoff(contract, contract.spot) - amount) / (unit(contract) * F64.epsilon())
 }
 
 // The same option, counted in a currency that's `factor` times smaller.
@@ -77,5 +92,6 @@ pub const huge = 2.0.powi(1014)
 
 // Tests aren't optimized, so generated trees are kept small.
 pub type FewSteps = Int where 2 <= it <= 40
+pub type SomeSteps = Int where 2 <= it <= 130
 pub type ManySteps = Int where 60 <= it <= 200
 pub type Count = Int where 0 <= it <= 20
