@@ -9,7 +9,7 @@ test "a root is at most a rounding error short of what exercising pays" (
   steps: SomeSteps,
 ) {
   bare = books.listed(seed, 3) + books.wild(seed, 3, steps) + books.tied(seed, lanes - 6)
-  book = books.paying(seed, bare, steps)
+  book = books.irregular(seed, bare, steps)
   group = per_lane(lane => book[lane])
   found = Trees.of(group, steps)
   for lane, root in roots(group, found, steps) {

@@ -24,7 +24,7 @@ fn run(
 
 test "a fair price is explained in 40 rounds, even with no estimate" (seed: u32) {
   book = books.listed(seed, 2) + books.wild(seed, 2, 10)
-  for option in book + books.paying(seed, book, 10) {
+  for option in book + books.irregular(seed, book, 10) {
     contract = option.contract
     quote = Quote { contract, price: plain.value(option, 10) }
     outcome = run(quote, Volatilities {}, 40, volatility => {

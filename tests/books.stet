@@ -237,7 +237,7 @@ pub fn quarterly(seed: Int, book: [Option]) -> List<Option> {
 // Gives each option up to six dividends, in no order. Some are on a step, in the first few steps,
 // at the same time or outside its life. They're worth from next to nothing to most of the spot,
 // which may be more than the strike.
-pub fn paying(seed: Int, book: [Option], steps: Int) -> List<Option> {
+pub fn irregular(seed: Int, book: [Option], steps: Int) -> List<Option> {
   var rng = random.new(seed + 1)
   book.map(option => {
     contract = option.contract

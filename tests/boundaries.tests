@@ -20,7 +20,7 @@ test "Hull's five-step put is exercised at the nodes that the book marks" {
 
 test "the windows hold just the nodes where exercising wins" (seed: u32, steps: FewSteps) {
   book = books.listed(seed, 5) + books.wild(seed, 6, steps)
-  options = book + books.paying(seed, book, steps)
+  options = book + books.irregular(seed, book, steps)
   found = pricer.exercise_boundaries(options, steps)
   expect found.size == options.size
   for i, option in options { expect plain.agrees_with(accepted(found[i]), option, steps) }
@@ -28,14 +28,14 @@ test "the windows hold just the nodes where exercising wins" (seed: u32, steps: 
 
 test "so do those of trees that take many leaps" (seed: u32, steps: ManySteps) {
   option = (books.listed(seed, 1) + books.far_reaching(seed, 1, steps))[Int(seed) % 2]
-  for it in books.paying(seed, [option], steps) + [option] {
+  for it in books.irregular(seed, [option], steps) + [option] {
     expect plain.agrees_with(boundary(it, steps), it, steps)
   }
 }
 
 test "the three ways of reading a boundary agree" (seed: u32, steps: FewSteps) {
   book = books.listed(seed, 5) + books.wild(seed, 6, steps)
-  options = book + books.paying(seed, book, steps)
+  options = book + books.irregular(seed, book, steps)
   for outcome in pricer.exercise_boundaries(options, steps) {
     found = accepted(outcome)
     expect found.windows() == List.filled_by(steps, step => found.at(step)).filter_map(it => it)
@@ -45,7 +45,7 @@ test "the three ways of reading a boundary agree" (seed: u32, steps: FewSteps) {
 
 test "a boundary doesn't depend on the rest of its batch" (seed: u32, junk: List<Option>) {
   book = books.wild(seed, 10, 12)
-  options = junk.first_items(6) + book + books.paying(seed, book[..6], 12)
+  options = junk.first_items(6) + book + books.irregular(seed, book[..6], 12)
   windows_of = pricer.exercise_boundaries(options, 12).map(shown)
   expect windows_of == options.map(option => shown(pricer.exercise_boundaries([option], 12)[0]))
 }

@@ -99,7 +99,7 @@ test "so do those that end a rounding error short of expiry" (seed: u32, steps: 
 }
 
 test "so do those with cash dividends" (seed: u32, steps: FewSteps) {
-  for option in books.paying(seed, books.listed(seed, 2) + books.wild(seed, 2, steps), steps) {
+  for option in books.irregular(seed, books.listed(seed, 2) + books.wild(seed, 2, steps), steps) {
     years = option.contract.years
     first = option.contract.dividends[0].years.abs()
     for span in [1e-9 * years, 0.3 * years, years, first] {
@@ -114,7 +114,7 @@ test "so do those of a batch whose calls meet many drops" (seed: u32, steps: Few
 
 test "a span of zero gives zero, or the value's rejection" (seed: u32, junk: List<Option>) {
   wild = books.wild(seed, 6, 20)
-  options = wild + books.paying(seed, wild, 20) + junk.first_items(12)
+  options = wild + books.irregular(seed, wild, 20) + junk.first_items(12)
   values = pricer.values(options, 20)
   for i, outcome in pricer.decays(options, 0.0, 20) {
     expect outcome == if values[i] is :ok(_) { :ok(0.0) } else { values[i] }
@@ -122,7 +122,7 @@ test "a span of zero gives zero, or the value's rejection" (seed: u32, junk: Lis
 }
 
 test "a decay doesn't depend on the rest of its batch" (seed: u32, junk: List<Option>) {
-  var options = books.wild(seed, 8, 30) + books.paying(seed, books.listed(seed, 6), 30)
+  var options = books.wild(seed, 8, 30) + books.irregular(seed, books.listed(seed, 6), 30)
   for i, option in junk.first_items(12) { options.insert(2 * i, option) }
   alone = options.map(option => pricer.decays([option], 0.3, 30)[0])
   expect pricer.decays(options, 0.3, 30) == alone

@@ -13,7 +13,7 @@ test "a European call's dividends come out of its spot" {
 }
 
 test "so do those of any European option" (seed: u32, steps: FewSteps) {
-  for option in books.paying(seed, books.listed(seed, 4) + books.wild(seed, 4, steps), steps) {
+  for option in books.irregular(seed, books.listed(seed, 4) + books.wild(seed, 4, steps), steps) {
     twin = european_twin(option)
     expect value(twin, steps).is_near(plain.value(twin, steps), plain.tolerance(twin.contract))
   }
@@ -55,7 +55,7 @@ test "dividends that have gone, go after expiry or are zero change nothing" {
 
 test "nor does any list's order, or what it has to spare" (seed: u32, steps: FewSteps) {
   book = books.listed(seed, 3) + books.wild(seed, 2, steps)
-  options = book.first_items(2) + books.paying(seed, book, steps)
+  options = book.first_items(2) + books.irregular(seed, book, steps)
   var rng = random.new(seed)
   size = each(0.1, 10.0)
   padded = options.map(option => {
@@ -115,7 +115,7 @@ test "a batch's bad lists don't touch its good ones" {
 }
 
 // Expects each of the five calls to reject the contract, whatever its volatility or price.
-fn expect_rejected(contract: Contract, reason: Reason) {
+fn expect_all_reject(contract: Contract, reason: Reason) {
   options = [0.2, -1.0].map(volatility => Option { contract, volatility })
   quotes = [15.0, -1.0].map(price => Quote { contract, price })
   expect pricer.values(options, 5).all(it => it == :rejected(reason))
@@ -128,18 +128,21 @@ fn expect_rejected(contract: Contract, reason: Reason) {
 test "a bad dividend is rejected, even if it wouldn't count or others are too large" {
   (nan, infinity) = (F64.nan(), F64.infinity())
   bad = each((-1.0, 0.5), (-1.0, 2.0), (nan, -1.0), (infinity, 0.5), (1.0, nan), (0.0, -infinity))
-  expect_rejected(paying(bare_call, [(each(1.0, 200.0), 0.5), bad]), :bad_dividend)
+  expect_all_reject(paying(bare_call, [(each(1.0, 200.0), 0.5), bad]), :bad_dividend)
 }
 
 test "dividends that are worth the spot or more are rejected" {
-  expect_rejected(paying(bare_call, [(60.0, 0.25), (60.0, 0.75)]), :dividends_too_large)
-  expect_rejected(paying(bare_call, [(1e308, 0.5), (1e308, 0.5)]), :dividends_too_large)
-  expect_rejected(paying(Contract { ..bare_call, rate: 0.0 }, [(100.0, 0.5)]), :dividends_too_large)
+  expect_all_reject(paying(bare_call, [(60.0, 0.25), (60.0, 0.75)]), :dividends_too_large)
+  expect_all_reject(paying(bare_call, [(1e308, 0.5), (1e308, 0.5)]), :dividends_too_large)
+  expect_all_reject(
+    paying(Contract { ..bare_call, rate: 0.0 }, [(100.0, 0.5)]),
+    :dividends_too_large,
+  )
 }
 
 test "it's what they're worth now that has to be under the spot" {
   expect pricer.values([at(paying(bare_call, [(102.0, 0.5)]), 0.2)], 5)[0] is :ok(_)
-  expect_rejected(
+  expect_all_reject(
     paying(Contract { ..bare_call, rate: -0.05 }, [(98.0, 0.5)]),
     :dividends_too_large,
   )
@@ -147,6 +150,6 @@ test "it's what they're worth now that has to be under the spot" {
 
 test "a fault in another field comes first" {
   contract = paying(bare_call, [(each(-1.0, 200.0), 0.5)])
-  expect_rejected(Contract { ..contract, strike: 0.0 }, :bad_strike)
-  expect_rejected(Contract { ..contract, dividend_yield: F64.nan() }, :bad_dividend_yield)
+  expect_all_reject(Contract { ..contract, strike: 0.0 }, :bad_strike)
+  expect_all_reject(Contract { ..contract, dividend_yield: F64.nan() }, :bad_dividend_yield)
 }

@@ -59,7 +59,7 @@ test "each quote is explained, or rejected for a true reason" (
   allowed = if is_narrow { Volatilities { lowest: 0.15, highest: 0.5 } } else { Volatilities {} }
   var quotes = List<Quote>()
   book = books.listed(seed, 3) + books.wild(seed, 4, steps)
-  for option in book + books.paying(seed, book[1..5], steps) {
+  for option in book + books.irregular(seed, book[1..5], steps) {
     fair = plain.value(option, steps)
     for price in [fair, 0.9 * fair, 3.0 * fair] {
       quotes.push(Quote { contract: option.contract, price })
@@ -73,7 +73,7 @@ test "each quote is explained, or rejected for a true reason" (
 
 test "a volatility doesn't depend on the rest of its batch" (seed: u32, junk: List<Quote>) {
   book = books.listed(seed, 10)
-  fair = (book + books.paying(seed, book[..4], 8)).map(option => Quote {
+  fair = (book + books.irregular(seed, book[..4], 8)).map(option => Quote {
     contract: option.contract,
     price: plain.value(option, 8),
   })
@@ -156,7 +156,7 @@ test "a quote's volatility and reasons allow for its cash dividends" {
 
 test "so does the value with no volatility" (seed: u32, steps: FewSteps) {
   book = books.listed(seed, 10) + books.far_reaching(seed, 10, steps)
-  quotes = books.paying(seed, book, steps).map(option => {
+  quotes = books.irregular(seed, book, steps).map(option => {
     Quote { contract: option.contract, price: plain.riskless_value(option.contract, steps) }
   })
 

@@ -56,10 +56,10 @@ fn check_eve_of_dividend() {
 
 fn check_dividends() {
   book = books.listed(7, 8) + books.far_reaching(8, 8, 100_000)
-  check_europeans(books.paying(9, book, 100_000), 100_000)
+  check_europeans(books.irregular(9, book, 100_000), 100_000)
 
   options = books.quarterly(10, books.listed(11, 4))
-    + books.paying(12, books.wild(13, 4, 20_001).map(as_exercised_put), 20_001)
+    + books.irregular(12, books.wild(13, 4, 20_001).map(as_exercised_put), 20_001)
   check_whole_trees(options, 20_001)
   check_windows(options, 20_001)
 }

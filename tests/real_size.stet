@@ -60,7 +60,7 @@ fn check_dividends() {
       + books.drifting(37, count, steps)
       + books.expiring(38, count)
       + books.tied(39, count)
-    options = books.paying(40, bare, steps)
+    options = books.irregular(40, bare, steps)
     check_values("any dividends, {steps} steps", options, steps)
     check_boundaries(options, steps)
     for span in [1e-6, 0.3] { check_decays(options, span, steps) }
@@ -69,7 +69,7 @@ fn check_dividends() {
     extreme = books.growing(41, count, steps)
       + books.rounded(42, count, steps)
       + books.balanced(43, count, steps)
-    check_slopes(options + books.paying(44, extreme, steps), steps)
+    check_slopes(options + books.irregular(44, extreme, steps), steps)
   }
 }
 
@@ -151,7 +151,7 @@ fn check_sensitivities(options: [Option], steps: pricer.Steps) {
 fn check_sure_rhos(book: [Option], steps: pricer.Steps) {
   // No float is beyond the reach of the other trees.
   near = book.filter(it => it.volatility * (it.contract.years * F64(steps)).sqrt() < 500.0)
-  options = books.sure(29, near + books.paying(29, near, steps), steps)
+  options = books.sure(29, near + books.irregular(29, near, steps), steps)
   for i, outcome in pricer.sensitivities(options, steps) {
     check(plain.has_sure_rho(outcome, options[i], steps), "the rho of {options[i]}")
   }

@@ -196,7 +196,7 @@ test "a call that can't end out of the money has its discounted strike × years 
 test "so has any such option, with what its dividends add" (seed: u32, size: FewSteps) {
   steps = each(size, 3 * size)
   bare = books.wild(seed, 4, steps) + books.expiring(seed, 2) + books.rounded(seed, 4, steps)
-  options = books.sure(seed, bare + books.paying(seed, bare[2..8], steps), steps)
+  options = books.sure(seed, bare + books.irregular(seed, bare[2..8], steps), steps)
   for i, outcome in pricer.sensitivities(options, steps) {
     expect plain.has_sure_rho(outcome, options[i], steps)
   }
@@ -236,7 +236,7 @@ test "they come with the value, whatever else is in the batch" (
   steps: FewSteps,
 ) {
   book = books.listed(seed, 6) + books.wild(seed, 6, steps)
-  options = junk.first_items(6) + book + books.paying(seed, book[3..9], steps)
+  options = junk.first_items(6) + book + books.irregular(seed, book[3..9], steps)
   values = pricer.values(options, steps)
   found = pricer.sensitivities(options, steps)
   expect found == options.map(option => pricer.sensitivities([option], steps)[0])
@@ -283,8 +283,8 @@ test "they're rejected where they'd only show rounding errors" {
 }
 
 test "with cash dividends, they're the plain tree's too" (seed: u32, steps: FewSteps) {
-  listed = books.paying(seed, books.listed(seed, 4), steps)
-  expect_plain_slopes(listed + books.paying(seed, books.wild(seed, 6, steps), steps), steps)
+  listed = books.irregular(seed, books.listed(seed, 4), steps)
+  expect_plain_slopes(listed + books.irregular(seed, books.wild(seed, 6, steps), steps), steps)
   for option in listed.first_items(2) {
     expect plain.agrees_on_vega_and_rho(measured(option, steps), option, steps)
   }

@@ -55,12 +55,12 @@ test "so do those of trees that are wider than their bands" (seed: u32, steps: M
 
 test "so do those with cash dividends" (seed: u32, count: Count, steps: FewSteps) {
   options = books.listed(seed, count) + books.wild(seed, count, steps)
-  expect_plain_values(books.paying(seed, options, steps), steps)
+  expect_plain_values(books.irregular(seed, options, steps), steps)
 }
 
 test "so do those with cash dividends that skip nodes" (seed: u32, steps: ManySteps) {
   options = books.listed(seed, 1) + books.far_reaching(seed, 2, steps)
-  expect_plain_values(books.paying(seed, options, steps), steps)
+  expect_plain_values(books.irregular(seed, options, steps), steps)
 }
 
 test "so does a call whose dividends are more than its strike" {
@@ -82,7 +82,7 @@ test "so do those of trees that drift almost straight up or down" {
 }
 
 test "a value doesn't depend on the rest of its batch" (seed: u32, junk: List<Option>) {
-  var options = books.wild(seed, 12, 90) + books.paying(seed, books.wild(seed, 6, 90), 90)
+  var options = books.wild(seed, 12, 90) + books.irregular(seed, books.wild(seed, 6, 90), 90)
   for i, option in junk.first_items(12) { options.insert(2 * i, option) }
   expect pricer.values(options, 90) == options.map(option => pricer.values([option], 90)[0])
 }
@@ -92,7 +92,7 @@ test "an American option is worth at least its exercise and its European twin" (
   steps: FewSteps,
 ) {
   wild = books.wild(seed, 4, steps)
-  for option in wild + books.paying(seed, wild, steps) {
+  for option in wild + books.irregular(seed, wild, steps) {
     american = value(at(Contract { ..option.contract, style: :american }, option.volatility), steps)
     twin = value(european_twin(option), steps)
     expect american >= plain.payoff(option.contract, option.contract.spot)
@@ -124,7 +124,8 @@ test "so does one whose dividends are more than its strike" {
   expect value(at(call, 100.0), 100).is_near(99.0, 1e-8)
 }
 
-fn expect_rejected(option: Option, reason: Reason) {
+// Expects `values` to reject the option, and to answer its neighbors as usual.
+fn expect_no_value(option: Option, reason: Reason) {
   good = at(hull_put, 0.4)
   alone = pricer.values([good], 5)[0]
   expect pricer.values([good, option, good], 5) == [alone, :rejected(reason), alone]
@@ -132,37 +133,37 @@ fn expect_rejected(option: Option, reason: Reason) {
 
 test "a number that has to be positive is rejected by name" {
   bad = each(0.0, -1.0, F64.nan(), F64.infinity())
-  expect_rejected(at(Contract { ..hull_put, spot: bad }, 0.4), :bad_spot)
-  expect_rejected(at(Contract { ..hull_put, strike: bad }, 0.4), :bad_strike)
-  expect_rejected(at(Contract { ..hull_put, years: bad }, 0.4), :bad_years)
-  expect_rejected(at(hull_put, bad), :bad_volatility)
+  expect_no_value(at(Contract { ..hull_put, spot: bad }, 0.4), :bad_spot)
+  expect_no_value(at(Contract { ..hull_put, strike: bad }, 0.4), :bad_strike)
+  expect_no_value(at(Contract { ..hull_put, years: bad }, 0.4), :bad_years)
+  expect_no_value(at(hull_put, bad), :bad_volatility)
 }
 
 test "a rate or a yield that isn't finite is rejected by name" {
   bad = each(F64.nan(), F64.infinity(), -F64.infinity())
-  expect_rejected(at(Contract { ..hull_put, rate: bad }, 0.4), :bad_rate)
-  expect_rejected(at(Contract { ..hull_put, dividend_yield: bad }, 0.4), :bad_dividend_yield)
+  expect_no_value(at(Contract { ..hull_put, rate: bad }, 0.4), :bad_rate)
+  expect_no_value(at(Contract { ..hull_put, dividend_yield: bad }, 0.4), :bad_dividend_yield)
 }
 
 test "a volatility that the drift outruns needs more steps" {
-  expect_rejected(at(hull_put, 0.02), :too_few_steps)
+  expect_no_value(at(hull_put, 0.02), :too_few_steps)
   expect_plain_values([at(hull_put, 0.02)], 11)
 }
 
 test "numbers that overflow are rejected" {
-  expect_rejected(at(Contract { ..hull_put, spot: 1e300, strike: 1e-300 }, 0.4), :too_extreme)
-  expect_rejected(at(hull_put, 1e300), :too_extreme)
+  expect_no_value(at(Contract { ..hull_put, spot: 1e300, strike: 1e-300 }, 0.4), :too_extreme)
+  expect_no_value(at(hull_put, 1e300), :too_extreme)
   growing = Contract { ..hull_put, rate: -2000.0, dividend_yield: -2000.0 }
-  expect_rejected(at(growing, 0.4), :too_extreme)
+  expect_no_value(at(growing, 0.4), :too_extreme)
   shrinking = Contract { ..hull_paying_put, rate: 2000.0, dividend_yield: 2000.0 }
-  expect_rejected(at(shrinking, 0.4), :too_extreme)
+  expect_no_value(at(shrinking, 0.4), :too_extreme)
 }
 
 test "a value that overflows is rejected, even where the share can only fall" {
-  expect_rejected(at(Contract { ..hull_put, years: 5.0, rate: -200.0 }, 200.0), :too_extreme)
+  expect_no_value(at(Contract { ..hull_put, years: 5.0, rate: -200.0 }, 200.0), :too_extreme)
 }
 
 test "numbers so small that floats drop their digits are rejected" {
-  expect_rejected(at(Contract { ..hull_put, years: 1e-318 }, 1e159), :too_extreme)
-  expect_rejected(at(Contract { ..hull_put, spot: 7e-320, strike: 2e-319 }, 0.4), :too_extreme)
+  expect_no_value(at(Contract { ..hull_put, years: 1e-318 }, 1e159), :too_extreme)
+  expect_no_value(at(Contract { ..hull_put, spot: 7e-320, strike: 2e-319 }, 0.4), :too_extreme)
 }
