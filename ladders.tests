@@ -4,7 +4,7 @@
 import ./tests/books
 import ./tests/helpers { SomeSteps, shortfall }
 
-test "a root is at most a rounding error short of what exercising pays" (
+test "a root with dividends is at most a rounding error short of what exercising pays" (
   seed: u32,
   steps: SomeSteps,
 ) {

@@ -34,7 +34,7 @@ test "a root is at most a rounding error short of what exercising pays" (
   expect_right_roots(books.listed(seed, 3) + books.wild(seed, lanes - 3, steps), steps)
 }
 
-test "so is one on either side of the exercise boundary" {
+test "a root on either side of the exercise boundary is at most a rounding error short" {
   right: contracts.Right = each(:call, :put)
   (earned, given_up) = each((0.1, 0.0), (0.05, 0.08), (1e-13, 0.0), (0.0, -0.05), (-0.02, -0.08))
   book = [0.99, 0.9, 0.8, 0.7, 0.6, 0.4, 0.2, 1e-6].map(share => {
@@ -50,7 +50,7 @@ test "so is one on either side of the exercise boundary" {
   expect_right_roots(book, each(2, 21, 100))
 }
 
-test "so is one whose weights both round down" {
+test "a root whose weights both round down is at most a rounding error short" {
   contract = Contract {
     right: :call,
     style: :american,
@@ -63,7 +63,7 @@ test "so is one whose weights both round down" {
   expect_right_roots([Option { contract, volatility: 0.002578103131039685 }; lanes], 2)
 }
 
-test "no smaller bound would hold, since a tree can lose almost 1.5 epsilons at every step" {
+test "a tree can lose almost 1.5 epsilons at every step, so a root's bound can't be smaller" {
   contract = Contract {
     right: :put,
     style: :american,

@@ -26,7 +26,10 @@ test "the windows hold just the nodes where exercising wins" (seed: u32, steps: 
   for i, option in options { expect plain.agrees_with(accepted(found[i]), option, steps) }
 }
 
-test "so do those of trees that take many leaps" (seed: u32, steps: ManySteps) {
+test "a large tree's windows hold just the nodes where exercising wins" (
+  seed: u32,
+  steps: ManySteps,
+) {
   option = (books.listed(seed, 1) + books.far_reaching(seed, 1, steps))[Int(seed) % 2]
   for it in books.irregular(seed, [option], steps) + [option] {
     expect plain.agrees_with(boundary(it, steps), it, steps)

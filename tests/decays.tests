@@ -34,13 +34,13 @@ test "a put that should be exercised doesn't decay, and its European twin gains"
   expect decay(european(put), day).is_near(0.012981, 5e-7)
 }
 
-test "dividends draw nearer" {
+test "a decay allows for dividends drawing nearer" {
   expect decay(twice_yearly_call, 3.0 * day).is_near(-0.055133, 5e-7)
   expect decay(twice_yearly_call, 7.0 * day).is_near(-0.131473, 5e-7)
   expect decay(european(twice_yearly_call), 7.0 * day).is_near(-0.118347, 5e-7)
 }
 
-test "an option that can't be valued at the end of the span is rejected" {
+test "a decay is rejected if the option can't be valued at the end of the span" {
   call = at(paying(bare_call, [(102.0, 0.5)]), 0.2)
   expect value(call, 500).is_near(12.213330, 5e-7)
   expect pricer.decays([call], 0.25) == [:rejected(:dividends_too_large)]
@@ -51,7 +51,7 @@ test "an option that can't be valued at the end of the span is rejected" {
   expect pricer.decays([brief], 0.9999999e-300) == [:rejected(:too_extreme)]
 }
 
-test "a batch's bad options don't touch its good ones" {
+test "a batch's bad options don't touch its good ones' decays" {
   options = [
     at(Contract { ..expiring_put, strike: -5.0 }, 0.2),
     at(expiring_put, 0.2),
@@ -70,7 +70,7 @@ test "a batch's bad options don't touch its good ones" {
   expect pricer.decays([], span).is_empty()
 }
 
-test "an option that can't be valued now is rejected, even if it could be later" {
+test "a decay is rejected if the option can't be valued now, even if it could be later" {
   slow = at(Contract { ..expiring_put, years: 1.0 }, 0.02)
   expect pricer.decays([slow], each(0.9, 2.0), 5) == [:rejected(:too_few_steps)]
 }
@@ -92,13 +92,16 @@ test "decays match the plain tree's, in order" (seed: u32, count: Count, steps: 
   expect_plain_decays(options, each(day, 0.5), steps)
 }
 
-test "so do those that end a rounding error short of expiry" (seed: u32, steps: FewSteps) {
+test "decays that end a rounding error short of expiry match the plain tree's" (
+  seed: u32,
+  steps: FewSteps,
+) {
   for option in books.listed(seed, 2) + [at(expiring_put, 0.2)] {
     expect_plain_decays([option], option.contract.years * (1.0 - F64.epsilon()), steps)
   }
 }
 
-test "so do those with cash dividends" (seed: u32, steps: FewSteps) {
+test "decays with cash dividends match the plain tree's" (seed: u32, steps: FewSteps) {
   for option in books.irregular(seed, books.listed(seed, 2) + books.wild(seed, 2, steps), steps) {
     years = option.contract.years
     first = option.contract.dividends[0].years.abs()
@@ -108,7 +111,7 @@ test "so do those with cash dividends" (seed: u32, steps: FewSteps) {
   }
 }
 
-test "so do those of a batch whose calls meet many drops" (seed: u32, steps: FewSteps) {
+test "decays match the plain tree's where calls meet many drops" (seed: u32, steps: FewSteps) {
   expect_plain_decays(books.quarterly(seed, books.listed(seed, 12)), each(0.3, 2.0), steps)
 }
 
@@ -162,7 +165,10 @@ test "a call that's better held has its European twin's decay" {
   expect decay(deeper, 0.75).is_near(-4.355049, 5e-7)
 }
 
-test "so has any call that's never worth exercising early" (seed: u32, steps: FewSteps) {
+test "any call that's never worth exercising early has its twin's decay" (
+  seed: u32,
+  steps: FewSteps,
+) {
   calls = books.held_calls(seed, 8)
   twins = calls.map(european_twin)
   span = each(0.1, 0.7, 2.0)
@@ -198,7 +204,7 @@ test "a call is exercised just before a drop, even if a whole step before would 
   expect decay(call, 1.0).is_near(decay(european(call), 1.0) + 0.005, 1e-9)
 }
 
-test "a tie goes to holding on" {
+test "a call is held through a drop if exercising only ties" {
   // The dividend is just the interest on the strike, and the call can't end out of the money.
   call = Contract { ..bare_call, strike: each(1.0, 2.0, 3.0, 4.0), years: 0.5 }
   amount = -call.strike * (-call.rate * 0.25).expm1()

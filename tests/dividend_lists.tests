@@ -12,7 +12,7 @@ test "a European call's dividends come out of its spot" {
   expect value(at(european(twice_yearly_call), 0.2), 500).is_near(10.856233, 5e-7)
 }
 
-test "so do those of any European option" (seed: u32, steps: FewSteps) {
+test "any European option's dividends come out of its spot" (seed: u32, steps: FewSteps) {
   for option in books.irregular(seed, books.listed(seed, 4) + books.wild(seed, 4, steps), steps) {
     twin = european_twin(option)
     expect value(twin, steps).is_near(plain.value(twin, steps), plain.tolerance(twin.contract))
@@ -23,7 +23,7 @@ test "a dividend at expiry counts" {
   expect value(at(european(paying(bare_call, [(4.0, 1.0)])), 0.2), 500).is_near(13.725451, 5e-7)
 }
 
-test "a time within a millionth of a step of now or expiry is on that step" {
+test "a dividend within a millionth of a step of now or expiry is on that step" {
   (position, counts) =
     each((0.9e-6, false), (1.1e-6, true), (10.0000009, true), (10.0000011, false))
   call = european(paying(bare_call, [(4.0, position / 10.0)]))
@@ -53,7 +53,10 @@ test "dividends that have gone, go after expiry or are zero change nothing" {
   expect value(at(spare, 0.2), 500).is_near(16.698710, 5e-7)
 }
 
-test "nor does any list's order, or what it has to spare" (seed: u32, steps: FewSteps) {
+test "reordering dividends, or adding ones that don't count, changes nothing" (
+  seed: u32,
+  steps: FewSteps,
+) {
   book = books.listed(seed, 3) + books.wild(seed, 2, steps)
   options = book.first_items(2) + books.irregular(seed, book, steps)
   var rng = random.new(seed)
@@ -98,7 +101,7 @@ test "each of many dividends in one step counts once" {
   expect value(option, 7).is_near(plain.value(option, 7), plain.tolerance(option.contract))
 }
 
-test "a batch's bad lists don't touch its good ones" {
+test "a batch's bad lists of dividends don't touch its good ones" {
   calls = [
     paying(bare_call, [(-1.0, 2.0)]),
     paying(bare_call, [(1.0, F64.nan())]),
@@ -140,7 +143,7 @@ test "dividends that are worth the spot or more are rejected" {
   )
 }
 
-test "it's what they're worth now that has to be under the spot" {
+test "dividends are too large by what they're worth now, and not by their amounts" {
   expect pricer.values([at(paying(bare_call, [(102.0, 0.5)]), 0.2)], 5)[0] is :ok(_)
   expect_all_reject(
     paying(Contract { ..bare_call, rate: -0.05 }, [(98.0, 0.5)]),
@@ -148,7 +151,7 @@ test "it's what they're worth now that has to be under the spot" {
   )
 }
 
-test "a fault in another field comes first" {
+test "a fault in another field is reported before one in the dividends" {
   contract = paying(bare_call, [(each(-1.0, 200.0), 0.5)])
   expect_all_reject(Contract { ..contract, strike: 0.0 }, :bad_strike)
   expect_all_reject(Contract { ..contract, dividend_yield: F64.nan() }, :bad_dividend_yield)

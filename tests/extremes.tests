@@ -37,7 +37,7 @@ test "the unit of money makes no difference" (seed: u32, steps: FewSteps) {
   }
 }
 
-test "nor does the unit of time" (seed: u32, steps: FewSteps) {
+test "the unit of time makes no difference" (seed: u32, steps: FewSteps) {
   root = each(2.0.powi(511), 2.0.powi(-500), 2.0.powi(-525))
   for listed in books.listed(seed, 3) {
     // A rate would overflow in the smallest unit.

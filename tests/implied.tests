@@ -83,7 +83,7 @@ test "a volatility doesn't depend on the rest of its batch" (seed: u32, junk: Li
   expect pricer.implied_volatilities(quotes, 8) == alone
 }
 
-test "both ends of the range are allowed, and nothing beyond them" {
+test "both ends of a range of volatilities are allowed, and nothing beyond them" {
   allowed = Volatilities { lowest: 0.2, highest: 0.6 }
   (low, high) = (value(at(hull_put, 0.2), 50), value(at(hull_put, 0.6), 50))
   expect implied(hull_put, low, allowed) == :ok(0.2)
@@ -102,7 +102,7 @@ test "one batch has quotes that are inside the range, below it and above it" {
   expect found[2] is :rejected(:above_highest_value(bound)) and bound.is_near(20.336944, 5e-7)
 }
 
-test "a range can be as wide as floats go" {
+test "a range of volatilities can be as wide as floats go" {
   allowed = Volatilities { lowest: F64.smallest_normal(), highest: F64.max_value() }
   expect accepted(implied(hull_put, 4.272, allowed)).is_near(0.4, 0.0001)
   expect implied(hull_put, 51.0, allowed) == :rejected(:too_extreme)
@@ -154,7 +154,7 @@ test "a quote's volatility and reasons allow for its cash dividends" {
   expect lower == :rejected(:below_exercise_value)
 }
 
-test "so does the value with no volatility" (seed: u32, steps: FewSteps) {
+test "the value with no volatility allows for cash dividends" (seed: u32, steps: FewSteps) {
   book = books.listed(seed, 10) + books.far_reaching(seed, 10, steps)
   quotes = books.irregular(seed, book, steps).map(option => {
     Quote { contract: option.contract, price: plain.riskless_value(option.contract, steps) }

@@ -49,7 +49,7 @@ fn black_scholes(option: Option) -> Sensitivities {
 
 fn normal_below(x: F64) -> F64 { (-x / 2.0.sqrt()).erfc() / 2.0 }
 
-test "a European option's are within 1% of Black and Scholes's, wherever the strike is" {
+test "European sensitivities are within 1% of Black and Scholes's, wherever the strike is" {
   contract = Contract {
     right: each(:call, :put),
     style: :european,
@@ -95,19 +95,22 @@ fn expect_plain_slopes(options: [Option], steps: pricer.Steps) {
   }
 }
 
-test "so are those of extreme options, whose trees skip nodes" (seed: u32, steps: ManySteps) {
+test "extreme options that skip nodes have the plain tree's sensitivities" (
+  seed: u32,
+  steps: ManySteps,
+) {
   expect_plain_slopes(books.wild(seed, 4, steps) + books.far_reaching(seed, 2, steps), steps)
 }
 
-test "so are those of the smallest trees" (seed: u32) {
+test "the smallest trees have the plain tree's sensitivities" (seed: u32) {
   for steps in 2..=5 { expect_plain_slopes(books.wild(seed, 8, steps), steps) }
 }
 
-test "so are those that are mostly rounding" (seed: u32, steps: ManySteps) {
+test "sensitivities that are mostly rounding match the plain tree's" (seed: u32, steps: ManySteps) {
   expect_plain_slopes(books.rounded(seed, 3, steps) + books.balanced(seed, 3, steps), steps)
 }
 
-test "rounding adds up over the steps where the share drifts almost straight up" {
+test "gamma's rounding adds up over the steps where the share drifts almost straight up" {
   contract = Contract {
     right: :call,
     style: :american,
@@ -137,12 +140,12 @@ test "skipped nodes don't show in gamma where a move is tiny beside the strike" 
   expect measured(at(contract, 0.001), 2000).gamma.is_near(0.0, 0.002)
 }
 
-test "nor where a negative rate makes the strike dwarf the spot" {
+test "skipped nodes don't show in gamma where a negative rate makes the strike dwarf the spot" {
   contract = Contract { ..hull_put, spot: 0.043, strike: 0.039, years: 37.6, rate: -0.266 }
   expect measured(at(contract, 0.075), 2000).gamma.is_near(0.0, 1e-5)
 }
 
-test "nor where a negative yield makes a call's share grow, and its strike is far above" {
+test "skipped nodes don't show in gamma where a negative yield grows a share toward a far strike" {
   contract = Contract {
     right: :call,
     style: :european,
@@ -156,7 +159,7 @@ test "nor where a negative yield makes a call's share grow, and its strike is fa
   expect_plain_slopes([at(contract, 2.0)], 500)
 }
 
-test "nor in theta, where a wild share's option is about to expire" {
+test "skipped nodes don't show in theta where a wild share's option is about to expire" {
   put = Contract { ..hull_put, style: :european, spot: 100.0, strike: 89.0, years: 1e-6 }
   expect_plain_slopes([at(put, 20.0)], 100)
 }
@@ -193,7 +196,7 @@ test "a call that can't end out of the money has its discounted strike × years 
   expect measured(at(listed, 0.2), 500).rho.is_near(0.010274, 5e-7)
 }
 
-test "so has any such option, with what its dividends add" (seed: u32, size: FewSteps) {
+test "any option that can't end out of the money has its exact rho" (seed: u32, size: FewSteps) {
   steps = each(size, 3 * size)
   bare = books.wild(seed, 4, steps) + books.expiring(seed, 2) + books.rounded(seed, 4, steps)
   options = books.sure(seed, bare + books.irregular(seed, bare[2..8], steps), steps)
@@ -202,7 +205,7 @@ test "so has any such option, with what its dividends add" (seed: u32, size: Few
   }
 }
 
-test "so has one that all but can't, or an American call that's never exercised early" {
+test "a call that's all but sure to be exercised at expiry has its exact rho, in either style" {
   (years, volatility) = each((0.00007, 0.0004), (4.0, 1.5))
   deviation = volatility * years.sqrt()
   strike = 100.0 * (-deviation * (each(6.5, 10.0, 14.0) + 0.5 * deviation)).exp()
@@ -230,7 +233,7 @@ test "rho is the slope at the contract's own rate, however near that is to zero"
   }
 }
 
-test "they come with the value, whatever else is in the batch" (
+test "sensitivities come with the value, whatever else is in the batch" (
   seed: u32,
   junk: List<Option>,
   steps: FewSteps,
@@ -261,19 +264,19 @@ test "with no interest, a put that's deep in the money loses nothing with time" 
   expect measured(at(put, each(0.2, 0.25, 0.3, 0.4)), 2000).theta.is_near(0.0, 0.00007)
 }
 
-test "an option at the lowest volatility that a tree allows still has them" {
+test "an option has sensitivities at the lowest volatility that a tree allows" {
   (rate, dividend_yield) = each((0.25, 0.0), (0.0, 0.25))
   contract = Contract { ..hull_put, right: each(:call, :put), years: 1.0, rate, dividend_yield }
   expect pricer.sensitivities([at(contract, 0.0625)], 16)[0] is :ok(_)
   expect pricer.sensitivities([at(contract, 0.0624)], 16)[0] == :rejected(:too_few_steps)
 }
 
-test "they're rejected if the prices beside the spot overflow" {
+test "sensitivities are rejected if the prices beside the spot overflow" {
   option = at(Contract { ..hull_put, spot: 1.7e308, strike: 1.7e308 }, 0.4)
   expect pricer.sensitivities([option], 5)[0] == :rejected(:too_extreme)
 }
 
-test "they're rejected where they'd only show rounding errors" {
+test "sensitivities are rejected where they'd only show rounding errors" {
   option = each(
     at(Contract { ..hull_put, spot: 1e-12 }, 0.4),
     at(Contract { ..hull_put, years: 1e-20 }, 0.4),
@@ -282,7 +285,7 @@ test "they're rejected where they'd only show rounding errors" {
   expect pricer.sensitivities([option], 50)[0] == :rejected(:too_extreme)
 }
 
-test "with cash dividends, they're the plain tree's too" (seed: u32, steps: FewSteps) {
+test "sensitivities with cash dividends match the plain tree's" (seed: u32, steps: FewSteps) {
   listed = books.irregular(seed, books.listed(seed, 4), steps)
   expect_plain_slopes(listed + books.irregular(seed, books.wild(seed, 6, steps), steps), steps)
   for option in listed.first_items(2) {
@@ -320,7 +323,7 @@ test "a call that should be exercised before tomorrow's dividend only follows th
   expect [found.gamma, found.vega, found.rho].all(x => x.is_near(0.0, 1e-6))
 }
 
-test "a drop in the first two steps doesn't show, beside one that's a step later" {
+test "a drop in the first two steps gives much the same sensitivities as one a step later" {
   contract = Contract {
     ..bare_call,
     right: each(:call, :put),
@@ -367,12 +370,12 @@ test "rho is found where the dividends are nearly all of the spot" {
   expect found.rho.is_near(-110.0 * (-0.05).exp() - 50.0, 0.01)
 }
 
-test "the steps before now are found at a rate that's enormous beside a step" {
+test "sensitivities are read before now even at a rate that's enormous beside a step" {
   call = paying(Contract { ..bare_call, rate: 100.0, dividend_yield: 100.0 }, [(4.0, 0.01)])
   expect_plain_slopes([at(call, 0.2)], 2)
 }
 
-test "a negative rate can have put a call in the money two steps ago" {
+test "sensitivities allow for a negative rate that had a call in the money two steps ago" {
   call = Contract { ..bare_call, strike: 125.0, years: 15.0, rate: -0.1, dividend_yield: -0.1 }
   expect_plain_slopes([at(paying(call, [(10.0, 6.0)]), 0.001)], 2)
 }

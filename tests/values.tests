@@ -49,26 +49,33 @@ test "values match the plain tree's, in order" (seed: u32, count: Count, steps: 
   expect_plain_values(books.listed(seed, count) + books.wild(seed, count, steps), steps)
 }
 
-test "so do those of trees that are wider than their bands" (seed: u32, steps: ManySteps) {
+test "values that skip nodes match the plain tree's" (seed: u32, steps: ManySteps) {
   expect_plain_values(books.listed(seed, 2) + books.wild(seed, 4, steps), steps)
 }
 
-test "so do those with cash dividends" (seed: u32, count: Count, steps: FewSteps) {
+test "values with cash dividends match the plain tree's" (
+  seed: u32,
+  count: Count,
+  steps: FewSteps,
+) {
   options = books.listed(seed, count) + books.wild(seed, count, steps)
   expect_plain_values(books.irregular(seed, options, steps), steps)
 }
 
-test "so do those with cash dividends that skip nodes" (seed: u32, steps: ManySteps) {
+test "values with cash dividends that skip nodes match the plain tree's" (
+  seed: u32,
+  steps: ManySteps,
+) {
   options = books.listed(seed, 1) + books.far_reaching(seed, 2, steps)
   expect_plain_values(books.irregular(seed, options, steps), steps)
 }
 
-test "so does a call whose dividends are more than its strike" {
+test "a call whose dividends are more than its strike has the plain tree's value" {
   call = Contract { ..twice_yearly_call, strike: each(1.0, 6.0), rate: each(0.3, 0.0, -0.3) }
   expect_plain_values([0.2, 5.0, 40.0].map(volatility => at(call, volatility)), 100)
 }
 
-test "so do those of trees that drift almost straight up or down" {
+test "values match the plain tree's where the share drifts almost straight up or down" {
   contract = Contract {
     ..hull_put,
     right: each(:call, :put),
@@ -108,7 +115,7 @@ test "an option that can't end in the money is worth nothing" {
   expect value(at(Contract { ..hull_put, spot: 5000.0 }, 0.4), 50) == 0.0
 }
 
-test "that's so even if a negative rate makes its strike grow enormously" {
+test "a put that can't end in the money is worth nothing, however much its strike grows" {
   put = Contract { ..hull_put, spot: 5000.0, years: 100.0, rate: -1.0, dividend_yield: -1.0 }
   expect value(at(put, 0.01), 10) == 0.0
 }
@@ -118,7 +125,7 @@ test "a call has a value even if its tree's top prices overflow" {
   expect value(at(call, 10.0), 100).is_near(50.0, 1e-8)
 }
 
-test "so does one whose dividends are more than its strike" {
+test "a call whose dividends exceed its strike has a value even if its top prices overflow" {
   // The moving part all but vanishes, or else is worth exercising for.
   call = paying(Contract { ..bare_call, strike: 1.0, years: 100.0, rate: 0.0 }, [(30.0, 50.0)])
   expect value(at(call, 100.0), 100).is_near(99.0, 1e-8)
