@@ -9,7 +9,7 @@ for a in '' values; do
       for d in '' exercise_boundaries; do
         for e in '' implied_volatilities; do
           [ -n "$a$b$c$d$e" ] || continue
-          sh tests/calls.sh $a $b $c $d $e
+          sh test/support/release_calls.sh $a $b $c $d $e
           echo released: $a $b $c $d $e
         done
       done

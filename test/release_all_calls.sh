@@ -1,4 +1,5 @@
 #!/bin/sh
 set -e
 
-sh tests/calls.sh values sensitivities decays exercise_boundaries implied_volatilities
+sh test/support/release_calls.sh \
+  values sensitivities decays exercise_boundaries implied_volatilities

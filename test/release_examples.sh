@@ -4,7 +4,7 @@ set -e
 # Releases one of README.md's examples, unchanged, and checks what it prints.
 check_example() {
   program=$(awk -v n="$1" '/^```/ { inside = /stet$/ && ++seen == n; next } inside' README.md)
-  printed=$(printf '%s\n' "$program" | sh tests/caller.sh)
+  printed=$(printf '%s\n' "$program" | sh test/support/release_program.sh)
   [ "$printed" = "$2" ] || { echo "example $1 printed: $printed"; exit 1; }
 }
 

@@ -32,5 +32,5 @@ END
   echo '}'
 }
 
-printed=$(program "$@" | sh tests/caller.sh)
+printed=$(program "$@" | sh test/support/release_program.sh)
 [ "$(echo $printed)" = "$*" ] || { echo "of $*, just these were answered: $printed"; exit 1; }
