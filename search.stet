@@ -6,6 +6,7 @@
 
 import ./contracts { Contract, Outcome, Quote, Reason, Steps, Volatilities, is_positive }
 import ./estimates { Estimate }
+import ./riskless
 import ./trees
 
 // The first guess, if there's no estimate.
@@ -85,7 +86,7 @@ pub spec fn rules_out(reason: Reason, quote: Quote, steps: Steps) -> Bool {
   match reason {
     :below_exercise_value =>
       contract.style is :american and price < contracts.gain_now(contract) - tolerance_for(quote)
-    :no_time_value => price.is_near(trees.riskless_value(contract, steps), tolerance_for(quote))
+    :no_time_value => price.is_near(riskless.value(contract, steps), tolerance_for(quote))
     else => reason is :too_few_steps | :too_extreme
   }
 }
@@ -106,7 +107,7 @@ pub fn start(quote: Quote, allowed: Volatilities, steps: Steps, estimate: Estima
     return :done(:rejected(:below_exercise_value))
   }
 
-  riskless_value = trees.riskless_value(contract, steps)
+  riskless_value = riskless.value(contract, steps)
   if not riskless_value.is_finite() { return :done(:rejected(:too_extreme)) }
   if price.is_near(riskless_value, tolerance) { return :done(:rejected(:no_time_value)) }
 
@@ -118,7 +119,7 @@ pub fn start(quote: Quote, allowed: Volatilities, steps: Steps, estimate: Estima
   range = Volatilities { lowest, highest: allowed.highest }
   guess = if price < riskless_value {
     lowest
-  } else if trees.exceeds_any_value(contract, price - 2.0 * tolerance) {
+  } else if exceeds_any_value(contract, price - 2.0 * tolerance) {
     allowed.highest
   } else {
     first_guess(range, estimate.volatility)
@@ -131,10 +132,16 @@ pub fn start(quote: Quote, allowed: Volatilities, steps: Steps, estimate: Estima
     price,
     tolerance,
     riskless_value,
-    step_gain: if can_be_due { max(trees.step_gain(contract, steps), 0.0) } else { 0.0 },
+    step_gain: if can_be_due { max(riskless.step_gain(contract, steps), 0.0) } else { 0.0 },
     estimated_vega: estimate.vega,
     range,
   })
+}
+
+// Returns true if the price is above what a put could pay, however far the share falls.
+fn exceeds_any_value(contract: Contract, price: F64) -> Bool {
+  put = trees.as_put(contract)
+  price > put.strike and price > put.strike * (-put.rate * put.years).exp()
 }
 
 // An end of the range is tried first if it's close, so that it's found exactly if it's the answer.

@@ -221,56 +221,6 @@ pub fn lowest_volatility(contract: Contract, steps: Size) -> F64 {
     * (1.0 + 1e-14)
 }
 
-// Returns the contract's value if the share were sure to follow its drift. No volatility gives
-// less.
-pub fn riskless_value(contract: Contract, steps: TreeSteps) -> F64 {
-  claim not (result < 0.0)
-
-  schedule = Schedule.of(contract, steps)
-  put = as_put(contract, schedule.worth())
-  at_expiry = max(0.0, riskless_gain(put, put.years))
-  if put.style is :european { return at_expiry }
-
-  // Between dividends, the gain has at most one turning point. So the best step is beside it, or
-  // beside a drop, or at either end.
-  var best = max(at_expiry, contract.exercise_value())
-  step_years = put.years / F64(steps)
-  sign = if contract.right is :call { 1.0 } else { -1.0 }
-  for drop in schedule.drops {
-    for step in drop.step - 1..=drop.step {
-      due = schedule.worth_after(step)
-      best = max(best, riskless_gain(put, F64(step) * step_years) + sign * due)
-    }
-  }
-
-  turn =
-    (put.rate * put.strike / (put.dividend_yield * put.spot)).ln() / (put.rate - put.dividend_yield)
-  if not (0.0 < turn < put.years) { return best }
-
-  step = (turn / step_years).to_int_clamped(0, steps)
-  before = F64(step) * step_years
-  after = min(before + step_years, put.years)
-  best = max(best, riskless_gain(put, before) + sign * schedule.worth_after(step))
-  max(best, riskless_gain(put, after) + sign * schedule.worth_after(step + 1))
-}
-
-// Returns about how much more exercising now pays than being sure to exercise a step later.
-pub fn step_gain(contract: Contract, steps: Size) -> F64 {
-  put = as_put(contract)
-  (put.rate * put.strike - put.dividend_yield * put.spot) * put.years / F64(steps)
-}
-
-// Returns true if the price is above what a put could pay, however far the share falls.
-pub fn exceeds_any_value(contract: Contract, price: F64) -> Bool {
-  put = as_put(contract)
-  price > put.strike and price > put.strike * (-put.rate * put.years).exp()
-}
-
-// What it's worth now to be sure of exercising a put after some years.
-fn riskless_gain(put: Put, years: F64) -> F64 {
-  put.strike * (-put.rate * years).exp() - put.spot * (-put.dividend_yield * years).exp()
-}
-
 // Exercising one step sooner earns the interest on the strike, and gives up the dividend on the
 // price. It can only win in the money, and where that's a gain.
 inline fn edge_for(interest: F64, dividend: F64, strike: F64, move: F64) -> F64 {
@@ -342,10 +292,10 @@ pub fn share_move(right: Right, move: F64) -> F64 {
   if right is :call { -move } else { move }
 }
 
-type Put { style: Style, spot: F64, strike: F64, years: F64, rate: F64, dividend_yield: F64 }
+pub data Put { style: Style, spot: F64, strike: F64, years: F64, rate: F64, dividend_yield: F64 }
 
 // Returns the put that has the same value as the contract, once some cash is taken out of its spot.
-inline fn as_put(contract: Contract, cash: F64 = 0.0) -> Put {
+pub inline fn as_put(contract: Contract, cash: F64 = 0.0) -> Put {
   Contract { style, strike, years, rate, dividend_yield, .. } = contract
   spot = contract.spot - cash
   match contract.right {
