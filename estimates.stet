@@ -22,10 +22,10 @@ const lattice_rounds = 2
 type Market {
   spot: Row,
   log_spot: Row,
-  interest: Row,  // The rate × years.
-  dividend: Row,
-  cash: Row,   // What 1 at expiry is worth now.
-  share: Row,  // What a share at expiry is worth now, in shares.
+  interest: Row,     // The rate × years.
+  total_yield: Row,  // The steady yield × years.
+  cash: Row,         // What 1 at expiry is worth now.
+  share: Row,        // What a share at expiry is worth now, in shares.
 }
 
 // A value, and its derivative by the deviation.
@@ -47,7 +47,7 @@ pub simd fn of(quotes: [Quote; lanes], steps: Steps) -> [Estimate; lanes] {
   time_value = row_of(lane => price[lane] - riskless[lane])
   var deviation = market.first_deviation(price)
   edge = row_of(lane => {
-    (market.interest[lane] / larger(market.dividend[lane], market.interest[lane])).ln()
+    (market.interest[lane] / larger(market.total_yield[lane], market.interest[lane])).ln()
   })
 
   // The boundary is kept in deviations below where it starts, which changes little between rounds.
@@ -108,14 +108,14 @@ pub simd fn of(quotes: [Quote; lanes], steps: Steps) -> [Estimate; lanes] {
 inline fn Market.of(puts: Puts) -> Market {
   spot = row_of(lane => puts.spot[lane] / puts.strike[lane])
   interest = row_of(lane => puts.rate[lane] * puts.years[lane])
-  dividend = row_of(lane => puts.dividend_yield[lane] * puts.years[lane])
+  total_yield = row_of(lane => puts.dividend_yield[lane] * puts.years[lane])
   Market {
     spot,
     log_spot: row_of(lane => spot[lane].ln()),
     interest,
-    dividend,
+    total_yield,
     cash: row_of(lane => (-interest[lane]).exp()),
-    share: row_of(lane => (-dividend[lane]).exp()),
+    share: row_of(lane => (-total_yield[lane]).exp()),
   }
 }
 
@@ -126,7 +126,7 @@ inline fn Market.first_deviation(self, price: Row) -> Row {
     shares = @spot[lane] * @share[lane]
     time_value = price[lane] - larger(@cash[lane] - shares, 0.0)
     scaled = smaller(time_value / (@cash[lane] * shares).sqrt(), 0.9)
-    distance = (@log_spot[lane] + @interest[lane] - @dividend[lane]).abs()
+    distance = (@log_spot[lane] + @interest[lane] - @total_yield[lane]).abs()
     2.5 * scaled + 1.2 * distance / (-2.0 * scaled.ln()).sqrt()
   })
 }
@@ -156,14 +156,14 @@ inline fn Market.european(self, deviation: Row) -> Curve {
 }
 
 inline fn Market.d2(self, lane: Lane, log_price: F64, deviation: F64) -> F64 {
-  (log_price + @interest[lane] - @dividend[lane]) / deviation - 0.5 * deviation
+  (log_price + @interest[lane] - @total_yield[lane]) / deviation - 0.5 * deviation
 }
 
 // Returns the premium for early exercise, which is taken to fall as a power of the price above the
 // boundary. It also moves the logarithm of the boundary by one of Newton's steps.
 inline fn Market.premium(self, deviation: Row, edit boundary: Row) -> Curve {
   variance = row_of(lane => deviation[lane] * deviation[lane])
-  drift = row_of(lane => @interest[lane] - @dividend[lane] - 0.5 * variance[lane])
+  drift = row_of(lane => @interest[lane] - @total_yield[lane] - 0.5 * variance[lane])
   root = row_of(lane => {
     (
       drift[lane] * drift[lane] + 2.0 * variance[lane] * @interest[lane] / (1.0 - @cash[lane])
@@ -206,7 +206,7 @@ inline fn Market.premium(self, deviation: Row, edit boundary: Row) -> Curve {
 inline fn Market.european_on_lattice(self, deviation: Row, steps: Steps) -> Curve {
   total = F64(steps)
   move = row_of(lane => deviation[lane] / total.sqrt())
-  drift = row_of(lane => (@interest[lane] - @dividend[lane]) / total)
+  drift = row_of(lane => (@interest[lane] - @total_yield[lane]) / total)
 
   // `side` is 1 if that's the put's, and -1 if it's the call's. `count` is the number of moves
   // toward the strike on a path to that side's first node, and `chance` is the chance of each.

@@ -7,7 +7,7 @@
 // numbers never depend on its neighbors, which only decide how much work is wasted.
 
 import ./rows { Marks, Row, greatest, lanes, larger, least, marks_of, row_of, times, times_plus }
-import ./trees { Trees, floor, winning_margin }
+import ./trees { Trees, winning_margin, without_floor }
 
 pub const leap = 16
 
@@ -491,6 +491,6 @@ inline fn Grid.untilted(self, at: Size, level: Int) -> Row {
       @values[at][lane] * scale[lane]
     }
 
-    if value < 1e6 * floor { 0.0 } else { value }
+    without_floor(value)
   })
 }

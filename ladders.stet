@@ -10,7 +10,7 @@ import ./payoffs { Payoff, Payoffs, stretch }
 import ./rows {
   Row, greatest, lanes, larger, least, marks_of, per_lane, row_of, smaller, times, times_plus,
 }
-import ./trees { Group, Trees, floor }
+import ./trees { Group, Trees, without_floor }
 
 // Returns the values at the roots of the trees that have dividends.
 pub simd fn roots(group: Group, trees: Trees, steps: Steps) -> Row {
@@ -391,5 +391,5 @@ inline fn Ladder.whole_value(self, node: Int) -> Row {
   proved require @is_built() and -1 <= node <= 1
 
   whole = times_plus(@sure, @now.prices[@middle + node], @now.values[@middle + node])
-  row_of(lane => if whole[lane] < 1e6 * floor { 0.0 } else { whole[lane] })
+  row_of(lane => without_floor(whole[lane]))
 }

@@ -92,13 +92,13 @@ inline fn Shape.of(group: Group) -> Shape {
   puts = Puts.of(group, [0.0; lanes])
   deviation = row_of(lane => puts.volatility[lane] * puts.years[lane].sqrt())
   interest = row_of(lane => puts.rate[lane] * puts.years[lane] / deviation[lane])
-  dividend = row_of(lane => puts.dividend_yield[lane] * puts.years[lane] / deviation[lane])
+  total_yield = row_of(lane => puts.dividend_yield[lane] * puts.years[lane] / deviation[lane])
   strike = row_of(lane => (puts.strike[lane] / puts.spot[lane]).ln() / deviation[lane])
-  ratio = row_of(lane => interest[lane] / larger(dividend[lane], interest[lane]))
+  ratio = row_of(lane => interest[lane] / larger(total_yield[lane], interest[lane]))
   gap = row_of(lane => -ratio[lane].ln() / deviation[lane])
   Shape {
     strike,
-    drift: row_of(lane => interest[lane] - dividend[lane] - 0.5 * deviation[lane]),
+    drift: row_of(lane => interest[lane] - total_yield[lane] - 0.5 * deviation[lane]),
     edge: row_of(lane => {
       can_earn = (puts.is_american[lane] > 0.0) & (interest[lane] > 0.0)
       if can_earn { strike[lane] - gap[lane] } else { -F64.infinity() }
@@ -106,11 +106,11 @@ inline fn Shape.of(group: Group) -> Shape {
 
     // The boundary sinks further where exercising gains less.
     depth: row_of(lane => {
-      gain = interest[lane] - dividend[lane] * ratio[lane] / (1.0 + deviation[lane])
+      gain = interest[lane] - total_yield[lane] * ratio[lane] / (1.0 + deviation[lane])
       larger(0.55 * (1.0 + 0.16 / (gain * gain)).ln().sqrt() - gap[lane], 0.45)
     }),
     needs_scan: row_of(lane => {
-      is_odd = (interest[lane] <= 0.0) & (dividend[lane] < interest[lane])
+      is_odd = (interest[lane] <= 0.0) & (total_yield[lane] < interest[lane])
       if is_odd { puts.is_american[lane] } else { 0.0 }
     }),
   }

@@ -17,9 +17,18 @@ import ./schedules { Schedule }
 
 // A worthless node holds at most this in place of 0. Otherwise the values beside it would fade into
 // subnormal floats, on which a processor is many times slower.
-pub const floor = 1e-30
+const floor = 1e-30
 
-// Exercising has to win by this much. With no interest or dividends it ties with holding on deep in
+// Rounding can carry a worthless node a little past the floor, so the cutoff has to be above it.
+// The million is only room to spare. It still leaves what's cut off far below any tolerance.
+const cutoff = 1e6 * floor
+
+// Returns a node's value, or exactly zero if it's worthless.
+pub inline fn without_floor(value: F64) -> F64 {
+  if value < cutoff { 0.0 } else { value }
+}
+
+// Exercising has to win by this much. With no interest or yield it ties with holding on deep in
 // the money, and rounding errors would pick winners there at random.
 pub const winning_margin = 1e-13
 
@@ -93,7 +102,7 @@ simd fn Trees.unchecked(group: Group, steps: TreeSteps) -> Trees {
   down_chance = row_of(lane => (drift[lane] - move[lane]).expm1() / spread[lane])
   discount = row_of(lane => (-puts.rate[lane] * step_years[lane]).exp())
   interest = row_of(lane => -(-puts.rate[lane] * step_years[lane]).expm1())
-  dividend = row_of(lane => -(-puts.dividend_yield[lane] * step_years[lane]).expm1())
+  step_yield = row_of(lane => -(-puts.dividend_yield[lane] * step_years[lane]).expm1())
   start = row_of(lane => puts.spot[lane] / puts.strike[lane])
   strike = row_of(lane => -start[lane].ln() / move[lane])
   bias = row_of(lane => up_chance[lane] - down_chance[lane])
@@ -118,7 +127,7 @@ simd fn Trees.unchecked(group: Group, steps: TreeSteps) -> Trees {
     strike,
     band,
     edge: row_of(lane => {
-      edge = edge_for(interest[lane], dividend[lane], strike[lane], move[lane])
+      edge = edge_for(interest[lane], step_yield[lane], strike[lane], move[lane])
       if puts.is_american[lane] > 0.0 { edge } else { -F64.infinity() }
     }),
     least_payoff: row_of(lane => floor * shrinkage[lane]),
@@ -221,11 +230,11 @@ pub fn lowest_volatility(contract: Contract, steps: Size) -> F64 {
     * (1.0 + 1e-14)
 }
 
-// Exercising one step sooner earns the interest on the strike, and gives up the dividend on the
+// Exercising one step sooner earns the interest on the strike, and gives up the yield on the
 // price. It can only win in the money, and where that's a gain.
-inline fn edge_for(interest: F64, dividend: F64, strike: F64, move: F64) -> F64 {
-  last_gain = strike + (interest / larger(dividend, interest)).ln() / move
-  can_gain = (interest > 0.0) | (dividend < interest)
+inline fn edge_for(interest: F64, step_yield: F64, strike: F64, move: F64) -> F64 {
+  last_gain = strike + (interest / larger(step_yield, interest)).ln() / move
+  can_gain = (interest > 0.0) | (step_yield < interest)
   anywhere = if can_gain { F64.infinity() } else { -F64.infinity() }
   if is_one_sided(interest, move) { last_gain } else { anywhere }
 }
