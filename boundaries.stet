@@ -64,7 +64,7 @@ fn boundaries_of(edit grid: Grid, group: Group, steps: Steps) -> [Outcome<Bounda
 
   // With a negative rate, or next to no interest, exercising may win between two levels.
   is_two_sided =
-    per_lane(lane => found.edge[lane] == F64.infinity() and found.schedules[lane].is_empty())
+    per_lane(lane => found.region[lane] is :two_sided and found.schedules[lane].is_empty())
   if is_two_sided.has(true) {
     for lane, listed in take spans.of(found, steps) {
       if is_two_sided[lane] { levels[lane] = :listed(listed) }

@@ -16,10 +16,10 @@ pub fn of(trees: Trees, steps: Steps) -> [List<Span?>; lanes] {
   claim every lane in 0..lanes { result[lane].size == steps }
 
   var values = payoffs(trees, steps)
-  exercise = values.map(row => row_of(lane => if trees.edge[lane] > -F64.infinity() {
-    row[lane]
-  } else {
+  exercise = values.map(row => row_of(lane => if trees.region[lane] is :empty {
     trees.least_payoff[lane]
+  } else {
+    row[lane]
   }))
 
   var spans = per_lane(_ => List<Span?>.filled(steps, none))

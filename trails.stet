@@ -30,8 +30,9 @@ pub fn can_start(trees: Trees, lane: Lane, steps: Steps) -> Bool {
 // Returns each tree's trail. Exercising never wins in that of a tree which isn't one-sided.
 pub fn of(edit grid: Grid, trees: Trees, steps: Steps) -> [Trail; lanes] {
   at_expiry = marks_of(lane => {
-    edge = if trees.is_one_sided[lane] { trees.edge[lane] } else { -F64.infinity() }
-    i32((2 * Int(node_under(edge, steps)) + steps % 2).clamp(-steps - 2, steps))
+    out_of_reach = -steps - 2
+    if trees.region[lane] is not :one_sided { return i32(out_of_reach) }
+    i32((2 * Int(node_under(trees.edge[lane], steps)) + steps % 2).clamp(out_of_reach, steps))
   })
 
   leaps = follow(edit grid, trees, steps, at_expiry)
@@ -97,24 +98,18 @@ simd fn follow(
   at_expiry: Marks,
 ) -> List<[u16; lanes]> {
   var leaps = List<[u16; lanes]>()
-  if not any lane in 0..lanes { is_in_reach(at_expiry[lane], steps) } { return leaps }
+  is_followed = per_lane(lane => is_in_reach(at_expiry[lane], steps))
+  if not is_followed.has(true) { return leaps }
 
   // The grid's level 0 is put at the start of each trail, so that they run side by side.
-  shift = row_of(lane => {
-    if is_in_reach(at_expiry[lane], steps) { F64(Int(at_expiry[lane]) - steps % 2) } else { 0.0 }
-  })
-
+  shift =
+    row_of(lane => if is_followed[lane] { F64(Int(at_expiry[lane]) - steps % 2) } else { 0.0 })
   shifted = Trees {
     ..trees,
     start: row_of(lane => trees.start[lane] * (shift[lane] * trees.move[lane]).exp()),
     strike: row_of(lane => trees.strike[lane] - shift[lane]),
-    edge: row_of(lane => {
-      if is_in_reach(at_expiry[lane], steps) {
-        trees.edge[lane] - shift[lane]
-      } else {
-        -F64.infinity()
-      }
-    }),
+    region: per_lane(lane => if is_followed[lane] { :one_sided } else { :empty }),
+    edge: row_of(lane => trees.edge[lane] - shift[lane]),
   }
 
   grid.start(shifted, steps, true)
@@ -127,7 +122,7 @@ simd fn follow(
     levels = row_of(lane => 2.0 * F64(winners[lane]) + F64(steps % 2))
     is_live = marks_of(lane => {
       level = levels[lane] + shift[lane]
-      i32((shifted.edge[lane] > -F64.infinity()) & (-F64(step) <= level) & (level < F64(step)))
+      i32(is_followed[lane] & (-F64(step) <= level) & (level < F64(step)))
     })
 
     if greatest(is_live) == 0 { break }

@@ -34,6 +34,12 @@ pub const winning_margin = 1e-13
 
 pub type Group = [Option; lanes]
 
+// Where in a tree exercising early may win, leaving cash dividends aside.
+pub type Region =
+  | empty      // Nowhere, as for a European option.
+  | one_sided  // At each step, at all the levels up to some point, and at no others.
+  | two_sided  // Between two levels, as it may with a negative rate or next to no interest.
+
 // A group's trees, with one in each lane.
 pub data Trees {
   rejections: [Reason?; lanes],  // A rejected option's lane has a stand-in's tree.
@@ -47,13 +53,12 @@ pub data Trees {
   bias: Row,    // The level's mean change in one step.
   strike: Row,  // The level at which the price is 1.
   band: Row,    // A path that's more than this many deviations from the mean can be ignored.
-  edge: Row,    // Exercising early never wins above this level.
+  region: [Region; lanes],
+
+  edge: Row,  // The top of a one-sided region. It means nothing for the others.
 
   // What a worthless node holds at expiry. A negative rate makes it grow, but only up to `floor`.
   least_payoff: Row,
-
-  // At each step, exercising wins at all the levels up to some point, and at no others.
-  is_one_sided: [Bool; lanes],
 
   // The values stay in range when each is divided by down_weight^level.
   can_tilt: [Bool; lanes],
@@ -114,6 +119,10 @@ simd fn Trees.unchecked(group: Group, steps: TreeSteps) -> Trees {
     largest_scale(down_weight[lane], puts.rate[lane] * puts.years[lane], levels[lane], steps)
   })
 
+  region = per_lane(lane => {
+    region_for(puts.is_american[lane] > 0.0, interest[lane], step_yield[lane], move[lane])
+  })
+
   Trees {
     rejections: [none; lanes],
     schedules,
@@ -126,12 +135,9 @@ simd fn Trees.unchecked(group: Group, steps: TreeSteps) -> Trees {
     bias,
     strike,
     band,
-    edge: row_of(lane => {
-      edge = edge_for(interest[lane], step_yield[lane], strike[lane], move[lane])
-      if puts.is_american[lane] > 0.0 { edge } else { -F64.infinity() }
-    }),
+    region,
+    edge: row_of(lane => edge_for(interest[lane], step_yield[lane], strike[lane], move[lane])),
     least_payoff: row_of(lane => floor * shrinkage[lane]),
-    is_one_sided: per_lane(lane => is_one_sided(interest[lane], move[lane])),
     can_tilt: per_lane(lane => scale[lane] <= 600.0),
   }
 }
@@ -178,12 +184,21 @@ pub inline fn Trees.by_kind<T: Plain>(
   per_lane(lane => if @schedules[lane].is_empty() { without[lane] } else { with_cash[lane] })
 }
 
+// Returns a level above which exercising early never wins, leaving cash dividends aside.
+pub inline fn Trees.ceiling(self, lane: Lane) -> F64 {
+  match @region[lane] {
+    :empty => -F64.infinity()
+    :one_sided => @edge[lane]
+    :two_sided => F64.infinity()
+  }
+}
+
 // Returns true if no path that matters is exercised early, in this tree or in another that has the
 // same prices. It doesn't allow for cash dividends.
 pub fn Trees.is_never_exercised(self, other: Trees, lane: Lane, steps: Size) -> Bool {
   total = F64(steps)
   lowest = smaller(@bias[lane], 0.0) * total - @band[lane] * total.sqrt()
-  @edge[lane] < lowest and other.edge[lane] < lowest
+  @ceiling(lane) < lowest and other.ceiling(lane) < lowest
 }
 
 // Returns true if no path ends out of the money, or only those six deviations out. Counted in
@@ -230,18 +245,21 @@ pub fn lowest_volatility(contract: Contract, steps: Size) -> F64 {
     * (1.0 + 1e-14)
 }
 
-// Exercising one step sooner earns the interest on the strike, and gives up the yield on the
-// price. It can only win in the money, and where that's a gain.
-inline fn edge_for(interest: F64, step_yield: F64, strike: F64, move: F64) -> F64 {
-  last_gain = strike + (interest / larger(step_yield, interest)).ln() / move
-  can_gain = (interest > 0.0) | (step_yield < interest)
-  anywhere = if can_gain { F64.infinity() } else { -F64.infinity() }
-  if is_one_sided(interest, move) { last_gain } else { anywhere }
+// Exercising one step sooner earns the interest on the strike, and gives up the yield on the price.
+// It can only win where that's a gain.
+inline fn region_for(is_american: Bool, interest: F64, step_yield: F64, move: F64) -> Region {
+  if not is_american { return :empty }
+
+  // With interest to earn, the gain is above zero all the way down from the edge. It has to be well
+  // above rounding error too, from one level below the edge.
+  if interest * smaller(move, 1.0) > 1e-12 { return :one_sided }
+  if interest > 0.0 or step_yield < interest { :two_sided } else { :empty }
 }
 
-// With interest to earn, the gain is above zero all the way down from the edge. It has to be well
-// above rounding error too, from one level below the edge.
-inline fn is_one_sided(interest: F64, move: F64) -> Bool { interest * smaller(move, 1.0) > 1e-12 }
+// Returns the highest level that's in the money, and where the interest is more than the yield.
+inline fn edge_for(interest: F64, step_yield: F64, strike: F64, move: F64) -> F64 {
+  strike + (interest / larger(step_yield, interest)).ln() / move
+}
 
 // Returns how many deviations from the mean a path has to stray before it can be ignored.
 //
