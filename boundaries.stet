@@ -13,10 +13,10 @@ pub type Boundary {
 }
   claim @levels.covers(@steps)
 
-type Levels = one_sided(Trail) | listed(List<Span?>) | paying(Box<Openings>)
+type Levels = one_sided(Trail) | listed(List<Opening?>) | paying(Box<Openings>)
 
 // With cash dividends, windows come and go, so only the steps that have one are kept.
-type Openings { latest_first: List<Opening>, schedule: Schedule, whole_spot: F64 }
+type Openings { latest_first: List<DatedOpening>, schedule: Schedule, whole_spot: F64 }
 
 spec fn Levels.covers(self, steps: Steps) -> Bool {
   if self is :listed(all) { all.size == steps } else { true }
@@ -66,7 +66,7 @@ fn boundaries_of(edit grid: Grid, group: Group, steps: Steps) -> [Outcome<Bounda
   is_two_sided =
     per_lane(lane => found.region[lane] is :two_sided and found.schedules[lane].is_empty())
   if is_two_sided.has(true) {
-    for lane, listed in take spans.of(found, steps) {
+    for lane, listed in take scans.of(found, steps) {
       if is_two_sided[lane] { levels[lane] = :listed(listed) }
     }
   }
@@ -95,12 +95,16 @@ fn boundaries_of(edit grid: Grid, group: Group, steps: Steps) -> [Outcome<Bounda
   })
 }
 
-fn openings_of(group: Group, found: Trees, steps: Steps) -> [List<Opening>; lanes] {
+fn openings_of(group: Group, found: Trees, steps: Steps) -> [List<DatedOpening>; lanes] {
   has_any = any lane in 0..lanes {
     group[lane].contract.style is :american and not found.schedules[lane].is_empty()
   }
 
-  if has_any { ladders.openings(group, found, steps) } else { per_lane(_ => List<Opening>()) }
+  if has_any {
+    ladders.dated_openings(group, found, steps)
+  } else {
+    per_lane(_ => List<DatedOpening>())
+  }
 }
 
 // The windows are only looked at if the tree's highest price overflows, which is rare.
@@ -117,8 +121,8 @@ pub fn Boundary.at(self, step: Int) -> Window? {
   (lowest, highest) = match @levels {
     :one_sided(trail) => (-step, min(trail.level(@steps - step), step))
     :listed(all) => {
-      span = try all[step]
-      (Int(span.lowest), Int(span.highest))
+      opening = try all[step]
+      (Int(opening.lowest), Int(opening.highest))
     }
     :paying(all) => return @whole_window(all, step)
   }
@@ -159,13 +163,13 @@ simd fn Boundary.windows_up_to(self, highest: [i32]) -> List<Window> {
 
 // Returns the window at a step of a tree with dividends, in whole prices.
 fn Boundary.whole_window(self, all: Openings, step: Size) -> Window? {
-  opening = try all.latest_first.get(all.latest_first.partition_point(it => it.step > step))
-  if opening.step != step { return none }
+  found = try all.latest_first.get(all.latest_first.partition_point(it => it.step > step))
+  if found.step != step { return none }
 
   // The two parts might not add up to the spot's last digit.
   if step == 0 { return @window(0, all.whole_spot, all.whole_spot) }
-  ((lowest, highest), cash) = (opening.levels(), all.schedule.due_at(step))
-  @window(step, @price(lowest) + cash, @price(highest) + cash)
+  cash = all.schedule.due_at(step)
+  @window(step, @price(found.opening.lowest) + cash, @price(found.opening.highest) + cash)
 }
 
 inline fn Boundary.price(self, level: Int) -> F64 { @spot * (F64(level) * @move).exp() }

@@ -6,6 +6,7 @@
 
 import ./contracts { Steps }
 import ./grids { Range, far }
+import ./openings { Opening, Winners }
 import ./payoffs { Payoff, Payoffs, stretch }
 import ./rows {
   Row, greatest, lanes, larger, least, marks_of, per_lane, row_of, smaller, times, times_plus,
@@ -44,24 +45,20 @@ pub simd fn nodes_near_root(group: Group, trees: Trees, steps: Steps) -> [[Row; 
   nodes
 }
 
-// A step, and the lowest and highest of its nodes at which exercising wins. It wins between them
-// too, for the reason that spans.stet gives.
-pub type Opening { pub readonly step: i32, lowest: i32, highest: i32 }
-
-pub fn Opening.levels(self) -> (Int, Int) {
-  parity = Int(@step) % 2
-  (2 * Int(@lowest) + parity, 2 * Int(@highest) + parity)
-}
+pub data DatedOpening { step: i32, opening: Opening }
 
 // Returns the openings of the trees that have dividends, latest first. Exercising may win wherever
 // the share can get to, so this only skips the nodes that are far out of the money.
-pub simd fn openings(group: Group, trees: Trees, steps: Steps) -> [List<Opening>; lanes] {
-  var found = per_lane(_ => List<Opening>())
+pub simd fn dated_openings(
+  group: Group,
+  trees: Trees,
+  steps: Steps,
+) -> [List<DatedOpening>; lanes] {
+  var found = per_lane(_ => List<DatedOpening>())
   walk(group, trees, steps, 0, :watch, (step, ladder) => {
-    Range { lowest, highest } = ladder.winners
     for lane in 0..lanes {
-      if lowest[lane] <= highest[lane] {
-        found[lane].push(Opening { step: i32(step), lowest: lowest[lane], highest: highest[lane] })
+      if ladder.winners.opening(lane) is some(opening) {
+        found[lane].push(DatedOpening { step: i32(step), opening })
       }
     }
   })
@@ -205,8 +202,6 @@ inline fn Route.in_reach_at(self, step: Int) -> Route {
   Route { ..self, first, shared_first, shared_end: @shared_end.clamp(shared_first, end), end }
 }
 
-const no_nodes = Range { lowest: [far; lanes], highest: [-far; lanes] }
-
 // Two steps of the trees. Node n is at level 2n in an even step, and at 2n + 1 in an odd one.
 type Ladder {
   up_weight: Row,
@@ -218,7 +213,7 @@ type Ladder {
   now: Rung,
   other: Rung,
   sure: Row = [0.0; lanes],
-  winners: Range = no_nodes,  // Where exercising wins now, if that's watched.
+  winners: Winners = Winners.new(),  // Where exercising wins now, if that's watched.
 }
 
 spec fn Ladder.is_built(self) -> Bool {
@@ -318,7 +313,7 @@ inline fn Ladder.step_back(edit self, payoff: Payoff, route: Route, task: Task) 
   swap(edit @now, edit @other)
   @parity = 1 - @parity
   @sure = payoff.sure
-  if task is :watch { @winners = no_nodes }
+  if task is :watch { @winners = Winners.new() }
 
   shared_end = if payoff.has_toll { route.shared_first } else { route.shared_end }
   money_end = if payoff.is_tried { @money_end } else { route.shared_first }
@@ -347,7 +342,8 @@ inline fn Ladder.update(
   prices = @now.prices[from..][..count]
   later = @other.values[from + @parity - 2..][..count + 3]
   (up, down, livelier) = (@up_weight, @down_weight, @livelier_weights)
-  var lowest = @winners.lowest, highest = @winners.highest
+  first_level = 2 * first + @parity
+  var winners = @winners
   for i in 0..count {
     var held = if task is :livelier {
       outer = times_plus(livelier[3], later[i + 3], times(livelier[0], later[i]))
@@ -364,11 +360,9 @@ inline fn Ladder.update(
     node = i32(first + i)
     if task is :watch {
       to_beat = less(payoff.cash_to_beat, payoff.shares_to_beat, prices[i])
-      for lane in 0..lanes {
-        wins = (held[lane] < to_beat[lane]) & ((care is :tried) | (node <= range.highest[lane]))
-        lowest[lane] = if wins { min(lowest[lane], node) } else { lowest[lane] }
-        highest[lane] = if wins { node } else { highest[lane] }
-      }
+      winners.add(i32(first_level + 2 * i), lane => {
+        (held[lane] < to_beat[lane]) & ((care is :tried) | (node <= range.highest[lane]))
+      })
     }
 
     if care is :full { held = less(held, payoff.toll, prices[i]) }
@@ -379,7 +373,7 @@ inline fn Ladder.update(
     })
   }
 
-  if task is :watch { @winners = Range { lowest, highest } }
+  if task is :watch { @winners = winners }
 }
 
 inline fn less(amount: Row, count: Row, prices: Row) -> Row {

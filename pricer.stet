@@ -13,14 +13,15 @@ import ./batches
 import ./contracts { is_screened, rejection_in }
 import ./estimates { Estimate }
 import ./grids { Grid, Tops }
-import ./ladders { Opening }
+import ./ladders { DatedOpening }
 import ./likeness
+import ./openings { Opening }
 import ./reweighting
 import ./rollback
 import ./rows { Lane, Row, lanes, larger, per_lane, smaller }
+import ./scans
 import ./schedules { Schedule }
 import ./search { Search }
-import ./spans { Span }
 import ./trails { Trail }
 import ./trees { Group, Node, Trees }
 
