@@ -13,13 +13,18 @@ pub type Boundary {
 }
   claim @levels.covers(@steps)
 
-type Levels = one_sided(Trail) | listed(List<Opening?>) | paying(Box<Openings>)
+// The levels at which exercising wins, in the form that each method finds them.
+type Levels =
+  | no_windows
+  | one_sided(Trail)
+  | two_sided(List<Opening?>)  // There's one for each step.
+  | paying(Box<Openings>)
 
 // With cash dividends, windows come and go, so only the steps that have one are kept.
 type Openings { latest_first: List<DatedOpening>, schedule: Schedule, whole_spot: F64 }
 
 spec fn Levels.covers(self, steps: Steps) -> Bool {
-  if self is :listed(all) { all.size == steps } else { true }
+  if self is :two_sided(all) { all.size == steps } else { true }
 }
 
 // At `years` from now, exercising wins at each of the tree's share prices from `low` to `high`.
@@ -57,54 +62,61 @@ fn boundaries_of(edit grid: Grid, group: Group, steps: Steps) -> [Outcome<Bounda
   claim every lane in 0..lanes { is_screened(group[lane], steps, rejection_in(result[lane])) }
 
   found = Trees.of(group, steps)
-  var levels = per_lane(_ => Levels.listed([]))
-  if found.schedules.any(it => it.is_empty()) {
-    for lane, trail in take trails.of(edit grid, found, steps) { levels[lane] = :one_sided(trail) }
-  }
-
-  // With a negative rate, or next to no interest, exercising may win between two levels.
-  is_two_sided =
-    per_lane(lane => found.region[lane] is :two_sided and found.schedules[lane].is_empty())
-  if is_two_sided.has(true) {
-    for lane, listed in take scans.of(found, steps) {
-      if is_two_sided[lane] { levels[lane] = :listed(listed) }
-    }
-  }
-
-  for lane, latest_first in take openings_of(group, found, steps) {
-    schedule = found.schedules[lane]
-    if schedule.is_empty() { continue }
-    whole_spot = group[lane].contract.spot
-    levels[lane] = :paying(Box.of(Openings { latest_first, schedule, whole_spot }))
-  }
+  methods = per_lane(lane => method_for(group[lane].contract, found, lane))
+  var followed = found_by(:trail, methods, () => trails.of(edit grid, found, steps))
+  var scanned = found_by(:scan, methods, () => scans.of(found, steps))
+  var dated = found_by(:ladder, methods, () => ladders.dated_openings(group, found, steps))
 
   per_lane(lane => {
     if found.rejections[lane] is some(reason) { return :rejected(reason) }
     if not trails.can_start(found, lane, steps) { return :rejected(:too_extreme) }
+
     Contract { right, spot, years, .. } = group[lane].contract
-    move = found.move[lane]
-    boundary = Boundary {
-      spot: spot - found.schedules[lane].worth(),
-      move: trees.share_move(right, move),
-      years,
-      steps,
-      levels: replace(edit levels[lane], :listed([])),
+    schedule = found.schedules[lane]
+    levels: Levels = if followed[lane].take() is some(trail) {
+      :one_sided(trail)
+    } else if scanned[lane].take() is some(all) {
+      :two_sided(all)
+    } else if dated[lane].take() is some(latest_first) {
+      :paying(Box.of(Openings { latest_first, schedule, whole_spot: spot }))
+    } else {
+      :no_windows
     }
 
+    move = trees.share_move(right, found.move[lane])
+    boundary = Boundary { spot: spot - schedule.worth(), move, years, steps, levels }
     if boundary.overflows() { :rejected(:too_extreme) } else { :ok(boundary) }
   })
 }
 
-fn openings_of(group: Group, found: Trees, steps: Steps) -> [List<DatedOpening>; lanes] {
-  has_any = any lane in 0..lanes {
-    group[lane].contract.style is :american and not found.schedules[lane].is_empty()
+// The ways to find a boundary, which are in trails.stet, scans.stet and ladders.stet.
+type Method = trail | scan | ladder
+
+// Returns none if exercising early can't win, so that there's nothing to find.
+fn method_for(contract: Contract, found: Trees, lane: Lane) -> Method? {
+  if contract.style is :european { return none }
+  if not found.schedules[lane].is_empty() { return :ladder }
+  match found.region[lane] {
+    :empty => none
+    :one_sided => :trail
+    :two_sided => :scan
+  }
+}
+
+// Returns `find`'s answer in each lane that takes this method. It isn't called if none does.
+inline fn found_by<T: Owned>(
+  method: Method,
+  methods: [Method?; lanes],
+  find: fn() -> [T; lanes],
+) -> [T?; lanes] {
+  var answers: [T?; lanes] = per_lane(_ => none)
+  if methods.has(method) {
+    for lane, answer in take find() {
+      if methods[lane] == method { answers[lane] = answer }
+    }
   }
 
-  if has_any {
-    ladders.dated_openings(group, found, steps)
-  } else {
-    per_lane(_ => List<DatedOpening>())
-  }
+  answers
 }
 
 // The windows are only looked at if the tree's highest price overflows, which is rare.
@@ -119,8 +131,9 @@ fn Boundary.overflows(self) -> Bool {
 pub fn Boundary.at(self, step: Int) -> Window? {
   if not (0 <= step < @steps) { return none }
   (lowest, highest) = match @levels {
+    :no_windows => return none
     :one_sided(trail) => (-step, min(trail.level(@steps - step), step))
-    :listed(all) => {
+    :two_sided(all) => {
       opening = try all[step]
       (Int(opening.lowest), Int(opening.highest))
     }
@@ -133,6 +146,7 @@ pub fn Boundary.at(self, step: Int) -> Window? {
 
 // Returns all the windows, earliest first.
 pub fn Boundary.windows(self) -> List<Window> {
+  if @levels is :no_windows { return [] }
   if @levels is :one_sided(trail) { return @windows_up_to(trail.levels_in_reach(@steps)) }
 
   var windows = List<Window>()
@@ -181,8 +195,9 @@ inline fn Boundary.window(self, step: Int, first: F64, last: F64) -> Window {
 
 pub fn Boundary.should_exercise_now(self) -> Bool {
   match @levels {
+    :no_windows => false
     :one_sided(trail) => trail.is_due_now()
-    :listed(all) => all[0] is not none
+    :two_sided(all) => all[0] is not none
     :paying(all) => all.latest_first.last() is some(earliest) and earliest.step == 0
   }
 }
