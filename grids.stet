@@ -7,6 +7,7 @@
 // numbers never depend on its neighbors, which only decide how much work is wasted.
 
 import ./rows { Marks, Row, greatest, lanes, larger, least, marks_of, row_of, times, times_plus }
+import ./tips { Tip }
 import ./trees { Trees, winning_margin, without_floor }
 
 pub const leap = 16
@@ -435,12 +436,12 @@ inline fn Grid.lower_edges(edit self, from: Int, to: Int) {
   @edge = edge
 }
 
-// The values at a tree's root and in its first steps, from the lowest level up.
+// The values at a tree's root and in its first steps.
 pub data Tops {
-  root: Row,
-  first: [Row; 2],
-  second: [Row; 3],
-  fourth: [Row; 7],  // It has an extra node at each end. It's all zeros if there's no such step.
+  tip: Tip<Row>,
+
+  // The fourth step, from an extra node below it to one above. It's zeros if there's no such step.
+  fourth: [Row; 7],
 }
 
 // Takes single steps from `step`, where the last leap landed, back to the root.
@@ -460,11 +461,13 @@ pub simd fn Grid.finish(edit self, step: TreeSteps) -> Tops {
     @step_back(bottom, step - earlier, earlier)
   }
 
-  second = [@untilted(bottom + 1, -2), @untilted(bottom + 2, 0), @untilted(bottom + 3, 2)]
+  low = @untilted(bottom + 1, -2)
+  middle = @untilted(bottom + 2, 0)
+  high = @untilted(bottom + 3, 2)
   @step_back(bottom, step - 1, 1)
-  first = [@untilted(bottom + 1, -1), @untilted(bottom + 2, 1)]
+  (down, up) = (@untilted(bottom + 1, -1), @untilted(bottom + 2, 1))
   @step_back(bottom, step, 0)
-  Tops { root: @untilted(bottom + 1, 0), first, second, fourth }
+  Tops { tip: Tip { start: @untilted(bottom + 1, 0), down, up, low, middle, high }, fourth }
 }
 
 // Computes the nodes of `step`, whose lowest level is `shift` above that of the position `bottom`.

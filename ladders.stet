@@ -11,38 +11,45 @@ import ./payoffs { Payoff, Payoffs, stretch }
 import ./rows {
   Row, greatest, lanes, larger, least, marks_of, per_lane, row_of, smaller, times, times_plus,
 }
+import ./tips { Tip }
 import ./trees { Group, Trees, without_floor }
 
+// A livelier tree has two more steps' variance, spread evenly over the same steps.
+pub type Variance = given | livelier
+
 // Returns the values at the roots of the trees that have dividends.
-pub simd fn roots(group: Group, trees: Trees, steps: Steps) -> Row {
+pub simd fn roots(group: Group, trees: Trees, steps: Steps, variance: Variance = :given) -> Row {
+  // Each branch gets its own copy of the loops, with no test inside.
+  match variance {
+    :given => walk_to_roots(group, trees, steps, :value)
+    :livelier => walk_to_roots(group, trees, steps, :livelier)
+  }
+}
+
+inline fn walk_to_roots(group: Group, trees: Trees, steps: Steps, task: Task) -> Row {
   var root = [0.0; lanes]
-  walk(group, trees, steps, 0, :value, (step, ladder) => {
+  walk(group, trees, steps, 0, task, (step, ladder) => {
     if step == 0 { root = ladder.whole_value(0) }
   })
 
   root
 }
 
-// Returns the same, but with two more steps' variance spread evenly over the steps.
-pub simd fn livelier_roots(group: Group, trees: Trees, steps: Steps) -> Row {
-  var root = [0.0; lanes]
-  walk(group, trees, steps, 0, :livelier, (step, ladder) => {
-    if step == 0 { root = ladder.whole_value(0) }
-  })
+// The tip that starts at the root, and the one that starts two steps before now, in trees that are
+// carried back that far with the same dividends.
+pub data Tips { now: Tip<Row>, earlier: Tip<Row> }
 
-  root
-}
-
-// Returns the values at nodes -1, 0 and 1 of each step, from two before now until two after.
-pub simd fn nodes_near_root(group: Group, trees: Trees, steps: Steps) -> [[Row; 3]; 5] {
-  var nodes = [[[0.0; lanes]; 3]; 5]
+pub simd fn near_root(group: Group, trees: Trees, steps: Steps) -> Tips {
+  blank = Tip.filled([0.0; lanes])
+  var now = blank, earlier = blank
   walk(group, trees, steps, -2, :value, (step, ladder) => {
     if step <= 2 {
-      nodes[step + 2] = [ladder.whole_value(-1), ladder.whole_value(0), ladder.whole_value(1)]
+      ladder.copy_into(edit now, step)
+      ladder.copy_into(edit earlier, step + 2)
     }
   })
 
-  nodes
+  Tips { now, earlier }
 }
 
 pub data DatedOpening { step: i32, opening: Opening }
@@ -378,6 +385,18 @@ inline fn Ladder.update(
 
 inline fn less(amount: Row, count: Row, prices: Row) -> Row {
   row_of(lane => (-count[lane]).mul_add(prices[lane], amount[lane]))
+}
+
+// Fills in the nodes of a tip that are in this step, which is `offset` steps after the tip's start.
+inline fn Ladder.copy_into(self, edit tip: Tip<Row>, offset: Int) {
+  proved require @is_built()
+
+  match offset {
+    0 => tip.start = @whole_value(0)
+    1 => (tip.down, tip.up) = (@whole_value(-1), @whole_value(0))
+    2 => (tip.low, tip.middle, tip.high) = (@whole_value(-1), @whole_value(0), @whole_value(1))
+    else => {}
+  }
 }
 
 // Returns a node's values with the sure cash put back, and the floor taken out.

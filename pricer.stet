@@ -13,7 +13,7 @@ import ./batches
 import ./contracts { is_screened, rejection_in }
 import ./estimates { Estimate }
 import ./grids { Grid, Tops }
-import ./ladders { DatedOpening }
+import ./ladders { DatedOpening, Tips }
 import ./likeness
 import ./openings { Opening }
 import ./reweighting
@@ -22,6 +22,7 @@ import ./rows { Lane, Row, lanes, larger, per_lane, smaller }
 import ./scans
 import ./schedules { Schedule }
 import ./search { Search }
+import ./tips { Tip }
 import ./trails { Trail }
 import ./trees { Group, Node, Trees }
 
@@ -76,7 +77,7 @@ fn values_of(edit grid: Grid, group: Group, steps: Steps) -> [Outcome<F64>; lane
 
   found = Trees.of(group, steps)
   roots = found.by_kind(
-    () => rollback.tops(edit grid, found, steps).root,
+    () => rollback.roots(edit grid, found, steps),
     () => ladders.roots(group, found, steps),
   )
 

@@ -7,6 +7,11 @@ import ./grids { Grid, Range, Tops, TreeSteps, far, leap, node_under }
 import ./rows { Row, larger, marks_of, row_of, smaller }
 import ./trees { Trees }
 
+// Returns the values at the roots of the trees that have no dividends.
+pub inline fn roots(edit grid: Grid, trees: Trees, steps: TreeSteps) -> Row {
+  tops(edit grid, trees, steps).tip.start
+}
+
 // Works each tree back to its top. The grid is only scratch space.
 pub simd fn tops(edit grid: Grid, trees: Trees, steps: TreeSteps) -> Tops {
   paths = Paths { steps, bias: trees.bias, strike: trees.strike, band: trees.band }

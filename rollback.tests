@@ -11,10 +11,10 @@ fn expect_right_roots(book: [Option], steps: Size) {
   group = per_lane(lane => book[lane])
   var grid = Grid.new()
   found = Trees.of(group, steps)
-  roots = tops(edit grid, found, steps).root
-  for lane, option in group {
+  for lane, root in roots(edit grid, found, steps) {
+    option = group[lane]
     contract = option.contract
-    amount = unit(contract) * roots[lane]
+    amount = unit(contract) * root
     expect amount.is_near(plain.value(option, steps), plain.tolerance(contract))
     if contract.style is :european { continue }
 
@@ -77,6 +77,6 @@ test "a tree can lose almost 1.5 epsilons at every step, so a root's bound can't
   expect_right_roots(group, 130)
 
   var grid = Grid.new()
-  root = tops(edit grid, Trees.of(group, 130), 130).root[0]
+  root = roots(edit grid, Trees.of(group, 130), 130)[0]
   expect shortfall(contract, unit(contract) * root) > 1.49 * 130.0
 }

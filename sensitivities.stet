@@ -94,10 +94,8 @@ fn bare_sensitivities(
   per_lane(lane => {
     contract = group[lane].contract
     measure(group[lane], found.schedules[lane], steps, Reading {
-      root: tops.root[lane],
-      start: tops.root[lane],
-      first: [tops.first[0][lane], tops.first[1][lane]],
-      second: in_lane(tops.second, lane),
+      root: tops.tip.start[lane],
+      tip: tips.in_lane(tops.tip, lane),
       livelier: value_in(livelier_trees, lane, contract, livelier_roots),
       nudged: value_in(nudged_trees, lane, contract, nudged_roots),
       nudged_rate: nudged[lane].contract.rate,
@@ -116,8 +114,8 @@ fn paying_sensitivities(
 ) -> [Outcome<Sensitivities>; lanes] {
   claim every lane in 0..lanes { is_measured(result[lane], group[lane].contract) }
 
-  nodes = ladders.nodes_near_root(group, found, steps)
-  livelier_roots = ladders.livelier_roots(group, found, steps)
+  Tips { now, earlier } = ladders.near_root(group, found, steps)
+  livelier_roots = ladders.roots(group, found, steps, :livelier)
   nudged = per_lane(lane => with_nudged_rate(group[lane], found.schedules[lane]))
   nudged_trees = Trees.of(nudged, steps)
   nudged_roots = ladders.roots(nudged, nudged_trees, steps)
@@ -126,23 +124,17 @@ fn paying_sensitivities(
     (contract, schedule) = (group[lane].contract, found.schedules[lane])
 
     // Nodes after a drop have lost the chance to exercise before it, so they can't be read.
-    lead = if contract.style is :american and schedule.drops_by(2) { 2 } else { 0 }
+    is_imminent = contract.style is :american and schedule.drops_by(2)
     measure(group[lane], schedule, steps, Reading {
-      root: nodes[2][1][lane],
-      lead,
-      start: nodes[2 - lead][1][lane],
-      first: [nodes[3 - lead][0][lane], nodes[3 - lead][1][lane]],
-      second: in_lane(nodes[4 - lead], lane),
+      root: now.start[lane],
+      tip: tips.in_lane(if is_imminent { earlier } else { now }, lane),
+      lead: if is_imminent { 2 } else { 0 },
       livelier: value_in(found, lane, contract, livelier_roots),
       nudged: value_in(nudged_trees, lane, contract, nudged_roots),
       nudged_rate: nudged[lane].contract.rate,
       is_sure: found.ends_in_money(lane, steps) and contract.style is :european,
     })
   })
-}
-
-fn in_lane(nodes: [Row; 3], lane: Lane) -> [F64; 3] {
-  [nodes[0][lane], nodes[1][lane], nodes[2][lane]]
 }
 
 // Returns the volatility that has two more steps' variance.
@@ -163,12 +155,12 @@ fn roots_near(
   require extra == 0 or extra == 2
 
   can_reweight = per_lane(lane => reweighting.applies(known, other, lane, steps))
-  if not can_reweight.has(true) { return rollback.tops(edit grid, other, steps + extra).root }
+  if not can_reweight.has(true) { return rollback.roots(edit grid, other, steps + extra) }
 
   reweighted = reweighting.roots(known, tops, steps, other, extra)
   if not can_reweight.has(false) { return reweighted }
 
-  worked = rollback.tops(edit grid, other, steps + extra).root
+  worked = rollback.roots(edit grid, other, steps + extra)
   per_lane(lane => if can_reweight[lane] { reweighted[lane] } else { worked[lane] })
 }
 
@@ -187,14 +179,11 @@ fn with_nudged_rate(option: Option, schedule: Schedule) -> Option {
   Option { ..option, contract: Contract { ..contract, rate } }
 }
 
-// What one option's trees gave. Delta, gamma and theta come from the node at level 0 that's `lead`
-// steps before now, and from the two steps after it.
+// What one option's trees gave.
 type Reading {
   root: F64,
-  lead: Size = 0,
-  start: F64,
-  first: [F64; 2],
-  second: [F64; 3],
+  tip: Tip<F64>,
+  lead: Size = 0,          // The number of steps before now that the tip starts.
   livelier: Outcome<F64>,  // The value with a little more volatility.
   nudged: Outcome<F64>,    // The value at `nudged_rate`.
   nudged_rate: F64,
@@ -225,12 +214,8 @@ fn measure(
   }
 
   // Theta needs the tree's own node, since `value` may have been raised by many rounding errors.
-  start = trees.node(moving, move, 0, reading.start)
-  down = trees.node(moving, move, -1, reading.first[0])
-  up = trees.node(moving, move, 1, reading.first[1])
-  low = trees.node(moving, move, -2, reading.second[0])
-  middle = trees.node(moving, move, 0, reading.second[1])
-  high = trees.node(moving, move, 2, reading.second[2])
+  Tip { start, down, up, low, middle, high } =
+    reading.tip.map((level, number) => trees.node(moving, move, level, number))
 
   // Dividing by an infinite price would give a slope of zero.
   if not (low.price.is_finite() and high.price.is_finite()) { return :rejected(:too_extreme) }
