@@ -15,6 +15,7 @@ import ./estimates { Estimate }
 import ./grids { Grid, Tops }
 import ./ladders { DatedOpening, Tips }
 import ./likeness
+import ./nudges { Nudge, Nudged }
 import ./openings { Opening }
 import ./reweighting
 import ./rollback
@@ -22,9 +23,9 @@ import ./rows { Lane, Row, lanes, larger, per_lane, smaller }
 import ./scans
 import ./schedules { Schedule }
 import ./search { Search }
-import ./tips { Tip }
+import ./tips { Slopes, Tip }
 import ./trails { Trail }
-import ./trees { Group, Node, Trees }
+import ./trees { Group, Trees }
 
 pub type Right = contracts.Right
 pub type Style = contracts.Style

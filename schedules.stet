@@ -11,31 +11,27 @@ const leeway = 1e-6
 pub type Schedule {
   pub readonly drops: List<Drop> = [],  // The latest is first.
   pub readonly interest: F64 = 0.0,     // The rate × one step's time.
-
-  // How fast what they're worth falls as the rate rises.
-  pub readonly rate_risk: F64 = 0.0,
 }
 
 // A step at which some dividends have just gone, and what they and all later ones are worth now.
 pub data Drop { step: Size, worth: F64 }
 
 pub fn Schedule.of(contract: Contract, steps: TreeSteps) -> Schedule {
-  var drops = List<Drop>(), amount = 0.0, worth = 0.0, rate_risk = 0.0
-  payments = counted(contract, steps)
-  for i, payment in reverse payments {
-    // Amounts at the same time are added up, from the smallest, before they're discounted.
-    amount += payment.amount
-    if i > 0 and payments[i - 1].years == payment.years { continue }
-    discounted = amount * (-contract.rate * payment.years).exp()
-    worth += discounted
-    rate_risk += discounted * payment.years
-    amount = 0.0
+  var drops = List<Drop>(), worth = 0.0
+  each_total(contract, steps, total => {
+    worth += total.worth_at(contract.rate)
+    if drops.last() is some(later) and later.step == total.step { _ = drops.pop() }
+    drops.push(Drop { step: total.step, worth })
+  })
 
-    if drops.last() is some(later) and later.step == payment.step { _ = drops.pop() }
-    drops.push(Drop { step: payment.step, worth })
-  }
+  Schedule { drops, interest: contract.rate * (contract.years / F64(steps)) }
+}
 
-  Schedule { drops, interest: contract.rate * (contract.years / F64(steps)), rate_risk }
+// Returns how fast the dividends' worth falls as the rate rises past `rate`.
+pub fn rate_risk(contract: Contract, steps: TreeSteps, rate: F64) -> F64 {
+  var risk = 0.0
+  each_total(contract, steps, total => { risk += total.worth_at(rate) * total.years })
+  risk
 }
 
 // Returns the contract as it will be at the end of a span, when it may have no time left. Each
@@ -83,10 +79,25 @@ pub fn drop_times(contract: Contract, span: F64, steps: TreeSteps) -> List<F64> 
 
 type Payment { step: Size, years: F64, amount: F64 }
 
+fn Payment.worth_at(self, rate: F64) -> F64 { @amount * (-rate * @years).exp() }
+
 // Returns true if it still counts in the contract's tree at the end of a span.
 fn Payment.outlasts(self, span: F64, contract: Contract, steps: TreeSteps) -> Bool {
   left = contract.years - span
   left > 0.0 and step_of((min(@years, contract.years) - span) / left, steps) is not none
+}
+
+// Shows `visit` what's paid at each time, from the latest. Amounts at the same time are added up,
+// from the smallest, before anything discounts them.
+inline fn each_total(contract: Contract, steps: TreeSteps, visit: fn(Payment)) {
+  var amount = 0.0
+  payments = counted(contract, steps)
+  for i, payment in reverse payments {
+    amount += payment.amount
+    if i > 0 and payments[i - 1].years == payment.years { continue }
+    visit(Payment { ..payment, amount })
+    amount = 0.0
+  }
 }
 
 // Returns the dividends that count, from the earliest. Amounts break ties, since the order of a sum

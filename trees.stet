@@ -201,13 +201,6 @@ pub fn Trees.is_never_exercised(self, other: Trees, lane: Lane, steps: Size) -> 
   @ceiling(lane) < lowest and other.ceiling(lane) < lowest
 }
 
-// Returns true if no path ends out of the money, or only those six deviations out. Counted in
-// shares, the mean path rises by up to `move` more levels in each step.
-pub fn Trees.ends_in_money(self, lane: Lane, steps: Size) -> Bool {
-  total = F64(steps)
-  @strike[lane] >= smaller((@bias[lane] + @move[lane]) * total + 6.0 * total.sqrt(), total)
-}
-
 inline fn has_all_digits(x: F64) -> Bool { F64.smallest_normal() <= x < F64.infinity() }
 
 // The puts that have the same values as a group's options.
@@ -303,15 +296,6 @@ pub fn unit(contract: Contract) -> F64 { as_put(contract).strike }
 // Returns the same contract on just the moving part of its share.
 pub fn on_moving_part(contract: Contract, schedule: Schedule) -> Contract {
   Contract { ..contract, spot: contract.spot - schedule.worth(), dividends: [] }
-}
-
-// The share's price at a node, and the option's value there, in money.
-pub data Node { price: F64, value: F64 }
-
-// Turns the number that a contract's tree has at some level into money.
-pub fn node(contract: Contract, move: F64, level: Int, number: F64) -> Node {
-  price = contract.spot * (F64(level) * share_move(contract.right, move)).exp()
-  Node { price, value: number * if contract.right is :call { price } else { contract.strike } }
 }
 
 // A call's tree follows the price of cash in shares, so its levels rise as the share falls.
