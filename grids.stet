@@ -114,7 +114,7 @@ pub simd fn Grid.start(edit self, trees: Trees, steps: TreeSteps, is_watched: Bo
   @up_weight = row_of(lane => trees.up_weight[lane] * tilt[lane])
   @down_weight = row_of(lane => trees.down_weight[lane] / tilt[lane])
   @least_payoff = trees.least_payoff
-  @edge = marks_of(lane => node_under(trees.ceiling(lane), steps) + 1)
+  @edge = marks_of(lane => node_under(trees.edge[lane], steps) + 1)
   @is_one_sided = marks_of(lane => i32(trees.region[lane] is :one_sided))
 
   fall = row_of(lane => 1.0 / trees.rise[lane])

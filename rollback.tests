@@ -22,7 +22,7 @@ fn expect_right_roots(book: [Option], steps: Size) {
     // so each step also loses what its weights are short of 1, and what its own sum rounds away.
     (up, down) = (found.up_weight[lane], found.down_weight[lane])
     missing = max(1.0 - max(up, down) - min(up, down), 0.0) / F64.epsilon()
-    each_step = if found.ceiling(lane) >= 0.0 { 0.0 } else { min(missing + 0.5, 1.5) }
+    each_step = if found.edge[lane] >= 0.0 { 0.0 } else { min(missing + 0.5, 1.5) }
     expect shortfall(contract, amount) <= 1.0 + F64(steps) * each_step
   }
 }

@@ -109,7 +109,11 @@ simd fn follow(
     start: row_of(lane => trees.start[lane] * (shift[lane] * trees.move[lane]).exp()),
     strike: row_of(lane => trees.strike[lane] - shift[lane]),
     region: per_lane(lane => if is_followed[lane] { :one_sided } else { :empty }),
-    edge: row_of(lane => trees.edge[lane] - shift[lane]),
+    edge: row_of(lane => if is_followed[lane] {
+      trees.edge[lane] - shift[lane]
+    } else {
+      -F64.infinity()
+    }),
   }
 
   grid.start(shifted, steps, true)

@@ -55,7 +55,9 @@ pub data Trees {
   band: Row,    // A path that's more than this many deviations from the mean can be ignored.
   region: [Region; lanes],
 
-  edge: Row,  // The top of a one-sided region. It means nothing for the others.
+  // The top of the region, as a level. It's infinitely low for an empty one, and infinitely high
+  // for a two-sided one, so it's always a true bound. To tell them apart, read `region`.
+  edge: Row,
 
   // What a worthless node holds at expiry. A negative rate makes it grow, but only up to `floor`.
   least_payoff: Row,
@@ -123,6 +125,8 @@ simd fn Trees.unchecked(group: Group, steps: TreeSteps) -> Trees {
     region_for(puts.is_american[lane] > 0.0, interest[lane], step_yield[lane], move[lane])
   })
 
+  last_gain =
+    row_of(lane => last_gain_for(interest[lane], step_yield[lane], strike[lane], move[lane]))
   Trees {
     rejections: [none; lanes],
     schedules,
@@ -136,7 +140,11 @@ simd fn Trees.unchecked(group: Group, steps: TreeSteps) -> Trees {
     strike,
     band,
     region,
-    edge: row_of(lane => edge_for(interest[lane], step_yield[lane], strike[lane], move[lane])),
+    edge: row_of(lane => match region[lane] {
+      :empty => -F64.infinity()
+      :one_sided => last_gain[lane]
+      :two_sided => F64.infinity()
+    }),
     least_payoff: row_of(lane => floor * shrinkage[lane]),
     can_tilt: per_lane(lane => scale[lane] <= 600.0),
   }
@@ -184,21 +192,12 @@ pub inline fn Trees.by_kind<T: Plain>(
   per_lane(lane => if @schedules[lane].is_empty() { without[lane] } else { with_cash[lane] })
 }
 
-// Returns a level above which exercising early never wins, leaving cash dividends aside.
-pub inline fn Trees.ceiling(self, lane: Lane) -> F64 {
-  match @region[lane] {
-    :empty => -F64.infinity()
-    :one_sided => @edge[lane]
-    :two_sided => F64.infinity()
-  }
-}
-
 // Returns true if no path that matters is exercised early, in this tree or in another that has the
 // same prices. It doesn't allow for cash dividends.
 pub fn Trees.is_never_exercised(self, other: Trees, lane: Lane, steps: Size) -> Bool {
   total = F64(steps)
   lowest = smaller(@bias[lane], 0.0) * total - @band[lane] * total.sqrt()
-  @ceiling(lane) < lowest and other.ceiling(lane) < lowest
+  @edge[lane] < lowest and other.edge[lane] < lowest
 }
 
 inline fn has_all_digits(x: F64) -> Bool { F64.smallest_normal() <= x < F64.infinity() }
@@ -250,7 +249,7 @@ inline fn region_for(is_american: Bool, interest: F64, step_yield: F64, move: F6
 }
 
 // Returns the highest level that's in the money, and where the interest is more than the yield.
-inline fn edge_for(interest: F64, step_yield: F64, strike: F64, move: F64) -> F64 {
+inline fn last_gain_for(interest: F64, step_yield: F64, strike: F64, move: F64) -> F64 {
   strike + (interest / larger(step_yield, interest)).ln() / move
 }
 
