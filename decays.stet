@@ -110,30 +110,14 @@ fn decay_of(
   later: Outcome<F64>,
   choice: Choice,
 ) -> Outcome<F64> {
-  proved require if now is :ok(value) {
-    contract.flaw() is none and is_sound_value(contract, value) and aged.spot <= contract.spot
-  }
-
-  proved require aged.style == contract.style and aged.right == contract.right
-  proved require identical(aged.strike, contract.strike)
-  proved require if later is :ok(value) { is_sound_value(aged, value) }
-  proved require is_open_to(choice, contract, aged)
+  proved require are_one_option(contract, now, aged, later) and is_open_to(choice, contract, aged)
   claim is_sound_decay(result, contract, now, aged)
   claim if now is :ok(value) { is_difference(result, contract, value, aged, later) }
 
   :ok(before) = now else return now
-  if aged.spot <= 0.0 { return :rejected(:dividends_too_large) }
-
-  at_end = worth_of(aged, later)
+  at_end = aged_value(aged, later)
   :ok(if_held) = at_end else return at_end
-
-  // A put only gains by a drop, so it keeps what exercising now pays.
-  prove contract.strike - aged.spot >= contract.strike - contract.spot
-  prove if contract.right is :put { contracts.gain_now(aged) >= contracts.gain_now(contract) }
-  prove if_held.is_finite() and if_held >= 0.0
-  prove if contract.style is :american and not is_falling_call(contract, aged) {
-    if_held >= contracts.gain_now(contract)
-  }
+  proof holding_keeps_gain(contract, aged, if_held)
 
   match choice {
     :held => :ok(if_held - before)
@@ -142,8 +126,9 @@ fn decay_of(
   }
 }
 
-// Takes what `values` gave for an aged contract, which means nothing if it has expired.
-fn worth_of(aged: Contract, value: Outcome<F64>) -> Outcome<F64> {
+// Returns an aged contract's value. It takes what `values` gave, which means nothing if the
+// contract has expired or its dividends have used up the spot.
+fn aged_value(aged: Contract, value: Outcome<F64>) -> Outcome<F64> {
   if aged.spot <= 0.0 { return :rejected(:dividends_too_large) }
   if aged.years > 0.0 { value } else { :ok(aged.exercise_value()) }
 }
@@ -151,8 +136,12 @@ fn worth_of(aged: Contract, value: Outcome<F64>) -> Outcome<F64> {
 // What an option's holder does within a span. It's unknown if a value that decides it is rejected.
 type Choice = held | exercised(F64) | unknown(Reason)
 
-// An American call, and the times at which its share falls.
-type Holding { position: Size, drop_times: List<F64> }
+// An American call that hasn't been exercised.
+type Holding {
+  position: Size,
+  drop_times: List<F64>,  // The times at which its share falls.
+  price: F64,             // The share's price before the next of those.
+}
 
 // Returns each holder's choice. A round values all the calls that are still held, just after their
 // next drops.
@@ -165,7 +154,8 @@ fn choices_within(options: [Option], aged: [Option], span: TimeSpan, steps: Step
   for position, Option { contract, .. } in options {
     is_american_call = contract.style is :american and contract.right is :call
     if is_american_call and aged[position].contract.spot < contract.spot {
-      holdings.push(Holding { position, drop_times: schedules.drop_times(contract, span, steps) })
+      drop_times = schedules.drop_times(contract, span, steps)
+      holdings.push(Holding { position, drop_times, price: contract.spot })
     }
   }
 
@@ -179,31 +169,28 @@ fn choices_within(options: [Option], aged: [Option], span: TimeSpan, steps: Step
       aged_by(options[holdings[k].position], holdings[k].drop_times[round], steps)
     })
 
-    worths = values(dropped, steps)
-    for k, Holding { position, drop_times } in holdings {
-      worth = worth_of(dropped[k].contract, worths[k])
-      choices[position] = choice_at(options[position].contract, drop_times[..round], worth, steps)
+    found = values(dropped, steps)
+    for k, edit holding in holdings {
+      invariant are_falling_calls(holdings, options, aged) and are_open_to(choices, options, aged)
+
+      (call, after) = (options[holding.position].contract, dropped[k].contract)
+      choices[holding.position] = choice_at(call, holding.price, aged_value(after, found[k]))
+      holding.price = after.spot
     }
   }
 
   choices
 }
 
-// Decides whether to exercise a call just before a drop, given the times of the earlier ones and
-// what the call is worth just after it.
-fn choice_at(call: Contract, earlier: [F64], worth: Outcome<F64>, steps: Steps) -> Choice {
-  claim if call.flaw() is none and result is :exercised(paid) {
+// Decides whether to exercise a call just before a drop, given the share's price then and the
+// call's value just after it.
+fn choice_at(call: Contract, price: F64, if_held: Outcome<F64>) -> Choice {
+  claim if call.flaw() is none and price <= call.spot and result is :exercised(paid) {
     0.0 <= paid <= call.spot - call.strike
   }
 
-  price = if earlier.last() is some(years) {
-    schedules.aged(call, years, steps).spot
-  } else {
-    call.spot
-  }
-
   paid = price - call.strike
-  match worth {
+  match if_held {
     :ok(held) if paid > 0.0 and paid - held > trees.winning_margin * price => :exercised(paid)
     :ok(_) => :held
     :rejected(reason) => :unknown(reason)

@@ -1,4 +1,6 @@
-// Works out which of a contract's cash dividends count in its tree, and what they're worth.
+// Works out which of a contract's cash dividends count in its tree, and what they're worth. It also
+// *ages* a contract, which gives it as it will be after a span of time, once some of them have
+// gone.
 
 import ./contracts { Contract, Dividend }
 import ./grids { TreeSteps }
