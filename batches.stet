@@ -7,7 +7,7 @@ import parallel
 import sorted/numbers
 import ./contracts { Option, Outcome, Steps }
 import ./grids { Grid }
-import ./likeness { Course }
+import ./likeness { Course, Goal }
 import ./rows { Lane, lanes, per_lane }
 import ./trees { Group }
 
@@ -115,15 +115,14 @@ pub spec fn is_answer_for<T>(
 // whose courses are the same.
 pub inline fn solve_in_order<T: Owned + Copy>(
   options: [Option],
-  rank: pure fn(Group) -> [u32; lanes],
-  courses_of: pure fn(Group, Steps) -> [Course; lanes],
+  goal: Goal,
   steps: Steps,
   solve: pure fn(edit Grid, Group, Steps) -> [Outcome<T>; lanes],
 ) -> List<Outcome<T>> {
   claim result.size == options.size
   claim every i in 0..options.size { is_answer_for(result[i], options[i], steps, solve) }
 
-  ranks = map_groups(options, u32(0), rank)
+  ranks = map_groups(options, u32(0), group => goal.ranks(group, steps))
   order = order_by(ranks.size, position => ranks[position])
   var outcomes = List<Outcome<T>>.filled(ranks.size, :rejected(:too_extreme))
   var start: Size = 0
@@ -136,7 +135,7 @@ pub inline fn solve_in_order<T: Owned + Copy>(
       edit outcomes,
       options,
       order[start..min(start + wave_size, order.size)],
-      courses_of,
+      goal,
       steps,
       solve,
     )
@@ -151,7 +150,7 @@ inline fn solve_wave<T: Owned + Copy>(
   edit answers: [T],
   options: [Option],
   wave: [Int],
-  courses_of: pure fn(Group, Steps) -> [Course; lanes],
+  goal: Goal,
   steps: Steps,
   solve: pure fn(edit Grid, Group, Steps) -> [T; lanes],
 ) {
@@ -165,7 +164,7 @@ inline fn solve_wave<T: Owned + Copy>(
   size = job_size(wave.size)
   jobs = parallel.filled_by(
     wave.size.ceil_div(size),
-    job => side_by_side(options, share_of(wave, job, size), courses_of, steps, solve),
+    job => side_by_side(options, share_of(wave, job, size), goal, steps, solve),
   )
   spec all = jobs
   for job, found in take jobs {
@@ -193,7 +192,7 @@ inline fn share_of(wave: [Int], job: Size, size: Size) -> [Int] {
 inline fn side_by_side<T: Owned + Copy>(
   options: [Option],
   positions: [Int],
-  courses_of: pure fn(Group, Steps) -> [Course; lanes],
+  goal: Goal,
   steps: Steps,
   solve: pure fn(edit Grid, Group, Steps) -> [T; lanes],
 ) -> List<T> {
@@ -217,23 +216,24 @@ inline fn side_by_side<T: Owned + Copy>(
       group[lane] = options[positions[answers.size + lane]]
     }
 
-    answers.extend(solve_group(edit grid, group, courses_of(group, steps), steps, solve))
+    answers.extend(solve_group(edit grid, group, goal, steps, solve))
   }
 
   answers.truncate(positions.size)
   answers
 }
 
-// Returns each lane's answer, from one call of `solve` for each of the courses.
+// Returns each lane's answer, from one call of `solve` for each course that the group's trees take.
 pub inline fn solve_group<T: Owned + Copy>(
   edit grid: Grid,
   group: Group,
-  courses: [Course; lanes],
+  goal: Goal,
   steps: Steps,
   solve: pure fn(edit Grid, Group, Steps) -> [T; lanes],
 ) -> [T; lanes] {
   claim every lane in 0..lanes { is_answer_for(result[lane], group[lane], steps, solve) }
 
+  courses = goal.courses(group, steps)
   if courses.all(it => it == courses[0]) { return solve_together(edit grid, group, steps, solve) }
 
   var answers = solve_together(edit grid, on_course(group, courses, 0), steps, solve)

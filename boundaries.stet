@@ -49,13 +49,7 @@ pub fn exercise_boundaries(
 
   claim every i in 0..options.size { is_screened(options[i], steps, rejection_in(result[i])) }
 
-  batches.solve_in_order(
-    options,
-    group => likeness.boundary_ranks(group, steps),
-    likeness.boundary_courses,
-    steps,
-    boundaries_of,
-  )
+  batches.solve_in_order(options, :boundary, steps, boundaries_of)
 }
 
 fn boundaries_of(edit grid: Grid, group: Group, steps: Steps) -> [Outcome<Boundary>; lanes] {

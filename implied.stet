@@ -106,7 +106,7 @@ fn Request.search_wave(self, edit outcomes: [Outcome<F64>], wave: [Int], guesses
     decreases most_untried
     invariant every inquiry in open { search.untried_count(inquiry.progress) <= most_untried }
     invariant most_untried >= 0
-    invariant @are_on_course(open)
+    invariant @are_sound(open)
     invariant every position in wave { is_answered(outcomes[position]) or is_among(open, position) }
 
     @record(open, edit outcomes)
@@ -123,14 +123,14 @@ fn Request.inquiries(self, wave: [Int], guesses: [Guess]) -> List<Inquiry> {
   proved require guesses.size == @quotes.size
   proved require every position in wave { 0 <= position < @quotes.size }
   claim result.size == wave.size
-  claim every k in 0..wave.size { result[k].position == wave[k] and @is_on_course(result[k]) }
+  claim every k in 0..wave.size { result[k].position == wave[k] and @is_sound(result[k]) }
 
   parallel.filled_by(wave.size, k => @inquiry(wave[k], guesses[wave[k]]))
 }
 
 fn Request.inquiry(self, position: Int, guess: Guess) -> Inquiry {
   require 0 <= position < @quotes.size
-  claim result.position == position and @is_on_course(result)
+  claim result.position == position and @is_sound(result)
 
   quote = @quotes[position]
   Inquiry {
@@ -143,17 +143,17 @@ fn Request.inquiry(self, position: Int, guess: Guess) -> Inquiry {
 // Copies the outcomes of the searches that have ended.
 fn Request.record(self, inquiries: [Inquiry], edit outcomes: [Outcome<F64>]) {
   proved require every inquiry in inquiries { 0 <= inquiry.position < outcomes.size }
-  spec is_on_course = @are_on_course(inquiries)
-  claim if is_on_course { stays_answered(old outcomes, outcomes) }
-  claim if is_on_course and @has_no_wrong(old outcomes) { @has_no_wrong(outcomes) }
-  claim if is_on_course {
+  spec is_sound = @are_sound(inquiries)
+  claim if is_sound { stays_answered(old outcomes, outcomes) }
+  claim if is_sound and @has_no_wrong(old outcomes) { @has_no_wrong(outcomes) }
+  claim if is_sound {
     every inquiry in inquiries {
       inquiry.progress is :searching(_) or is_answered(outcomes[inquiry.position])
     }
   }
 
   for inquiry in inquiries {
-    invariant if is_on_course and @has_no_wrong(old outcomes) { @has_no_wrong(outcomes) }
+    invariant if is_sound and @has_no_wrong(old outcomes) { @has_no_wrong(outcomes) }
 
     if inquiry.progress is :done(outcome) { @settle(edit outcomes, inquiry.position, outcome) }
   }
@@ -173,11 +173,9 @@ fn Guess.estimate(self) -> Estimate { Estimate { volatility: @volatility, vega: 
 
 fn guesses_for(quotes: [Quote; lanes], steps: Steps) -> [Guess; lanes] {
   found = estimates.of(quotes, steps)
-  ranks = likeness.ranks(per_lane(lane => Option {
-    contract: quotes[lane].contract,
-    volatility: found[lane].volatility,
-  }))
-
+  guessed =
+    per_lane(lane => Option { contract: quotes[lane].contract, volatility: found[lane].volatility })
+  ranks = Goal.value.ranks(guessed, steps)
   per_lane(lane => Guess {
     volatility: found[lane].volatility,
     vega: F32(found[lane].vega),
@@ -210,7 +208,7 @@ fn Request.advance_group(self, edit grid: Grid, edit members: [Inquiry]) {
   claim every i in 0..members.size { @follows(members[i], (old members)[i]) }
 
   group = per_lane(lane => members[min(lane, members.size - 1)].trial())
-  found = batches.solve_group(edit grid, group, likeness.courses(group, @steps), @steps, values_of)
+  found = batches.solve_group(edit grid, group, :value, @steps, values_of)
   for lane, edit inquiry in members { inquiry.progress = inquiry.progress_after(found[lane]) }
   prove every i in 0..members.size { @follows(members[i], (old members)[i]) } by {
     round_follows(self, members[i], (old members)[i], found[i])

@@ -1,24 +1,45 @@
-// Ranks options so that those which need much the same nodes share a vector. Only the speed depends
-// on it, so rough numbers will do.
+// Says which trees go together. *Ranks* sort a batch so that those which need much the same nodes
+// share a vector, and *courses* part those that would still be too far apart. Only the speed
+// depends on either, so rough numbers will do.
 
 import ./contracts { Contract, Option, Steps }
 import ./rows { Row, lanes, larger, per_lane, row_of, smaller }
+import ./schedules
 import ./trees { Group, Puts, Trees }
 
+// What a call wants from its trees, which decides the nodes that they need.
+pub type Goal = value | boundary
+
+pub fn Goal.ranks(self, group: Group, steps: Steps) -> [u32; lanes] {
+  match self {
+    :value => value_ranks(group, steps)
+    :boundary => boundary_ranks(group, steps)
+  }
+}
+
+pub fn Goal.courses(self, group: Group, steps: Steps) -> [Course; lanes] {
+  match self {
+    :value => value_courses(group, steps)
+
+    // A boundary's nodes don't follow the mean path, so its trees are never worth parting.
+    :boundary => [0; lanes]
+  }
+}
+
 // The nodes that a value needs depend on the exercise boundary, the strike and the drift.
-pub simd fn ranks(group: Group) -> [u32; lanes] {
+simd fn value_ranks(group: Group, steps: Steps) -> [u32; lanes] {
   shape = Shape.of(group)
   boundary = row_of(lane => {
     level = shape.edge[lane] - shape.depth[lane]
     if level > -7.0 { level } else { -8.0 }
   })
 
-  with_dividends_last(group, shape, interleaved(boundary, shape.strike, shape.drift))
+  with_dividends_last(group, steps, shape, interleaved(boundary, shape.strike, shape.drift))
 }
 
 // Trails all start at the same node, so what matters is how fast they sink, how far above them the
 // strike is, and how soon they're out of reach.
-pub simd fn boundary_ranks(group: Group, steps: Size) -> [u32; lanes] {
+simd fn boundary_ranks(group: Group, steps: Steps) -> [u32; lanes] {
   shape = Shape.of(group)
   reach = F64(steps).sqrt()
   depth = row_of(lane => if shape.edge[lane].abs() < reach { shape.depth[lane] } else { -8.0 })
@@ -28,19 +49,23 @@ pub simd fn boundary_ranks(group: Group, steps: Size) -> [u32; lanes] {
     row_of(lane => 8.0 * shape.edge[lane] / reach),
   )
 
-  with_dividends_last(group, shape, bare)
+  with_dividends_last(group, steps, shape, bare)
 }
 
 // Options with cash dividends go through other code, so they're kept apart. There, what matters
 // most is how often they try exercising: never, before each drop, or at every step.
-inline fn with_dividends_last(group: Group, shape: Shape, bare: [u32; lanes]) -> [u32; lanes] {
+inline fn with_dividends_last(
+  group: Group,
+  steps: Steps,
+  shape: Shape,
+  bare: [u32; lanes],
+) -> [u32; lanes] {
   if group.all(option => option.contract.dividends.is_empty()) { return bare }
 
   paying = interleaved(shape.strike, shape.drift, [0.0; lanes])
   per_lane(lane => {
     contract = group[lane].contract
-    pays = contract.dividends.any(it => it.amount > 0.0 and 0.0 < it.years <= contract.years)
-    if not pays { return bare[lane] }
+    if not schedules.any_counts(contract, steps) { return bare[lane] }
 
     is_always_tried = shape.edge[lane] > -F64.infinity() or shape.needs_scan[lane] > 0.0
     kind: u32 = if contract.style is :european { 1 } else if is_always_tried { 3 } else { 2 }
@@ -60,7 +85,7 @@ const fewest_steps_apart = 256
 // A vector goes through all the nodes between its trees, so if their courses differ, its work grows
 // as steps^2. That happens near the lowest volatility, where a stale quote is valued, as the share
 // then drifts almost straight up or down.
-pub fn courses(group: Group, steps: Steps) -> [Course; lanes] {
+fn value_courses(group: Group, steps: Steps) -> [Course; lanes] {
   if steps < fewest_steps_apart or group.all(drifts_little) { return [0; lanes] }
 
   bias = Trees.of(group, steps).bias
@@ -75,9 +100,6 @@ inline fn drifts_little(option: Option) -> Bool {
   drift = (rate - dividend_yield).abs() + 0.5 * variance
   drift * drift * years < 0.25 * course_width * course_width * variance
 }
-
-// A boundary's nodes don't follow the mean path, so its trees are never worth parting.
-pub fn boundary_courses(_group: Group, _steps: Steps) -> [Course; lanes] { [0; lanes] }
 
 // These are in deviations of the price at expiry.
 type Shape {

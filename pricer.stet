@@ -14,7 +14,7 @@ import ./contracts { is_screened, rejection_in }
 import ./estimates { Estimate }
 import ./grids { Grid, Tops }
 import ./ladders { DatedOpening, Tips }
-import ./likeness
+import ./likeness { Goal }
 import ./nudges { Nudge, Nudged }
 import ./openings { Opening }
 import ./reweighting
@@ -60,7 +60,7 @@ pub fn values(options: [Option], steps: Steps = default_steps) -> List<Outcome<F
     if result[i] is :ok(value) { is_sound_value(options[i].contract, value) }
   }
 
-  batches.solve_in_order(options, likeness.ranks, likeness.courses, steps, values_of)
+  batches.solve_in_order(options, :value, steps, values_of)
 }
 
 // A value is a real amount that isn't negative. An American option's is at least what exercising

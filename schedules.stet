@@ -8,8 +8,9 @@ import ./grids { TreeSteps }
 // A time that's this much of a step past a step's time is still on that step.
 const leeway = 1e-6
 
-// The dividends that count. Nothing else reads a caller's list, apart from checking it, so its
-// order and the dividends that it has to spare can't show in a result.
+// The dividends that count. Only this module says which those are, and the others only check a
+// caller's list for flaws or skip one that's empty. So its order and the dividends that it has to
+// spare can't show in a result.
 pub type Schedule {
   pub readonly drops: List<Drop> = [],  // The latest is first.
   pub readonly interest: F64 = 0.0,     // The rate × one step's time.
@@ -19,6 +20,8 @@ pub type Schedule {
 pub data Drop { step: Size, worth: F64 }
 
 pub fn Schedule.of(contract: Contract, steps: TreeSteps) -> Schedule {
+  if contract.dividends.is_empty() { return Schedule {} }
+
   var drops = List<Drop>(), worth = 0.0
   each_total(contract, steps, total => {
     worth += total.worth_at(contract.rate)
@@ -27,6 +30,11 @@ pub fn Schedule.of(contract: Contract, steps: TreeSteps) -> Schedule {
   })
 
   Schedule { drops, interest: contract.rate * (contract.years / F64(steps)) }
+}
+
+// Returns true if the contract's schedule isn't empty, without building it.
+pub fn any_counts(contract: Contract, steps: TreeSteps) -> Bool {
+  contract.dividends.any(dividend => Payment.of(dividend, contract, steps) is not none)
 }
 
 // Returns how fast the dividends' worth falls as the rate rises past `rate`.
@@ -81,6 +89,13 @@ pub fn drop_times(contract: Contract, span: F64, steps: TreeSteps) -> List<F64> 
 
 type Payment { step: Size, years: F64, amount: F64 }
 
+// Returns none if the dividend doesn't count.
+inline fn Payment.of(dividend: Dividend, contract: Contract, steps: TreeSteps) -> Payment? {
+  Dividend { years, amount } = dividend
+  if not (amount > 0.0) { return none }
+  Payment { step: try step_of(years / contract.years, steps), years, amount }
+}
+
 fn Payment.worth_at(self, rate: F64) -> F64 { @amount * (-rate * @years).exp() }
 
 // Returns true if it still counts in the contract's tree at the end of a span.
@@ -108,10 +123,8 @@ fn counted(contract: Contract, steps: TreeSteps) -> List<Payment> {
   claim every payment in result { payment.amount > 0.0 }
 
   var payments = List<Payment>()
-  for Dividend { years, amount } in contract.dividends {
-    if amount > 0.0 and step_of(years / contract.years, steps) is some(step) {
-      payments.push(Payment { step, years, amount })
-    }
+  for dividend in contract.dividends {
+    if Payment.of(dividend, contract, steps) is some(payment) { payments.push(payment) }
   }
 
   payments.sort_by(payment => (payment.years, -payment.amount))

@@ -32,7 +32,7 @@ pub fn sensitivities(
     if result[i] is :ok(found) { is_sound_value(options[i].contract, found.value) }
   }
 
-  batches.solve_in_order(options, likeness.ranks, likeness.courses, steps, sensitivities_of)
+  batches.solve_in_order(options, :value, steps, sensitivities_of)
 }
 
 fn sensitivities_of(

@@ -31,7 +31,7 @@ spec fn is_among(inquiries: [Inquiry], position: Int) -> Bool {
 }
 
 // Says that an inquiry is searching for its own quote's volatility, or has a justified outcome.
-spec fn Request.is_on_course(self, inquiry: Inquiry) -> Bool {
+spec fn Request.is_sound(self, inquiry: Inquiry) -> Bool {
   if not (0 <= inquiry.position < @quotes.size) { return false }
   quote = @quotes[inquiry.position]
   identical(inquiry.contract, quote.contract) and match inquiry.progress {
@@ -41,15 +41,15 @@ spec fn Request.is_on_course(self, inquiry: Inquiry) -> Bool {
   }
 }
 
-spec fn Request.are_on_course(self, inquiries: [Inquiry]) -> Bool {
-  every i in 0..inquiries.size { @is_on_course(inquiries[i]) }
+spec fn Request.are_sound(self, inquiries: [Inquiry]) -> Bool {
+  every i in 0..inquiries.size { @is_sound(inquiries[i]) }
 }
 
 // Says what one round does to an inquiry.
 spec fn Request.follows(self, after: Inquiry, before: Inquiry) -> Bool {
   after.position == before.position
-    and if before.progress is :searching(_) and @is_on_course(before) {
-      @is_on_course(after)
+    and if before.progress is :searching(_) and @is_sound(before) {
+      @is_sound(after)
         and search.untried_count(after.progress) < search.untried_count(before.progress)
     }
 }
@@ -66,7 +66,7 @@ proof fn round_follows(request: Request, after: Inquiry, before: Inquiry, found:
   require identical(after.progress, before.progress_after(found))
   claim request.follows(after, before)
 
-  if request.is_on_course(before) and before.progress is :searching(each) {
+  if request.is_sound(before) and before.progress is :searching(each) {
     answers_are_sound(found, before.trial(), request.steps)
     if found is :ok(value) and after.progress is :done(outcome) {
       quote = request.quotes[before.position]
