@@ -12,7 +12,23 @@ import ./rows { Lane, lanes, per_lane }
 import ./trees { Group }
 
 // Answers are put back after this many items, so that few of them are ever held twice.
-pub const wave_size = 16_384
+const wave_size = 16_384
+
+// Returns the outcomes that a batch starts with. This reason is never justified for a quote, nor
+// for an option that could be valued, so each call's claims show that it leaves no item unanswered.
+pub inline fn unanswered<T: Owned + Copy>(count: Size) -> List<Outcome<T>> {
+  List<Outcome<T>>.filled(count, :rejected(:bad_volatility))
+}
+
+// Shows `visit` each wave of an order in turn, with the number of positions that came before it.
+pub inline fn each_wave(order: [Int], visit: fn(Int, [Int])) {
+  var start: Size = 0
+  while start < order.size {
+    end = min(start + wave_size, order.size)
+    visit(start, order[start..end])
+    start = end
+  }
+}
 
 // Returns the positions of `count` items, from the lowest rank to the highest.
 pub inline fn order_by(count: Size, rank: pure fn(Size) -> u32) -> List<Int> {
@@ -124,23 +140,14 @@ pub inline fn solve_in_order<T: Owned + Copy>(
 
   ranks = map_groups(options, u32(0), group => goal.ranks(group, steps))
   order = order_by(ranks.size, position => ranks[position])
-  var outcomes = List<Outcome<T>>.filled(ranks.size, :rejected(:too_extreme))
-  var start: Size = 0
-  while start < order.size {
-    invariant every k in 0..min(start, order.size) {
+  var outcomes = unanswered<T>(ranks.size)
+  each_wave(order, (done, wave) => {
+    invariant every k in 0..done {
       is_answer_for(outcomes[order[k]], options[order[k]], steps, solve)
     }
 
-    solve_wave(
-      edit outcomes,
-      options,
-      order[start..min(start + wave_size, order.size)],
-      goal,
-      steps,
-      solve,
-    )
-    start += wave_size
-  }
+    solve_wave(edit outcomes, options, wave, goal, steps, solve)
+  })
 
   outcomes
 }

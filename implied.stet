@@ -21,21 +21,13 @@ pub fn implied_volatilities(
   guesses = batches.map_groups(quotes, Guess {}, group => guesses_for(group, steps))
   order = batches.order_by(quotes.size, position => guesses[position].rank)
   request = Request { quotes, allowed, steps }
-
-  // This reason is never justified for a quote, so the claim above shows that none is skipped.
-  var outcomes = List<Outcome<F64>>.filled(quotes.size, :rejected(:bad_volatility))
-  var start: Size = 0
-  while start < order.size {
-    invariant every k in 0..min(start, order.size) { is_answered(outcomes[order[k]]) }
+  var outcomes = batches.unanswered<F64>(quotes.size)
+  batches.each_wave(order, (done, wave) => {
+    invariant every k in 0..done { is_answered(outcomes[order[k]]) }
     invariant request.has_no_wrong(outcomes)
 
-    request.search_wave(
-      edit outcomes,
-      order[start..min(start + batches.wave_size, order.size)],
-      guesses,
-    )
-    start += batches.wave_size
-  }
+    request.search_wave(edit outcomes, wave, guesses)
+  })
 
   // The order holds every position, so each quote was in some wave.
   prove every i in 0..quotes.size { is_answered(outcomes[i]) } by { prove order.has(i) }

@@ -2,6 +2,7 @@
 
 part of pricer
 
+// Says that an outcome isn't the one that `batches.unanswered` starts with.
 spec fn is_answered(outcome: Outcome<F64>) -> Bool {
   opaque
 
