@@ -135,17 +135,17 @@ fn Request.inquiry(self, position: Int, guess: Guess) -> Inquiry {
 // Copies the outcomes of the searches that have ended.
 fn Request.record(self, inquiries: [Inquiry], edit outcomes: [Outcome<F64>]) {
   proved require every inquiry in inquiries { 0 <= inquiry.position < outcomes.size }
-  spec is_sound = @are_sound(inquiries)
-  claim if is_sound { stays_answered(old outcomes, outcomes) }
-  claim if is_sound and @has_no_wrong(old outcomes) { @has_no_wrong(outcomes) }
-  claim if is_sound {
+  spec all_sound = @are_sound(inquiries)
+  claim if all_sound { stays_answered(old outcomes, outcomes) }
+  claim if all_sound and @has_no_wrong(old outcomes) { @has_no_wrong(outcomes) }
+  claim if all_sound {
     every inquiry in inquiries {
       inquiry.progress is :searching(_) or is_answered(outcomes[inquiry.position])
     }
   }
 
   for inquiry in inquiries {
-    invariant if is_sound and @has_no_wrong(old outcomes) { @has_no_wrong(outcomes) }
+    invariant if all_sound and @has_no_wrong(old outcomes) { @has_no_wrong(outcomes) }
 
     if inquiry.progress is :done(outcome) { @settle(edit outcomes, inquiry.position, outcome) }
   }

@@ -29,6 +29,8 @@ proof fn holding_keeps_gain(contract: Contract, aged: Contract, if_held: F64) {
   }
 
   prove contract.strike - aged.spot >= contract.strike - contract.spot
+
+  // That difference is a put's gain.
   prove if contract.right is :put { contracts.gain_now(aged) >= contracts.gain_now(contract) }
 }
 
