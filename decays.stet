@@ -171,7 +171,7 @@ fn choices_within(options: [Option], aged: [Option], span: TimeSpan, steps: Step
 
     found = values(dropped, steps)
     for k, edit holding in holdings {
-      // A price never rises, so no call is exercised for more than that pays now.
+      // Each price stays at or under its spot, so exercising never pays more than it would now.
       invariant are_falling_calls(holdings, options, aged) and are_open_to(choices, options, aged)
 
       (call, after) = (options[holding.position].contract, dropped[k].contract)
